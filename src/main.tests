@@ -1,0 +1,63 @@
+// These tests run the real main on a simulated network and clock, so a wait takes no time and a
+// race can be repeated.
+import tasks
+import server/scenarios { checkpoint, send_sigterm, write_bytes }
+
+fn with_server(scenario: fn()) { scenarios.run(main, settings: ["--port", "8090"], scenario) }
+
+// Sends a line on the named connection, which stays open, and returns the reply. It takes 100 ms.
+fn ask(connection: Str, line: Str) -> Text {
+  write_bytes(connection, "{line}\n", 1s).bytes().utf8_lossy().trim_end()
+}
+
+test "clients share the winches" with scenarios {
+  with_server(() => {
+    expect ask("a", "# the rig\n\nWINCH left at=-4,2,18 capacity=250 speed=1.2 # new") == "OK"
+    expect ask("b", "winch left at=0,0,18 capacity=1 speed=1") == "ERR exists winch=left"
+    expect ask("b", "STATUS") == "OK 1\nwinch left capacity=250.0"
+  })
+}
+
+test "a malformed request is explained" with scenarios {
+  with_server(() => {
+    expect ask("a", "WINCH") == "ERR syntax write WINCH name at=x,y,z capacity=kg speed=m/s"
+    expect ask("a", "WINCH w at=0,0 capacity=1 speed=1") == "ERR syntax at takes 3 numbers"
+    expect ask("a", "WINCH w at=0,0,9 speed=1") == "ERR syntax capacity is missing"
+    expect ask("a", "WINCH w speed=1 speed=2") == "ERR syntax speed is given twice"
+    expect ask("a", "WINCH w speed") == "ERR syntax speed needs a value"
+    expect ask("a", "WINCH w sped=1") == "ERR syntax the fields are at, capacity, speed"
+    expect ask("a", "WINCH w=1 at=0,0,9 capacity=1 speed=1").starts_with("ERR syntax a name is")
+    for speed in ["0", "-1", "10.001", "0.0015", "NaN", "", "99999999999999999999"] {
+      expect ask("a", "WINCH w at=0,0,9 capacity=1 speed={speed}")
+        == "ERR syntax speed takes numbers from 0.001 to 10, with at most 3 decimals"
+    }
+
+    expect ask("a", "STATUS") == "OK 0"
+  })
+}
+
+test "a line that isn't a request closes the connection" with scenarios {
+  with_server(() => {
+    reply = write_bytes("a", "DANCE\nSTATUS\n", 1s)
+    expect reply.bytes() == "ERR unknown-command\n" and reply.is_closed()
+    expect ask("b", "x".repeat(40_000)) == "ERR line-too-long"
+  })
+}
+
+test "of clients that add the same winch at once, only one succeeds" with scenarios {
+  with_server(() => {
+    request = "WINCH w at=0,0,9 capacity=1 speed=1"
+    replies = simulate(only: [], () => tasks.map_index(3, i => ask("client-{i}", request)))
+    expect replies.sorted() == ["ERR exists winch=w", "ERR exists winch=w", "OK"]
+  })
+}
+
+test "a shutdown doesn't wait for an idle client" with scenarios {
+  with_server(() => {
+    expect ask("a", "STATUS") == "OK 0"
+    since = checkpoint()
+    send_sigterm()
+    expect since.exit_codes() == [0]
+    expect checkpoint().at - since.at < 1000
+  })
+}

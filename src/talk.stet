@@ -1,0 +1,49 @@
+// Handles one connection: it reads each line, carries out the request, and sends the reply.
+import net
+import tasks
+import server/listener
+import ./protocol { Request, Verb }
+import ./report
+import ./state { change_stage }
+
+const max_line_size = 32 << 10  // Enough for a cue that gives a height for every rope.
+
+pub const options: listener.Options = listener.Options {
+  idle_timeout: 1h,  // A designer may think for a long time between two requests.
+  read_timeout: 60s,
+  shutdown_timeout: 4s,
+  files_per_connection: 0,
+  memory_per_connection: 256 << 10,
+  limits: tasks.Limits { cpu: :per_slice(10s), memory: 32 << 20 },
+}
+
+pub fn handle_connection(edit connection: listener.Connection) {
+  loop {
+    connection.mark_idle()  // A shutdown doesn't wait for a connection that is between requests.
+    line = connection.read_line(max_line_size).utf8_lossy()
+    words = protocol.words_of(line)
+    first = words.first() else continue
+
+    // The client may be speaking some other protocol, so this closes the connection.
+    verb = Verb.from_name(first.lower_ascii()) else return connection.send("ERR unknown-command\n")
+    reply = answer(protocol.parse(verb, words[1..])) catch refusal { report.refused(refusal) }
+    connection.send("{reply}\n")
+  }
+}
+
+fn answer(request: Request) -> Text {
+  match request {
+    :add_winch(winch) => change_stage(stage => stage.add_winch(winch))
+    :status => return change_stage(stage => report.status(stage))
+  }
+
+  "OK"
+}
+
+pub fn send_goodbye(socket: net.Conn, reason: listener.EndReason) {
+  match reason {
+    :full => _ = Net.write(socket, "ERR server-full\n")
+    :too_long => _ = Net.write(socket, "ERR line-too-long\n")
+    :draining | :idle | :stopped(_) | :closed | :aborted => {}
+  }
+}
