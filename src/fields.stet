@@ -9,6 +9,7 @@ type Thousandths = Decimal(3)
 pub table Quantity | least: F64 | most: F64 {
   position         | -500.0     | 500.0
   length           | 0.001      | 200.0
+  height           | 0.0        | 200.0
   weight           | 0.001      | 100_000.0
   speed            | 0.001      | 10.0
 }
@@ -33,6 +34,16 @@ pub fn read_name(word: Str) -> Text {
   word
 }
 
+// Reads names that must all be different.
+pub fn read_names(words: [Str]) -> List<Text> {
+  var names = Set<Text>()
+  for word in words {
+    if not names.add(read_name(word)) { fail Refusal.syntax("{word} is named twice") }
+  }
+
+  names.keys()
+}
+
 pub type Fields { values: Map<Text, Text> }
 
 // Refuses a key that isn't one of `keys`, so that a misspelled field isn't silently left out.
@@ -47,6 +58,8 @@ pub fn Fields.new(words: [Str], keys: [Str]) -> Fields {
 
   Fields { values }
 }
+
+pub fn Fields.has(self, key: Str) -> Bool { @values.has(key) }
 
 pub fn Fields.text(self, key: Str) -> Str {
   @values.get(key) else fail Refusal.syntax("{key} is missing")

@@ -10,6 +10,38 @@ fn ask(connection: Str, line: Str) -> Text {
   write_bytes(connection, "{line}\n", 1s).bytes().utf8_lossy().trim_end()
 }
 
+// A wall on the floor, on two winches.
+fn hang_wall() {
+  expect ask("rigger", "WINCH left at=-4,2,18 capacity=250 speed=1") == "OK"
+  expect ask("rigger", "WINCH right at=4,2,18 capacity=250 speed=2") == "OK"
+  expect ask("rigger", "PIECE wall on=left,right size=10,0.2,5 weight=300 height=0") == "OK"
+}
+
+test "a piece is hung, reported and taken down" with scenarios {
+  with_server(() => {
+    hang_wall()
+    expect ask("a", "STATUS") == """
+      OK 3
+      piece wall height=0.000 lowest=0.000 tilt=0.0,0.0
+      winch left capacity=250.0 piece=wall height=0.000 load=150.0
+      winch right capacity=250.0 piece=wall height=0.000 load=150.0
+      """
+
+    box = "size=1,1,1 weight=1 height=9"
+    expect ask("a", "PIECE wall on=left {box}") == "ERR exists piece=wall"
+    expect ask("a", "PIECE box on=left {box}") == "ERR in-use piece=wall winch=left"
+    expect ask("a", "PIECE box on=spare {box}") == "ERR unknown winch=spare"
+    expect ask("a", "PIECE box on=left,left {box}") == "ERR syntax left is named twice"
+    expect ask("a", "PIECE box on=left {box} balance=0,0,1")
+      == "ERR syntax balance has to be inside the piece"
+    expect ask("a", "REMOVE winch left") == "ERR in-use piece=wall winch=left"
+    expect ask("a", "REMOVE piece wall") == "OK"
+    expect ask("a", "REMOVE piece wall") == "ERR unknown piece=wall"
+    expect ask("a", "REMOVE winch left") == "OK"
+    expect ask("a", "STATUS") == "OK 1\nwinch right capacity=250.0"
+  })
+}
+
 test "clients share the winches" with scenarios {
   with_server(() => {
     expect ask("a", "# the rig\n\nWINCH left at=-4,2,18 capacity=250 speed=1.2 # new") == "OK"

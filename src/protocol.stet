@@ -1,14 +1,22 @@
 // Turns a line into a request.
-import vectors { vec3 }
-import ./fields { Fields, read_name }
+import vectors { vec2, vec3 }
+import ./fields { Fields, read_name, read_names }
+import ./piece { Design }
 import ./refusal { Refusal }
 import ./winch { Winch }
 
-pub type Request = add_winch(Winch) | status
+pub type Request =
+  | add_winch(Winch)
+  | hang(Design, height: F64)
+  | remove_winch(Text)
+  | remove_piece(Text)
+  | status
 
 // The first word of each request, and how the whole request is written.
 pub table Verb | usage: Str {
   winch        | "WINCH name at=x,y,z capacity=kg speed=m/s"
+  piece        | "PIECE name on=winch,... size=x,y,z weight=kg height=m [at=x,y] [balance=x,y,z]"
+  remove       | "REMOVE winch|piece name"
   status       | "STATUS"
 }
 
@@ -18,6 +26,9 @@ pub fn words_of(line: Str) -> List<Str> { line.cut('#').0.words().list() }
 pub fn parse(verb: Verb, words: [Str]) -> Request {
   match (verb, words) {
     (:winch, [name, ..]) => :add_winch(parse_winch(name, words[1..]))
+    (:piece, [name, ..]) => parse_piece(name, words[1..])
+    (:remove, ["winch", name]) => :remove_winch(read_name(name))
+    (:remove, ["piece", name]) => :remove_piece(read_name(name))
     (:status, []) => :status
     else => fail Refusal.syntax("write {verb.usage}")
   }
@@ -32,4 +43,31 @@ fn parse_winch(name: Str, words: [Str]) -> Winch {
     capacity: fields.number("capacity", :weight),
     speed: fields.number("speed", :speed),
   }
+}
+
+fn parse_piece(name: Str, words: [Str]) -> Request {
+  fields = Fields(words, ["on", "size", "weight", "height", "at", "balance"])
+  size = fields.numbers("size", [:length, :length, :length])
+  var design = Design {
+    name: read_name(name),
+    size: vec3(size[0], size[1], size[2]),
+    weight: fields.number("weight", :weight),
+    winches: read_names(fields.text("on").split(',').list()),
+  }
+
+  if fields.has("at") {
+    at = fields.numbers("at", [:position, :position])
+    design.at = vec2(at[0], at[1])
+  }
+
+  if fields.has("balance") {
+    balance = fields.numbers("balance", [:position, :position, :position])
+    if any axis in 0..3 { balance[axis].abs() > size[axis] / 2.0 } {
+      fail Refusal.syntax("balance has to be inside the piece")
+    }
+
+    design.balance = vec3(balance[0], balance[1], balance[2])
+  }
+
+  :hang(design, fields.number("height", :height))
 }

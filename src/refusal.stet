@@ -4,3 +4,10 @@ pub type Refusal =
   | syntax(problem: Text)
   | exists(kind: Text, name: Text)
   | full(kind: Text, limit: Int)
+  | unknown(kind: Text, name: Text)
+  | in_use(piece: Text, winch: Text)
+  | out_of_reach(piece: Text, winch: Text)  // The winch isn't above the piece.
+  | unbalanced(piece: Text)  // The center of gravity isn't below the one rope, or row of ropes.
+  | grid(piece: Text)  // The piece would rise above one of its winches.
+  | slack(piece: Text, winch: Text)
+  | overload(piece: Text, winch: Text, load: F64, capacity: F64)

@@ -1,8 +1,25 @@
 // Words everything that the server says.
+import ./piece { Hung }
+import ./pose { Pose }
 import ./refusal { Refusal }
 import ./stage { Stage }
+import ./winch { Winch }
 
-fn kilograms(weight: F64) -> Text { weight.to_fixed(1) }
+// Adding zero turns -0 into 0.
+fn fixed(number: F64, places: Int) -> Text {
+  require 0 <= places <= 3
+
+  (number.round_to(places) + 0.0).to_fixed(places)
+}
+
+fn metres(length: F64) -> Text { fixed(length, 3) }
+
+fn kilograms(weight: F64) -> Text { fixed(weight, 1) }
+
+// The angles by which the piece rises toward +x and toward +y.
+fn tilt(pose: Pose) -> Text {
+  [pose.slope.x, pose.slope.y].map(sine => fixed(sine.asin().to_degrees(), 1)).join(",")
+}
 
 // A reply of several lines begins by saying how many follow.
 fn listing(lines: [Text]) -> Text { "OK {lines.size}" + lines.map(line => "\n{line}").join("") }
@@ -12,9 +29,36 @@ pub fn refused(refusal: Refusal) -> Text {
     :syntax(problem) => "ERR syntax {problem}"
     :exists(kind, name) => "ERR exists {kind}={name}"
     :full(kind, limit) => "ERR full {kind}={limit}"
+    :unknown(kind, name) => "ERR unknown {kind}={name}"
+    :in_use(piece, winch) => "ERR in-use piece={piece} winch={winch}"
+    :out_of_reach(piece, winch) => "ERR out-of-reach piece={piece} winch={winch}"
+    :unbalanced(piece) => "ERR unbalanced piece={piece}"
+    :grid(piece) => "ERR grid piece={piece}"
+    :slack(piece, winch) => "ERR slack piece={piece} winch={winch}"
+    :overload(piece, winch, load, capacity) => {
+      "ERR overload piece={piece} winch={winch} load={kilograms(load)} capacity={kilograms(capacity)}"
+    }
   }
 }
 
 pub fn status(stage: Stage) -> Text {
-  listing(stage.winches.map((name, winch) => "winch {name} capacity={kilograms(winch.capacity)}"))
+  pieces = stage.pieces.map(hung => "piece {position(hung)}")
+  listing(pieces + stage.winches.map((_, winch) => winch_status(stage, winch)))
+}
+
+fn position(hung: Hung) -> Text {
+  Hung { piece, pose } = hung
+  "{piece.name} height={metres(pose.height)} lowest={metres(piece.lowest(pose))} tilt={tilt(pose)}"
+}
+
+fn winch_status(stage: Stage, winch: Winch) -> Text {
+  var line = "winch {winch.name} capacity={kilograms(winch.capacity)}"
+  if stage.piece_on(winch.name) is some(Hung { piece, pose }) {
+    rope = piece.ropes.first_where(each => each.winch.name == winch.name)
+      else panic("the piece hangs from this winch")
+    line.add(" piece={piece.name} height={metres(pose.height_at(rope.offset))}")
+    line.add(" load={kilograms(piece.load(rope, pose))}")
+  }
+
+  line
 }

@@ -34,6 +34,9 @@ pub fn handle_connection(edit connection: listener.Connection) {
 fn answer(request: Request) -> Text {
   match request {
     :add_winch(winch) => change_stage(stage => stage.add_winch(winch))
+    :hang(design, height) => change_stage(stage => stage.hang(design, height))
+    :remove_winch(name) => change_stage(stage => stage.remove_winch(name))
+    :remove_piece(name) => change_stage(stage => stage.remove_piece(name))
     :status => return change_stage(stage => report.status(stage))
   }
 

@@ -1,0 +1,54 @@
+// Sets up stages for tests, from requests written as a client would write them.
+import ./piece { Hung }
+import ./protocol { Request, Verb }
+import ./refusal { Refusal }
+import ./report
+import ./stage { Stage }
+
+pub fn request(line: Str) -> Request {
+  words = protocol.words_of(line)
+  verb = Verb.from_name(words[0].lower_ascii()) else panic("no such verb: {line}")
+  protocol.parse(verb, words[1..])
+}
+
+// Carries out a WINCH or a PIECE request.
+pub fn rig(edit stage: Stage, line: Str) {
+  match request(line) {
+    :add_winch(winch) => stage.add_winch(winch)
+    :hang(design, height) => stage.hang(design, height)
+    else => panic("that isn't rigging: {line}")
+  }
+}
+
+// Hangs a piece from new winches, named after it and numbered from 1, at these places on an 18 m
+// grid.
+pub fn hang(
+  edit stage: Stage,
+  name: Str,
+  places: Str,
+  fields: Str,
+  rating: Str = "capacity=250 speed=1",
+) {
+  var winches = List<Text>()
+  for i, place in places.words().list() {
+    winches.push("{name}{i + 1}")
+    rig(edit stage, "WINCH {name}{i + 1} at={place},18 {rating}")
+  }
+
+  rig(edit stage, "PIECE {name} on={winches.join(",")} {fields}")
+}
+
+// A stage with one piece, named p.
+pub fn stage_with(places: Str, fields: Str, rating: Str = "capacity=250 speed=1") -> Stage {
+  var stage = Stage()
+  hang(edit stage, "p", places, fields, rating)
+  stage
+}
+
+pub fn hung(stage: Stage, name: Str) -> Hung { stage.find_piece(name) }
+
+// Returns "OK", or the reply that refuses the action.
+pub fn outcome(action: fn() fails Refusal) -> Text {
+  action() catch refusal { return report.refused(refusal) }
+  "OK"
+}

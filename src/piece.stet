@@ -1,0 +1,98 @@
+// A piece of scenery on its ropes, and the load that it puts on each.
+import vectors { Vec2, Vec3, vec2, vec3 }
+import ./pose { Pose }
+import ./refusal { Refusal }
+import ./spread { Spread, tolerance }
+import ./winch { Winch }
+
+// A piece as its designer describes it.
+pub data Design {
+  name: Text,
+  size: Vec3<F64>,
+  weight: F64,
+  winches: List<Text>,
+  at: Vec2<F64>? = none,             // Its center, if that isn't under the middle of its ropes.
+  balance: Vec3<F64> = Vec3.zero(),  // Its center of gravity, measured from its center.
+}
+
+// A rope is tied to the piece's top face, directly below its winch.
+pub data Rope { winch: Winch, offset: Vec2<F64> }
+
+pub type Piece {
+  pub readonly name: Text,
+  pub readonly size: Vec3<F64>,
+  pub readonly weight: F64,
+  pub readonly ropes: List<Rope>,
+  pub readonly spread: Spread,
+  pub readonly corners: List<Vec3<F64>>,
+  center_of_gravity: Vec3<F64>,
+}
+
+pub fn Piece.new(design: Design, winches: [Winch]) -> Piece {
+  require not winches.is_empty()
+
+  spread = Spread(winches.map(winch => from_above(winch.at)))
+  ropes = winches.map(winch => Rope { winch, offset: from_above(winch.at) - spread.middle })
+  shift = (design.at else spread.middle) - spread.middle
+  half = design.size / 2.0
+  for rope in ropes {
+    overhang = (rope.offset - shift).abs() - from_above(half)
+    if max(overhang.x, overhang.y) > tolerance {
+      fail Refusal.out_of_reach(design.name, rope.winch.name)
+    }
+  }
+
+  // In a direction where the ropes have no leverage, the piece would swing round to balance itself.
+  center = vec3(shift.x, shift.y, -half.z)
+  center_of_gravity = center + design.balance
+  off_center = from_above(center_of_gravity)
+  if (off_center - spread.along(off_center)).length() > tolerance {
+    fail Refusal.unbalanced(design.name)
+  }
+
+  Piece {
+    name: design.name,
+    size: design.size,
+    weight: design.weight,
+    ropes,
+    spread,
+    corners: corners_of(center, half),
+    center_of_gravity,
+  }
+}
+
+fn from_above(point: Vec3<F64>) -> Vec2<F64> { vec2(point.x, point.y) }
+
+fn corners_of(center: Vec3<F64>, half: Vec3<F64>) -> List<Vec3<F64>> {
+  var corners = List<Vec3<F64>>()
+  for x in [-half.x, half.x] {
+    for y in [-half.y, half.y] {
+      for z in [-half.z, half.z] { corners.push(center + vec3(x, y, z)) }
+    }
+  }
+
+  corners
+}
+
+pub fn Piece.hangs_from(self, winch: Str) -> Bool { @ropes.any(rope => rope.winch.name == winch) }
+
+// Returns where a point of the piece is on the stage.
+pub fn Piece.locate(self, point: Vec3<F64>, pose: Pose) -> Vec3<F64> {
+  vec3(@spread.middle.x, @spread.middle.y, pose.height + @size.z) + pose.turn(point)
+}
+
+pub fn Piece.lowest(self, pose: Pose) -> F64 {
+  @corners.map(corner => @locate(corner, pose).z).min() else panic("a box has corners")
+}
+
+// The load on a rope while the piece is still. It's negative if the rope would have to push.
+pub fn Piece.load(self, rope: Rope, pose: Pose) -> F64 {
+  // The weight acts where the vertical through the center of gravity meets the top face, so
+  // tilting a tall piece moves its weight toward the higher ropes.
+  depth = -@center_of_gravity.z
+  weight_at = from_above(@center_of_gravity) + pose.slope * (depth / pose.cos_tilt())
+  @weight * (1.0 / F64(@ropes.size) + @spread.gradient_for(weight_at).dot(rope.offset))
+}
+
+// A piece, and where it is.
+pub data Hung { piece: Frozen<Piece>, pose: Pose }
