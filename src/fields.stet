@@ -11,6 +11,8 @@ pub table Quantity | least: F64 | most: F64 {
   length           | 0.001      | 200.0
   height           | 0.0        | 200.0
   weight           | 0.001      | 100_000.0
+  wait             | 0.0        | 3600.0
+  time             | 2.0        | 3600.0
   speed            | 0.001      | 10.0
 }
 
@@ -66,6 +68,12 @@ pub fn Fields.text(self, key: Str) -> Str {
 }
 
 pub fn Fields.number(self, key: Str, quantity: Quantity) -> F64 { quantity.read(key, @text(key)) }
+
+// Reads a number of seconds, from a field that may be left out.
+pub fn Fields.duration(self, key: Str, quantity: Quantity) -> Duration? {
+  if not @has(key) { return none }
+  Duration.from_float_seconds(@number(key, quantity)) else panic("the number is in range")
+}
 
 // Reads numbers with commas between them, one for each of `quantities`.
 pub fn Fields.numbers(self, key: Str, quantities: [Quantity]) -> List<F64> {

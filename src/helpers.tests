@@ -1,4 +1,5 @@
 // Sets up stages for tests, from requests written as a client would write them.
+import ./cue { Cue }
 import ./piece { Hung }
 import ./protocol { Request, Verb }
 import ./refusal { Refusal }
@@ -9,6 +10,11 @@ pub fn request(line: Str) -> Request {
   words = protocol.words_of(line)
   verb = Verb.from_name(words[0].lower_ascii()) else panic("no such verb: {line}")
   protocol.parse(verb, words[1..])
+}
+
+pub fn cue(text: Str) -> Cue {
+  :load(parsed) = request("CUE {text}") else panic("that's a CUE request")
+  parsed
 }
 
 // Carries out a WINCH or a PIECE request.

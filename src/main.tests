@@ -42,6 +42,23 @@ test "a piece is hung, reported and taken down" with scenarios {
   })
 }
 
+test "a cue is loaded only if its pieces can hang where it puts them" with scenarios {
+  with_server(() => {
+    hang_wall()
+    expect ask("a", "CUE out wall to=9 time=12 wait=0.5") == "OK"
+    expect ask("a", "CUE high wall to=14") == "ERR grid piece=wall"
+    expect ask("a", "CUE lost wall to=9; moon to=3") == "ERR unknown piece=moon"
+    expect ask("a", "CUE torn wall to=9; wall to=3") == "ERR syntax wall is named twice"
+    expect ask("a", "CUE torn wall to=left:9,left:3") == "ERR syntax left is named twice"
+    expect ask("a", "CUE odd wall to=9;") == "ERR syntax a piece is missing beside a ';'"
+    expect ask("a", "CUE odd wall to=left:9,3").starts_with("ERR syntax write each rope's height")
+    expect ask("a", "CUE snap wall to=1 time=1").starts_with("ERR syntax time takes numbers from 2")
+    expect ask("a", "REMOVE cue high") == "ERR unknown cue=high"
+    expect ask("a", "REMOVE cue out") == "OK"
+    expect ask("a", "REMOVE cue out") == "ERR unknown cue=out"
+  })
+}
+
 test "clients share the winches" with scenarios {
   with_server(() => {
     expect ask("a", "# the rig\n\nWINCH left at=-4,2,18 capacity=250 speed=1.2 # new") == "OK"

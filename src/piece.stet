@@ -76,6 +76,10 @@ fn corners_of(center: Vec3<F64>, half: Vec3<F64>) -> List<Vec3<F64>> {
 
 pub fn Piece.hangs_from(self, winch: Str) -> Bool { @ropes.any(rope => rope.winch.name == winch) }
 
+pub fn Piece.rope_on(self, winch: Str) -> read Rope? {
+  @ropes.first_where(rope => rope.winch.name == winch)
+}
+
 // Returns where a point of the piece is on the stage.
 pub fn Piece.locate(self, point: Vec3<F64>, pose: Pose) -> Vec3<F64> {
   vec3(@spread.middle.x, @spread.middle.y, pose.height + @size.z) + pose.turn(point)

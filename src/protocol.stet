@@ -1,6 +1,7 @@
 // Turns a line into a request.
 import vectors { vec2, vec3 }
-import ./fields { Fields, read_name, read_names }
+import ./cue { Cue, Order, RopeHeight, Target }
+import ./fields { Fields, Quantity, read_name, read_names }
 import ./piece { Design }
 import ./refusal { Refusal }
 import ./winch { Winch }
@@ -8,6 +9,8 @@ import ./winch { Winch }
 pub type Request =
   | add_winch(Winch)
   | hang(Design, height: F64)
+  | load(Cue)
+  | remove_cue(Text)
   | remove_winch(Text)
   | remove_piece(Text)
   | status
@@ -16,7 +19,8 @@ pub type Request =
 pub table Verb | usage: Str {
   winch        | "WINCH name at=x,y,z capacity=kg speed=m/s"
   piece        | "PIECE name on=winch,... size=x,y,z weight=kg height=m [at=x,y] [balance=x,y,z]"
-  remove       | "REMOVE winch|piece name"
+  cue          | "CUE name piece to=height|winch:height,... [time=s] [wait=s] [; piece ...]"
+  remove       | "REMOVE winch|piece|cue name"
   status       | "STATUS"
 }
 
@@ -27,6 +31,8 @@ pub fn parse(verb: Verb, words: [Str]) -> Request {
   match (verb, words) {
     (:winch, [name, ..]) => :add_winch(parse_winch(name, words[1..]))
     (:piece, [name, ..]) => parse_piece(name, words[1..])
+    (:cue, [name, _, ..]) => :load(parse_cue(name, words[1..]))
+    (:remove, ["cue", name]) => :remove_cue(read_name(name))
     (:remove, ["winch", name]) => :remove_winch(read_name(name))
     (:remove, ["piece", name]) => :remove_piece(read_name(name))
     (:status, []) => :status
@@ -70,4 +76,33 @@ fn parse_piece(name: Str, words: [Str]) -> Request {
   }
 
   :hang(design, fields.number("height", :height))
+}
+
+fn parse_cue(name: Str, words: [Str]) -> Cue {
+  orders = words.join(" ").split(';').map(part => parse_order(part.words().list()))
+  _ = read_names(orders.map(order => order.piece[..]))
+  Cue { name: read_name(name), orders }
+}
+
+fn parse_order(words: [Str]) -> Order {
+  piece = words.first() else fail Refusal.syntax("a piece is missing beside a ';'")
+  fields = Fields(words[1..], ["to", "time", "wait"])
+  Order {
+    piece: read_name(piece),
+    target: parse_target(fields.text("to")),
+    wait: fields.duration("wait", :wait) else 0s,
+    time: fields.duration("time", :time),
+  }
+}
+
+fn parse_target(text: Str) -> Target {
+  if not text.has(':') { return :level(Quantity.height.read("to", text)) }
+  heights = text.split(',').map(part => {
+    (winch, rest) = part.cut(':')
+    height = rest else fail Refusal.syntax("write each rope's height as winch:height")
+    RopeHeight { winch: read_name(winch), height: Quantity.height.read("to", height) }
+  })
+
+  _ = read_names(heights.map(given => given.winch[..]))
+  :by_ropes(heights)
 }

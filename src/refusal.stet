@@ -11,3 +11,7 @@ pub type Refusal =
   | grid(piece: Text)  // The piece would rise above one of its winches.
   | slack(piece: Text, winch: Text)
   | overload(piece: Text, winch: Text, load: F64, capacity: F64)
+  | not_on(piece: Text, winch: Text)  // The piece doesn't hang from that winch.
+  | twist(piece: Text)                // The ropes' heights don't fit a flat piece.
+  | tilt(piece: Text)
+  | floor(piece: Text)

@@ -33,6 +33,10 @@ pub fn refused(refusal: Refusal) -> Text {
     :in_use(piece, winch) => "ERR in-use piece={piece} winch={winch}"
     :out_of_reach(piece, winch) => "ERR out-of-reach piece={piece} winch={winch}"
     :unbalanced(piece) => "ERR unbalanced piece={piece}"
+    :not_on(piece, winch) => "ERR not-on piece={piece} winch={winch}"
+    :twist(piece) => "ERR twist piece={piece}"
+    :tilt(piece) => "ERR tilt piece={piece}"
+    :floor(piece) => "ERR floor piece={piece}"
     :grid(piece) => "ERR grid piece={piece}"
     :slack(piece, winch) => "ERR slack piece={piece} winch={winch}"
     :overload(piece, winch, load, capacity) => {
@@ -54,8 +58,7 @@ fn position(hung: Hung) -> Text {
 fn winch_status(stage: Stage, winch: Winch) -> Text {
   var line = "winch {winch.name} capacity={kilograms(winch.capacity)}"
   if stage.piece_on(winch.name) is some(Hung { piece, pose }) {
-    rope = piece.ropes.first_where(each => each.winch.name == winch.name)
-      else panic("the piece hangs from this winch")
+    rope = piece.rope_on(winch.name) else panic("the piece hangs from this winch")
     line.add(" piece={piece.name} height={metres(pose.height_at(rope.offset))}")
     line.add(" load={kilograms(piece.load(rope, pose))}")
   }

@@ -4,7 +4,7 @@ import tasks
 import server/listener
 import ./protocol { Request, Verb }
 import ./report
-import ./state { change_stage }
+import ./state { change }
 
 const max_line_size = 32 << 10  // Enough for a cue that gives a height for every rope.
 
@@ -33,11 +33,13 @@ pub fn handle_connection(edit connection: listener.Connection) {
 
 fn answer(request: Request) -> Text {
   match request {
-    :add_winch(winch) => change_stage(stage => stage.add_winch(winch))
-    :hang(design, height) => change_stage(stage => stage.hang(design, height))
-    :remove_winch(name) => change_stage(stage => stage.remove_winch(name))
-    :remove_piece(name) => change_stage(stage => stage.remove_piece(name))
-    :status => return change_stage(stage => report.status(stage))
+    :add_winch(winch) => change(state => state.stage.add_winch(winch))
+    :hang(design, height) => change(state => state.stage.hang(design, height))
+    :load(cue) => change(state => state.load(cue))
+    :remove_cue(name) => change(state => state.remove_cue(name))
+    :remove_winch(name) => change(state => state.stage.remove_winch(name))
+    :remove_piece(name) => change(state => state.stage.remove_piece(name))
+    :status => return change(state => report.status(state.stage))
   }
 
   "OK"
