@@ -13,7 +13,7 @@ pub table Quantity | least: F64 | most: F64 {
   weight           | 0.001      | 100_000.0
   wait             | 0.0        | 3600.0
   time             | 2.0        | 3600.0
-  speed            | 0.001      | 10.0
+  speed            | 0.001      | 5.0
 }
 
 pub fn Quantity.read(self, key: Str, text: Str) -> F64 {

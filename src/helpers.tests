@@ -58,3 +58,8 @@ pub fn outcome(action: fn() fails Refusal) -> Text {
   action() catch refusal { return report.refused(refusal) }
   "OK"
 }
+
+// Returns the reply to a CHECK of these cues.
+pub fn check(stage: Stage, cues: [Str]) -> Text {
+  report.rehearsal(stage.rehearse(cues.map(cue))) catch refusal { report.refused(refusal) }
+}

@@ -1,7 +1,8 @@
 // The limits that a piece has to stay within, whatever else is on the stage.
-import ./piece { Piece }
+import ./piece { Piece, Rope }
 import ./pose { Pose }
 import ./refusal { Refusal }
+import ./winch { Winch }
 
 // Allows for floating-point error, so that something exactly at a limit is within it.
 pub const rounding = 1e-9
@@ -20,8 +21,49 @@ pub fn check_pose(piece: Piece, pose: Pose) {
 
     load = piece.load(rope, pose)
     if load < rounding { fail Refusal.slack(piece.name, winch.name) }
-    if load > winch.capacity + rounding {
-      fail Refusal.overload(piece.name, winch.name, load, winch.capacity)
+    check_load(piece, winch, load)
+  }
+}
+
+pub fn check_load(piece: Piece, winch: Winch, load: F64) {
+  if load > winch.capacity + rounding {
+    fail Refusal.overload(piece.name, winch.name, load, winch.capacity)
+  }
+}
+
+// Checks the way between two poses that have passed `check_pose`. The tilt and the top corners are
+// at their greatest at one end or the other, but a bottom corner can dip, and so can a load.
+pub fn check_between(piece: Piece, from: Pose, to: Pose) {
+  for corner in piece.corners {
+    if least_between(from, to, pose => piece.locate(corner, pose).z) < -rounding {
+      fail Refusal.floor(piece.name)
     }
   }
+
+  for rope in piece.ropes {
+    if least_between(from, to, pose => piece.load(rope, pose)) < rounding {
+      fail Refusal.slack(piece.name, rope.winch.name)
+    }
+  }
+}
+
+// The most that a rope carries, wherever the piece stands still between two poses.
+pub fn heaviest_load(piece: Piece, rope: Rope, from: Pose, to: Pose) -> F64 {
+  -least_between(from, to, pose => -piece.load(rope, pose))
+}
+
+// A ternary search, so `measure` must have at most one turning point on the way. That's true of a
+// corner's height, which is convex, and of a load, which is linear over the root of a quadratic.
+fn least_between(from: Pose, to: Pose, measure: fn(Pose) -> F64) -> F64 {
+  at_ends = min(measure(from), measure(to))
+  if from.slope == to.slope { return at_ends }
+
+  var low = from, high = to
+  for _ in 0..50 {
+    early = low.mix(high, 1.0 / 3.0)
+    late = high.mix(low, 1.0 / 3.0)
+    if measure(early) < measure(late) { high = late } else { low = early }
+  }
+
+  min(at_ends, measure(low))
 }

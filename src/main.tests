@@ -59,6 +59,27 @@ test "a cue is loaded only if its pieces can hang where it puts them" with scena
   })
 }
 
+test "CHECK reports a cue's speeds and loads, and moves nothing" with scenarios {
+  with_server(() => {
+    hang_wall()
+    before = ask("a", "STATUS")
+    expect ask("a", "CUE out wall to=9") == "OK"
+    expect ask("a", "CHECK out") == """
+      OK 4
+      cue out time=10.000
+      move wall height=9.000 lowest=9.000 tilt=0.0,0.0 wait=0.000 time=10.000
+      rope left speed=1.000 load=165.3 capacity=250.0
+      rope right speed=1.000 load=165.3 capacity=250.0
+      """
+    expect ask("a", "STATUS") == before
+
+    expect ask("a", "CHECK out in") == "ERR unknown cue=in"
+    expect ask("a", "CHECK" + " out".repeat(101)) == "ERR full cues=100"
+    expect ask("a", "REMOVE piece wall") == "OK"
+    expect ask("a", "CHECK out") == "ERR unknown piece=wall cue=out"
+  })
+}
+
 test "clients share the winches" with scenarios {
   with_server(() => {
     expect ask("a", "# the rig\n\nWINCH left at=-4,2,18 capacity=250 speed=1.2 # new") == "OK"
@@ -76,9 +97,9 @@ test "a malformed request is explained" with scenarios {
     expect ask("a", "WINCH w speed") == "ERR syntax speed needs a value"
     expect ask("a", "WINCH w sped=1") == "ERR syntax the fields are at, capacity, speed"
     expect ask("a", "WINCH w=1 at=0,0,9 capacity=1 speed=1").starts_with("ERR syntax a name is")
-    for speed in ["0", "-1", "10.001", "0.0015", "NaN", "", "99999999999999999999"] {
+    for speed in ["0", "-1", "5.001", "0.0015", "NaN", "", "99999999999999999999"] {
       expect ask("a", "WINCH w at=0,0,9 capacity=1 speed={speed}")
-        == "ERR syntax speed takes numbers from 0.001 to 10, with at most 3 decimals"
+        == "ERR syntax speed takes numbers from 0.001 to 5, with at most 3 decimals"
     }
 
     expect ask("a", "STATUS") == "OK 0"

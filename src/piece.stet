@@ -100,3 +100,7 @@ pub fn Piece.load(self, rope: Rope, pose: Pose) -> F64 {
 
 // A piece, and where it is.
 pub data Hung { piece: Frozen<Piece>, pose: Pose }
+
+pub fn find(pieces: [Hung], name: Str) -> read Hung {
+  pieces.first_where(hung => hung.piece.name == name) else fail Refusal.unknown("piece", name)
+}

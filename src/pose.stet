@@ -10,6 +10,13 @@ pub data Pose { height: F64, slope: Vec2<F64> = Vec2.zero() }
 // The height of the rope that's tied on at `offset`, measured as the piece's own is.
 pub fn Pose.height_at(self, offset: Vec2<F64>) -> F64 { @height + @slope.dot(offset) }
 
+pub fn Pose.mix(self, other: Pose, fraction: F64) -> Pose {
+  Pose {
+    height: @height + (other.height - @height) * fraction,
+    slope: @slope + (other.slope - @slope) * fraction,
+  }
+}
+
 pub fn Pose.cos_tilt(self) -> F64 { (1.0 - @slope.length_squared()).sqrt() }
 
 // Turns a point of the piece about the level axis that gives this slope.

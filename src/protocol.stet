@@ -6,10 +6,13 @@ import ./piece { Design }
 import ./refusal { Refusal }
 import ./winch { Winch }
 
+const max_cues_checked = 100
+
 pub type Request =
   | add_winch(Winch)
   | hang(Design, height: F64)
   | load(Cue)
+  | rehearse(cues: List<Text>)
   | remove_cue(Text)
   | remove_winch(Text)
   | remove_piece(Text)
@@ -20,6 +23,7 @@ pub table Verb | usage: Str {
   winch        | "WINCH name at=x,y,z capacity=kg speed=m/s"
   piece        | "PIECE name on=winch,... size=x,y,z weight=kg height=m [at=x,y] [balance=x,y,z]"
   cue          | "CUE name piece to=height|winch:height,... [time=s] [wait=s] [; piece ...]"
+  check        | "CHECK cue ..."
   remove       | "REMOVE winch|piece|cue name"
   status       | "STATUS"
 }
@@ -32,6 +36,9 @@ pub fn parse(verb: Verb, words: [Str]) -> Request {
     (:winch, [name, ..]) => :add_winch(parse_winch(name, words[1..]))
     (:piece, [name, ..]) => parse_piece(name, words[1..])
     (:cue, [name, _, ..]) => :load(parse_cue(name, words[1..]))
+    (:check, [_, ..]) if words.size > max_cues_checked =>
+      fail Refusal.full("cues", max_cues_checked)
+    (:check, [_, ..]) => :rehearse(words.map(read_name))
     (:remove, ["cue", name]) => :remove_cue(read_name(name))
     (:remove, ["winch", name]) => :remove_winch(read_name(name))
     (:remove, ["piece", name]) => :remove_piece(read_name(name))

@@ -15,3 +15,5 @@ pub type Refusal =
   | twist(piece: Text)                // The ropes' heights don't fit a flat piece.
   | tilt(piece: Text)
   | floor(piece: Text)
+  | too_fast(piece: Text, winch: Text, speed: F64, limit: F64)
+  | in_cue(cue: Text, reason: Refusal)  // Says which of several cues was refused.

@@ -1,5 +1,7 @@
 // Words everything that the server says.
+import ./move { Demand, Move }
 import ./piece { Hung }
+import ./plan { Plan }
 import ./pose { Pose }
 import ./refusal { Refusal }
 import ./stage { Stage }
@@ -13,6 +15,8 @@ fn fixed(number: F64, places: Int) -> Text {
 }
 
 fn metres(length: F64) -> Text { fixed(length, 3) }
+
+fn seconds(time: Duration) -> Text { fixed(time.float_seconds(), 3) }
 
 fn kilograms(weight: F64) -> Text { fixed(weight, 1) }
 
@@ -37,6 +41,10 @@ pub fn refused(refusal: Refusal) -> Text {
     :twist(piece) => "ERR twist piece={piece}"
     :tilt(piece) => "ERR tilt piece={piece}"
     :floor(piece) => "ERR floor piece={piece}"
+    :too_fast(piece, winch, speed, limit) => {
+      "ERR too-fast piece={piece} winch={winch} speed={metres(speed)} limit={metres(limit)}"
+    }
+    :in_cue(cue, reason) => "{refused(reason)} cue={cue}"
     :grid(piece) => "ERR grid piece={piece}"
     :slack(piece, winch) => "ERR slack piece={piece} winch={winch}"
     :overload(piece, winch, load, capacity) => {
@@ -64,4 +72,29 @@ fn winch_status(stage: Stage, winch: Winch) -> Text {
   }
 
   line
+}
+
+pub fn rehearsal(plans: [Plan]) -> Text {
+  var lines = List<Text>()
+  for plan in plans {
+    lines.push("cue {plan.cue} time={seconds(plan.length())}")
+    for move in plan.moves {
+      lines.push(move_line(move))
+      lines.append(move.demands().map(demand_line))
+    }
+  }
+
+  listing(lines)
+}
+
+fn move_line(move: Move) -> Text {
+  Move { path, timing } = move
+  target = position(Hung { piece: path.piece, pose: path.to })
+  "move {target} wait={seconds(timing.wait)} time={seconds(timing.time)}"
+}
+
+fn demand_line(demand: Demand) -> Text {
+  winch = demand.rope.winch
+  loads = "load={kilograms(demand.load)} capacity={kilograms(winch.capacity)}"
+  "rope {winch.name} speed={metres(demand.speed)} {loads}"
 }

@@ -1,6 +1,8 @@
 // The stage, and every rule about what may happen on it.
+import ./cue { Cue }
 import ./limits
 import ./piece { Design, Hung, Piece }
+import ./plan { Plan }
 import ./pose { Pose }
 import ./refusal { Refusal }
 import ./winch { Winch }
@@ -18,9 +20,7 @@ fn Stage.find_winch(self, name: Str) -> read Winch {
   @winches.get(name) else fail Refusal.unknown("winch", name)
 }
 
-pub fn Stage.find_piece(self, name: Str) -> read Hung {
-  @pieces.first_where(hung => hung.piece.name == name) else fail Refusal.unknown("piece", name)
-}
+pub fn Stage.find_piece(self, name: Str) -> read Hung { piece.find(@pieces, name) }
 
 pub fn Stage.piece_on(self, winch: Str) -> read Hung? {
   @pieces.first_where(hung => hung.piece.hangs_from(winch))
@@ -58,4 +58,18 @@ pub fn Stage.hang(edit self, design: Design, height: F64) {
 pub fn Stage.remove_piece(edit self, name: Str) {
   _ = @find_piece(name)
   @pieces.retain(hung => hung.piece.name != name)
+}
+
+// ## Cues
+
+// Plans cues one after another, each from where the last would end, and moves nothing.
+pub fn Stage.rehearse(self, cues: [Cue]) -> List<Plan> {
+  var pieces = copy @pieces, plans = List<Plan>()
+  for cue in cues {
+    plan = Plan(cue, pieces) catch refusal { fail Refusal.in_cue(cue.name, refusal) }
+    plan.place(edit pieces, plan.length())
+    plans.push(plan)
+  }
+
+  plans
 }

@@ -23,6 +23,8 @@ fn State.find_cue(self, name: Str) -> read Cue {
   @cues.get(name) else fail Refusal.unknown("cue", name)
 }
 
+pub fn State.find_cues(self, names: [Text]) -> List<Cue> { names.map(name => copy @find_cue(name)) }
+
 // Replaces any cue of the same name. Only the targets can be checked now, since the rest depends on
 // where the pieces start.
 pub fn State.load(edit self, take cue: Cue) {

@@ -1,8 +1,10 @@
 // Handles one connection: it reads each line, carries out the request, and sends the reply.
+import cores
 import net
 import tasks
 import server/listener
 import ./protocol { Request, Verb }
+import ./refusal { Refusal }
 import ./report
 import ./state { change }
 
@@ -26,7 +28,10 @@ pub fn handle_connection(edit connection: listener.Connection) {
 
     // The client may be speaking some other protocol, so this closes the connection.
     verb = Verb.from_name(first.lower_ascii()) else return connection.send("ERR unknown-command\n")
-    reply = answer(protocol.parse(verb, words[1..])) catch refusal { report.refused(refusal) }
+    reply = answer(protocol.parse(verb, words[1..])) catch Refusal(refusal) {
+      report.refused(refusal)
+    }
+
     connection.send("{reply}\n")
   }
 }
@@ -39,10 +44,17 @@ fn answer(request: Request) -> Text {
     :remove_cue(name) => change(state => state.remove_cue(name))
     :remove_winch(name) => change(state => state.stage.remove_winch(name))
     :remove_piece(name) => change(state => state.stage.remove_piece(name))
+    :rehearse(names) => return rehearse(names)
     :status => return change(state => report.status(state.stage))
   }
 
   "OK"
+}
+
+// This can take seconds, so it works on a copy and on another thread.
+fn rehearse(names: [Text]) -> Text {
+  (stage, cues) = change(state => (state.stage, state.find_cues(names)))
+  cores.compute(() => report.rehearsal(stage.rehearse(cues))) else fail listener.EndReason.aborted
 }
 
 pub fn send_goodbye(socket: net.Conn, reason: listener.EndReason) {

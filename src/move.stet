@@ -1,0 +1,72 @@
+// One piece's part in a cue. The piece has a single pose at each moment, so its winches start, run
+// and stop in proportion.
+import ./limits { rounding }
+import ./piece { Piece, Rope }
+import ./pose { Pose }
+import ./refusal { Refusal }
+import ./timing { Timing, max_time, ramp }
+
+const gravity = 9.81
+
+pub data Path { piece: Frozen<Piece>, from: Pose, to: Pose }
+
+fn Path.travel(self, rope: Rope) -> F64 {
+  (@to.height_at(rope.offset) - @from.height_at(rope.offset)).abs()
+}
+
+fn Path.longest_travel(self) -> F64 {
+  @piece.ropes.map(rope => @travel(rope)).max() else panic("a piece has ropes")
+}
+
+fn Path.heaviest(self, rope: Rope) -> F64 { limits.heaviest_load(@piece, rope, @from, @to) }
+
+// The shortest time, in tenths of a second, in which no winch runs too fast and no rope is
+// overloaded by the acceleration. If there's none, `Move.check` refuses the time that this returns.
+pub fn Path.quickest_time(self) -> Duration {
+  longest_travel = @longest_travel()
+  var cruising = ramp.float_seconds()
+  for rope in @piece.ropes {
+    cruising = max(cruising, @travel(rope) / rope.winch.speed)
+    spare_acceleration = gravity * (rope.winch.capacity / @heaviest(rope) - 1.0)
+    if spare_acceleration > 0.0 {
+      cruising = max(cruising, longest_travel / (spare_acceleration * ramp.float_seconds()))
+    }
+  }
+
+  tenths = (cruising * 10.0 - rounding).ceil().to_int_clamped(0, (max_time - ramp) / 100ms)
+  ramp + 100ms * tenths
+}
+
+pub data Move { path: Path, timing: Timing }
+
+pub fn Move.pose_at(self, elapsed: Duration) -> Pose {
+  if elapsed >= @timing.end() { return @path.to }
+  @path.from.mix(@path.to, @timing.progress(elapsed))
+}
+
+// What a move asks of one winch, at the most.
+pub data Demand { rope: Rope, speed: F64, load: F64 }
+
+// Each rope is allowed for at its heaviest, while the piece accelerates as its fastest rope does.
+pub fn Move.demands(self) -> List<Demand> {
+  cruising = @timing.cruising_time().float_seconds()
+  acceleration = @path.longest_travel() / cruising / ramp.float_seconds()
+  @path.piece.ropes.map(rope => Demand {
+    rope,
+    speed: @path.travel(rope) / cruising,
+    load: @path.heaviest(rope) * (1.0 + acceleration / gravity),
+  })
+}
+
+pub fn Move.check(self) {
+  piece = @path.piece
+  limits.check_between(piece, @path.from, @path.to)
+  for Demand { rope, speed, load } in @demands() {
+    winch = rope.winch
+    if speed > winch.speed + rounding {
+      fail Refusal.too_fast(piece.name, winch.name, speed, winch.speed)
+    }
+
+    limits.check_load(piece, winch, load)
+  }
+}

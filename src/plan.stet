@@ -1,0 +1,45 @@
+// A cue, worked out from where its pieces are now.
+import ./cue { Cue }
+import ./move { Move, Path }
+import ./piece { Hung }
+import ./timing { Timing }
+
+// Only `Plan.new` makes one, so a plan has passed all of its checks.
+pub type Plan { pub readonly cue: Text, pub readonly moves: List<Move> }
+
+pub fn Plan.new(cue: Cue, pieces: [Hung]) -> Plan {
+  paths = cue.orders.map(order => {
+    hung = piece.find(pieces, order.piece)
+    Path { piece: hung.piece, from: hung.pose, to: order.target.pose_for(hung.piece) }
+  })
+
+  // The moves that weren't given a time all take as long as the slowest of them needs.
+  var shared_time = 0s
+  for i, order in cue.orders {
+    if order.time is none { shared_time = max(shared_time, paths[i].quickest_time()) }
+  }
+
+  var moves = List<Move>()
+  for i, order in cue.orders {
+    timing = Timing { wait: order.wait, time: order.time else shared_time }
+    moves.push(Move { path: paths[i], timing })
+  }
+
+  for move in moves { move.check() }
+  Plan { cue: cue.name, moves }
+}
+
+pub fn Plan.length(self) -> Duration {
+  @moves.map(move => move.timing.end()).max() else panic("a cue moves a piece")
+}
+
+pub fn Plan.move_of(self, piece_name: Str) -> read Move? {
+  @moves.first_where(move => move.path.piece.name == piece_name)
+}
+
+// Puts the cue's pieces where they are once it has run for `elapsed`.
+pub fn Plan.place(self, edit pieces: List<Hung>, elapsed: Duration) {
+  for edit hung in pieces {
+    if @move_of(hung.piece.name) is some(move) { hung.pose = move.pose_at(elapsed) }
+  }
+}

@@ -1,0 +1,63 @@
+import vectors { vec2 }
+import ./helpers { check, hang, hung, stage_with }
+import ./pose { Pose }
+
+const wall = "size=10,0.2,5 weight=300 height=0"
+
+test "winches run in proportion, and untimed pieces arrive together" {
+  var stage = stage_with("-4,0 4,0", wall)
+  hang(edit stage, "moon", "0,3", "size=1,0.2,1 weight=20 height=12", "capacity=50 speed=2")
+  expect check(stage, ["c p to=p1:4,p2:6; moon to=9 wait=1"]) == """
+    OK 6
+    cue c time=8.000
+    move p height=5.000 lowest=3.909 tilt=14.5,0.0 wait=0.000 time=7.000
+    rope p1 speed=0.667 load=165.3 capacity=250.0
+    rope p2 speed=1.000 load=192.0 capacity=250.0
+    move moon height=9.000 lowest=9.000 tilt=0.0,0.0 wait=1.000 time=7.000
+    rope moon1 speed=0.500 load=21.0 capacity=50.0
+    """
+}
+
+test "a time that's too short for a winch is refused" {
+  stage = stage_with("-4,0 4,0", wall)
+  expect check(stage, ["c p to=9 time=10"]).starts_with("OK")
+  expect check(stage, ["c p to=9 time=9"])
+    == "ERR too-fast piece=p winch=p1 speed=1.125 limit=1.000 cue=c"
+  expect check(stage_with("-4,0 4,0", wall, "capacity=250 speed=0.001"), ["c p to=9"])
+    == "ERR too-fast piece=p winch=p1 speed=0.003 limit=0.001 cue=c"
+}
+
+test "acceleration counts toward a rope's load" {
+  stage = stage_with("0,0", "size=1,1,1 weight=245 height=0")
+  expect check(stage, ["c p to=9 time=10"])
+    == "ERR overload piece=p winch=p1 load=270.0 capacity=250.0 cue=c"
+
+  // Left to itself, the server goes gently enough.
+  expect check(stage, ["c p to=9"]).starts_with("OK 3\ncue c time=46.000")
+  expect check(stage_with("0,0", "size=1,1,1 weight=250 height=0"), ["c p to=9"])
+    .starts_with("ERR overload")
+}
+
+test "each cue starts where the last one ended" {
+  stage = stage_with("-4,0 4,0", wall)
+  expect check(stage, ["out p to=9", "in p to=8 time=2"]).starts_with("OK 8")
+  expect check(stage, ["in p to=8 time=2"]).starts_with("ERR too-fast")
+}
+
+test "a piece that would scrape the floor only partway is refused" {
+  // Its low corner dips before it swings clear.
+  stage = stage_with("-0.1,0 0.1,0", "size=2,1,6 weight=9 height=0 balance=0,0,2.95")
+  expect check(stage, ["c p to=p1:0,p2:0.08"]) == "ERR floor piece=p cue=c"
+  expect check(stage, ["up p to=1", "c p to=p1:0,p2:0.08"]).starts_with("OK")
+}
+
+test "a rope's heaviest load can come partway through a move" {
+  // The piece leans away from p3, and less steeply halfway through its swing than at either end.
+  piece = hung(stage_with("-3,-1 3,-1 0,2", "size=6,4,2 weight=300 height=6"), "p").piece
+  from = Pose { height: 6.0, slope: vec2(-0.35, -0.3) }
+  to = Pose { height: 6.0, slope: vec2(0.35, -0.3) }
+  move = Move { path: Path { piece, from, to }, timing: Timing { wait: 0s, time: 1h } }
+  expect piece.load(piece.ropes[2], from).to_fixed(1) == "66.2"
+  expect piece.load(piece.ropes[2], to).to_fixed(1) == "66.2"
+  expect move.demands()[2].load.to_fixed(1) == "68.6"
+}

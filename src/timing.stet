@@ -1,0 +1,31 @@
+// When a move happens within its cue. Every move speeds up evenly for a second, cruises, and slows
+// down evenly for a second.
+
+pub const ramp = 1s
+pub const max_time = 1h
+
+pub data Timing { wait: Duration, time: Duration }
+  where 0s <= wait <= max_time and ramp * 2 <= time <= max_time
+
+pub fn Timing.end(self) -> Duration { @wait + @time }
+
+// How long the move would take if it were all at its cruising speed.
+pub fn Timing.cruising_time(self) -> Duration { @time - ramp }
+
+// The part of the move that's done, from 0 to 1, when the cue has run for `elapsed`.
+pub fn Timing.progress(self, elapsed: Duration) -> F64 {
+  F64(@distance(elapsed)) / F64(@distance(@end()))
+}
+
+// The distance covered, in a unit that makes it a whole number.
+fn Timing.distance(self, elapsed: Duration) -> Int {
+  moving = (elapsed - @wait).clamp(0s, @time).micros()
+  left = @time.micros() - moving
+  ramp_time = ramp.micros()
+  if moving < ramp_time { return moving * moving }
+  if left < ramp_time {
+    return 2 * ramp_time * @cruising_time().micros() - left * left
+  }
+
+  ramp_time * (2 * moving - ramp_time)
+}
