@@ -1,4 +1,5 @@
 // A cue, worked out from where its pieces are now.
+import ./clash { Track }
 import ./cue { Cue }
 import ./move { Move, Path }
 import ./piece { Hung }
@@ -26,7 +27,10 @@ pub fn Plan.new(cue: Cue, pieces: [Hung]) -> Plan {
   }
 
   for move in moves { move.check() }
-  Plan { cue: cue.name, moves }
+  plan = Plan { cue: cue.name, moves }
+  others = pieces.filter(hung => plan.move_of(hung.piece.name) is none).map(Track.still)
+  clash.check(plan.moves.map(move => Track(move, 0s)), others)
+  plan
 }
 
 pub fn Plan.length(self) -> Duration {

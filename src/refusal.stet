@@ -16,4 +16,6 @@ pub type Refusal =
   | tilt(piece: Text)
   | floor(piece: Text)
   | too_fast(piece: Text, winch: Text, speed: F64, limit: F64)
-  | in_cue(cue: Text, reason: Refusal)  // Says which of several cues was refused.
+  | clash(piece: Text, other: Text, rope: Text?, time: Duration)
+  | too_close(piece: Text, other: Text)  // It would take too long to tell whether they clash.
+  | in_cue(cue: Text, reason: Refusal)   // Says which of several cues was refused.

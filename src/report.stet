@@ -44,6 +44,11 @@ pub fn refused(refusal: Refusal) -> Text {
     :too_fast(piece, winch, speed, limit) => {
       "ERR too-fast piece={piece} winch={winch} speed={metres(speed)} limit={metres(limit)}"
     }
+    :clash(piece, other, rope, time) => {
+      rope_field = rope.map(winch => " rope={winch}") else ""
+      "ERR clash piece={piece} with={other}{rope_field} time={fixed(time.float_seconds(), 1)}"
+    }
+    :too_close(piece, other) => "ERR too-close piece={piece} with={other}"
     :in_cue(cue, reason) => "{refused(reason)} cue={cue}"
     :grid(piece) => "ERR grid piece={piece}"
     :slack(piece, winch) => "ERR slack piece={piece} winch={winch}"

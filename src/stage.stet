@@ -1,4 +1,5 @@
 // The stage, and every rule about what may happen on it.
+import ./clash { Track }
 import ./cue { Cue }
 import ./limits
 import ./piece { Design, Hung, Piece }
@@ -50,9 +51,10 @@ pub fn Stage.hang(edit self, design: Design, height: F64) {
   }
 
   piece = Piece(design, design.winches.map(name => @free_winch(name)))
-  pose = Pose { height }
-  limits.check_pose(piece, pose)
-  @pieces.push(Hung { piece: Frozen.of(piece), pose })
+  hung = Hung { piece: Frozen.of(piece), pose: Pose { height } }
+  limits.check_pose(hung.piece, hung.pose)
+  clash.check([Track.still(hung)], @pieces.map(Track.still))
+  @pieces.push(hung)
 }
 
 pub fn Stage.remove_piece(edit self, name: Str) {

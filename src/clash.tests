@@ -1,0 +1,69 @@
+import ./helpers { hang, stage_with }
+import ./report
+import ./stage { Stage }
+
+// Returns "OK", or the refusal.
+fn verdict(stage: Stage, cues: [Str]) -> Text {
+  reply = helpers.check(stage, cues)
+  if reply.starts_with("OK") { "OK" } else { reply }
+}
+
+// A wide piece, p, whose ropes pass on either side of a cloud that's 3 m above it.
+fn stacked() -> Stage {
+  var stage = stage_with("-4,0 4,0", "size=10,1,2 weight=100 height=0")
+  hang(edit stage, "cloud", "-1,0 1,0", "size=4,1,1 weight=20 height=5")
+  stage
+}
+
+fn beside_wall(places: Str, fields: Str) -> Text {
+  var stage = stage_with("-4,0 4,0", "size=10,0.2,5 weight=100 height=2")
+  hang(edit stage, "q", places, "weight=9 {fields}") catch refusal {
+    return report.refused(refusal)
+  }
+
+  "OK"
+}
+
+test "a piece can't be hung in contact with another, or with a rope" {
+  expect beside_wall("0,0.2", "size=1,0.2,1 height=3") == "ERR clash piece=q with=p time=0.0"
+  expect beside_wall("0,0.201", "size=1,0.2,1 height=3") == "OK"
+  expect beside_wall("0,0", "size=1,1,1 height=7.001") == "OK"
+  expect beside_wall("0,0", "size=1,1,1 height=0") == "ERR clash piece=q with=p rope=q1 time=0.0"
+  expect beside_wall("4.2,0", "size=1,1,1 height=9") == "ERR clash piece=q with=p rope=p2 time=0.0"
+}
+
+test "a piece can't be flown into one that's still, or through it" {
+  expect verdict(stacked(), ["c p to=2.999"]) == "OK"
+  expect verdict(stacked(), ["c p to=3"]) == "ERR clash piece=p with=cloud time=4.0 cue=c"
+  expect verdict(stacked(), ["c p to=12"]) == "ERR clash piece=p with=cloud time=3.5 cue=c"
+}
+
+test "in one cue, a piece may follow another into the space that it leaves" {
+  expect verdict(stacked(), ["c p to=9; cloud to=12"]) == "OK"
+  expect verdict(stacked(), ["c p to=9; cloud to=14 wait=2.9"]) == "OK"
+  expect verdict(stacked(), ["c p to=9; cloud to=14 wait=3.1"]).starts_with("ERR clash")
+  expect verdict(stacked(), ["c p to=9 wait=20; cloud to=10"]).starts_with("ERR clash")
+}
+
+test "a piece that's all but touching can still move away" {
+  expect verdict(stacked(), ["close p to=2.999", "away p to=p1:1,p2:2.5"]) == "OK"
+}
+
+test "a tall piece swings sideways as it tilts" {
+  var stage = stage_with("-2,0 2,0", "size=4,0.2,4 weight=100 height=3")
+  hang(edit stage, "q", "3,0", "size=1,0.2,9 weight=20 height=0")
+  expect verdict(stage, ["c p to=p1:3,p2:3.4"]) == "OK"
+  expect verdict(stage, ["c p to=p1:3,p2:3.6"]).starts_with("ERR clash piece=p with=q")
+}
+
+test "tilted pieces may nest, though upright boxes around them would overlap" {
+  var stage = stage_with("-6,0 6,0", "size=12,0.3,0.3 weight=100 height=5")
+  hang(edit stage, "q", "-4,0 4,0", "size=8,0.3,0.3 weight=20 height=5.5")
+  expect verdict(stage, ["c p to=p1:2,p2:8; q to=q1:3.5,q2:7.5"]) == "OK"
+}
+
+test "a thin, fast piece doesn't skip through another" {
+  var stage = stage_with("-4,0 4,0", "size=9,1,0.001 weight=9 height=0", "capacity=99 speed=5")
+  hang(edit stage, "q", "0,0", "size=1,1,0.001 weight=9 height=8.123")
+  expect verdict(stage, ["c p to=17"]).starts_with("ERR clash piece=p with=q")
+}

@@ -1,0 +1,96 @@
+// The space that part of a piece passes through between two poses.
+import vectors { Vec3, vec3 }
+import ./limits { rounding }
+import ./piece { Piece }
+import ./pose { Pose }
+
+pub type Part = body | rope(index: Int)
+
+// Everything that's swept is within `bulge` of the convex hull of `points`.
+pub type Sweep {
+  points: List<Vec3<F64>>,
+  bulge: F64,
+  edges: List<Vec3<F64>>,  // The directions of the part's edges, at the start.
+  low: Vec3<F64>,          // With `high`, an upright box around it all.
+  high: Vec3<F64>,
+  pub readonly travel: F64,  // The furthest that any point of the part goes.
+}
+
+const stage_axes = [vec3(1.0, 0.0, 0.0), vec3(0.0, 1.0, 0.0), vec3(0.0, 0.0, 1.0)]
+
+pub fn Sweep.new(piece: Piece, part: Part, from: Pose, to: Pose) -> Sweep {
+  match part {
+    :body => sweep_of(piece, piece.corners, from, to, [], stage_axes.map(axis => from.turn(axis)))
+    :rope(index) => {
+      rope = piece.ropes[index]
+      hook = vec3(rope.offset.x, rope.offset.y, 0.0)
+      direction = (rope.winch.at - piece.locate(hook, from)).normalize_or_zero()
+      sweep_of(piece, [hook], from, to, [rope.winch.at], [direction])
+    }
+  }
+}
+
+// `moving` has points of the piece, and `fixed` has points of the stage.
+fn sweep_of(
+  piece: Piece,
+  moving: [Vec3<F64>],
+  from: Pose,
+  to: Pose,
+  fixed: [Vec3<F64>],
+  take edges: List<Vec3<F64>>,
+) -> Sweep {
+  var points = copy fixed, travel = 0.0, radius = 0.0
+  for point in moving {
+    start = piece.locate(point, from)
+    end = piece.locate(point, to)
+    points.extend([start, end])
+    travel = max(travel, (end - start).length())
+    radius = max(radius, point.length())
+  }
+
+  // A curve strays from its chord by at most an eighth of its second derivative. Up to the greatest
+  // tilt, that derivative is under twice the radius times the square of the change in slope.
+  bulge = radius * (to.slope - from.slope).length_squared() / 4.0
+
+  var low = points[0], high = points[0]
+  for point in points {
+    low = low.min(point)
+    high = high.max(point)
+  }
+
+  margin = vec3(bulge, bulge, bulge)
+  Sweep { points, bulge, edges, low: low - margin, high: high + margin, travel }
+}
+
+// A quick test, which settles most pairs.
+pub fn Sweep.is_far_from(self, other: Sweep) -> Bool {
+  gap = (@low - other.high).max(other.low - @high)
+  gap.x > rounding or gap.y > rounding or gap.z > rounding
+}
+
+// True only if there's a plane between the two. For parts that are still, the planes that it tries
+// are all that are needed (the separating axis theorem). For those that move, it may miss one.
+pub fn Sweep.is_clear_of(self, other: Sweep) -> Bool {
+  @is_far_from(other)
+    or @edges.any(edge => @is_clear_along(edge, other))
+    or other.edges.any(edge => @is_clear_along(edge, other))
+    or @edges.any(edge => other.edges.any(across => @is_clear_along(edge.cross(across), other)))
+}
+
+fn Sweep.is_clear_along(self, direction: Vec3<F64>, other: Sweep) -> Bool {
+  axis = direction.normalize() else return false
+  (low, high) = @extent(axis)
+  (other_low, other_high) = other.extent(axis)
+  max(low - other_high, other_low - high) > rounding
+}
+
+fn Sweep.extent(self, axis: Vec3<F64>) -> (F64, F64) {
+  var low = F64.infinity(), high = -F64.infinity()
+  for point in @points {
+    distance = point.dot(axis)
+    low = min(low, distance)
+    high = max(high, distance)
+  }
+
+  (low - @bulge, high + @bulge)
+}
