@@ -43,7 +43,7 @@ fn sweep_in(move: Move, part: Part, window: Window) -> Sweep {
   Sweep(move.path.piece, part, move.pose_at(window.start), move.pose_at(window.end))
 }
 
-fn Track.name(self) -> Str { @move.path.piece.name }
+pub fn Track.name(self) -> Str { @move.path.piece.name }
 
 fn Track.winch_of(self, part: Part) -> Text? {
   :rope(index) = part else return none

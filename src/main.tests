@@ -1,7 +1,7 @@
 // These tests run the real main on a simulated network and clock, so a wait takes no time and a
 // race can be repeated.
 import tasks
-import server/scenarios { checkpoint, send_sigterm, write_bytes }
+import server/scenarios { checkpoint, close, send_sigterm, wait, write_bytes }
 
 fn with_server(scenario: fn()) { scenarios.run(main, settings: ["--port", "8090"], scenario) }
 
@@ -77,6 +77,94 @@ test "CHECK reports a cue's speeds and loads, and moves nothing" with scenarios 
     expect ask("a", "CHECK" + " out".repeat(101)) == "ERR full cues=100"
     expect ask("a", "REMOVE piece wall") == "OK"
     expect ask("a", "CHECK out") == "ERR unknown piece=wall cue=out"
+  })
+}
+
+fn stamp_in(reply: Str) -> Text { reply.words().get(1) else panic("no stamp in {reply}") }
+
+// Signals ten times a second, and returns the last reply without its stamp.
+fn hold_for(connection: Str, time: Duration) -> Text {
+  var reply = ask(connection, "HOLD")
+  for _ in 0..time / 100ms { reply = ask(connection, "HOLD {stamp_in(reply)}") }
+  reply.words().list()[2..].join(" ")
+}
+
+fn wall_status() -> Text {
+  ask("reader", "STATUS").lines().first_where(line => line.starts_with("piece wall"))
+    else panic("the wall is hung")
+}
+
+fn is_wall_moving() -> Bool { wall_status() != wall_status() }
+
+// Leaves the wall on its way up, with "op" holding.
+fn start_wall() {
+  hang_wall()
+  expect ask("op", "CUE out wall to=9") == "OK"
+  expect hold_for("op", 100ms) == "held=yes running=0"
+  expect ask("op", "GO out") == "OK"
+  expect hold_for("op", 2s) == "held=yes running=1"
+}
+
+test "an operator holds a cue to its end" with scenarios {
+  with_server(() => {
+    start_wall()
+    expect ask("op", "STATUS").starts_with("OK 4\nrunning out elapsed=2.")
+    expect hold_for("op", 8s) == "held=yes running=0"
+    expect wall_status() == "piece wall height=9.000 lowest=9.000 tilt=0.0,0.0"
+  })
+}
+
+type Interruption = silence | release | stop | hang_up | nonsense
+
+test "whatever stops a cue, it takes a new GO to move again" with scenarios {
+  with_server(() => {
+    start_wall()
+    match each(Interruption.all) {
+      :silence => wait(400ms)
+      :release => expect ask("op", "RELEASE") == "OK"
+      :stop => expect ask("other", "STOP now") == "OK"
+      :hang_up => close("op")
+      :nonsense => {
+        expect ask("op", "DANCE") == "ERR unknown-command"
+        close("op")
+      }
+    }
+
+    expect not is_wall_moving()
+    stopped_at = wall_status()
+    expect ask("op", "GO out") == "ERR no-hold"
+    expect hold_for("op", 1s) == "held=yes running=0"
+    expect wall_status() == stopped_at
+    expect ask("op", "GO out") == "OK" and is_wall_moving()
+  })
+}
+
+test "signals that were held up on the way, or sent blind, don't count" with scenarios {
+  with_server(() => {
+    start_wall()
+    stamp = stamp_in(ask("op", "HOLD"))
+    wait(1s)
+    expect ask("op", "HOLD {stamp}\nGO out").ends_with("held=no running=0\nERR no-hold")
+
+    expect hold_for("op", 100ms) == "held=yes running=0"
+    expect ask("op", "GO out") == "OK"
+    for _ in 0..5 { _ = ask("op", "HOLD {stamp}") }
+    expect not is_wall_moving()
+  })
+}
+
+test "of two operators whose cues would meet, only one gets to go" with scenarios {
+  with_server(() => {
+    hang_wall()
+    expect ask("a", "WINCH top at=0,2,18 capacity=99 speed=1") == "OK"
+    expect ask("a", "PIECE moon on=top size=1,1,1 weight=9 height=12") == "OK"
+    expect ask("a", "CUE c0 wall to=4\nCUE c1 moon to=8") == "OK\nOK"
+    replies = simulate(only: [], () => tasks.map_index(2, i => {
+      _ = hold_for("op{i}", 100ms)
+      copy ask("op{i}", "GO c{i}").first_bytes(9)
+    }))
+
+    expect replies.sorted() == ["ERR clash", "OK"]
   })
 }
 

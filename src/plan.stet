@@ -8,7 +8,8 @@ import ./timing { Timing }
 // Only `Plan.new` makes one, so a plan has passed all of its checks.
 pub type Plan { pub readonly cue: Text, pub readonly moves: List<Move> }
 
-pub fn Plan.new(cue: Cue, pieces: [Hung]) -> Plan {
+// `tracks` has what each of the pieces would do without this cue.
+pub fn Plan.new(cue: Cue, pieces: [Hung], tracks: [Track]) -> Plan {
   paths = cue.orders.map(order => {
     hung = piece.find(pieces, order.piece)
     Path { piece: hung.piece, from: hung.pose, to: order.target.pose_for(hung.piece) }
@@ -28,7 +29,7 @@ pub fn Plan.new(cue: Cue, pieces: [Hung]) -> Plan {
 
   for move in moves { move.check() }
   plan = Plan { cue: cue.name, moves }
-  others = pieces.filter(hung => plan.move_of(hung.piece.name) is none).map(Track.still)
+  others = tracks.filter(track => not plan.moves_piece(track.name()))
   clash.check(plan.moves.map(move => Track(move, 0s)), others)
   plan
 }
@@ -40,6 +41,8 @@ pub fn Plan.length(self) -> Duration {
 pub fn Plan.move_of(self, piece_name: Str) -> read Move? {
   @moves.first_where(move => move.path.piece.name == piece_name)
 }
+
+pub fn Plan.moves_piece(self, name: Str) -> Bool { @move_of(name) is not none }
 
 // Puts the cue's pieces where they are once it has run for `elapsed`.
 pub fn Plan.place(self, edit pieces: List<Hung>, elapsed: Duration) {

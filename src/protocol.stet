@@ -16,6 +16,10 @@ pub type Request =
   | remove_cue(Text)
   | remove_winch(Text)
   | remove_piece(Text)
+  | hold(stamp: Int?)
+  | release
+  | go(cue: Text)
+  | stop
   | status
 
 // The first word of each request, and how the whole request is written.
@@ -25,6 +29,10 @@ pub table Verb | usage: Str {
   cue          | "CUE name piece to=height|winch:height,... [time=s] [wait=s] [; piece ...]"
   check        | "CHECK cue ..."
   remove       | "REMOVE winch|piece|cue name"
+  hold         | "HOLD [stamp]"
+  release      | "RELEASE"
+  go           | "GO cue"
+  stop         | "STOP"
   status       | "STATUS"
 }
 
@@ -42,6 +50,11 @@ pub fn parse(verb: Verb, words: [Str]) -> Request {
     (:remove, ["cue", name]) => :remove_cue(read_name(name))
     (:remove, ["winch", name]) => :remove_winch(read_name(name))
     (:remove, ["piece", name]) => :remove_piece(read_name(name))
+    (:hold, []) => :hold(none)
+    (:hold, [word]) if word.parse_digits(10) is some(stamp) => :hold(stamp)
+    (:release, _) => :release  // A request to stop is obeyed, whatever follows it.
+    (:stop, _) => :stop
+    (:go, [name]) => :go(read_name(name))
     (:status, []) => :status
     else => fail Refusal.syntax("write {verb.usage}")
   }

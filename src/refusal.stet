@@ -18,4 +18,6 @@ pub type Refusal =
   | too_fast(piece: Text, winch: Text, speed: F64, limit: F64)
   | clash(piece: Text, other: Text, rope: Text?, time: Duration)
   | too_close(piece: Text, other: Text)  // It would take too long to tell whether they clash.
-  | in_cue(cue: Text, reason: Refusal)   // Says which of several cues was refused.
+  | no_hold
+  | busy(piece: Text, cue: Text)        // The piece is in a cue that's running.
+  | in_cue(cue: Text, reason: Refusal)  // Says which of several cues was refused.

@@ -4,6 +4,7 @@ import ./piece { Hung }
 import ./plan { Plan }
 import ./pose { Pose }
 import ./refusal { Refusal }
+import ./run { Operator, Run }
 import ./stage { Stage }
 import ./winch { Winch }
 
@@ -49,6 +50,8 @@ pub fn refused(refusal: Refusal) -> Text {
       "ERR clash piece={piece} with={other}{rope_field} time={fixed(time.float_seconds(), 1)}"
     }
     :too_close(piece, other) => "ERR too-close piece={piece} with={other}"
+    :no_hold => "ERR no-hold"
+    :busy(piece, cue) => "ERR busy piece={piece} running={cue}"
     :in_cue(cue, reason) => "{refused(reason)} cue={cue}"
     :grid(piece) => "ERR grid piece={piece}"
     :slack(piece, winch) => "ERR slack piece={piece} winch={winch}"
@@ -58,9 +61,20 @@ pub fn refused(refusal: Refusal) -> Text {
   }
 }
 
+pub fn hold(stage: Stage, operator: Operator, stamp: Int) -> Text {
+  held = if stage.is_held(operator) { "yes" } else { "no" }
+  running = stage.runs.count(run => run.operator == operator)
+  "OK {stamp} held={held} running={running}"
+}
+
 pub fn status(stage: Stage) -> Text {
   pieces = stage.pieces.map(hung => "piece {position(hung)}")
-  listing(pieces + stage.winches.map((_, winch) => winch_status(stage, winch)))
+  winches = stage.winches.map((_, winch) => winch_status(stage, winch))
+  listing(stage.runs.map(run => run_status(run, stage.now)) + pieces + winches)
+}
+
+fn run_status(run: Run, now: Duration) -> Text {
+  "running {run.plan.cue} elapsed={seconds(now - run.started)} time={seconds(run.plan.length())}"
 }
 
 fn position(hung: Hung) -> Text {

@@ -6,6 +6,7 @@ import server/listener
 import ./protocol { Request, Verb }
 import ./refusal { Refusal }
 import ./report
+import ./run { Operator }
 import ./state { change }
 
 const max_line_size = 32 << 10  // Enough for a cue that gives a height for every rope.
@@ -19,7 +20,13 @@ pub const options: listener.Options = listener.Options {
   limits: tasks.Limits { cpu: :per_slice(10s), memory: 32 << 20 },
 }
 
+// However a connection ends, even in a panic, its operator lets go of the button.
+unique type Desk { operator: Operator } cleanup release(operator)
+
+fn release(operator: Operator) { change(state => state.stage.release(operator)) }
+
 pub fn handle_connection(edit connection: listener.Connection) {
+  desk = Desk { operator: change(state => state.new_operator()) }
   loop {
     connection.mark_idle()  // A shutdown doesn't wait for a connection that is between requests.
     line = connection.read_line(max_line_size).utf8_lossy()
@@ -28,7 +35,7 @@ pub fn handle_connection(edit connection: listener.Connection) {
 
     // The client may be speaking some other protocol, so this closes the connection.
     verb = Verb.from_name(first.lower_ascii()) else return connection.send("ERR unknown-command\n")
-    reply = answer(protocol.parse(verb, words[1..])) catch Refusal(refusal) {
+    reply = answer(desk.operator, protocol.parse(verb, words[1..])) catch Refusal(refusal) {
       report.refused(refusal)
     }
 
@@ -36,7 +43,7 @@ pub fn handle_connection(edit connection: listener.Connection) {
   }
 }
 
-fn answer(request: Request) -> Text {
+fn answer(operator: Operator, request: Request) -> Text {
   match request {
     :add_winch(winch) => change(state => state.stage.add_winch(winch))
     :hang(design, height) => change(state => state.stage.hang(design, height))
@@ -45,10 +52,23 @@ fn answer(request: Request) -> Text {
     :remove_winch(name) => change(state => state.stage.remove_winch(name))
     :remove_piece(name) => change(state => state.stage.remove_piece(name))
     :rehearse(names) => return rehearse(names)
+    :go(name) => change(state => state.go(operator, name))
+    :stop => change(state => state.stage.stop_all())
+    :release => release(operator)
+    :hold(quoted) => return hold(operator, quoted)
     :status => return change(state => report.status(state.stage))
   }
 
   "OK"
+}
+
+// A stamp is random, so that a client can't send signals ahead of time.
+fn hold(operator: Operator, quoted: Int?) -> Text {
+  stamp = Random.below(1_000_000_000)
+  change(state => {
+    state.stage.signal(operator, quoted, stamp)
+    report.hold(state.stage, operator, stamp)
+  })
 }
 
 // This can take seconds, so it works on a copy and on another thread.

@@ -1,0 +1,23 @@
+// A cue that's in motion. A run can't be paused: stopping discards it, so there's nothing to
+// resume.
+import ./clash { Track }
+import ./piece { Hung }
+import ./plan { Plan }
+
+// Each connection is one operator.
+pub type Operator = distinct Int
+
+pub data Run { plan: Frozen<Plan>, operator: Operator, started: Duration }
+
+pub fn Run.ends(self) -> Duration { @started + @plan.length() }
+
+// What every piece has yet to do.
+pub fn tracks(pieces: [Hung], runs: [Run], now: Duration) -> List<Track> {
+  pieces.map(hung => {
+    for run in runs {
+      if run.plan.move_of(hung.piece.name) is some(move) { return Track(move, now - run.started) }
+    }
+
+    Track.still(hung)
+  })
+}

@@ -1,0 +1,116 @@
+import ./helpers { check, cue, hang, outcome, stage_with }
+
+const ann = Operator(1)
+const bob = Operator(2)
+
+// A wide piece, p, whose ropes pass on either side of a cloud, and a moon that's clear of both.
+fn scene() -> Stage {
+  var stage = stage_with("-4,0 4,0", "size=10,1,2 weight=100 height=0")
+  hang(edit stage, "cloud", "-1,0 1,0", "size=4,1,1 weight=20 height=5")
+  hang(edit stage, "moon", "0,4", "size=1,1,1 weight=20 height=0")
+  stage
+}
+
+fn Stage.press(edit self, operator: Operator) {
+  @signal(operator, none, 1)
+  @signal(operator, 1, 2)
+}
+
+fn Stage.start(edit self, operator: Operator, text: Str) -> Text {
+  @press(operator)
+  outcome(() => @go(operator, cue(text)))
+}
+
+// Lets time pass, while these operators keep signaling.
+fn Stage.pass(edit self, time: Duration, holding: [Operator]) {
+  for _ in 0..time / 100ms {
+    for operator in holding { @press(operator) }
+    @advance(@now + 100ms)
+  }
+}
+
+fn Stage.height(self, name: Str) -> Text { @find_piece(name).pose.height.to_fixed(3) }
+
+test "a held cue runs to its end" {
+  var stage = scene()
+  expect stage.start(ann, "up moon to=9") == "OK"
+  stage.pass(5s, [ann])
+  expect stage.height("moon") == "4.500"
+  stage.pass(5s, [ann])
+  expect stage.height("moon") == "9.000" and stage.runs.is_empty()
+}
+
+test "GO needs the operator's own fresh hold" {
+  var stage = scene()
+  up = cue("up moon to=9")
+  stage.press(bob)
+  expect stage.go(ann, up) fails :no_hold
+  stage.signal(ann, none, 7)
+  expect stage.go(ann, up) fails :no_hold
+  stage.signal(ann, 6, 8)
+  expect stage.go(ann, up) fails :no_hold
+  stage.advance(500ms)
+  stage.signal(ann, 8, 9)
+  expect stage.go(ann, up) fails :no_hold
+  stage.advance(999ms)
+  stage.signal(ann, 9, 10)
+  expect stage.is_held(ann)
+  stage.advance(1499ms)
+  expect stage.go(ann, up) fails :no_hold
+}
+
+test "a cue stops where its hold ran out, however late the server notices, and stays there" {
+  var stage = scene()
+  expect stage.start(ann, "up moon to=9") == "OK"
+  stage.pass(2s, [ann])
+  stage.press(ann)
+  stage.advance(1h)
+  expect stage.height("moon") == "2.000"
+  stage.pass(3s, [ann])
+  expect stage.height("moon") == "2.000"
+
+  expect stage.start(ann, "up moon to=9") == "OK"
+  stage.pass(8s, [ann])
+  expect stage.height("moon") == "9.000"
+}
+
+test "each operator's hold covers only their own cues, and anyone can stop them all" {
+  var stage = scene()
+  expect stage.start(ann, "up moon to=9") == "OK" and stage.start(bob, "out cloud to=14") == "OK"
+  stage.pass(2s, [ann, bob])
+  stage.release(ann)
+  stage.pass(1s, [ann, bob])
+  expect (stage.height("moon"), stage.height("cloud")) == ("1.500", "7.500")
+  stage.stop_all()
+  stage.pass(1s, [ann, bob])
+  expect stage.height("cloud") == "7.500"
+}
+
+test "a piece in a running cue can't be given another, or taken down" {
+  var stage = scene()
+  expect stage.start(ann, "up moon to=9 wait=5") == "OK"
+  expect stage.start(bob, "down moon to=1") == "ERR busy piece=moon running=up"
+  expect outcome(() => stage.remove_piece("moon")) == "ERR busy piece=moon running=up"
+}
+
+test "a cue can't count on another to get out of its way, since that one may stop" {
+  var stage = scene()
+  expect stage.start(ann, "out cloud to=14") == "OK"
+  stage.pass(2s, [ann])
+  expect stage.start(bob, "up p to=6 wait=30").starts_with("ERR clash piece=p with=cloud")
+  expect check(stage, ["up p to=6"]).starts_with("ERR clash piece=p with=cloud")
+  expect check(stage, ["first moon to=1", "up p to=6"]).starts_with("OK")
+
+  // What the cloud has already left is free.
+  stage.pass(2s, [ann])
+  expect stage.start(bob, "up p to=6") == "OK"
+}
+
+test "nothing can be moved or hung where a running cue has yet to go" {
+  var stage = scene()
+  expect stage.start(ann, "in cloud to=3 time=60") == "OK"
+  expect stage.start(bob, "up p to=1.5").starts_with("ERR clash piece=p with=cloud")
+  expect stage.start(bob, "up moon to=9") == "OK"
+  expect outcome(() => hang(edit stage, "star", "0.3,4", "size=0.1,0.1,0.1 weight=1 height=8"))
+    .starts_with("ERR clash piece=star with=moon")
+}
