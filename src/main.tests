@@ -114,7 +114,7 @@ test "an operator holds a cue to its end" with scenarios {
   })
 }
 
-type Interruption = silence | release | stop | hang_up | nonsense
+type Interruption = silence | release | stop | hang_up | nonsense | fault
 
 test "whatever stops a cue, it takes a new GO to move again" with scenarios {
   with_server(() => {
@@ -123,6 +123,7 @@ test "whatever stops a cue, it takes a new GO to move again" with scenarios {
       :silence => wait(400ms)
       :release => expect ask("op", "RELEASE") == "OK"
       :stop => expect ask("other", "STOP now") == "OK"
+      :fault => expect ask("other", "FAULT left\nRESET left") == "OK\nOK"
       :hang_up => close("op")
       :nonsense => {
         expect ask("op", "DANCE") == "ERR unknown-command"
@@ -136,6 +137,25 @@ test "whatever stops a cue, it takes a new GO to move again" with scenarios {
     expect hold_for("op", 1s) == "held=yes running=0"
     expect wall_status() == stopped_at
     expect ask("op", "GO out") == "OK" and is_wall_moving()
+  })
+}
+
+test "a piece that lands on something leaves that rope slack" with scenarios {
+  with_server(() => {
+    start_wall()
+    _ = hold_for("op", 8s)
+    expect ask("op", "OBSTRUCT right 7.5\nCUE in wall to=0\nGO in") == "OK\nOK\nOK"
+    expect hold_for("op", 3s) == "held=yes running=0"
+    expect ask("op", "STATUS") == """
+      OK 3
+      piece wall height=7.500 lowest=7.500 tilt=0.0,0.0
+      winch left capacity=250.0 piece=wall height=7.500 load=150.0
+      winch right capacity=250.0 piece=wall height=7.500 load=0.0 fault=slack
+      """
+
+    expect ask("op", "GO in") == "ERR faulted winch=right"
+    expect ask("op", "CLEAR right\nRESET right\nGO in") == "OK\nOK\nOK"
+    expect is_wall_moving()
   })
 }
 

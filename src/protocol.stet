@@ -20,6 +20,10 @@ pub type Request =
   | release
   | go(cue: Text)
   | stop
+  | trip(winch: Text)
+  | reset(winch: Text)
+  | obstruct(winch: Text, height: F64)
+  | clear_obstacle(winch: Text)
   | status
 
 // The first word of each request, and how the whole request is written.
@@ -33,6 +37,10 @@ pub table Verb | usage: Str {
   release      | "RELEASE"
   go           | "GO cue"
   stop         | "STOP"
+  fault        | "FAULT winch"
+  reset        | "RESET winch"
+  obstruct     | "OBSTRUCT winch height"
+  clear        | "CLEAR winch"
   status       | "STATUS"
 }
 
@@ -55,6 +63,11 @@ pub fn parse(verb: Verb, words: [Str]) -> Request {
     (:release, _) => :release  // A request to stop is obeyed, whatever follows it.
     (:stop, _) => :stop
     (:go, [name]) => :go(read_name(name))
+    (:fault, [name]) => :trip(read_name(name))
+    (:reset, [name]) => :reset(read_name(name))
+    (:obstruct, [name, height]) =>
+      :obstruct(read_name(name), Quantity.height.read("height", height))
+    (:clear, [name]) => :clear_obstacle(read_name(name))
     (:status, []) => :status
     else => fail Refusal.syntax("write {verb.usage}")
   }

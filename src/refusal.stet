@@ -19,5 +19,7 @@ pub type Refusal =
   | clash(piece: Text, other: Text, rope: Text?, time: Duration)
   | too_close(piece: Text, other: Text)  // It would take too long to tell whether they clash.
   | no_hold
-  | busy(piece: Text, cue: Text)        // The piece is in a cue that's running.
+  | busy(piece: Text, cue: Text)  // The piece is in a cue that's running.
+  | faulted(winch: Text)
+  | no_piece(winch: Text)
   | in_cue(cue: Text, reason: Refusal)  // Says which of several cues was refused.

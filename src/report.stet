@@ -52,6 +52,8 @@ pub fn refused(refusal: Refusal) -> Text {
     :too_close(piece, other) => "ERR too-close piece={piece} with={other}"
     :no_hold => "ERR no-hold"
     :busy(piece, cue) => "ERR busy piece={piece} running={cue}"
+    :faulted(winch) => "ERR faulted winch={winch}"
+    :no_piece(winch) => "ERR no-piece winch={winch}"
     :in_cue(cue, reason) => "{refused(reason)} cue={cue}"
     :grid(piece) => "ERR grid piece={piece}"
     :slack(piece, winch) => "ERR slack piece={piece} winch={winch}"
@@ -84,12 +86,15 @@ fn position(hung: Hung) -> Text {
 
 fn winch_status(stage: Stage, winch: Winch) -> Text {
   var line = "winch {winch.name} capacity={kilograms(winch.capacity)}"
+  fault = stage.faults.get(winch.name)
   if stage.piece_on(winch.name) is some(Hung { piece, pose }) {
     rope = piece.rope_on(winch.name) else panic("the piece hangs from this winch")
     line.add(" piece={piece.name} height={metres(pose.height_at(rope.offset))}")
-    line.add(" load={kilograms(piece.load(rope, pose))}")
+    load = if fault is some(:slack) { 0.0 } else { piece.load(rope, pose) }
+    line.add(" load={kilograms(load)}")
   }
 
+  if fault is some(kind) { line.add(" fault={kind.name}") }
   line
 }
 

@@ -1,8 +1,9 @@
 // The stage, and every rule about what may happen on it.
 import ./clash { Track }
 import ./cue { Cue }
+import ./fault { Fault, Obstacle, first_catch }
 import ./hold { Button }
-import ./limits
+import ./limits { rounding }
 import ./piece { Design, Hung, Piece }
 import ./plan { Plan }
 import ./pose { Pose }
@@ -18,6 +19,8 @@ pub type Stage {
   pub readonly winches: Map<Text, Winch> = Map(),
   pub readonly pieces: List<Hung> = [],
   pub readonly runs: List<Run> = [],
+  pub readonly faults: Map<Text, Fault> = Map(),  // By winch, as the obstacles are.
+  obstacles: Map<Text, Obstacle> = Map(),
   buttons: Map<Operator, Button> = Map(),
 }
 
@@ -43,6 +46,7 @@ pub fn Stage.add_winch(edit self, take winch: Winch) {
 
 fn Stage.free_winch(self, name: Str) -> read Winch {
   if @piece_on(name) is some(hung) { fail Refusal.in_use(hung.piece.name, name) }
+  if @faults.has(name) { fail Refusal.faulted(name) }
   @find_winch(name)
 }
 
@@ -67,6 +71,7 @@ pub fn Stage.remove_piece(edit self, name: Str) {
   _ = @find_piece(name)
   check_idle(name, @runs)
   @pieces.retain(hung => hung.piece.name != name)
+  @obstacles.retain((_, obstacle) => obstacle.piece != name)
 }
 
 // ## Cues
@@ -80,7 +85,9 @@ fn check_idle(piece_name: Str, runs: [Run]) {
 // GO and CHECK both ask this, so they agree.
 fn Stage.plan_among(self, cue: Cue, pieces: [Hung], runs: [Run]) -> Plan {
   for order in cue.orders { check_idle(order.piece, runs) }
-  Plan(cue, pieces, tracks(pieces, runs, @now))
+  plan = Plan(cue, pieces, tracks(pieces, runs, @now))
+  if faulted_winch(plan, pieces, @faults) is some(winch) { fail Refusal.faulted(winch) }
+  plan
 }
 
 // Plans the first cue as if it started now, and each of the others as if everything before it had
@@ -125,6 +132,47 @@ pub fn Stage.release(edit self, operator: Operator) {
   @buttons.swap_remove(operator)
 }
 
+// ## Faults
+
+// Returns a winch that has a fault and holds one of the cue's pieces.
+fn faulted_winch(plan: Plan, pieces: [Hung], faults: Map<Text, Fault>) -> Text? {
+  for hung in pieces {
+    for rope in hung.piece.ropes {
+      if faults.has(rope.winch.name) and plan.moves_piece(hung.piece.name) {
+        return rope.winch.name
+      }
+    }
+  }
+
+  none
+}
+
+// Stops the winch's whole cue, since its other pieces may count on this one keeping out of the way.
+pub fn Stage.trip(edit self, winch: Str) {
+  _ = @find_winch(winch)
+  if not @faults.has(winch) { @faults[winch] = :tripped }
+  @runs.retain(run => faulted_winch(run.plan, @pieces, @faults) is none)
+}
+
+pub fn Stage.reset(edit self, winch: Str) {
+  _ = @find_winch(winch)
+  @faults.swap_remove(winch)
+}
+
+// A rope has one obstacle at most, so this replaces any other.
+pub fn Stage.obstruct(edit self, winch: Str, height: F64) {
+  _ = @find_winch(winch)
+  Hung { piece, pose } = @piece_on(winch) else fail Refusal.no_piece(winch)
+  offset = piece.rope_on(winch)?.offset else panic("the piece hangs from this winch")
+  is_overhead = height >= pose.height_at(offset) - rounding
+  @obstacles[winch] = Obstacle { piece: piece.name, offset, height, is_overhead }
+}
+
+pub fn Stage.clear_obstacle(edit self, winch: Str) {
+  _ = @find_winch(winch)
+  @obstacles.swap_remove(winch)
+}
+
 // ## Time
 
 // Each cue goes only as far as its hold allowed, so it doesn't matter how late this is called.
@@ -134,8 +182,14 @@ pub fn Stage.advance(edit self, now: Duration) {
   var continuing = List<Run>()
   for run in @runs {
     button = @buttons.get(run.operator) else panic("a running cue's operator is holding")
-    run.plan.place(edit @pieces, min(now, button.held_until) - run.started)
-    if button.is_held(now) and now < run.ends() { continuing.push(run) }
+    allowed = min(now, button.held_until) - run.started
+    caught = first_catch(run.plan, @obstacles, @now - run.started, allowed)
+    run.plan.place(edit @pieces, caught?.elapsed else allowed)
+    if caught is some(found) {
+      @faults[found.winch] = found.fault
+    } else if button.is_held(now) and now < run.ends() {
+      continuing.push(run)
+    }
   }
 
   @runs = continuing

@@ -114,3 +114,72 @@ test "nothing can be moved or hung where a running cue has yet to go" {
   expect outcome(() => hang(edit stage, "star", "0.3,4", "size=0.1,0.1,0.1 weight=1 height=8"))
     .starts_with("ERR clash piece=star with=moon")
 }
+
+test "a fault stops its whole cue, and no other" {
+  var stage = scene()
+  expect stage.start(ann, "out p to=9; cloud to=14") == "OK"
+  expect stage.start(ann, "up moon to=9") == "OK"
+  stage.pass(2s, [ann])
+  stage.trip(each("p1", "p2", "cloud1"))
+  stage.pass(2s, [ann])
+  expect ["p", "cloud", "moon"].map(name => stage.height(name)) == ["1.500", "6.500", "3.500"]
+  expect stage.find_piece("p").pose.slope.length() == 0.0
+}
+
+test "a fault blocks its piece until it's reset, and a reset moves nothing" {
+  var stage = scene()
+  expect stage.start(ann, "up p to=2") == "OK"
+  stage.pass(1s, [ann])
+  stage.trip("p2")
+  expect stage.start(ann, "up p to=p1:2") == "ERR faulted winch=p2"
+  expect check(stage, ["up p to=2"]) == "ERR faulted winch=p2 cue=up"
+  stage.reset("p2")
+  stage.pass(2s, [ann])
+  expect stage.height("p") == "0.500"
+  expect stage.start(ann, "up p to=2") == "OK"
+}
+
+test "taking the piece down doesn't get round a fault" {
+  var stage = scene()
+  stage.trip("moon1")
+  stage.remove_piece("moon")
+  expect stage.remove_winch("moon1") fails :faulted(_)
+  expect helpers.rig(edit stage, "PIECE sun on=moon1 size=1,1,1 weight=1 height=0") fails :faulted(
+    _
+  )
+  expect stage.obstruct("moon1", 3.0) fails :no_piece(_)
+  expect stage.trip("moon2") fails :unknown(_, _)
+}
+
+test "a rising piece snags on the first obstacle, and can only back away until it's cleared" {
+  var stage = scene()
+  stage.obstruct(each("p1", "p2"), 3.01)
+  stage.obstruct("cloud2", 8.0)
+  expect stage.start(ann, "out p to=9; cloud to=14") == "OK"
+  stage.pass(9s, [ann])
+  expect (stage.height("p"), stage.height("cloud")) == ("3.000", "8.000")
+  expect stage.faults == Map.of_pairs([("cloud2", Fault.snag)])
+
+  stage.reset("cloud2")
+  expect stage.start(ann, "out cloud to=14") == "OK"
+  stage.pass(1s, [ann])
+  expect stage.height("cloud") == "8.000" and stage.faults.has("cloud2")
+
+  stage.reset("cloud2")
+  expect stage.start(ann, "back cloud to=7") == "OK"
+  stage.pass(3s, [ann])
+  expect stage.height("cloud") == "7.000"
+  stage.clear_obstacle("cloud2")
+  expect stage.start(ann, "out cloud to=14") == "OK"
+  stage.pass(8s, [ann])
+  expect stage.height("cloud") == "14.000" and stage.faults.is_empty()
+}
+
+test "an obstacle that's behind a moving rope, or exactly at its target, doesn't stop it" {
+  var stage = scene()
+  expect stage.start(ann, "up moon to=9") == "OK"
+  stage.pass(4s, [ann])
+  stage.obstruct("moon1", each(2.0, 9.0))
+  stage.pass(6s, [ann])
+  expect stage.height("moon") == "9.000" and stage.faults.is_empty()
+}

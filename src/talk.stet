@@ -55,6 +55,10 @@ fn answer(operator: Operator, request: Request) -> Text {
     :go(name) => change(state => state.go(operator, name))
     :stop => change(state => state.stage.stop_all())
     :release => release(operator)
+    :trip(winch) => change(state => state.stage.trip(winch))
+    :reset(winch) => change(state => state.stage.reset(winch))
+    :obstruct(winch, height) => change(state => state.stage.obstruct(winch, height))
+    :clear_obstacle(winch) => change(state => state.stage.clear_obstacle(winch))
     :hold(quoted) => return hold(operator, quoted)
     :status => return change(state => report.status(state.stage))
   }
