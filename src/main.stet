@@ -24,6 +24,7 @@ fn main() {
       port => Console.line("listening on 127.0.0.1:{port}"),
       connection => talk.handle_connection(edit connection),
       talk.send_goodbye,
+      background: state.report_motion,
     )
     if not has_listened { tasks.quit(1) }
   }

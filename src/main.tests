@@ -159,6 +159,48 @@ test "a piece that lands on something leaves that rope slack" with scenarios {
   })
 }
 
+// Returns the lines that a watcher has been sent since it last looked.
+fn news() -> List<Text> {
+  write_bytes("watcher", "", 1s).bytes().utf8_lossy().lines().map(line => copy line)
+}
+
+test "a watcher follows a cue from its start to its end" with scenarios {
+  with_server(() => {
+    expect ask("watcher", "WATCH") == "OK"
+    start_wall()
+    _ = hold_for("op", 9s)
+    lines = news()
+    expect lines[0] == "EVENT started out" and 95 <= lines.size <= 102
+    expect lines[1..lines.size - 1].all(line => line.starts_with("EVENT piece wall height="))
+    expect lines[1..lines.size - 1].is_sorted()
+    expect lines.last_items(2) == [
+      "EVENT piece wall height=9.000 lowest=9.000 tilt=0.0,0.0 loads=left:150.0,right:150.0",
+      "EVENT done out",
+    ]
+
+    wait(2h)
+    expect ask("watcher", "FAULT left") == "OK\nEVENT fault left kind=tripped"
+    expect ask("watcher", "RESET left") == "OK\nEVENT reset left"
+  })
+}
+
+test "a watcher is told why a cue stopped" with scenarios {
+  (request, expected) = each(
+    ("STATUS", "EVENT stopped out reason=hold-lapsed"),
+    ("RELEASE", "EVENT stopped out reason=released"),
+    ("STOP", "EVENT stopped out reason=stop"),
+    ("FAULT left", "EVENT fault left kind=tripped; EVENT stopped out reason=fault"),
+    ("OBSTRUCT left 2", "EVENT fault left kind=snag; EVENT stopped out reason=fault"),
+  )
+  with_server(() => {
+    expect ask("watcher", "WATCH") == "OK"
+    start_wall()
+    _ = ask("op", request)
+    wait(1s)
+    expect news()[1..].filter(line => not line.starts_with("EVENT piece")).join("; ") == expected
+  })
+}
+
 test "signals that were held up on the way, or sent blind, don't count" with scenarios {
   with_server(() => {
     start_wall()
@@ -230,9 +272,10 @@ test "of clients that add the same winch at once, only one succeeds" with scenar
   })
 }
 
-test "a shutdown doesn't wait for an idle client" with scenarios {
+test "a shutdown doesn't wait for an idle client, a watcher or a cue" with scenarios {
   with_server(() => {
-    expect ask("a", "STATUS") == "OK 0"
+    expect ask("a", "STATUS") == "OK 0" and ask("watcher", "WATCH") == "OK"
+    start_wall()
     since = checkpoint()
     send_sigterm()
     expect since.exit_codes() == [0]

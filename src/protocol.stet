@@ -24,6 +24,7 @@ pub type Request =
   | reset(winch: Text)
   | obstruct(winch: Text, height: F64)
   | clear_obstacle(winch: Text)
+  | watch
   | status
 
 // The first word of each request, and how the whole request is written.
@@ -41,6 +42,7 @@ pub table Verb | usage: Str {
   reset        | "RESET winch"
   obstruct     | "OBSTRUCT winch height"
   clear        | "CLEAR winch"
+  watch        | "WATCH"
   status       | "STATUS"
 }
 
@@ -68,6 +70,7 @@ pub fn parse(verb: Verb, words: [Str]) -> Request {
     (:obstruct, [name, height]) =>
       :obstruct(read_name(name), Quantity.height.read("height", height))
     (:clear, [name]) => :clear_obstacle(read_name(name))
+    (:watch, []) => :watch
     (:status, []) => :status
     else => fail Refusal.syntax("write {verb.usage}")
   }

@@ -1,6 +1,7 @@
 // Words everything that the server says.
+import ./event { Ending, Event }
 import ./move { Demand, Move }
-import ./piece { Hung }
+import ./piece { Hung, Rope }
 import ./plan { Plan }
 import ./pose { Pose }
 import ./refusal { Refusal }
@@ -84,17 +85,21 @@ fn position(hung: Hung) -> Text {
   "{piece.name} height={metres(pose.height)} lowest={metres(piece.lowest(pose))} tilt={tilt(pose)}"
 }
 
+// What a slack rope carried is on the obstacle instead.
+fn load_on(stage: Stage, hung: Hung, rope: Rope) -> F64 {
+  if stage.faults.get(rope.winch.name) is some(:slack) { return 0.0 }
+  hung.piece.load(rope, hung.pose)
+}
+
 fn winch_status(stage: Stage, winch: Winch) -> Text {
   var line = "winch {winch.name} capacity={kilograms(winch.capacity)}"
-  fault = stage.faults.get(winch.name)
-  if stage.piece_on(winch.name) is some(Hung { piece, pose }) {
-    rope = piece.rope_on(winch.name) else panic("the piece hangs from this winch")
-    line.add(" piece={piece.name} height={metres(pose.height_at(rope.offset))}")
-    load = if fault is some(:slack) { 0.0 } else { piece.load(rope, pose) }
-    line.add(" load={kilograms(load)}")
+  if stage.piece_on(winch.name) is some(hung) {
+    rope = hung.piece.rope_on(winch.name) else panic("the piece hangs from this winch")
+    line.add(" piece={hung.piece.name} height={metres(hung.pose.height_at(rope.offset))}")
+    line.add(" load={kilograms(load_on(stage, hung, rope))}")
   }
 
-  if fault is some(kind) { line.add(" fault={kind.name}") }
+  if stage.faults.get(winch.name) is some(fault) { line.add(" fault={fault.name}") }
   line
 }
 
@@ -122,3 +127,33 @@ fn demand_line(demand: Demand) -> Text {
   loads = "load={kilograms(demand.load)} capacity={kilograms(winch.capacity)}"
   "rope {winch.name} speed={metres(demand.speed)} {loads}"
 }
+
+// ## Events
+
+// Where each of a cue's pieces is now, and what its ropes carry.
+pub fn heights(stage: Stage, plan: Plan) -> List<Text> {
+  stage.pieces.filter(hung => plan.moves_piece(hung.piece.name)).map(hung => {
+    loads =
+      hung.piece.ropes.map(rope => "{rope.winch.name}:{kilograms(load_on(stage, hung, rope))}")
+    "EVENT piece {position(hung)} loads={loads.join(",")}"
+  })
+}
+
+pub fn event(stage: Stage, happened: Event) -> List<Text> {
+  match happened {
+    :started(cue) => ["EVENT started {cue}"]
+    :ended(plan, ending) => heights(stage, plan) + [ending_line(plan.cue, ending)]
+    :faulted(winch, fault) => ["EVENT fault {winch} kind={fault.name}"]
+    :reset(winch) => ["EVENT reset {winch}"]
+  }
+}
+
+fn ending_line(cue: Str, ending: Ending) -> Text {
+  match ending {
+    :done => "EVENT done {cue}"
+    :hold_lapsed => "EVENT stopped {cue} reason=hold-lapsed"
+    :released | :stop | :fault => "EVENT stopped {cue} reason={ending.name}"
+  }
+}
+
+pub fn missed(count: Int) -> Text { "EVENT missed lines={count}" }

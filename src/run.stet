@@ -9,8 +9,6 @@ pub type Operator = distinct Int
 
 pub data Run { plan: Frozen<Plan>, operator: Operator, started: Duration }
 
-pub fn Run.ends(self) -> Duration { @started + @plan.length() }
-
 // What every piece has yet to do.
 pub fn tracks(pieces: [Hung], runs: [Run], now: Duration) -> List<Track> {
   pieces.map(hung => {

@@ -1,6 +1,7 @@
 // The stage, and every rule about what may happen on it.
 import ./clash { Track }
 import ./cue { Cue }
+import ./event { Ending, Event }
 import ./fault { Fault, Obstacle, first_catch }
 import ./hold { Button }
 import ./limits { rounding }
@@ -22,6 +23,7 @@ pub type Stage {
   pub readonly faults: Map<Text, Fault> = Map(),  // By winch, as the obstacles are.
   obstacles: Map<Text, Obstacle> = Map(),
   buttons: Map<Operator, Button> = Map(),
+  events: List<Event> = [],
 }
 
 pub fn Stage.new() -> Stage { Stage {} }
@@ -35,6 +37,8 @@ pub fn Stage.find_piece(self, name: Str) -> read Hung { piece.find(@pieces, name
 pub fn Stage.piece_on(self, winch: Str) -> read Hung? {
   @pieces.first_where(hung => hung.piece.hangs_from(winch))
 }
+
+pub fn Stage.take_events(edit self) -> List<Event> { replace(edit @events, []) }
 
 // ## Rigging
 
@@ -109,9 +113,17 @@ pub fn Stage.go(edit self, operator: Operator, cue: Cue) {
   if not @is_held(operator) { fail Refusal.no_hold }
   plan = @plan_among(cue, @pieces, @runs)
   @runs.push(Run { plan: Frozen.of(plan), operator, started: @now })
+  @events.push(:started(cue.name))
 }
 
-pub fn Stage.stop_all(edit self) { @runs.clear() }
+// Ends the runs that match, and returns the events that say so.
+fn end_runs(edit runs: List<Run>, ending: Ending, matches: fn(Run) -> Bool) -> List<Event> {
+  events = runs.filter(matches).map(run => Event.ended(run.plan, ending))
+  runs.retain(run => not matches(run))
+  events
+}
+
+pub fn Stage.stop_all(edit self) { @events.append(end_runs(edit @runs, :stop, _ => true)) }
 
 // ## Holding
 
@@ -128,7 +140,7 @@ pub fn Stage.signal(edit self, operator: Operator, quoted: Int?, next_stamp: Int
 }
 
 pub fn Stage.release(edit self, operator: Operator) {
-  @runs.retain(run => run.operator != operator)
+  @events.append(end_runs(edit @runs, :released, run => run.operator == operator))
   @buttons.swap_remove(operator)
 }
 
@@ -150,13 +162,16 @@ fn faulted_winch(plan: Plan, pieces: [Hung], faults: Map<Text, Fault>) -> Text? 
 // Stops the winch's whole cue, since its other pieces may count on this one keeping out of the way.
 pub fn Stage.trip(edit self, winch: Str) {
   _ = @find_winch(winch)
-  if not @faults.has(winch) { @faults[winch] = :tripped }
-  @runs.retain(run => faulted_winch(run.plan, @pieces, @faults) is none)
+  if @faults.has(winch) { return }
+  @faults[winch] = :tripped
+  @events.push(:faulted(winch, :tripped))
+  ended = end_runs(edit @runs, :fault, run => faulted_winch(run.plan, @pieces, @faults) is not none)
+  @events.append(ended)
 }
 
 pub fn Stage.reset(edit self, winch: Str) {
   _ = @find_winch(winch)
-  @faults.swap_remove(winch)
+  if @faults.swap_remove(winch) is not none { @events.push(:reset(winch)) }
 }
 
 // A rope has one obstacle at most, so this replaces any other.
@@ -187,7 +202,12 @@ pub fn Stage.advance(edit self, now: Duration) {
     run.plan.place(edit @pieces, caught?.elapsed else allowed)
     if caught is some(found) {
       @faults[found.winch] = found.fault
-    } else if button.is_held(now) and now < run.ends() {
+      @events.extend([:faulted(found.winch, found.fault), :ended(run.plan, :fault)])
+    } else if allowed >= run.plan.length() {
+      @events.push(:ended(run.plan, :done))
+    } else if not button.is_held(now) {
+      @events.push(:ended(run.plan, :hold_lapsed))
+    } else {
       continuing.push(run)
     }
   }

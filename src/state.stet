@@ -1,12 +1,16 @@
 // The state that all connections share. A change runs on a draft, so if it fails or panics, the
 // state stays as it was and the other connections carry on.
-import shared_state { SharedState, Table, Visitor }
+import shared_state { SharedState, Table, Tx, Visitor }
+import tasks
 import ./cue { Cue }
+import ./news { News }
 import ./refusal { Refusal }
+import ./report
 import ./run { Operator }
 import ./stage { Stage }
 
 const max_cues = 1000
+const report_interval = 100ms
 
 pub shared port Shared = SharedState<State>
 
@@ -14,10 +18,14 @@ pub type State {
   started: MonotonicTime,
   pub stage: Stage = Stage(),
   cues: Table<Text, Cue> = Table(),
+  pub readonly news: News = News(),
   operator_count: Int = 0,
 }
 
-fn State.visit_tables(edit self, edit visitor: Visitor) { @cues.visit(edit visitor) }
+fn State.visit_tables(edit self, edit visitor: Visitor) {
+  @cues.visit(edit visitor)
+  @news.visit_tables(edit visitor)
+}
 
 pub fn new() -> SharedState<State> {
   shared_state.new(State { started: Clock.monotonic() }, State.visit_tables)
@@ -25,10 +33,39 @@ pub fn new() -> SharedState<State> {
 
 // Brings the stage up to the present first, so a signal that comes late finds its cue stopped.
 pub fn change<R: Owned, E>(action: pure fn(edit State) -> R fails E) -> R fails E {
-  shared_state.change(Shared, (state, _) => {
-    state.stage.advance(Clock.monotonic() - state.started)
-    action(edit state)
+  shared_state.change(Shared, (state, tx) => {
+    state.catch_up(edit tx)
+    outcome = action(edit state)
+    state.publish_events(edit tx)
+    outcome
   })
+}
+
+fn State.catch_up(edit self, edit tx: Tx) {
+  @stage.advance(Clock.monotonic() - @started)
+  @publish_events(edit tx)
+}
+
+fn State.publish_events(edit self, edit tx: Tx) {
+  for event in @stage.take_events() { @news.publish(edit tx, report.event(@stage, event)) }
+}
+
+// While any cue runs, tells the watchers where its pieces are. No rule depends on this being
+// prompt.
+pub fn report_motion() {
+  while news.published.wait_until(forever, is_any_cue_running)
+      and tasks.sleep(report_interval) is :woke {
+    shared_state.change(Shared, (state, tx) => {
+      state.catch_up(edit tx)
+      for run in state.stage.runs {
+        state.news.publish(edit tx, report.heights(state.stage, run.plan))
+      }
+    })
+  }
+}
+
+fn is_any_cue_running() -> Bool {
+  shared_state.read(Shared, state => not state.stage.runs.is_empty())
 }
 
 pub fn State.new_operator(edit self) -> Operator {

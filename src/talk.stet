@@ -1,13 +1,15 @@
 // Handles one connection: it reads each line, carries out the request, and sends the reply.
 import cores
 import net
+import shared_state
 import tasks
 import server/listener
+import ./news
 import ./protocol { Request, Verb }
 import ./refusal { Refusal }
 import ./report
 import ./run { Operator }
-import ./state { change }
+import ./state { Shared, change }
 
 const max_line_size = 32 << 10  // Enough for a cue that gives a height for every rope.
 
@@ -21,21 +23,23 @@ pub const options: listener.Options = listener.Options {
 }
 
 // However a connection ends, even in a panic, its operator lets go of the button.
-unique type Desk { operator: Operator } cleanup release(operator)
+unique type Desk {
+  operator: Operator,
+  news_position: Int? = none,  // How much of the news it has been sent, once it's watching.
+} cleanup release(operator)
 
 fn release(operator: Operator) { change(state => state.stage.release(operator)) }
 
 pub fn handle_connection(edit connection: listener.Connection) {
-  desk = Desk { operator: change(state => state.new_operator()) }
+  var desk = Desk { operator: change(state => state.new_operator()) }
   loop {
-    connection.mark_idle()  // A shutdown doesn't wait for a connection that is between requests.
-    line = connection.read_line(max_line_size).utf8_lossy()
+    line = desk.next_line(edit connection).utf8_lossy()
     words = protocol.words_of(line)
     first = words.first() else continue
 
     // The client may be speaking some other protocol, so this closes the connection.
     verb = Verb.from_name(first.lower_ascii()) else return connection.send("ERR unknown-command\n")
-    reply = answer(desk.operator, protocol.parse(verb, words[1..])) catch Refusal(refusal) {
+    reply = desk.answer(protocol.parse(verb, words[1..])) catch Refusal(refusal) {
       report.refused(refusal)
     }
 
@@ -43,7 +47,27 @@ pub fn handle_connection(edit connection: listener.Connection) {
   }
 }
 
-fn answer(operator: Operator, request: Request) -> Text {
+// Sends a watcher the news while it waits, so an event never comes in the middle of a reply.
+fn Desk.next_line(edit self, edit connection: listener.Connection) -> List<u8> {
+  while @news_position is some(position) {
+    connection.idle_timeout = forever  // A watcher may only listen.
+    (text, end) = shared_state.read(Shared, state => (state.news.since(position), state.news.end()))
+    @news_position = end
+    connection.send(text)
+    connection.mark_idle()
+    return connection.read_line_or(
+      max_line_size,
+      news.published,
+      () => shared_state.read(Shared, state => state.news.end() != end),
+    ) else continue
+  }
+
+  connection.mark_idle()  // A shutdown doesn't wait for a connection that is between requests.
+  connection.read_line(max_line_size)
+}
+
+fn Desk.answer(edit self, request: Request) -> Text {
+  operator = @operator
   match request {
     :add_winch(winch) => change(state => state.stage.add_winch(winch))
     :hang(design, height) => change(state => state.stage.hang(design, height))
@@ -60,6 +84,7 @@ fn answer(operator: Operator, request: Request) -> Text {
     :obstruct(winch, height) => change(state => state.stage.obstruct(winch, height))
     :clear_obstacle(winch) => change(state => state.stage.clear_obstacle(winch))
     :hold(quoted) => return hold(operator, quoted)
+    :watch => @news_position = @news_position else change(state => state.news.end())
     :status => return change(state => report.status(state.stage))
   }
 
