@@ -1,0 +1,73 @@
+// A plain model of contact, which shares no geometry with the server. It turns boxes with
+// quaternions, and two of them meet if an edge of one passes through the other.
+import vectors { Vec3, vec3 }
+import extra/space { Quat }
+import ./piece { Design }
+import ./pose { Pose }
+import ./winch { Winch }
+
+type Point = Vec3<F64>
+
+pub type Solid { center: Point, half: Point, rotation: Quat<F64>, ropes: List<(Point, Point)> }
+
+// `margin` is added to the box on every side.
+pub fn Solid.new(design: Design, winches: [Winch], pose: Pose, margin: F64 = 0.0) -> Solid {
+  count = F64(winches.size)
+  x = winches.sum(winch => winch.at.x) / count
+  y = winches.sum(winch => winch.at.y) / count
+  pivot = vec3(x, y, pose.height + design.size.z)
+  axis = vec3(pose.slope.y, -pose.slope.x, 0.0)
+  rotation = Quat.from_axis_angle(axis, pose.slope.length().asin()) else Quat<F64>.identity()
+  center = vec3((design.at?.x else x) - x, (design.at?.y else y) - y, -design.size.z / 2.0)
+  Solid {
+    center: pivot + rotation.rotate(center),
+    half: design.size / 2.0 + vec3(margin, margin, margin),
+    rotation,
+    ropes: winches.map(winch => {
+      (pivot + rotation.rotate(vec3(winch.at.x - x, winch.at.y - y, 0.0)), winch.at)
+    }),
+  }
+}
+
+fn Solid.corner(self, bits: Int) -> Point {
+  signs = [1, 2, 4].map(bit => if (bits & bit) == 0 { -1.0 } else { 1.0 })
+  @center + @rotation.rotate(@half.times(vec3(signs[0], signs[1], signs[2])))
+}
+
+pub fn Solid.lowest(self) -> F64 { List.filled_by(8, bits => @corner(bits).z).min() else 0.0 }
+
+pub fn Solid.hook_heights(self) -> List<F64> { @ropes.map(rope => rope.0.z) }
+
+fn Solid.lines(self) -> List<(Point, Point)> {
+  var lines = copy @ropes
+  for bits in 0..8 {
+    for bit in [1, 2, 4] {
+      if (bits & bit) == 0 { lines.push((@corner(bits), @corner(bits | bit))) }
+    }
+  }
+
+  lines
+}
+
+// Clips the line to each pair of faces in turn, and sees whether any is left.
+fn Solid.is_crossed_by(self, line: (Point, Point)) -> Bool {
+  start = @rotation.inverse().rotate(line.0 - @center)
+  step = @rotation.inverse().rotate(line.1 - line.0)
+  var enter = 0.0, leave = 1.0
+  for axis in 0..3 {
+    (at, change, half) = (start.component(axis), step.component(axis), @half.component(axis))
+    if change == 0.0 {
+      if at.abs() > half { return false }
+      continue
+    }
+
+    enter = max(enter, min((-half - at) / change, (half - at) / change))
+    leave = min(leave, max((-half - at) / change, (half - at) / change))
+  }
+
+  enter <= leave
+}
+
+pub fn Solid.touches(self, other: Solid) -> Bool {
+  other.lines().any(line => @is_crossed_by(line)) or @lines().any(line => other.is_crossed_by(line))
+}
