@@ -21,6 +21,8 @@ fn Obstacle.blocks(self, pose: Pose) -> Bool {
 
 // Returns the last moment before the obstacle blocks the move, if it does so by `end`.
 fn Obstacle.reached_at(self, move: Move, start: Duration, end: Duration) -> Duration? {
+  claim if result is some(elapsed) { elapsed <= max(start, end) }
+
   if not @blocks(move.pose_at(end)) { return none }
 
   // A rope never turns back during a move.
@@ -42,6 +44,8 @@ pub fn first_catch(
   start: Duration,
   end: Duration,
 ) -> Catch? {
+  claim if result is some(found) { found.elapsed <= max(start, end) }
+
   var first: Catch? = none
   for winch, obstacle in obstacles {
     move = plan.move_of(obstacle.piece) else continue

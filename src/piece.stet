@@ -31,6 +31,12 @@ pub type Piece {
 pub fn Piece.new(design: Design, winches: [Winch]) -> Piece {
   require not winches.is_empty()
 
+  claim if succeeds {
+    every rope in result.ropes {
+      any winch in winches { winch.name == rope.winch.name }
+    }
+  }
+
   spread = Spread(winches.map(winch => from_above(winch.at)))
   ropes = winches.map(winch => Rope { winch, offset: from_above(winch.at) - spread.middle })
   shift = (design.at else spread.middle) - spread.middle

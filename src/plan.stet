@@ -46,6 +46,12 @@ pub fn Plan.moves_piece(self, name: Str) -> Bool { @move_of(name) is not none }
 
 // Puts the cue's pieces where they are once it has run for `elapsed`.
 pub fn Plan.place(self, edit pieces: List<Hung>, elapsed: Duration) {
+  claim pieces.size == (old pieces).size
+  claim every i, hung in old pieces {
+    identical(pieces[i].piece, hung.piece)
+      and (@moves_piece(hung.piece.name) or identical(pieces[i], hung))
+  }
+
   for edit hung in pieces {
     if @move_of(hung.piece.name) is some(move) { hung.pose = move.pose_at(elapsed) }
   }

@@ -2,7 +2,7 @@
 import ./clash { Track }
 import ./cue { Cue }
 import ./event { Ending, Event }
-import ./fault { Fault, Obstacle, first_catch }
+import ./fault { Catch, Fault, Obstacle, first_catch }
 import ./hold { Button }
 import ./limits { rounding }
 import ./piece { Design, Hung, Piece }
@@ -24,6 +24,51 @@ pub type Stage {
   obstacles: Map<Text, Obstacle> = Map(),
   buttons: Map<Operator, Button> = Map(),
   events: List<Event> = [],
+}
+  claim every name, winch in @winches { winch.name == name }
+  claim every method except [advance] { @now == old @now }
+
+  // **Holding.** A cue is running only while the operator who started it is holding.
+  claim every run in @runs { holds(@buttons, run.operator, @now) }
+  claim every _, button in @buttons { button.held_until <= @now + 500ms }
+
+  // **Faults.** A piece with a fault on any of its winches is in no running cue.
+  claim every run in @runs { is_fault_free(run.plan, @pieces, @faults) }
+
+  // **No resuming.** Only GO sets a piece going.
+  claim every method except [go] {
+    every name: Text {
+      if is_running(@runs, name) { is_running(old @runs, name) }
+    }
+  }
+
+  // Only the passing of time moves a piece, and only a signal makes a hold last longer.
+  claim every method except [advance, hang, remove_piece] { identical(@pieces, old @pieces) }
+  claim every method except [signal] {
+    every operator, button in @buttons { (old @buttons).get(operator) == button }
+  }
+
+  // Only a reset clears a fault.
+  claim every method except [reset] {
+    every winch, _ in old @faults { @faults.has(winch) }
+  }
+
+spec fn holds(buttons: Map<Operator, Button>, operator: Operator, now: Duration) -> Bool {
+  buttons.get(operator) is some(button) and now < button.held_until
+}
+
+spec fn has_fault(hung: Hung, faults: Map<Text, Fault>) -> Bool {
+  any rope in hung.piece.ropes { faults.has(rope.winch.name) }
+}
+
+spec fn is_fault_free(plan: Plan, pieces: [Hung], faults: Map<Text, Fault>) -> Bool {
+  every hung in pieces {
+    not (has_fault(hung, faults) and plan.moves_piece(hung.piece.name))
+  }
+}
+
+spec fn is_running(runs: [Run], piece_name: Str) -> Bool {
+  any run in runs { run.plan.moves_piece(piece_name) }
 }
 
 pub fn Stage.new() -> Stage { Stage {} }
@@ -60,6 +105,8 @@ pub fn Stage.remove_winch(edit self, name: Str) {
 }
 
 pub fn Stage.hang(edit self, design: Design, height: F64) {
+  claim every i, hung in old @pieces { i < @pieces.size and identical(@pieces[i], hung) }
+
   if @pieces.any(hung => hung.piece.name == design.name) {
     fail Refusal.exists("piece", design.name)
   }
@@ -72,6 +119,10 @@ pub fn Stage.hang(edit self, design: Design, height: F64) {
 }
 
 pub fn Stage.remove_piece(edit self, name: Str) {
+  claim every hung in @pieces {
+    any was in old @pieces { identical(was, hung) }
+  }
+
   _ = @find_piece(name)
   check_idle(name, @runs)
   @pieces.retain(hung => hung.piece.name != name)
@@ -110,6 +161,14 @@ pub fn Stage.rehearse(self, cues: [Cue]) -> List<Plan> {
 }
 
 pub fn Stage.go(edit self, operator: Operator, cue: Cue) {
+  claim if fails { identical(self, old self) }
+  claim if succeeds {
+    @runs.last() is some(run)
+      and run.operator == operator
+      and run.started == @now
+      and identical(@runs, old @runs + [run])
+  }
+
   if not @is_held(operator) { fail Refusal.no_hold }
   plan = @plan_among(cue, @pieces, @runs)
   @runs.push(Run { plan: Frozen.of(plan), operator, started: @now })
@@ -123,7 +182,11 @@ fn end_runs(edit runs: List<Run>, ending: Ending, matches: fn(Run) -> Bool) -> L
   events
 }
 
-pub fn Stage.stop_all(edit self) { @events.append(end_runs(edit @runs, :stop, _ => true)) }
+pub fn Stage.stop_all(edit self) {
+  claim @runs.is_empty()
+
+  @events.append(end_runs(edit @runs, :stop, _ => true))
+}
 
 // ## Holding
 
@@ -132,6 +195,20 @@ pub fn Stage.is_held(self, operator: Operator) -> Bool {
 }
 
 pub fn Stage.signal(edit self, operator: Operator, quoted: Int?, next_stamp: Int) {
+  // A signal renews its own operator's hold exactly when it quotes a stamp that's still fresh.
+  claim @buttons.get(operator) is some(button)
+    and button.stamp == next_stamp
+    and button.stamped_at == @now
+    and button.held_until == match (old @buttons).get(operator) {
+      some(was) if quoted == was.stamp and @now - was.stamped_at < 500ms => @now + 500ms
+      some(was) => was.held_until
+      none => @now
+    }
+
+  claim every other: Operator {
+    other == operator or @buttons.get(other) == (old @buttons).get(other)
+  }
+
   if edit @buttons.get(operator) is some(button) {
     button.signal(quoted, next_stamp, @now)
   } else {
@@ -140,6 +217,8 @@ pub fn Stage.signal(edit self, operator: Operator, quoted: Int?, next_stamp: Int
 }
 
 pub fn Stage.release(edit self, operator: Operator) {
+  claim every run in @runs { run.operator != operator }
+
   @events.append(end_runs(edit @runs, :released, run => run.operator == operator))
   @buttons.swap_remove(operator)
 }
@@ -148,6 +227,8 @@ pub fn Stage.release(edit self, operator: Operator) {
 
 // Returns a winch that has a fault and holds one of the cue's pieces.
 fn faulted_winch(plan: Plan, pieces: [Hung], faults: Map<Text, Fault>) -> Text? {
+  claim (result is none) == is_fault_free(plan, pieces, faults)
+
   for hung in pieces {
     for rope in hung.piece.ropes {
       if faults.has(rope.winch.name) and plan.moves_piece(hung.piece.name) {
@@ -159,12 +240,19 @@ fn faulted_winch(plan: Plan, pieces: [Hung], faults: Map<Text, Fault>) -> Text? 
   none
 }
 
-// Stops the winch's whole cue, since its other pieces may count on this one keeping out of the way.
 pub fn Stage.trip(edit self, winch: Str) {
+  claim succeeds == (old @winches).has(winch)
+  claim if succeeds { @faults.has(winch) }
+
   _ = @find_winch(winch)
+  @raise(winch, :tripped)
+}
+
+// Stops the winch's whole cue, since its other pieces may count on this one keeping out of the way.
+fn Stage.raise(edit self, winch: Str, fault: Fault) {
   if @faults.has(winch) { return }
-  @faults[winch] = :tripped
-  @events.push(:faulted(winch, :tripped))
+  @faults[winch] = fault
+  @events.push(:faulted(winch, fault))
   ended = end_runs(edit @runs, :fault, run => faulted_winch(run.plan, @pieces, @faults) is not none)
   @events.append(ended)
 }
@@ -194,19 +282,40 @@ pub fn Stage.clear_obstacle(edit self, winch: Str) {
 pub fn Stage.advance(edit self, now: Duration) {
   require now >= @now
 
-  var continuing = List<Run>()
+  claim @now == now
+
+  // A piece stays exactly where it is unless it's in a running cue. So a fault on one of its
+  // winches holds all of the others still.
+  claim @pieces.size == (old @pieces).size
+  claim every i, hung in old @pieces {
+    if not is_running(old @runs, hung.piece.name) { identical(@pieces[i], hung) }
+  }
+
+  claim every i, hung in old @pieces {
+    if has_fault(hung, old @faults) { identical(@pieces[i], hung) }
+  }
+
+  // No cue is taken past the moment when its operator's hold ran out.
+  claim before Plan.place(plan, _, elapsed) {
+    any run in old @runs {
+      identical(run.plan.value, plan)
+        and elapsed <= (old @buttons)[run.operator].held_until - run.started
+    }
+  }
+
+  var continuing = List<Run>(), catches = List<Catch>(), endings = List<Event>()
   for run in @runs {
     button = @buttons.get(run.operator) else panic("a running cue's operator is holding")
     allowed = min(now, button.held_until) - run.started
     caught = first_catch(run.plan, @obstacles, @now - run.started, allowed)
     run.plan.place(edit @pieces, caught?.elapsed else allowed)
     if caught is some(found) {
-      @faults[found.winch] = found.fault
-      @events.extend([:faulted(found.winch, found.fault), :ended(run.plan, :fault)])
+      catches.push(found)
+      endings.push(:ended(run.plan, :fault))
     } else if allowed >= run.plan.length() {
-      @events.push(:ended(run.plan, :done))
+      endings.push(:ended(run.plan, :done))
     } else if not button.is_held(now) {
-      @events.push(:ended(run.plan, :hold_lapsed))
+      endings.push(:ended(run.plan, :hold_lapsed))
     } else {
       continuing.push(run)
     }
@@ -214,4 +323,6 @@ pub fn Stage.advance(edit self, now: Duration) {
 
   @runs = continuing
   @now = now
+  for found in catches { @raise(found.winch, found.fault) }
+  @events.append(endings)
 }

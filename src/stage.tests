@@ -101,9 +101,10 @@ test "a cue can't count on another to get out of its way, since that one may sto
   expect check(stage, ["up p to=6"]).starts_with("ERR clash piece=p with=cloud")
   expect check(stage, ["first moon to=1", "up p to=6"]).starts_with("OK")
 
-  // What the cloud has already left is free.
+  // What the cloud has already left is free, and no more.
   stage.pass(2s, [ann])
-  expect stage.start(bob, "up p to=6") == "OK"
+  expect stage.start(bob, "up p to=6.5").starts_with("ERR clash piece=p with=cloud")
+  expect stage.start(bob, "up p to=6.499") == "OK"
 }
 
 test "nothing can be moved or hung where a running cue has yet to go" {

@@ -29,3 +29,25 @@ fn Timing.distance(self, elapsed: Duration) -> Int {
 
   ramp_time * (2 * moving - ramp_time)
 }
+
+// Looking for clashes and obstacles depends on this.
+pub proof fn never_turns_back(timing: Timing, earlier: Duration, later: Duration) {
+  require earlier <= later
+
+  claim 0 <= timing.distance(earlier) <= timing.distance(later) <= timing.distance(timing.end())
+
+  first = (earlier - timing.wait).clamp(0s, timing.time).micros()
+  second = (later - timing.wait).clamp(0s, timing.time).micros()
+  whole = timing.time.micros()
+  squares_grow(first, second)
+  squares_grow(whole - second, whole - first)
+  ramp_time = ramp.micros()
+  squares_grow(min(first, ramp_time), ramp_time)
+  squares_grow(min(whole - second, ramp_time), ramp_time)
+}
+
+proof fn squares_grow(small: Int, large: Int) {
+  require 0 <= small <= large
+
+  claim 0 <= small * small <= large * large
+}
