@@ -42,7 +42,6 @@ pub proof fn never_turns_back(timing: Timing, earlier: Duration, later: Duration
   squares_grow(first, second)
   squares_grow(whole - second, whole - first)
   ramp_time = ramp.micros()
-  squares_grow(min(first, ramp_time), ramp_time)
   squares_grow(min(whole - second, ramp_time), ramp_time)
 }
 
