@@ -3,6 +3,7 @@
 import exec
 import net
 import settings
+import tasks
 import unix
 import server/listener { Connection }
 
@@ -20,12 +21,87 @@ fn expect_reply(edit client: Connection, request: Str, expected: Str) {
   }
 }
 
+// Returns the lines that follow "OK n".
+fn ask_for_listing(edit client: Connection, request: Str) -> List<Text> {
+  reply = ask(edit client, request)
+  count = reply.strip_prefix("OK ")?.to_int() else panic("{request.first_bytes(80)}: got {reply}")
+  List.filled_by(count, _ => read_line(edit client))
+}
+
+// The longest name that's allowed.
+fn name(number: Int) -> Text { "{number}".pad_start(32, 'n') }
+
+fn for_each_winch(f: fn(Int) -> Text) -> List<Text> { List.filled_by(256, f) }
+
 fn fill_the_grid(edit client: Connection) {
   for i in 0..256 {
-    expect_reply(edit client, "WINCH w{i} at={i},0,20 capacity=500 speed=2", "OK")
+    expect_reply(edit client, "WINCH {name(i)} at={i % 16},{i / 16},200 capacity=500 speed=5", "OK")
   }
 
   expect_reply(edit client, "WINCH extra at=0,1,20 capacity=500 speed=2", "ERR full winches=256")
+}
+
+fn tilt_one_piece_on_every_rope(edit client: Connection) {
+  winches = for_each_winch(name).join(",")
+  expect_reply(edit client, "PIECE roof on={winches} size=16,16,1 weight=50000 height=9", "OK")
+  heights = for_each_winch(i => "{name(i)}:{9.0 + F64(i % 16) / 4.0}").join(",")
+  expect_reply(edit client, "CUE rake roof to={heights}", "OK")
+  lines = ask_for_listing(edit client, "CHECK rake")
+  if not lines[1].contains("tilt=14.5,0.0") { panic("wrong tilt: {lines[1]}") }
+  expect_reply(edit client, "REMOVE piece roof", "OK")
+  expect_reply(edit client, "REMOVE cue rake", "OK")
+}
+
+// Two pieces that keep 1 mm apart for 190 m are as hard a cue to check as there is.
+fn refuse_the_hardest_cue(edit client: Connection) {
+  expect_reply(edit client, "PIECE low on={name(0)},{name(2)} size=2,1,1 weight=9 height=0", "OK")
+  expect_reply(edit client, "PIECE high on={name(1)} size=1,1,1 weight=9 height=1.001", "OK")
+  expect_reply(edit client, "CUE up low to=190; high to=191.001", "OK")
+  started = Clock.monotonic()
+  expect_reply(edit client, "CHECK up", "ERR too-close piece=low with=high cue=up")
+  Log.line("the hardest cue took {Clock.monotonic() - started}")
+  for what in ["piece low", "piece high", "cue up"] {
+    expect_reply(edit client, "REMOVE {what}", "OK")
+  }
+}
+
+fn load_the_largest_show(edit client: Connection) {
+  for i in 0..256 {
+    expect_reply(
+      edit client,
+      "PIECE {name(i)} on={name(i)} size=0.9,0.9,2 weight=99 height=0",
+      "OK",
+    )
+  }
+
+  for number in 0..=1000 {
+    orders = for_each_winch(i => "{name(i)} to={1 + number % 2}").join("; ")
+    expected = if number < 1000 { "OK" } else { "ERR full cues=1000" }
+    expect_reply(edit client, "CUE {number} {orders}", expected)
+  }
+
+  cues = List.filled_by(100, number => "{number}").join(" ")
+  if ask_for_listing(edit client, "CHECK {cues}").size != 100 * 513 { panic("a short CHECK") }
+}
+
+fn fly_every_piece(edit client: Connection, edit watcher: Connection) {
+  expect_reply(edit watcher, "WATCH", "OK")
+  var reply = ask(edit client, "HOLD")
+  reply = ask(edit client, "HOLD {reply.words().list()[1]}")
+  expect_reply(edit client, "GO 0", "OK")
+  while tasks.sleep(50ms) is :woke {
+    reply = ask(edit client, "HOLD {reply.words().list()[1]}")
+    if reply.ends_with("running=0") { break }
+  }
+
+  var event = read_line(edit watcher)
+  if event != "EVENT started 0" { panic("the watcher got {event}") }
+  event = read_line(edit watcher)
+  while event.starts_with("EVENT piece") { event = read_line(edit watcher) }
+  if event != "EVENT done 0" { panic("the watcher got {event}") }
+
+  arrived = ask_for_listing(edit client, "STATUS").count(line => line.contains(" height=1.000 "))
+  if arrived != 512 { panic("only {arrived} pieces and winches arrived") }
 }
 
 fn main() {
@@ -38,7 +114,13 @@ fn main() {
 
   socket = net.connect("127.0.0.1", port)
   var client = listener.wrap_outgoing(socket.id(), 30s)
+  watcher_socket = net.connect("127.0.0.1", port)
+  var watcher = listener.wrap_outgoing(watcher_socket.id(), 30s)
   fill_the_grid(edit client)
+  tilt_one_piece_on_every_rope(edit client)
+  refuse_the_hardest_cue(edit client)
+  load_the_largest_show(edit client)
+  fly_every_piece(edit client, edit watcher)
 
   // On Windows, :term is a kill.
   stopped = exec.stop(server, :term, 10s)
