@@ -14,3 +14,20 @@ SPEC.md is a short brief. These are the choices that its owner is likeliest to w
 3. Pieces never touch, whichever cues run together and wherever any of them stops.
 4. Nothing moves without a fresh hold signal from the operator who started it.
 5. Nothing resumes by itself. After any stop, it takes a new GO.
+
+## Other rules
+- A stage has at most 256 winches and 1,000 cues. A CHECK takes at most 100 cues, and a line at most 32 KiB.
+- A name is 1 to 32 letters, digits, `-`, `_` or `.`, and its case matters. A command's doesn't.
+- Positions are within 500 m of the origin, sizes and heights at most 200 m, weights at most 100,000 kg, and speeds at most 5 m/s. A move takes from 2 s to an hour, and waits at most an hour.
+- Loading a cue checks only where it ends. The rest depends on where it starts, so CHECK and GO do that.
+- A GO after a stop takes the cue's waits and times in full again.
+- CHECK answers as GO would, apart from the hold. Its later cues start once everything before them has finished. Neither knows about obstacles.
+- A cue's load allows for each rope at its heaviest, while the piece accelerates as its fastest rope does. STATUS and events give loads as if the piece were still.
+- Moving parts that pass within about a millimetre may be refused as a clash. Ropes aren't checked against each other.
+- Ropes within 5 mm of a line are a row, and heights within 5 mm of flat are accepted and evened out.
+- Resting on the floor doesn't slacken a piece's ropes.
+- A rope has one obstacle at most. It's overhead if it's at or above the rope's height when it's placed. It outlasts a reset, and goes when the piece is removed.
+- A winch that has a fault can't be removed or given a piece.
+- STOP and RELEASE are obeyed whatever words follow them.
+- Checking the hardest cue for a GO holds up other requests for about a tenth of a second. If that, or any other delay, makes a hold late, its cues stop.
+- A watcher that's over 10,000 lines behind gets `EVENT missed lines=n` in place of the oldest. Any other connection is closed after an hour of silence.

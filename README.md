@@ -1,2 +1,65 @@
 # Theater scenery hoists
-A TCP server that plays the winches above a stage, so that a set designer can try a scene change before anything is hung.
+A TCP server that plays the winches above a stage, so that a set designer can try a scene change before anything is hung. It coordinates the winches' speeds, works out tilt and rope loads, predicts clashes, and reports heights, snags and slack ropes. It's a simulator, and no substitute for a rigger's calculations: NOTES.md says what its physics leaves out.
+
+    stet build
+    tmp/main --port 7400
+
+Then, in another terminal, play a short scene change:
+
+    examples/desk.sh 7400 < examples/forest.txt
+
+Without the file, the desk takes requests as you type them. The server listens only on this machine, has no sign-in, and saves nothing.
+
+## The protocol
+A request is a line, and `#` starts a comment. The reply is `OK`, or `ERR` with a reason, in which case nothing has changed. CHECK and STATUS answer `OK n` and then n lines. A line that doesn't begin with a command closes the connection.
+
+Numbers are metres, kilograms and seconds, with up to three decimals. x runs across the stage, y upstage, and z up from the floor.
+
+| Request | What it does |
+|-|-|
+| `WINCH name at=x,y,z capacity=kg speed=m/s` | Rigs a winch. |
+| `PIECE name on=winch,... size=x,y,z weight=kg height=m` | Hangs a box, level, with a rope straight down from each winch to its top. Add `at=x,y` if its center isn't under the middle of its ropes, and `balance=x,y,z` for how far its center of gravity is from its center. |
+| `CUE name piece to=height; piece ...` | Loads a cue, or replaces one. Each piece may have a `time=s`, and a `wait=s` before it starts. |
+| `REMOVE winch name`, `REMOVE piece name`, `REMOVE cue name` | Takes one away. |
+| `CHECK cue ...` | Tries cues in order, from where the pieces are, and moves nothing. It lists each move's time and final tilt, and each rope's top speed and greatest load. |
+| `HOLD`, `HOLD stamp` | The hold-to-run signal, described below. |
+| `GO cue` | Checks a cue and starts it. Several can run at once. |
+| `RELEASE` | Lets go, which stops this connection's cues. So does hanging up. |
+| `STOP` | Stops everyone's cues. |
+| `FAULT winch`, `RESET winch` | Makes a winch fail, and clears any kind of fault. |
+| `OBSTRUCT winch height`, `CLEAR winch` | Puts something unforeseen in a rope's way, and takes it out. Rising into it is a `snag` fault, and landing on it is a `slack` fault. |
+| `STATUS` | Lists the running cues, each piece's height and tilt, and each winch's height, load and fault. |
+| `WATCH` | Asks for `EVENT` lines, which come between replies: `started`, `done`, `stopped`, `fault`, `reset`, and ten times a second, each moving `piece`. |
+
+**Heights and tilt.** A piece's height is that of its underside when it's level, and a rope's is measured in the same way. To tilt a piece, give heights for some of its ropes, as in `to=left:6,right:7`, and the others follow. `tilt=7.2,0.0` is the degrees by which it rises toward +x and +y, and `lowest` is the height of its lowest corner.
+
+**Speeds.** A move speeds up for a second, cruises, and slows down for a second, with its winches in proportion. The moves in a cue that have no `time` all take the shortest time that suits every one of their winches and ropes.
+
+**Holding.** Every HOLD is answered with a new stamp, as in `OK 481516234 held=yes running=1`. Quote the latest stamp within half a second, and you're holding for the next half second. So send a bare `HOLD` to begin, and then `HOLD stamp` about five times a second. A signal that was delayed on the way, or sent ahead of time, doesn't count.
+
+**Stopping.** A fault stops its winch's whole cue. A cue that has stopped, for any reason, is over. A new GO plans it again from where its pieces are.
+
+| A piece or a cue is refused with | If |
+|-|-|
+| `overload`, `slack` | A rope would carry more than its winch's capacity, allowing for acceleration, or would carry nothing. |
+| `clash` | A piece would touch another, or another's `rope`. `time` is how far into the cue. A cue has to keep clear of everywhere that a running cue has yet to go, since either may stop. For one piece to follow another, put both in one cue. |
+| `too-close` | Two pieces stay so close for so long that a clash couldn't be ruled out in time. |
+| `too-fast` | The time is too short for a winch. |
+| `floor`, `grid`, `tilt` | A corner would go below the floor or above one of the piece's winches, or the tilt would be over 30 degrees. |
+| `twist` | The ropes' heights would bend the piece. |
+| `out-of-reach`, `unbalanced` | A winch isn't above the piece, or the center of gravity isn't below its single rope or row of ropes. |
+| `no-hold`, `faulted`, `busy` | You aren't holding, a winch has a fault, or the piece is in a running cue. |
+
+## What's proved
+These are proved of the stage's rules, in src/stage.stet:
+- A piece with a fault on any of its winches is in no running cue, and doesn't move at all. Only a reset clears a fault.
+- A piece moves only while it's in a running cue, and a cue runs only while the operator who started it is holding. However late the server is, no cue's clock is taken past the moment when that hold ran out.
+- A hold lasts half a second at most, and only a signal that quotes that operator's latest stamp, within half a second, renews it.
+- Only GO sets a piece going, so nothing resumes by itself. STOP ends every cue, and RELEASE ends all of its operator's.
+
+It's also proved that the distance a move has covered never shrinks, before it's turned into a floating-point height.
+
+## What's checked or tested
+Loads, speeds, limits and clashes are checked at every GO, but that arithmetic is only tested: against hand calculations, the balance of forces, and a separate model of contact in random sessions.
+
+Also only tested are that cues arrive where they should, noticing snags and slack ropes, the events, that each request reaches the right rule with the right time, and that hanging up lets go.
