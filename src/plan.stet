@@ -42,7 +42,11 @@ pub fn Plan.move_of(self, piece_name: Str) -> read Move? {
   @moves.first_where(move => move.path.piece.name == piece_name)
 }
 
-pub fn Plan.moves_piece(self, name: Str) -> Bool { @move_of(name) is not none }
+pub fn Plan.moves_piece(self, name: Str) -> Bool {
+  claim result == any move in @moves { move.path.piece.name == name }
+
+  @move_of(name) is not none
+}
 
 // Puts the cue's pieces where they are once it has run for `elapsed`.
 pub fn Plan.place(self, edit pieces: List<Hung>, elapsed: Duration) {

@@ -42,6 +42,13 @@ pub type Stage {
     }
   }
 
+  // A run keeps its plan, its start and its operator for as long as it lasts.
+  claim every method except [go] {
+    every run in @runs {
+      any was in old @runs { identical(was, run) }
+    }
+  }
+
   // Only the passing of time moves a piece, and only a signal makes a hold last longer.
   claim every method except [advance, hang, remove_piece] { identical(@pieces, old @pieces) }
   claim every method except [signal] {
