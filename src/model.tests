@@ -1,5 +1,5 @@
-// A plain model of contact, which shares no geometry with the server. It turns boxes with
-// quaternions, and two of them meet if an edge of one passes through the other.
+// A plain model of contact and of loads, which shares no arithmetic with the server. It turns boxes
+// with quaternions, and two of them meet if an edge of one passes through the other.
 import vectors { Vec3, vec3 }
 import extra/space { Quat }
 import ./piece { Design }
@@ -8,7 +8,14 @@ import ./winch { Winch }
 
 type Point = Vec3<F64>
 
-pub type Solid { center: Point, half: Point, rotation: Quat<F64>, ropes: List<(Point, Point)> }
+pub type Solid {
+  center: Point,
+  half: Point,
+  rotation: Quat<F64>,
+  ropes: List<(Point, Point)>,  // Each one's hook and winch.
+  weight: F64,
+  center_of_gravity: Point,
+}
 
 // `margin` is added to the box on every side.
 pub fn Solid.new(design: Design, winches: [Winch], pose: Pose, margin: F64 = 0.0) -> Solid {
@@ -26,6 +33,8 @@ pub fn Solid.new(design: Design, winches: [Winch], pose: Pose, margin: F64 = 0.0
     ropes: winches.map(winch => {
       (pivot + rotation.rotate(vec3(winch.at.x - x, winch.at.y - y, 0.0)), winch.at)
     }),
+    weight: design.weight,
+    center_of_gravity: pivot + rotation.rotate(center + design.balance),
   }
 }
 
@@ -70,4 +79,39 @@ fn Solid.is_crossed_by(self, line: (Point, Point)) -> Bool {
 
 pub fn Solid.touches(self, other: Solid) -> Bool {
   other.lines().any(line => @is_crossed_by(line)) or @lines().any(line => other.is_crossed_by(line))
+}
+
+// Says that the ropes' loads, each times its factor, add up to `total`.
+data Equation { factors: List<F64>, total: F64 }
+
+fn Equation.dot(self, other: Equation) -> F64 {
+  List.filled_by(@factors.size, i => @factors[i] * other.factors[i]).sum()
+}
+
+// What each rope carries while the piece is still. Of all the loads that balance its weight and
+// its moments, equally stretchy ropes take those that store the least energy, which have the least
+// sum of squares. Gram-Schmidt finds them.
+pub fn Solid.loads(self) -> List<F64> {
+  balance = [
+    Equation { factors: @ropes.map(_ => 1.0), total: @weight },
+    Equation { factors: @ropes.map(rope => rope.0.x - @center_of_gravity.x), total: 0.0 },
+    Equation { factors: @ropes.map(rope => rope.0.y - @center_of_gravity.y), total: 0.0 },
+  ]
+
+  var loads = @ropes.map(_ => 0.0), solved = List<Equation>()
+  for equation in balance {
+    var rest = copy equation
+    for earlier in solved {
+      share = rest.dot(earlier) / earlier.dot(earlier)
+      for i, factor in earlier.factors { rest.factors[i] -= share * factor }
+      rest.total -= share * earlier.total
+    }
+
+    // One rope, or a row of them, leaves fewer than three equations.
+    if rest.dot(rest) < 1e-12 { continue }
+    for i, factor in rest.factors { loads[i] += factor * rest.total / rest.dot(rest) }
+    solved.push(rest)
+  }
+
+  loads
 }
