@@ -1,6 +1,8 @@
 // Random scenery and cues. A test keeps its own record of what it asked for, to judge the stage by.
 import random { Rng }
 import vectors { Vec2, vec2, vec3 }
+import ./cue { Cue }
+import ./helpers
 import ./model { Solid }
 import ./piece { Design }
 import ./pose { Pose }
@@ -96,4 +98,40 @@ pub fn Scenery.random_target(self, edit rng: Rng, height: F64) -> Text {
   })
 
   heights.join(",")
+}
+
+// A stage, and each of its pieces in the same order.
+pub data Rig { stage: Stage = Stage(), scenery: List<Scenery> = [] }
+
+// Four pieces, close enough to get in each other's way.
+pub fn random_rig(edit rng: Rng) -> Rig {
+  var rig = Rig {}
+  while rig.scenery.size < 4 {
+    scenery = random_scenery(edit rng, ["a", "b", "c", "d"][rig.scenery.size])
+    var stage = copy rig.stage
+    scenery.hang_on(edit stage, between(edit rng, 0.0, 13.0)) catch :clash(_, _, _, _) { continue }
+    rig.stage = stage
+    rig.scenery.push(scenery)
+  }
+
+  rig
+}
+
+pub fn Rig.poses(self) -> List<Pose> { @stage.pieces.map(hung => hung.pose) }
+
+pub fn Rig.solids(self, poses: [Pose], margin: F64 = 0.0) -> List<Solid> {
+  List.filled_by(poses.size, i => @scenery[i].solid(poses[i], margin))
+}
+
+pub fn Rig.random_cue(self, edit rng: Rng) -> Cue {
+  var orders = List<Text>()
+  first = rng.below(@scenery.size)
+  for i, scenery in @scenery {
+    if i != first and rng.below(4) > 0 { continue }
+    height = between(edit rng, 0.5, 12.5)
+    timing = ["", "", "wait=1.5", "time={3 + rng.below(9)}"][rng.below(4)]
+    orders.push("{scenery.design.name} to={scenery.random_target(edit rng, height)} {timing}")
+  }
+
+  helpers.cue("c {orders.join("; ")}")
 }

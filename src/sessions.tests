@@ -1,44 +1,34 @@
-// Random sessions on a crowded stage. They judge only what can be seen from outside: where the
-// pieces are from one moment to the next.
+// Random sessions on crowded stages. They judge only what can be seen from outside: where the
+// pieces are from one moment to the next, and which winches have faults.
 import random { Rng }
-import ./cue { Cue }
+import ./cue { Cue, Target }
 import ./helpers { hang, request }
 import ./model { Solid }
 import ./move { Move, Path }
-import ./piece { Design }
 import ./pose { Pose }
+import ./rigs { Rig, Scenery, random_rig }
 import ./run { Operator }
 import ./stage { Stage }
 import ./timing { Timing }
 
 // Each piece's name, its winches' places, and its other fields.
-const scenery = [
+const crowd = [
   ("floor", "-4,0 4,0", "size=9,1,1.5 weight=420 height=1"),
   ("roof", "-2,-1 2,-1 0,1.5", "size=5,3,0.3 weight=500 height=6 at=0,0.1"),
   ("moon", "0.5,0", "size=1,0.4,1 weight=240 height=11"),
   ("sail", "3.2,0.9 4.6,2.3", "size=1.6,1.6,3 weight=90 height=7"),
 ]
 
-fn crowded_stage() -> Stage {
-  var stage = Stage()
-  for (name, places, fields) in scenery {
-    hang(edit stage, name, places, fields, "capacity=250 speed=2")
+fn crowded_rig() -> Rig {
+  var rig = Rig {}
+  for (name, places, fields) in crowd {
+    hang(edit rig.stage, name, places, fields, "capacity=250 speed=2")
+    :hang(design, _) = request("PIECE {name} on=any {fields}") else panic("that's a PIECE request")
+    winches = rig.stage.winches.values().filter(winch => winch.name.starts_with(name))
+    rig.scenery.push(Scenery { design, winches })
   }
 
-  stage
-}
-
-fn designs() -> List<Design> {
-  scenery.map(((name, _, fields)) => {
-    :hang(design, _) = request("PIECE {name} on=any {fields}") else panic("that's a PIECE request")
-    design
-  })
-}
-
-fn solids(stage: Stage, all: [Design], poses: [Pose], margin: F64 = 0.0) -> List<Solid> {
-  List.filled_by(poses.size, i => {
-    Solid(all[i], stage.pieces[i].piece.ropes.map(rope => rope.winch), poses[i], margin)
-  })
+  rig
 }
 
 fn any_touch(all: [Solid]) -> Bool {
@@ -47,112 +37,148 @@ fn any_touch(all: [Solid]) -> Bool {
   }
 }
 
-fn random_cue(edit rng: Rng, stage: Stage) -> Cue {
-  var orders = List<Text>()
-  first = rng.below(scenery.size)
-  for i, hung in stage.pieces {
-    if i != first and rng.below(4) > 0 { continue }
-    height = 0.5 + 12.0 * rng.float()
-    heights = hung.piece.ropes.map(rope => {
-      rise = (rng.float() - 0.5) * min(rope.offset.length(), 1.0)
-      "{rope.winch.name}:{(height + rise).to_fixed(3)}"
-    })
-
-    timing = ["", "", "wait=1.5", "time={3 + rng.below(9)}"][rng.below(4)]
-    orders.push("{hung.piece.name} to={heights.join(",")} {timing}")
-  }
-
-  helpers.cue("c {orders.join("; ")}")
-}
-
 const tick = 50ms
+
+// No two cues start in the same tick, so `started` tells them apart.
+data Mover {
+  who: Int,
+  started: Duration,
+  target: Target,
+  speeds: Map<Text, F64> = Map(),  // Each rope's speed in the last tick.
+}
 
 // What the test knows of a session, from what it has asked for.
 type Session {
-  stage: Stage = crowded_stage(),
+  rig: Rig,
   pressed: List<Duration?> = [none, none],  // When each operator last gave a good signal.
-  movers: Map<Text, Int> = Map(),           // The pieces that may move, and on whose hold.
-  speeds: Map<Text, F64> = Map(),           // Each rope's speed in the last tick.
+  movers: Map<Text, Mover> = Map(),         // The pieces that should be on their way.
+  arrivals: Int = 0,
 }
 
 fn Session.act(edit self, edit rng: Rng) {
   who = rng.below(2)
-  winch = @stage.winches.keys()[rng.below(@stage.winches.size)]
+  winch = @rig.stage.winches.keys()[rng.below(@rig.stage.winches.size)]
   match rng.below(200) {
-    0 => @stage.trip(winch)
-    1 => @stage.obstruct(winch, 12.0 * rng.float())
+    0 => @rig.stage.trip(winch)
+    1 => @rig.stage.obstruct(winch, 12.0 * rng.float())
     2 => {
-      @stage.stop_all()
+      @rig.stage.stop_all()
       @movers.clear()
     }
     3 => {
-      @stage.release(Operator(who))
-      @movers.retain((_, operator) => operator != who)
+      @rig.stage.release(Operator(who))
+      @movers.retain((_, mover) => mover.who != who)
     }
-    4..=29 => @stage.reset(winch)
+    4..=29 => @rig.stage.reset(winch)
     30..=59 => {
-      wanted = random_cue(edit rng, @stage)
-      @stage.go(Operator(who), wanted) catch _ { return }
-      for order in wanted.orders { @movers[order.piece] = who }
+      wanted = @rig.random_cue(edit rng)
+      @rig.stage.go(Operator(who), wanted) catch _ { return }
+      for order in wanted.orders {
+        @movers[order.piece] = Mover { who, started: @rig.stage.now, target: order.target }
+      }
     }
     60..=169 => {
-      @stage.signal(Operator(who), none, 1)
-      @stage.signal(Operator(who), 1, 2)
-      @pressed[who] = @stage.now
+      @rig.stage.signal(Operator(who), none, 1)
+      @rig.stage.signal(Operator(who), 1, 2)
+      @pressed[who] = @rig.stage.now
     }
-    else => @stage.signal(Operator(who), 3, 4)
+    else => @rig.stage.signal(Operator(who), 3, 4)
+  }
+}
+
+// A fault stops its winch's whole cue.
+fn Session.forget_faulted_movers(edit self) {
+  for Scenery { design, winches } in @rig.scenery {
+    if winches.any(winch => @rig.stage.faults.has(winch.name)) {
+      started = @movers.get(design.name)?.started else continue
+      @movers.retain((_, mover) => mover.started != started)
+    }
   }
 }
 
 // Lets a tick pass, and returns whether anything moved.
-fn Session.check_tick(edit self, all: [Design]) -> Bool {
-  for hung in @stage.pieces {
-    if hung.piece.ropes.any(rope => @stage.faults.has(rope.winch.name)) {
-      @movers.swap_remove(hung.piece.name)
+fn Session.check_tick(edit self) -> Bool {
+  @forget_faulted_movers()
+  before = @rig.poses()
+  @rig.stage.advance(@rig.stage.now + tick)
+  after = @rig.poses()
+  solids = @rig.solids(after)
+  expect not any_touch(solids)
+  expect solids.all(solid => solid.lowest() > -1e-6)
+  for i, scenery in @rig.scenery {
+    expect after[i] == before[i] or @movers.has(scenery.design.name)
+  }
+
+  @forget_faulted_movers()
+  for i in 0..after.size { @check_ropes(@rig.scenery[i], before[i], after[i]) }
+
+  @movers.retain((_, mover) => @pressed[mover.who] is some(at) and @rig.stage.now - at < 500ms)
+  for i in 0..after.size { @check_progress(@rig.scenery[i], after[i]) }
+  after != before
+}
+
+fn Session.check_ropes(edit self, scenery: Scenery, before: Pose, after: Pose) {
+  (start, end) = (scenery.rope_heights(before), scenery.rope_heights(after))
+
+  // Speeding up on the way out adds to the loads, and so does slowing down on the way in. Only the
+  // instant stop of a cue that's cut short doesn't count.
+  var acceleration = 0.0
+  for i, winch in scenery.winches {
+    speed = (end[i] - start[i]) / tick.float_seconds()
+    expect speed.abs() < winch.speed + 1e-6
+    if edit @movers.get(scenery.design.name) is some(mover) {
+      previous = mover.speeds.put(winch.name, speed) else 0.0
+      acceleration = max(acceleration, (speed - previous) / tick.float_seconds())
     }
   }
 
-  @movers.retain((_, who) => @pressed[who] is some(at) and @stage.now - at < 500ms)
-  earlier = @stage.pieces.map(hung => hung.pose)
-  @stage.advance(@stage.now + tick)
-  for hung in @stage.pieces {
-    if hung.piece.ropes.any(rope => @stage.faults.has(rope.winch.name)) {
-      expect @stage.runs.all(run => not run.plan.moves_piece(hung.piece.name))
-    }
+  for i, load in scenery.solid(before).loads() {
+    expect 0.0 < load * (1.0 + acceleration / 9.81) < scenery.winches[i].capacity + 0.001
+  }
+}
+
+// Unless something has stopped it, a piece's cue runs until the piece is where it was sent.
+fn Session.check_progress(edit self, scenery: Scenery, pose: Pose) {
+  name = scenery.design.name
+  if @rig.stage.runs.any(run => run.plan.moves_piece(name)) {
+    expect @movers.has(name)
+    return
   }
 
-  poses = @stage.pieces.map(hung => hung.pose)
-  (before, after) = (solids(@stage, all, earlier), solids(@stage, all, poses))
-  expect not any_touch(after)
-  for i, hung in @stage.pieces {
-    expect poses[i] == earlier[i] or @movers.has(hung.piece.name)
-    expect after[i].lowest() > -1e-6
-    for j, rope in hung.piece.ropes {
-      speed = (after[i].hook_heights()[j] - before[i].hook_heights()[j]) / tick.float_seconds()
-      expect speed.abs() < 2.0 + 1e-6
-
-      // A stop is instant, so only speeding up counts.
-      previous = @speeds.get(rope.winch.name) else 0.0
-      gain = if speed > 0.0 { speed - max(previous, 0.0) } else { 0.0 }
-      acceleration = max(gain, 0.0) / tick.float_seconds()
-      expect 0.0 < hung.piece.load(rope, hung.pose) * (1.0 + acceleration / 9.81) < 250.001
-      @speeds[rope.winch.name] = speed
+  mover = @movers.swap_remove(name) else return
+  for i, height in scenery.rope_heights(pose) {
+    wanted = match mover.target {
+      :level(level) => level
+      :by_ropes(heights) => heights[i].height
     }
+
+    expect height.is_near(wanted, 0.005)
   }
 
-  poses != earlier
+  @arrivals += 1
+}
+
+fn play(take rig: Rig, edit rng: Rng) {
+  var session = Session { rig }, moving_ticks = 0
+  for _ in 0..3000 {
+    session.act(edit rng)
+    if session.check_tick() { moving_ticks += 1 }
+  }
+
+  expect moving_ticks > 1000 and session.arrivals > 0
 }
 
 test "whatever operators do, nothing collides, is overloaded or moves unbidden" {
   set_time_limit(120s)
-  all = designs()
-  var rng = random.new(each(0..12)), session = Session {}, moving_ticks = 0
-  for _ in 0..3000 {
-    session.act(edit rng)
-    if session.check_tick(all) { moving_ticks += 1 }
-  }
+  var rng = random.new(each(0..12))
+  play(crowded_rig(), edit rng)
+}
 
-  expect moving_ticks > 1000
+test "the same holds on random rigs, whose winches all differ" {
+  set_time_limit(120s)
+  var rng = random.new(each(0..24))
+  rig = random_rig(edit rng)
+  play(rig, edit rng)
 }
 
 // Where every piece is at each 20 ms of a cue, whether or not it would be allowed.
@@ -169,22 +195,22 @@ fn poses_during(stage: Stage, wanted: Cue) -> List<List<Pose>> {
 
 test "a cue is refused for a clash if the model sees one, and otherwise only for a near miss" {
   set_time_limit(120s)
-  all = designs()
-  stage = crowded_stage()
+  rig = crowded_rig()
+  stage = rig.stage
   var rng = random.new(7), accepted = 0, clashes = 0
   for _ in 0..120 {
-    var wanted = random_cue(edit rng, stage)
+    var wanted = rig.random_cue(edit rng)
     for edit order in wanted.orders { order.time = 40s }
     _ = stage.rehearse([wanted]) catch refusal {
       if refusal is :in_cue(_, :clash(_, _, _, _)) {
-        expect poses_during(stage, wanted).any(poses => any_touch(solids(stage, all, poses, 0.01)))
+        expect poses_during(stage, wanted).any(poses => any_touch(rig.solids(poses, 0.01)))
         clashes += 1
       }
 
       continue
     }
 
-    expect not poses_during(stage, wanted).any(poses => any_touch(solids(stage, all, poses)))
+    expect not poses_during(stage, wanted).any(poses => any_touch(rig.solids(poses)))
     accepted += 1
   }
 
