@@ -193,26 +193,30 @@ fn poses_during(stage: Stage, wanted: Cue) -> List<List<Pose>> {
   List.filled_by(2100, step => moves.map(move => move.pose_at(20ms * step)))
 }
 
-test "a cue is refused for a clash if the model sees one, and otherwise only for a near miss" {
-  set_time_limit(120s)
-  rig = crowded_rig()
-  stage = rig.stage
-  var rng = random.new(7), accepted = 0, clashes = 0
-  for _ in 0..120 {
-    var wanted = rig.random_cue(edit rng)
-    for edit order in wanted.orders { order.time = 40s }
-    _ = stage.rehearse([wanted]) catch refusal {
-      if refusal is :in_cue(_, :clash(_, _, _, _)) {
-        expect poses_during(stage, wanted).any(poses => any_touch(rig.solids(poses, 0.01)))
-        clashes += 1
-      }
+type Verdict = accepted | clash | other_refusal
 
-      continue
-    }
-
-    expect not poses_during(stage, wanted).any(poses => any_touch(rig.solids(poses)))
-    accepted += 1
+fn judge_lone_cue(rig: Rig, edit rng: Rng) -> Verdict {
+  var wanted = rig.random_cue(edit rng)
+  for edit order in wanted.orders { order.time = 40s }
+  _ = rig.stage.rehearse([wanted]) catch refusal {
+    if refusal is not :in_cue(_, :clash(_, _, _, _)) { return :other_refusal }
+    expect poses_during(rig.stage, wanted).any(poses => any_touch(rig.solids(poses, 0.01)))
+    return :clash
   }
 
-  expect accepted > 20 and clashes > 20
+  expect not poses_during(rig.stage, wanted).any(poses => any_touch(rig.solids(poses)))
+  :accepted
+}
+
+test "a cue is refused for a clash if the model sees one, and otherwise only for a near miss" {
+  set_time_limit(120s)
+  is_random = each(false, true)
+  var rng = random.new(7)
+  verdicts = List.filled_by(120, _ => {
+    rig = if is_random { random_rig(edit rng) } else { crowded_rig() }
+    judge_lone_cue(rig, edit rng)
+  })
+
+  expect verdicts.count(verdict => verdict is :accepted) > 20
+  expect verdicts.count(verdict => verdict is :clash) > 20
 }

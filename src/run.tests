@@ -1,0 +1,116 @@
+// Separate cues may each stop anywhere. So these tests have the model try every place that one has
+// yet to reach against every place of the other, and not just those that some timing would pair up.
+import random { Rng }
+import ./cue { Cue }
+import ./model { Solid }
+import ./pose { Pose }
+import ./rigs { Rig, Scenery, between, random_rig, random_scenery }
+import ./stage { Stage }
+
+// Where a piece has yet to go.
+data Way { scenery: Scenery, from: Pose, to: Pose }
+
+// Places on the way, so close together that no rope goes over `spacing` from one to the next.
+fn Way.stops(self, spacing: F64, margin: F64 = 0.0) -> List<Solid> {
+  (start, end) = (@scenery.rope_heights(@from), @scenery.rope_heights(@to))
+  travel = List.filled_by(start.size, i => (end[i] - start[i]).abs()).max() else panic("no ropes")
+  if travel == 0.0 { return [@scenery.solid(@from, margin)] }
+  @scenery.course(@from, @to, (travel / spacing).ceil().to_int() else panic("too far"), margin)
+}
+
+fn could_touch(stops: [Solid], other_stops: [Solid]) -> Bool {
+  stops.any(solid => other_stops.any(other => solid.touches(other)))
+}
+
+fn Way.meets(self, other: Way) -> Bool { could_touch(@stops(0.1), other.stops(0.1)) }
+
+// The margin makes up for the gaps between the stops.
+fn Way.nearly_meets(self, other: Way) -> Bool {
+  could_touch(@stops(0.04, 0.03), other.stops(0.04, 0.03))
+}
+
+// Every piece's way under a cue. Those that it doesn't name stay where they are.
+fn ways(rig: Rig, cue: Cue) -> List<Way> {
+  List.filled_by(rig.scenery.size, i => {
+    Hung { piece, pose } = rig.stage.pieces[i]
+    order = cue.orders.first_where(each => each.piece == piece.name)
+    to = if order is some(given) { given.target.pose_for(piece) } else { pose }
+    Way { scenery: rig.scenery[i], from: pose, to }
+  })
+}
+
+fn way_of(all: [Way], name: Str) -> Way {
+  all.first_where(way => way.scenery.design.name == name) else panic("no such piece: {name}")
+}
+
+fn press(edit stage: Stage) {
+  stage.signal(Operator(1), none, 1)
+  stage.signal(Operator(1), 1, 2)
+}
+
+// A rig with a cue that has run for part of its time, and what's left of each piece's way.
+fn rig_in_motion(edit rng: Rng) -> (Rig, List<Way>) {
+  loop {
+    var rig = random_rig(edit rng)
+    cue = rig.random_cue(edit rng)
+    press(edit rig.stage)
+    rig.stage.go(Operator(1), cue) catch _ { continue }
+    for _ in 0..rng.below(rig.stage.runs[0].plan.length() / 100ms) {
+      press(edit rig.stage)
+      rig.stage.advance(rig.stage.now + 100ms)
+    }
+
+    return (rig, ways(rig, cue))
+  }
+}
+
+test "a second cue is refused if the two could stop in contact, and otherwise only for a near miss" {
+  set_time_limit(120s)
+  var rng = random.new(3), accepted = 0, clashes_with_running = 0
+  for _ in 0..1000 {
+    (rig, running) = rig_in_motion(edit rng)
+    cue = rig.random_cue(edit rng)
+    var stage = copy rig.stage
+    stage.go(Operator(1), cue) catch refusal {
+      // sessions.tests covers a clash within one cue.
+      if refusal is :clash(name, other, _, _) and cue.orders.all(order => order.piece != other) {
+        other_way = way_of(running, other)
+        expect way_of(ways(rig, cue), name).nearly_meets(other_way)
+        if other_way.from != other_way.to { clashes_with_running += 1 }
+      }
+
+      continue
+    }
+
+    others = running.filter(way => cue.orders.all(order => order.piece != way.scenery.design.name))
+    for order in cue.orders {
+      expect not others.any(other => way_of(ways(rig, cue), order.piece).meets(other))
+    }
+
+    accepted += 1
+  }
+
+  expect accepted > 50 and clashes_with_running > 20
+}
+
+test "a piece can be hung only where no running cue could stop in contact with it" {
+  set_time_limit(120s)
+  var rng = random.new(4), accepted = 0, clashes_with_running = 0
+  for _ in 0..400 {
+    (rig, running) = rig_in_motion(edit rng)
+    pose = Pose { height: between(edit rng, 0.0, 13.0) }
+    way = Way { scenery: random_scenery(edit rng, "new"), from: pose, to: pose }
+    var stage = copy rig.stage
+    way.scenery.hang_on(edit stage, pose.height) catch :clash(_, other, _, _) {
+      other_way = way_of(running, other)
+      expect way.nearly_meets(other_way)
+      if other_way.from != other_way.to { clashes_with_running += 1 }
+      continue
+    }
+
+    expect not running.any(other => way.meets(other))
+    accepted += 1
+  }
+
+  expect accepted > 50 and clashes_with_running > 20
+}
