@@ -1,7 +1,6 @@
 // What can go wrong with a winch once a cue has been accepted.
 import vectors { Vec2 }
 import ./limits { rounding }
-import ./move { Move }
 import ./plan { Plan }
 import ./pose { Pose }
 
@@ -19,25 +18,18 @@ fn Obstacle.blocks(self, pose: Pose) -> Bool {
   if @is_overhead { above > rounding } else { above < -rounding }
 }
 
-// Returns the last moment before the obstacle blocks the move, if it does so by `end`.
-fn Obstacle.reached_at(self, move: Move, start: Duration, end: Duration) -> Duration? {
-  claim if result is some(elapsed) { elapsed <= max(start, end) }
-
-  if not @blocks(move.pose_at(end)) { return none }
-
-  // A rope never turns back during a move.
-  var free = start, blocked = end
-  while blocked - free > 1us {
-    middle = free + (blocked - free) / 2
-    if @blocks(move.pose_at(middle)) { blocked = middle } else { free = middle }
-  }
-
-  free
+fn Obstacle.blocks_cue(self, plan: Plan, elapsed: Duration) -> Bool {
+  plan.move_of(@piece) is some(move) and @blocks(move.pose_at(elapsed))
 }
 
-pub data Catch { winch: Text, fault: Fault, elapsed: Duration }
+fn is_blocked(plan: Plan, obstacles: Map<Text, Obstacle>, elapsed: Duration) -> Bool {
+  obstacles.any((_, obstacle) => obstacle.blocks_cue(plan, elapsed))
+}
 
-// Returns the first obstacle that a cue meets between two of its own times.
+// The last moment at which a cue is free, and the fault of each winch whose rope is blocked next.
+pub data Catch { elapsed: Duration, faults: Map<Text, Fault> }
+
+// Returns where a cue first meets an obstacle between two of its own times.
 pub fn first_catch(
   plan: Plan,
   obstacles: Map<Text, Obstacle>,
@@ -46,12 +38,21 @@ pub fn first_catch(
 ) -> Catch? {
   claim if result is some(found) { found.elapsed <= max(start, end) }
 
-  var first: Catch? = none
-  for winch, obstacle in obstacles {
-    move = plan.move_of(obstacle.piece) else continue
-    elapsed = obstacle.reached_at(move, start, first?.elapsed else end) else continue
-    first = Catch { winch, fault: if obstacle.is_overhead { :snag } else { :slack }, elapsed }
+  // A rope never turns back during a move, so a cue that's free at the end was free throughout.
+  if not is_blocked(plan, obstacles, end) { return none }
+
+  var free = start, blocked = end
+  while blocked - free > 1us {
+    middle = free + (blocked - free) / 2
+    if is_blocked(plan, obstacles, middle) { blocked = middle } else { free = middle }
   }
 
-  first
+  var faults = Map<Text, Fault>()
+  for winch, obstacle in obstacles {
+    if obstacle.blocks_cue(plan, blocked) {
+      faults[winch] = if obstacle.is_overhead { :snag } else { :slack }
+    }
+  }
+
+  Catch { elapsed: free, faults }
 }

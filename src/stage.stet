@@ -330,6 +330,9 @@ pub fn Stage.advance(edit self, now: Duration) {
 
   @runs = continuing
   @now = now
-  for found in catches { @raise(found.winch, found.fault) }
+  for found in catches {
+    for winch, fault in found.faults { @raise(winch, fault) }
+  }
+
   @events.append(endings)
 }

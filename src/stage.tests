@@ -184,3 +184,14 @@ test "an obstacle that's behind a moving rope, or exactly at its target, doesn't
   stage.pass(6s, [ann])
   expect stage.height("moon") == "9.000" and stage.faults.is_empty()
 }
+
+test "every rope that meets its obstacle in the same instant has a fault" {
+  (height, target, fault) = each((6.0, 9, Fault.snag), (4.0, 3, Fault.slack))
+  var stage = scene()
+  stage.obstruct("cloud1", height)
+  stage.obstruct("cloud2", height)
+  expect stage.start(ann, "fly cloud to={target}") == "OK"
+  stage.pass(5s, [ann])
+  expect stage.height("cloud") == height.to_fixed(3)
+  expect stage.faults == Map.of_pairs([("cloud1", fault), ("cloud2", fault)])
+}
