@@ -16,6 +16,8 @@ pub data Cue { name: Text, orders: List<Order> }
 
 // Returns where the target puts the piece, provided that it can hang there.
 pub fn Target.pose_for(self, piece: Piece) -> Pose {
+  claim if succeeds { limits.is_carried(piece, result) }
+
   pose = match self {
     :level(height) => Pose { height }
     :by_ropes(heights) => fit_pose(piece, heights)

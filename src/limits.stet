@@ -10,7 +10,14 @@ pub const rounding = 1e-9
 // The sine of 30 degrees. Beyond that, ropes lean too far to be treated as vertical.
 const max_slope = 0.5
 
+// While the piece is still, every rope is taut and within its own winch's capacity.
+pub spec fn is_carried(piece: Piece, pose: Pose) -> Bool {
+  every rope in piece.ropes { 0.0 < piece.load(rope, pose) <= rope.winch.capacity + 1e-9 }
+}
+
 pub fn check_pose(piece: Piece, pose: Pose) {
+  claim if succeeds { is_carried(piece, pose) }
+
   if pose.slope.length() > max_slope + rounding { fail Refusal.tilt(piece.name) }
   if piece.lowest(pose) < -rounding { fail Refusal.floor(piece.name) }
   for rope in piece.ropes {
@@ -26,7 +33,8 @@ pub fn check_pose(piece: Piece, pose: Pose) {
 }
 
 pub fn check_load(piece: Piece, winch: Winch, load: F64) {
-  if load > winch.capacity + rounding {
+  // Put this way round, it also refuses a load that isn't a number.
+  if not (load <= winch.capacity + rounding) {
     fail Refusal.overload(piece.name, winch.name, load, winch.capacity)
   }
 }

@@ -58,12 +58,31 @@ pub fn Move.demands(self) -> List<Demand> {
   })
 }
 
+pub spec fn Move.top_speed(self, rope: Rope) -> F64 {
+  @path.travel(rope) / (@timing.time - 1s).float_seconds()
+}
+
+// A rope's heaviest load, while the piece gains its fastest rope's speed in a second.
+pub spec fn Move.peak_load(self, rope: Rope) -> F64 {
+  acceleration = @path.longest_travel() / (@timing.time - 1s).float_seconds() / 1s.float_seconds()
+  @path.heaviest(rope) * (1.0 + acceleration / 9.81)
+}
+
+pub spec fn Move.suits_every_winch(self) -> Bool {
+  every rope in @path.piece.ropes {
+    @peak_load(rope) <= rope.winch.capacity + 1e-9 and @top_speed(rope) <= rope.winch.speed + 1e-9
+  }
+}
+
 pub fn Move.check(self) {
+  claim succeeds
+    == (limits.check_between(@path.piece, @path.from, @path.to) succeeds and @suits_every_winch())
+
   piece = @path.piece
   limits.check_between(piece, @path.from, @path.to)
   for Demand { rope, speed, load } in @demands() {
     winch = rope.winch
-    if speed > winch.speed + rounding {
+    if not (speed <= winch.speed + rounding) {
       fail Refusal.too_fast(piece.name, winch.name, speed, winch.speed)
     }
 

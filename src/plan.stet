@@ -1,15 +1,33 @@
 // A cue, worked out from where its pieces are now.
 import ./clash { Track }
 import ./cue { Cue }
+import ./limits
 import ./move { Move, Path }
 import ./piece { Hung }
 import ./timing { Timing }
 
 // Only `Plan.new` makes one, so a plan has passed all of its checks.
 pub type Plan { pub readonly cue: Text, pub readonly moves: List<Move> }
+  // **Loads.** No rope is overloaded, on the way or where the cue leaves it.
+  claim every move in @moves { move.suits_every_winch() }
+  claim every move in @moves { limits.is_carried(move.path.piece, move.path.to) }
 
 // `tracks` has what each of the pieces would do without this cue.
 pub fn Plan.new(cue: Cue, pieces: [Hung], tracks: [Track]) -> Plan {
+  moves = moves_for(cue, pieces)
+  for move in moves { move.check() }
+  plan = Plan { cue: cue.name, moves }
+  others = tracks.filter(track => not plan.moves_piece(track.name()))
+  clash.check(plan.moves.map(move => Track(move, 0s)), others)
+  plan
+}
+
+// What a cue asks for. Only where it ends has been checked.
+pub fn moves_for(cue: Cue, pieces: [Hung]) -> List<Move> {
+  claim if succeeds {
+    every move in result { limits.is_carried(move.path.piece, move.path.to) }
+  }
+
   paths = cue.orders.map(order => {
     hung = piece.find(pieces, order.piece)
     Path { piece: hung.piece, from: hung.pose, to: order.target.pose_for(hung.piece) }
@@ -27,11 +45,7 @@ pub fn Plan.new(cue: Cue, pieces: [Hung], tracks: [Track]) -> Plan {
     moves.push(Move { path: paths[i], timing })
   }
 
-  for move in moves { move.check() }
-  plan = Plan { cue: cue.name, moves }
-  others = tracks.filter(track => not plan.moves_piece(track.name()))
-  clash.check(plan.moves.map(move => Track(move, 0s)), others)
-  plan
+  moves
 }
 
 pub fn Plan.length(self) -> Duration {

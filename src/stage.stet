@@ -113,6 +113,9 @@ pub fn Stage.remove_winch(edit self, name: Str) {
 
 pub fn Stage.hang(edit self, design: Design, height: F64) {
   claim every i, hung in old @pieces { i < @pieces.size and identical(@pieces[i], hung) }
+  claim if succeeds {
+    @pieces.last() is some(hung) and limits.is_carried(hung.piece, hung.pose)
+  }
 
   if @pieces.any(hung => hung.piece.name == design.name) {
     fail Refusal.exists("piece", design.name)
