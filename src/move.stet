@@ -40,6 +40,10 @@ pub fn Path.quickest_time(self) -> Duration {
 pub data Move { path: Path, timing: Timing }
 
 pub fn Move.pose_at(self, elapsed: Duration) -> Pose {
+  claim if elapsed <= 0s { identical(result, @path.from) }
+  claim if elapsed >= @timing.wait + @timing.time { identical(result, @path.to) }
+
+  if elapsed <= @timing.wait { return @path.from }
   if elapsed >= @timing.end() { return @path.to }
   @path.from.mix(@path.to, @timing.progress(elapsed))
 }

@@ -31,9 +31,10 @@ pub type Piece {
 pub fn Piece.new(design: Design, winches: [Winch]) -> Piece {
   require not winches.is_empty()
 
+  claim if succeeds { result.name == design.name }
   claim if succeeds {
     every rope in result.ropes {
-      any winch in winches { winch.name == rope.winch.name }
+      any winch in winches { identical(winch, rope.winch) }
     }
   }
 
@@ -106,6 +107,16 @@ pub fn Piece.load(self, rope: Rope, pose: Pose) -> F64 {
 
 // A piece, and where it is.
 pub data Hung { piece: Frozen<Piece>, pose: Pose }
+
+pub spec fn have_own_names(pieces: [Hung]) -> Bool {
+  every j in 0..pieces.size, i in 0..j { pieces[i].piece.name != pieces[j].piece.name }
+}
+
+pub spec fn have_own_winches(pieces: [Hung]) -> Bool {
+  every a in pieces, b in pieces, rope in a.piece.ropes {
+    if b.piece.hangs_from(rope.winch.name) { a.piece.name == b.piece.name }
+  }
+}
 
 pub fn find(pieces: [Hung], name: Str) -> read Hung {
   pieces.first_where(hung => hung.piece.name == name) else fail Refusal.unknown("piece", name)

@@ -14,6 +14,8 @@ pub type Plan { pub readonly cue: Text, pub readonly moves: List<Move> }
 
 // `tracks` has what each of the pieces would do without this cue.
 pub fn Plan.new(cue: Cue, pieces: [Hung], tracks: [Track]) -> Plan {
+  claim if succeeds { carry_out(result.moves, cue, pieces) }
+
   moves = moves_for(cue, pieces)
   for move in moves { move.check() }
   plan = Plan { cue: cue.name, moves }
@@ -22,8 +24,20 @@ pub fn Plan.new(cue: Cue, pieces: [Hung], tracks: [Track]) -> Plan {
   plan
 }
 
+// There's a move for each order, which takes its piece from where it is to the order's target.
+pub spec fn carry_out(moves: [Move], cue: Cue, pieces: [Hung]) -> Bool {
+  moves.size == cue.orders.size and every i, move in moves {
+    Path { piece, from, to } = move.path
+    piece.name == cue.orders[i].piece
+      and (any hung in pieces { identical(hung.piece, piece) and identical(hung.pose, from) })
+      and cue.orders[i].target.pose_for(piece) returns target
+      and identical(target, to)
+  }
+}
+
 // What a cue asks for. Only where it ends has been checked.
 pub fn moves_for(cue: Cue, pieces: [Hung]) -> List<Move> {
+  claim if succeeds { carry_out(result, cue, pieces) }
   claim if succeeds {
     every move in result { limits.is_carried(move.path.piece, move.path.to) }
   }
@@ -62,8 +76,15 @@ pub fn Plan.moves_piece(self, name: Str) -> Bool {
   @move_of(name) is not none
 }
 
-// Puts the cue's pieces where they are once it has run for `elapsed`.
+// The cue's pieces are where they are once it has run for `elapsed`.
+pub spec fn Plan.has_placed(self, pieces: [Hung], elapsed: Duration) -> Bool {
+  every hung in pieces {
+    if @move_of(hung.piece.name) is some(move) { identical(hung.pose, move.pose_at(elapsed)) }
+  }
+}
+
 pub fn Plan.place(self, edit pieces: List<Hung>, elapsed: Duration) {
+  claim @has_placed(pieces, elapsed)
   claim pieces.size == (old pieces).size
   claim every i, hung in old pieces {
     identical(pieces[i].piece, hung.piece)

@@ -9,6 +9,12 @@ pub type Operator = distinct Int
 
 pub data Run { plan: Frozen<Plan>, operator: Operator, started: Duration }
 
+pub spec fn have_own_pieces(runs: [Run]) -> Bool {
+  every i, a in runs, j, b in runs, name: Text {
+    if a.plan.moves_piece(name) and b.plan.moves_piece(name) { i == j }
+  }
+}
+
 // What every piece has yet to do.
 pub fn tracks(pieces: [Hung], runs: [Run], now: Duration) -> List<Track> {
   pieces.map(hung => {

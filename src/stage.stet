@@ -6,10 +6,10 @@ import ./fault { Catch, Fault, Obstacle, first_catch }
 import ./hold { Button }
 import ./limits { rounding }
 import ./piece { Design, Hung, Piece }
-import ./plan { Plan }
+import ./plan { Plan, carry_out }
 import ./pose { Pose }
 import ./refusal { Refusal }
-import ./run { Operator, Run, tracks }
+import ./run { Operator, Run, have_own_pieces, tracks }
 import ./winch { Winch }
 
 const max_winches = 256
@@ -27,6 +27,24 @@ pub type Stage {
 }
   claim every name, winch in @winches { winch.name == name }
   claim every method except [advance] { @now == old @now }
+
+  // **The rig.** A running cue was planned for the very pieces that are hung, and those hang from
+  // the very winches that are rigged. So what Plan claims about loads holds on the stage.
+  claim piece.have_own_names(@pieces)
+  claim piece.have_own_winches(@pieces)
+  claim every hung in @pieces, rope in hung.piece.ropes {
+    @winches.get(rope.winch.name) is some(winch) and identical(winch, rope.winch)
+  }
+
+  claim every run in @runs, move in run.plan.moves {
+    any hung in @pieces { identical(hung.piece, move.path.piece) }
+  }
+
+  // **Following the plan.** A piece is in one running cue at most, and is where that cue has it.
+  claim have_own_pieces(@runs)
+  claim every run in @runs {
+    run.started <= @now and run.plan.has_placed(@pieces, @now - run.started)
+  }
 
   // **Holding.** A cue is running only while the operator who started it is holding.
   claim every run in @runs { holds(@buttons, run.operator, @now) }
@@ -176,6 +194,7 @@ pub fn Stage.go(edit self, operator: Operator, cue: Cue) {
     @runs.last() is some(run)
       and run.operator == operator
       and run.started == @now
+      and carry_out(run.plan.moves, cue, @pieces)
       and identical(@runs, old @runs + [run])
   }
 
@@ -314,7 +333,13 @@ pub fn Stage.advance(edit self, now: Duration) {
   }
 
   var continuing = List<Run>(), catches = List<Catch>(), endings = List<Event>()
-  for run in @runs {
+  for done, run in @runs {
+    invariant every kept in continuing {
+      any i in 0..done { identical(@runs[i], kept) }
+    }
+
+    invariant every kept in continuing { kept.plan.has_placed(@pieces, now - kept.started) }
+
     button = @buttons.get(run.operator) else panic("a running cue's operator is holding")
     allowed = min(now, button.held_until) - run.started
     caught = first_catch(run.plan, @obstacles, @now - run.started, allowed)
