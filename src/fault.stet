@@ -1,6 +1,7 @@
 // What can go wrong with a winch once a cue has been accepted.
 import vectors { Vec2 }
 import ./limits { rounding }
+import ./piece { Hung }
 import ./plan { Plan }
 import ./pose { Pose }
 
@@ -13,6 +14,38 @@ pub type Fault =
 // expected.
 pub data Obstacle { piece: Text, offset: Vec2<F64>, height: F64, is_overhead: Bool }
 
+// The obstacle is in the way of this winch's own rope.
+pub spec fn Obstacle.is_on(self, winch: Str, pieces: [Hung]) -> Bool {
+  any hung in pieces, rope in hung.piece.ropes {
+    hung.piece.name == @piece and rope.winch.name == winch and identical(rope.offset, @offset)
+  }
+}
+
+pub spec fn Obstacle.is_passed_at(self, pose: Pose) -> Bool {
+  (@is_overhead and pose.height_at(@offset) - @height > 1e-9)
+    or (not @is_overhead and pose.height_at(@offset) - @height < -1e-9)
+}
+
+pub spec fn Obstacle.is_passed_by(self, plan: Plan, elapsed: Duration) -> Bool {
+  plan.move_of(@piece) is some(move) and @is_passed_at(move.pose_at(elapsed))
+}
+
+pub spec fn passes_any(plan: Plan, obstacles: Map<Text, Obstacle>, elapsed: Duration) -> Bool {
+  any _, obstacle in obstacles { obstacle.is_passed_by(plan, elapsed) }
+}
+
+// The fault that a winch is due if a cue gets as far as `elapsed`.
+pub spec fn fault_due(
+  winch: Str,
+  plan: Plan,
+  obstacles: Map<Text, Obstacle>,
+  elapsed: Duration,
+) -> Fault? {
+  obstacle = obstacles.get(winch) else return none
+  if not obstacle.is_passed_by(plan, elapsed) { return none }
+  if obstacle.is_overhead { :snag } else { :slack }
+}
+
 fn Obstacle.blocks(self, pose: Pose) -> Bool {
   above = pose.height_at(@offset) - @height
   if @is_overhead { above > rounding } else { above < -rounding }
@@ -23,6 +56,8 @@ fn Obstacle.blocks_cue(self, plan: Plan, elapsed: Duration) -> Bool {
 }
 
 fn is_blocked(plan: Plan, obstacles: Map<Text, Obstacle>, elapsed: Duration) -> Bool {
+  claim result == passes_any(plan, obstacles, elapsed)
+
   obstacles.any((_, obstacle) => obstacle.blocks_cue(plan, elapsed))
 }
 
@@ -36,7 +71,20 @@ pub fn first_catch(
   start: Duration,
   end: Duration,
 ) -> Catch? {
-  claim if result is some(found) { found.elapsed <= max(start, end) }
+  proved require start <= end and not passes_any(plan, obstacles, start)
+
+  claim (result is not none) == passes_any(plan, obstacles, end)
+  claim if result is some(found) {
+    start <= found.elapsed < end
+      and not passes_any(plan, obstacles, found.elapsed)
+      and passes_any(plan, obstacles, found.elapsed + 1us)
+  }
+
+  claim if result is some(found) {
+    every winch: Text {
+      found.faults.get(winch) == fault_due(winch, plan, obstacles, found.elapsed + 1us)
+    }
+  }
 
   // A rope never turns back during a move, so a cue that's free at the end was free throughout.
   if not is_blocked(plan, obstacles, end) { return none }

@@ -2,7 +2,7 @@
 import ./clash { Track }
 import ./cue { Cue }
 import ./event { Ending, Event }
-import ./fault { Catch, Fault, Obstacle, first_catch }
+import ./fault { Catch, Fault, Obstacle, first_catch, passes_any }
 import ./hold { Button }
 import ./limits { rounding }
 import ./piece { Design, Hung, Piece }
@@ -52,6 +52,16 @@ pub type Stage {
 
   // **Faults.** A piece with a fault on any of its winches is in no running cue.
   claim every run in @runs { is_fault_free(run.plan, @pieces, @faults) }
+
+  // **Obstacles.** No rope is ever past its obstacle, which stays until it's taken away.
+  claim every winch, obstacle in @obstacles { obstacle.is_on(winch, @pieces) }
+  claim every _, obstacle in @obstacles, hung in @pieces {
+    if hung.piece.name == obstacle.piece { not obstacle.is_passed_at(hung.pose) }
+  }
+
+  claim every method except [obstruct, clear_obstacle, remove_piece] {
+    identical(@obstacles, old @obstacles)
+  }
 
   // **No resuming.** Only GO sets a piece going.
   claim every method except [go] {
@@ -293,10 +303,15 @@ pub fn Stage.reset(edit self, winch: Str) {
 
 // A rope has one obstacle at most, so this replaces any other.
 pub fn Stage.obstruct(edit self, winch: Str, height: F64) {
+  claim succeeds == any hung in @pieces { hung.piece.hangs_from(winch) }
+  claim if succeeds {
+    @obstacles.get(winch) is some(obstacle) and identical(obstacle.height, height)
+  }
+
   _ = @find_winch(winch)
   Hung { piece, pose } = @piece_on(winch) else fail Refusal.no_piece(winch)
   offset = piece.rope_on(winch)?.offset else panic("the piece hangs from this winch")
-  is_overhead = height >= pose.height_at(offset) - rounding
+  is_overhead = pose.height_at(offset) - height <= rounding
   @obstacles[winch] = Obstacle { piece: piece.name, offset, height, is_overhead }
 }
 
@@ -336,6 +351,10 @@ pub fn Stage.advance(edit self, now: Duration) {
   for done, run in @runs {
     invariant every kept in continuing {
       any i in 0..done { identical(@runs[i], kept) }
+    }
+
+    invariant every later in @runs[done..] {
+      not passes_any(later.plan, @obstacles, @now - later.started)
     }
 
     invariant every kept in continuing { kept.plan.has_placed(@pieces, now - kept.started) }
