@@ -46,6 +46,22 @@ pub spec fn fault_due(
   if obstacle.is_overhead { :snag } else { :slack }
 }
 
+// A cue's pieces are a microsecond short of passing an obstacle, and each winch whose rope would
+// pass one has its fault.
+pub spec fn is_caught(
+  plan: Plan,
+  elapsed: Duration,
+  pieces: [Hung],
+  obstacles: Map<Text, Obstacle>,
+  faults: Map<Text, Fault>,
+) -> Bool {
+  plan.has_placed(pieces, elapsed)
+    and passes_any(plan, obstacles, elapsed + 1us)
+    and every winch: Text {
+      if fault_due(winch, plan, obstacles, elapsed + 1us) is some(due) { faults.get(winch) == due }
+    }
+}
+
 fn Obstacle.blocks(self, pose: Pose) -> Bool {
   above = pose.height_at(@offset) - @height
   if @is_overhead { above > rounding } else { above < -rounding }

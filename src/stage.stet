@@ -2,12 +2,13 @@
 import ./clash { Track }
 import ./cue { Cue }
 import ./event { Ending, Event }
-import ./fault { Catch, Fault, Obstacle, first_catch, passes_any }
+import ./fault { Fault, Obstacle, fault_due, is_caught, passes_any }
 import ./hold { Button }
 import ./limits { rounding }
 import ./piece { Design, Hung, Piece }
 import ./plan { Plan, carry_out }
 import ./pose { Pose }
+import ./progress { Progress, time_allowed }
 import ./refusal { Refusal }
 import ./run { Operator, Run, have_own_pieces, tracks }
 import ./winch { Winch }
@@ -279,19 +280,15 @@ fn faulted_winch(plan: Plan, pieces: [Hung], faults: Map<Text, Fault>) -> Text? 
   none
 }
 
+// Stops the winch's whole cue, since its other pieces may count on this one keeping out of the way.
 pub fn Stage.trip(edit self, winch: Str) {
   claim succeeds == (old @winches).has(winch)
   claim if succeeds { @faults.has(winch) }
 
   _ = @find_winch(winch)
-  @raise(winch, :tripped)
-}
-
-// Stops the winch's whole cue, since its other pieces may count on this one keeping out of the way.
-fn Stage.raise(edit self, winch: Str, fault: Fault) {
   if @faults.has(winch) { return }
-  @faults[winch] = fault
-  @events.push(:faulted(winch, fault))
+  @faults[winch] = :tripped
+  @events.push(:faulted(winch, :tripped))
   ended = end_runs(edit @runs, :fault, run => faulted_winch(run.plan, @pieces, @faults) is not none)
   @events.append(ended)
 }
@@ -347,39 +344,65 @@ pub fn Stage.advance(edit self, now: Duration) {
     }
   }
 
-  var continuing = List<Run>(), catches = List<Catch>(), endings = List<Event>()
-  for done, run in @runs {
-    invariant every kept in continuing {
-      any i in 0..done { identical(@runs[i], kept) }
+  // A cue that would have taken a rope past an obstacle stops right at it, with a snag or a slack
+  // rope. No other fault comes by itself.
+  claim every run in old @runs {
+    if passes_any(run.plan, @obstacles, time_allowed(run, @buttons[run.operator], now)) {
+      any elapsed: Duration { is_caught(run.plan, elapsed, @pieces, @obstacles, @faults) }
     }
+  }
 
-    invariant every later in @runs[done..] {
-      not passes_any(later.plan, @obstacles, @now - later.started)
+  claim every winch, fault in @faults {
+    (old @faults).get(winch) == fault or any run in old @runs, elapsed: Duration {
+      elapsed <= time_allowed(run, @buttons[run.operator], now)
+        and fault_due(winch, run.plan, @obstacles, elapsed) == fault
     }
+  }
 
-    invariant every kept in continuing { kept.plan.has_placed(@pieces, now - kept.started) }
-
+  all = @runs.map(run => {
     button = @buttons.get(run.operator) else panic("a running cue's operator is holding")
-    allowed = min(now, button.held_until) - run.started
-    caught = first_catch(run.plan, @obstacles, @now - run.started, allowed)
-    run.plan.place(edit @pieces, caught?.elapsed else allowed)
-    if caught is some(found) {
-      catches.push(found)
-      endings.push(:ended(run.plan, :fault))
-    } else if allowed >= run.plan.length() {
-      endings.push(:ended(run.plan, :done))
-    } else if not button.is_held(now) {
-      endings.push(:ended(run.plan, :hold_lapsed))
-    } else {
-      continuing.push(run)
+    Progress(run, button, @obstacles, @now, now)
+  })
+
+  progress.place_pieces(all, edit @pieces)
+  prove every i, hung in old @pieces {
+    any placed in @pieces { identical(placed.piece, hung.piece) }
+  } by {
+    prove identical(@pieces[i].piece, hung.piece)
+  }
+
+  progress.add_faults(all, edit @faults)
+  prove every each in all {
+    if each.ending is some(:fault) {
+      is_caught(each.run.plan, each.elapsed, @pieces, @obstacles, @faults)
     }
   }
 
-  @runs = continuing
+  proof others_stay_fault_free(old self, all, @faults)
+  prove every i, run in old @runs { identical(all[i].run, run) }
+
+  @events.append(progress.events(all))
+  @runs = progress.continuing(all)
   @now = now
-  for found in catches {
-    for winch, fault in found.faults { @raise(winch, fault) }
+}
+
+// A winch holds one piece, which is in one cue, so a snag in one cue needn't stop any other.
+proof fn others_stay_fault_free(stage: Stage, all: [Progress], faults: Map<Text, Fault>) {
+  require progress.share_no_piece(all)
+  require every each in all { is_fault_free(each.run.plan, stage.pieces, stage.faults) }
+  require every winch, _ in faults {
+    stage.faults.has(winch) or any each in all {
+      each.ending is not none
+        and stage.obstacles.get(winch) is some(obstacle)
+        and each.run.plan.moves_piece(obstacle.piece)
+    }
   }
 
-  @events.append(endings)
+  claim every each in all {
+    if each.ending is none { is_fault_free(each.run.plan, stage.pieces, faults) }
+  }
+
+  prove every winch, obstacle in stage.obstacles, hung in stage.pieces {
+    if hung.piece.hangs_from(winch) { hung.piece.name == obstacle.piece }
+  }
 }
