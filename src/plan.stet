@@ -62,7 +62,13 @@ pub fn moves_for(cue: Cue, pieces: [Hung]) -> List<Move> {
   moves
 }
 
+pub spec fn Plan.is_finished(self, elapsed: Duration) -> Bool {
+  every move in @moves { elapsed >= move.timing.wait + move.timing.time }
+}
+
 pub fn Plan.length(self) -> Duration {
+  claim every elapsed: Duration { @is_finished(elapsed) == (elapsed >= result) }
+
   @moves.map(move => move.timing.end()).max() else panic("a cue moves a piece")
 }
 

@@ -3,7 +3,7 @@ import ./event { Ending, Event }
 import ./fault { Fault, Obstacle, fault_due, first_catch, passes_any }
 import ./hold { Button }
 import ./piece { Hung }
-import ./run { Run, have_own_pieces }
+import ./run { Run, has_run, have_own_pieces }
 
 // How far a run has got. It has an ending unless it's still going.
 pub data Progress { run: Run, elapsed: Duration, ending: Ending?, faults: Map<Text, Fault> = Map() }
@@ -43,7 +43,7 @@ pub fn Progress.new(
     result.elapsed == limit
       and result.faults.is_empty()
       and result.ending is not some(:fault)
-      and (result.ending is none) == (now < button.held_until and limit < run.plan.length())
+      and (result.ending is none) == (now < button.held_until and not run.plan.is_finished(limit))
   }
 
   allowed = min(now, button.held_until) - run.started
@@ -102,6 +102,10 @@ pub fn continuing(all: [Progress]) -> List<Run> {
   claim if share_no_piece(all) { have_own_pieces(result) }
   claim every run in result {
     any progress in all { progress.ending is none and identical(progress.run, run) }
+  }
+
+  claim every progress in all {
+    if progress.ending is none { has_run(result, progress.run) }
   }
 
   all.filter(progress => progress.ending is none).map(progress => progress.run)

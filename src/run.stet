@@ -9,6 +9,10 @@ pub type Operator = distinct Int
 
 pub data Run { plan: Frozen<Plan>, operator: Operator, started: Duration }
 
+pub spec fn has_run(runs: [Run], run: Run) -> Bool {
+  any each in runs { identical(each, run) }
+}
+
 pub spec fn have_own_pieces(runs: [Run]) -> Bool {
   every i, a in runs, j, b in runs, name: Text {
     if a.plan.moves_piece(name) and b.plan.moves_piece(name) { i == j }

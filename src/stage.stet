@@ -10,7 +10,7 @@ import ./plan { Plan, carry_out }
 import ./pose { Pose }
 import ./progress { Progress, time_allowed }
 import ./refusal { Refusal }
-import ./run { Operator, Run, have_own_pieces, tracks }
+import ./run { Operator, Run, has_run, have_own_pieces, tracks }
 import ./winch { Winch }
 
 const max_winches = 256
@@ -77,6 +77,14 @@ pub type Stage {
       any was in old @runs { identical(was, run) }
     }
   }
+
+  // **No needless stops.** Only these four can end a cue, and each says which ones it leaves.
+  claim every method except [advance, release, stop_all, trip] {
+    every run in old @runs { has_run(@runs, run) }
+  }
+
+  claim every method except [release, signal] { identical(@buttons, old @buttons) }
+  claim every method except [advance, reset, trip] { identical(@faults, old @faults) }
 
   // Only the passing of time moves a piece, and only a signal makes a hold last longer.
   claim every method except [advance, hang, remove_piece] { identical(@pieces, old @pieces) }
@@ -258,6 +266,10 @@ pub fn Stage.signal(edit self, operator: Operator, quoted: Int?, next_stamp: Int
 
 pub fn Stage.release(edit self, operator: Operator) {
   claim every run in @runs { run.operator != operator }
+  claim every run in old @runs { run.operator == operator or has_run(@runs, run) }
+  claim every other: Operator {
+    @buttons.get(other) == if other == operator { none } else { (old @buttons).get(other) }
+  }
 
   @events.append(end_runs(edit @runs, :released, run => run.operator == operator))
   @buttons.swap_remove(operator)
@@ -284,6 +296,13 @@ fn faulted_winch(plan: Plan, pieces: [Hung], faults: Map<Text, Fault>) -> Text? 
 pub fn Stage.trip(edit self, winch: Str) {
   claim succeeds == (old @winches).has(winch)
   claim if succeeds { @faults.has(winch) }
+  claim every other: Text {
+    other == winch or @faults.get(other) == (old @faults).get(other)
+  }
+
+  claim every run in old @runs {
+    if is_fault_free(run.plan, @pieces, @faults) { has_run(@runs, run) }
+  }
 
   _ = @find_winch(winch)
   if @faults.has(winch) { return }
@@ -294,6 +313,11 @@ pub fn Stage.trip(edit self, winch: Str) {
 }
 
 pub fn Stage.reset(edit self, winch: Str) {
+  claim if @winches.has(winch) { succeeds and not @faults.has(winch) }
+  claim every other: Text {
+    other == winch or @faults.get(other) == (old @faults).get(other)
+  }
+
   _ = @find_winch(winch)
   if @faults.swap_remove(winch) is not none { @events.push(:reset(winch)) }
 }
@@ -341,6 +365,18 @@ pub fn Stage.advance(edit self, now: Duration) {
     any run in old @runs {
       identical(run.plan.value, plan)
         and elapsed <= (old @buttons)[run.operator].held_until - run.started
+    }
+  }
+
+  // With nothing in its way, a cue goes exactly as far as its hold allows. It then keeps running,
+  // unless it has finished or that hold has run out.
+  claim every run in old @runs {
+    allowed = time_allowed(run, @buttons[run.operator], now)
+    if not passes_any(run.plan, @obstacles, allowed) {
+      run.plan.has_placed(@pieces, allowed)
+        and (has_run(@runs, run)
+          or run.plan.is_finished(allowed)
+          or not holds(@buttons, run.operator, now))
     }
   }
 
