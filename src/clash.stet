@@ -2,6 +2,8 @@
 //
 // It looks for a plane between the spaces that two parts sweep. If there's none, it halves the time
 // and tries each half, until the parts hardly move. So it can't step over a brief contact.
+part proofs/clash
+
 import ./move { Move, Path }
 import ./piece { Hung }
 import ./refusal { Refusal }
@@ -16,18 +18,59 @@ const resolution = 0.001
 const max_comparisons = 100_000
 
 // A stretch of a cue's own time.
-data Window { start: Duration, end: Duration }
+pub data Window { start: Duration, end: Duration }
 
 fn Window.halves(self) -> (Window, Window) {
   middle = @start + (@end - @start) / 2
   (Window { start: @start, end: middle }, Window { start: middle, end: @end })
 }
 
+spec fn Window.has(self, elapsed: Duration) -> Bool { @start <= elapsed <= @end }
+
+// A moment of a move, and a window around it.
+spec data Passage { move: Move, window: Window, elapsed: Duration }
+
+// Each part is somewhere in a sweep, and the geometry finds a plane between those two sweeps.
+spec fn is_parted(a: Hung, a_part: Part, b: Hung, b_part: Part) -> Bool {
+  opaque
+
+  any first: Passage, second: Passage {
+    first.window.has(first.elapsed)
+      and second.window.has(second.elapsed)
+      and identical(first.move.at(first.elapsed), a)
+      and identical(second.move.at(second.elapsed), b)
+      and sweep_in(first.move, a_part, first.window)
+        .is_clear_of(sweep_in(second.move, b_part, second.window))
+  }
+}
+
+spec fn is_wholly_parted(a: Hung, b: Hung) -> Bool {
+  opaque
+
+  is_parted(a, :body, b, :body)
+    and (every index in 0..b.piece.ropes.size { is_parted(a, :body, b, :rope(index)) })
+    and every index in 0..a.piece.ropes.size { is_parted(a, :rope(index), b, :body) }
+}
+
+// What the claims mean by two pieces not touching. That a sweep holds its part, and that a plane
+// really is between two sweeps, is floating-point geometry, and only tested.
+pub spec fn are_apart(a: Hung, b: Hung) -> Bool { is_wholly_parted(a, b) or is_wholly_parted(b, a) }
+
 // All that a piece has yet to do, and what each of its parts will sweep.
-pub type Track { move: Move, window: Window, parts: List<(Part, Sweep)> }
+pub type Track { pub readonly move: Move, pub readonly window: Window, parts: List<(Part, Sweep)> }
+  claim @window.end == max(@window.start, @move.timing.end())
+  claim @parts.size == @move.path.piece.ropes.size + 1
+  claim every i, (part, _) in @parts {
+    part == if i == 0 { Part.body } else { Part.rope(i - 1) }
+  }
+  claim every (part, sweep) in @parts {
+    sweep_in(@move, part, @window) returns _ and identical(sweep, sweep_in(@move, part, @window))
+  }
 
 // What's left of a move, once its cue has run for `elapsed`.
 pub fn Track.new(move: Move, elapsed: Duration) -> Track {
+  claim identical(result.move, move) and result.window.start == elapsed
+
   window = Window { start: elapsed, end: max(elapsed, move.timing.end()) }
   var parts: List<Part> = [:body]
   for index in 0..move.path.piece.ropes.size { parts.push(:rope(index)) }
@@ -52,13 +95,39 @@ fn Track.winch_of(self, part: Part) -> Text? {
 
 // Pieces in one cue keep in step, because they only ever stop together. Any other two could be at
 // any two points on their tracks.
-type Pace = in_step | independent
+pub type Pace = in_step | independent
+
+spec fn Pace.allows(self, a_time: Duration, b_time: Duration) -> Bool {
+  self is :independent or a_time == b_time
+}
+
+pub spec fn stay_apart(a: Track, b: Track, pace: Pace) -> Bool {
+  every a_time: Duration, b_time: Duration {
+    if a_time >= a.window.start and b_time >= b.window.start and pace.allows(a_time, b_time) {
+      are_apart(a.move.at(a_time), b.move.at(b_time))
+    }
+  }
+}
 
 // Refuses unless the tracks of one cue keep clear of each other, and of all the others.
 pub fn check(cue: [Track], others: [Track]) {
+  claim if succeeds {
+    every j in 0..cue.size, i in 0..j { stay_apart(cue[i], cue[j], :in_step) }
+  }
+
+  claim if succeeds {
+    every track in cue, other in others { stay_apart(track, other, :independent) }
+  }
+
   var search = Search {}
   for i, track in cue {
+    invariant every j in 0..cue.size, k in 0..min(i, j) { stay_apart(cue[k], cue[j], :in_step) }
+
     for other in cue[i + 1..] { search.check_pair(track, other, :in_step) }
+    prove every j in i + 1..cue.size { stay_apart(track, cue[j], :in_step) } by {
+      prove identical(cue[i + 1..][j - i - 1], cue[j])
+    }
+
     for other in others { search.check_pair(track, other, :independent) }
   }
 }
@@ -66,14 +135,29 @@ pub fn check(cue: [Track], others: [Track]) {
 type Search { comparisons: Int = 0 }
 
 fn Search.check_pair(edit self, a: Track, b: Track, pace: Pace) {
-  for (a_part, a_sweep) in a.parts {
-    // The body comes first. Ropes aren't checked against each other.
-    for (b_part, b_sweep) in if a_part is :body { b.parts[..] } else { b.parts[..1] } {
-      if a_sweep.is_far_from(b_sweep) { continue }
-      time = @first_contact(a, a_part, b, b_part, pace) else continue
-      fail Refusal.clash(a.name(), b.name(), a.winch_of(a_part) else b.winch_of(b_part), time)
-    }
+  claim if succeeds { stay_apart(a, b, pace) }
+
+  // The body comes first. Ropes aren't checked against each other.
+  for j in 0..b.parts.size { @check_parts(a, 0, b, j, pace) }
+  for i in 1..a.parts.size { @check_parts(a, i, b, 0, pace) }
+  proof parts_suffice(a, b, pace)
+}
+
+fn Search.check_parts(edit self, a: Track, i: Int, b: Track, j: Int, pace: Pace) {
+  require 0 <= i < a.parts.size and 0 <= j < b.parts.size
+
+  claim if succeeds { stay_parted(a, a.parts[i].0, b, b.parts[j].0, pace) }
+
+  (a_part, a_sweep) = a.parts[i]
+  (b_part, b_sweep) = b.parts[j]
+  if a_sweep.is_far_from(b_sweep) {
+    proof clear_sweeps_part(a.move, a_part, a.window, b.move, b_part, b.window)
+    proof windows_suffice(a, a_part, a.window, b, b_part, b.window, :independent)
+    return
   }
+
+  time = @first_contact(a, a_part, b, b_part, pace) else return
+  fail Refusal.clash(a.name(), b.name(), a.winch_of(a_part) else b.winch_of(b_part), time)
 }
 
 // Returns a time in a's cue at which the two parts could touch.
@@ -85,19 +169,36 @@ fn Search.first_contact(
   b_part: Part,
   pace: Pace,
 ) -> Duration? {
+  claim if succeeds and result is none { stay_parted(a, a_part, b, b_part, pace) }
+
   whole = Window { start: a.window.start, end: max(a.window.end, b.window.end) }
   var pending: List<(Window, Window)> = match pace {
     :in_step => [(whole, whole)]
     :independent => [(a.window, b.window)]
   }
 
+  spec (a_whole, b_whole) = pending[0]
   while pending.pop() is some((a_window, b_window)) {
+    invariant pace is :independent or every pair in pending { pair.0 == pair.1 }
+
+    // Every two times are either settled, or still to be looked at.
+    invariant every a_time: Duration, b_time: Duration {
+      if a_whole.has(a_time) and b_whole.has(b_time) and pace.allows(a_time, b_time) {
+        is_parted(a.move.at(a_time), a_part, b.move.at(b_time), b_part)
+          or any pair in pending { pair.0.has(a_time) and pair.1.has(b_time) }
+      }
+    }
+
     @comparisons += 1
     if @comparisons > max_comparisons { fail Refusal.too_close(a.name(), b.name()) }
 
     a_sweep = sweep_in(a.move, a_part, a_window)
     b_sweep = sweep_in(b.move, b_part, b_window)
-    if a_sweep.is_clear_of(b_sweep) { continue }
+    if a_sweep.is_clear_of(b_sweep) {
+      proof clear_sweeps_part(a.move, a_part, a_window, b.move, b_part, b_window)
+      continue
+    }
+
     if a_sweep.travel + b_sweep.travel < resolution { return a_window.start }
 
     (a_early, a_late) = a_window.halves()
@@ -109,5 +210,6 @@ fn Search.first_contact(
     })
   }
 
+  proof windows_suffice(a, a_part, a_whole, b, b_part, b_whole, pace)
   none
 }

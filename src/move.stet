@@ -1,7 +1,7 @@
 // One piece's part in a cue. The piece has a single pose at each moment, so its winches start, run
 // and stop in proportion.
 import ./limits { rounding }
-import ./piece { Piece, Rope }
+import ./piece { Hung, Piece, Rope }
 import ./pose { Pose }
 import ./refusal { Refusal }
 import ./timing { Timing, max_time, ramp }
@@ -46,6 +46,10 @@ pub fn Move.pose_at(self, elapsed: Duration) -> Pose {
   if elapsed <= @timing.wait { return @path.from }
   if elapsed >= @timing.end() { return @path.to }
   @path.from.mix(@path.to, @timing.progress(elapsed))
+}
+
+pub spec fn Move.at(self, elapsed: Duration) -> Hung {
+  Hung { piece: @path.piece, pose: @pose_at(elapsed) }
 }
 
 // What a move asks of one winch, at the most.
