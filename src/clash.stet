@@ -77,7 +77,15 @@ pub fn Track.new(move: Move, elapsed: Duration) -> Track {
   Track { move, window, parts: parts.map(part => (part, sweep_in(move, part, window))) }
 }
 
+pub spec fn Track.reaches(self, place: Hung) -> Bool {
+  any elapsed: Duration {
+    elapsed >= @window.start and identical(@move.at(elapsed), place)
+  }
+}
+
 pub fn Track.still(hung: Hung) -> Track {
+  claim result.window.start == 0s and identical(result.move.at(0s), hung)
+
   path = Path { piece: hung.piece, from: hung.pose, to: hung.pose }
   Track(Move { path, timing: Timing { wait: 0s, time: max_time } }, 0s)
 }

@@ -1,5 +1,5 @@
 // A cue, worked out from where its pieces are now.
-import ./clash { Track }
+import ./clash { Track, are_apart }
 import ./cue { Cue }
 import ./limits
 import ./move { Move, Path }
@@ -12,16 +12,51 @@ pub type Plan { pub readonly cue: Text, pub readonly moves: List<Move> }
   claim every move in @moves { move.suits_every_winch() }
   claim every move in @moves { limits.is_carried(move.path.piece, move.path.to) }
 
+  // **Contact.** Its own pieces are apart at every moment.
+  claim every a in @moves, b in @moves, elapsed: Duration {
+    if a.path.piece.name != b.path.piece.name and elapsed >= 0s {
+      are_apart(a.at(elapsed), b.at(elapsed))
+    }
+  }
+
 // `tracks` has what each of the pieces would do without this cue.
 pub fn Plan.new(cue: Cue, pieces: [Hung], tracks: [Track]) -> Plan {
   claim if succeeds { carry_out(result.moves, cue, pieces) }
+  claim if succeeds {
+    every move in result.moves, track in tracks, elapsed: Duration, place: Hung {
+      if elapsed >= 0s and track.reaches(place) and not result.moves_piece(place.piece.name) {
+        are_apart(move.at(elapsed), place)
+      }
+    }
+  }
 
   moves = moves_for(cue, pieces)
   for move in moves { move.check() }
-  plan = Plan { cue: cue.name, moves }
-  others = tracks.filter(track => not plan.moves_piece(track.name()))
-  clash.check(plan.moves.map(move => Track(move, 0s)), others)
-  plan
+  check_clashes(moves, tracks)
+  Plan { cue: cue.name, moves }
+}
+
+pub fn check_clashes(moves: [Move], tracks: [Track]) {
+  claim if succeeds {
+    every a in moves, b in moves, elapsed: Duration {
+      if a.path.piece.name != b.path.piece.name and elapsed >= 0s {
+        are_apart(a.at(elapsed), b.at(elapsed))
+      }
+    }
+  }
+
+  claim if succeeds {
+    every move in moves, track in tracks, elapsed: Duration, place: Hung {
+      if elapsed >= 0s
+          and track.reaches(place)
+          and moves.all(own => own.path.piece.name != place.piece.name) {
+        are_apart(move.at(elapsed), place)
+      }
+    }
+  }
+
+  others = tracks.filter(track => moves.all(move => move.path.piece.name != track.name()))
+  clash.check(moves.map(move => Track(move, 0s)), others)
 }
 
 // There's a move for each order, which takes its piece from where it is to the order's target.

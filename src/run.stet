@@ -1,6 +1,6 @@
 // A cue that's in motion. A run can't be paused: stopping discards it, so there's nothing to
 // resume.
-import ./clash { Track }
+import ./clash { Track, are_apart }
 import ./piece { Hung }
 import ./plan { Plan }
 
@@ -19,8 +19,45 @@ pub spec fn have_own_pieces(runs: [Run]) -> Bool {
   }
 }
 
+// The run could yet stop with one of its pieces there.
+pub spec fn Run.reaches(self, place: Hung, now: Duration) -> Bool {
+  @plan.move_of(place.piece.name) is some(move) and any elapsed: Duration {
+    elapsed >= now - @started and identical(move.at(elapsed), place)
+  }
+}
+
+// A piece is there, or could be if its cue stopped at the right moment.
+pub spec fn is_possible(place: Hung, pieces: [Hung], runs: [Run], now: Duration) -> Bool {
+  (any hung in pieces { identical(hung, place) }) or any run in runs { run.reaches(place, now) }
+}
+
+pub spec fn are_all_apart(pieces: [Hung]) -> Bool {
+  every a in pieces, b in pieces { a.piece.name == b.piece.name or are_apart(a, b) }
+}
+
+// Wherever a run stops, its pieces are apart from wherever any other piece could then be.
+pub spec fn can_stop_anywhere(pieces: [Hung], runs: [Run], now: Duration) -> Bool {
+  every run in runs, own: Hung, other: Hung {
+    if run.reaches(own, now)
+        and is_possible(other, pieces, runs, now)
+        and not run.plan.moves_piece(other.piece.name) {
+      are_apart(own, other)
+    }
+  }
+}
+
 // What every piece has yet to do.
 pub fn tracks(pieces: [Hung], runs: [Run], now: Duration) -> List<Track> {
+  claim result.size == pieces.size
+  claim every i, hung in pieces {
+    (result[i].reaches(hung) and not (any run in runs { run.plan.moves_piece(hung.piece.name) }))
+      or any run in runs {
+        run.plan.move_of(hung.piece.name) is some(move)
+          and identical(result[i].move, move)
+          and result[i].window.start == now - run.started
+      }
+  }
+
   pieces.map(hung => {
     for run in runs {
       if run.plan.move_of(hung.piece.name) is some(move) { return Track(move, now - run.started) }

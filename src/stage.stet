@@ -1,5 +1,7 @@
 // The stage, and every rule about what may happen on it.
-import ./clash { Track }
+part proofs/stage
+
+import ./clash { Track, are_apart }
 import ./cue { Cue }
 import ./event { Ending, Event }
 import ./fault { Fault, Obstacle, fault_due, is_caught, passes_any }
@@ -10,7 +12,9 @@ import ./plan { Plan, carry_out }
 import ./pose { Pose }
 import ./progress { Progress, time_allowed }
 import ./refusal { Refusal }
-import ./run { Operator, Run, has_run, have_own_pieces, tracks }
+import ./run {
+  Operator, Run, are_all_apart, can_stop_anywhere, has_run, have_own_pieces, is_possible, tracks,
+}
 import ./winch { Winch }
 
 const max_winches = 256
@@ -46,6 +50,10 @@ pub type Stage {
   claim every run in @runs {
     run.started <= @now and run.plan.has_placed(@pieces, @now - run.started)
   }
+
+  // **Contact.** No two pieces touch, whichever cues run together and wherever any of them stops.
+  claim are_all_apart(@pieces)
+  claim can_stop_anywhere(@pieces, @runs, @now)
 
   // **Holding.** A cue is running only while the operator who started it is holding.
   claim every run in @runs { holds(@buttons, run.operator, @now) }
@@ -148,6 +156,18 @@ pub fn Stage.remove_winch(edit self, name: Str) {
   @winches.retain((each, _) => each != name)
 }
 
+fn Stage.new_piece(self, design: Design) -> Piece {
+  claim if succeeds {
+    result.name == design.name and every rope in result.ropes {
+      @winches.get(rope.winch.name) is some(winch)
+        and identical(winch, rope.winch)
+        and every hung in @pieces { not hung.piece.hangs_from(winch.name) }
+    }
+  }
+
+  Piece(design, design.winches.map(name => @free_winch(name)))
+}
+
 pub fn Stage.hang(edit self, design: Design, height: F64) {
   claim every i, hung in old @pieces { i < @pieces.size and identical(@pieces[i], hung) }
   claim if succeeds {
@@ -158,10 +178,11 @@ pub fn Stage.hang(edit self, design: Design, height: F64) {
     fail Refusal.exists("piece", design.name)
   }
 
-  piece = Piece(design, design.winches.map(name => @free_winch(name)))
-  hung = Hung { piece: Frozen.of(piece), pose: Pose { height } }
+  hung = Hung { piece: Frozen.of(@new_piece(design)), pose: Pose { height } }
   limits.check_pose(hung.piece, hung.pose)
   clash.check([Track.still(hung)], tracks(@pieces, @runs, @now))
+  proof tracks_cover(self)
+  proof hanging_keeps_apart(self, hung)
   @pieces.push(hung)
 }
 
@@ -219,7 +240,10 @@ pub fn Stage.go(edit self, operator: Operator, cue: Cue) {
 
   if not @is_held(operator) { fail Refusal.no_hold }
   plan = @plan_among(cue, @pieces, @runs)
-  @runs.push(Run { plan: Frozen.of(plan), operator, started: @now })
+  run = Run { plan: Frozen.of(plan), operator, started: @now }
+  proof tracks_cover(self)
+  proof starting_keeps_apart(self, run)
+  @runs.push(run)
   @events.push(:started(cue.name))
 }
 
@@ -420,25 +444,5 @@ pub fn Stage.advance(edit self, now: Duration) {
   @events.append(progress.events(all))
   @runs = progress.continuing(all)
   @now = now
-}
-
-// A winch holds one piece, which is in one cue, so a snag in one cue needn't stop any other.
-proof fn others_stay_fault_free(stage: Stage, all: [Progress], faults: Map<Text, Fault>) {
-  require progress.share_no_piece(all)
-  require every each in all { is_fault_free(each.run.plan, stage.pieces, stage.faults) }
-  require every winch, _ in faults {
-    stage.faults.has(winch) or any each in all {
-      each.ending is not none
-        and stage.obstacles.get(winch) is some(obstacle)
-        and each.run.plan.moves_piece(obstacle.piece)
-    }
-  }
-
-  claim every each in all {
-    if each.ending is none { is_fault_free(each.run.plan, stage.pieces, faults) }
-  }
-
-  prove every winch, obstacle in stage.obstacles, hung in stage.pieces {
-    if hung.piece.hangs_from(winch) { hung.piece.name == obstacle.piece }
-  }
+  proof moving_keeps_apart(old self, all, @pieces, @runs, now)
 }
