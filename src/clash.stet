@@ -117,6 +117,11 @@ pub spec fn stay_apart(a: Track, b: Track, pace: Pace) -> Bool {
   }
 }
 
+// The upright boxes around all that the two pieces' parts will sweep don't meet.
+spec fn are_far(a: Track, b: Track) -> Bool {
+  every (_, a_sweep) in a.parts, (_, b_sweep) in b.parts { a_sweep.is_far_from(b_sweep) }
+}
+
 // Refuses unless the tracks of one cue keep clear of each other, and of all the others.
 pub fn check(cue: [Track], others: [Track]) {
   claim if succeeds {
@@ -126,6 +131,10 @@ pub fn check(cue: [Track], others: [Track]) {
   claim if succeeds {
     every track in cue, other in others { stay_apart(track, other, :independent) }
   }
+
+  claim succeeds
+    or (any j in 0..cue.size, i in 0..j { not are_far(cue[i], cue[j]) })
+    or any track in cue, other in others { not are_far(track, other) }
 
   var search = Search {}
   for i, track in cue {
@@ -143,7 +152,7 @@ pub fn check(cue: [Track], others: [Track]) {
 type Search { comparisons: Int = 0 }
 
 fn Search.check_pair(edit self, a: Track, b: Track, pace: Pace) {
-  claim if succeeds { stay_apart(a, b, pace) }
+  claim if succeeds { stay_apart(a, b, pace) } else { not are_far(a, b) }
 
   // The body comes first. Ropes aren't checked against each other.
   for j in 0..b.parts.size { @check_parts(a, 0, b, j, pace) }
@@ -155,6 +164,7 @@ fn Search.check_parts(edit self, a: Track, i: Int, b: Track, j: Int, pace: Pace)
   require 0 <= i < a.parts.size and 0 <= j < b.parts.size
 
   claim if succeeds { stay_parted(a, a.parts[i].0, b, b.parts[j].0, pace) }
+  claim if a.parts[i].1.is_far_from(b.parts[j].1) { succeeds }
 
   (a_part, a_sweep) = a.parts[i]
   (b_part, b_sweep) = b.parts[j]

@@ -22,6 +22,7 @@ pub type Plan { pub readonly cue: Text, pub readonly moves: List<Move> }
 // `tracks` has what each of the pieces would do without this cue.
 pub fn Plan.new(cue: Cue, pieces: [Hung], tracks: [Track]) -> Plan {
   claim if succeeds { carry_out(result.moves, cue, pieces) }
+  claim if moves_for(cue, pieces) returns moves and pass_checks(moves, tracks) { succeeds }
   claim if succeeds {
     every move in result.moves, track in tracks, elapsed: Duration, place: Hung {
       if elapsed >= 0s and track.reaches(place) and not result.moves_piece(place.piece.name) {
@@ -36,7 +37,11 @@ pub fn Plan.new(cue: Cue, pieces: [Hung], tracks: [Track]) -> Plan {
   Plan { cue: cue.name, moves }
 }
 
-pub fn check_clashes(moves: [Move], tracks: [Track]) {
+pub spec fn pass_checks(moves: [Move], tracks: [Track]) -> Bool {
+  (every move in moves { move.check() succeeds }) and check_clashes(moves, tracks) succeeds
+}
+
+fn check_clashes(moves: [Move], tracks: [Track]) {
   claim if succeeds {
     every a in moves, b in moves, elapsed: Duration {
       if a.path.piece.name != b.path.piece.name and elapsed >= 0s {
@@ -59,13 +64,17 @@ pub fn check_clashes(moves: [Move], tracks: [Track]) {
   clash.check(moves.map(move => Track(move, 0s)), others)
 }
 
-// There's a move for each order, which takes its piece from where it is to the order's target.
+// There's a move for each order, which takes its piece from where it is to the order's target
+// in the time that it asks for.
 pub spec fn carry_out(moves: [Move], cue: Cue, pieces: [Hung]) -> Bool {
   moves.size == cue.orders.size and every i, move in moves {
     Path { piece, from, to } = move.path
-    piece.name == cue.orders[i].piece
+    order = cue.orders[i]
+    piece.name == order.piece
+      and move.timing.wait == order.wait
+      and (order.time is none or move.timing.time == order.time)
       and (any hung in pieces { identical(hung.piece, piece) and identical(hung.pose, from) })
-      and cue.orders[i].target.pose_for(piece) returns target
+      and order.target.pose_for(piece) returns target
       and identical(target, to)
   }
 }
@@ -73,6 +82,14 @@ pub spec fn carry_out(moves: [Move], cue: Cue, pieces: [Hung]) -> Bool {
 // What a cue asks for. Only where it ends has been checked.
 pub fn moves_for(cue: Cue, pieces: [Hung]) -> List<Move> {
   claim if succeeds { carry_out(result, cue, pieces) }
+  claim if piece.have_own_names(pieces) and every order in cue.orders {
+    any hung in pieces {
+      hung.piece.name == order.piece and order.target.pose_for(hung.piece) succeeds
+    }
+  } {
+    succeeds
+  }
+
   claim if succeeds {
     every move in result { limits.is_carried(move.path.piece, move.path.to) }
   }

@@ -8,7 +8,7 @@ import ./fault { Fault, Obstacle, fault_due, is_caught, passes_any }
 import ./hold { Button }
 import ./limits { rounding }
 import ./piece { Design, Hung, Piece }
-import ./plan { Plan, carry_out }
+import ./plan { Plan, carry_out, moves_for, pass_checks }
 import ./pose { Pose }
 import ./progress { Progress, time_allowed }
 import ./refusal { Refusal }
@@ -121,6 +121,15 @@ spec fn is_fault_free(plan: Plan, pieces: [Hung], faults: Map<Text, Fault>) -> B
 
 spec fn is_running(runs: [Run], piece_name: Str) -> Bool {
   any run in runs { run.plan.moves_piece(piece_name) }
+}
+
+// None of the cue's pieces is running, or has a fault.
+spec fn are_free(cue: Cue, pieces: [Hung], runs: [Run], faults: Map<Text, Fault>) -> Bool {
+  every order in cue.orders {
+    not is_running(runs, order.piece) and every hung in pieces {
+      hung.piece.name != order.piece or not has_fault(hung, faults)
+    }
+  }
 }
 
 pub fn Stage.new() -> Stage { Stage {} }
@@ -236,6 +245,15 @@ pub fn Stage.go(edit self, operator: Operator, cue: Cue) {
       and run.started == @now
       and carry_out(run.plan.moves, cue, @pieces)
       and identical(@runs, old @runs + [run])
+  }
+
+  // An operator who's holding can start any cue that passes its checks, if its pieces are free.
+  claim if holds(@buttons, operator, @now)
+      and are_free(cue, @pieces, old @runs, @faults)
+      and moves_for(cue, @pieces) returns moves
+      and tracks(@pieces, old @runs, @now) returns others
+      and pass_checks(moves, others) {
+    succeeds
   }
 
   if not @is_held(operator) { fail Refusal.no_hold }
