@@ -4,10 +4,32 @@
 
 import cli
 import net
+import shared_state
 import tasks
 import server/listener
-import ./state { Shared }
+import ./run { Operator }
+import ./stage { Stage }
+import ./state { Shared, State }
 import ./talk
+
+// A request acts on the stage only through `state.change`, which brings it up to the present. The
+// other exceptions are for sending the news.
+claim never uses shared_state.change except [state.change, state.report_motion]
+claim never uses shared_state.read except [talk.Desk.next_line, state.is_any_cue_running]
+claim never uses Stage.advance except [State.catch_up]
+
+// A connection only ever holds or starts cues as the operator that it was given.
+claim before Stage.signal(_, operator, _, _) inside talk.handle_connection { is_own(operator) }
+claim before Stage.go(_, operator, _) inside talk.handle_connection { is_own(operator) }
+
+// Nothing but a request does these, and `Desk.answer` claims which request that is.
+claim never uses Stage.signal except [talk.Desk.answer]
+claim never uses Stage.go except [talk.Desk.answer]
+claim never uses Stage.reset except [talk.Desk.answer]
+
+spec fn is_own(operator: Operator) -> Bool {
+  any State.new_operator returned given { given == operator }
+}
 
 data Options is cli.Cli {
   port: net.Port,  // where to listen, on this machine

@@ -215,6 +215,34 @@ test "signals that were held up on the way, or sent blind, don't count" with sce
   })
 }
 
+test "another connection can't let go of a cue, or hold it with its operator's stamp"
+    with scenarios {
+  with_server(() => {
+    start_wall()
+    expect ask("other", "RELEASE") == "OK"
+    close("other")
+    expect hold_for("op", 100ms) == "held=yes running=1"
+
+    stamp = stamp_in(ask("op", "HOLD"))
+    expect ask("other", "HOLD {stamp}").ends_with("held=no running=0")
+    expect hold_for("other", 300ms) == "held=yes running=0"
+    expect not is_wall_moving()
+  })
+}
+
+test "a fault and a GO that come at once leave the piece still" with scenarios {
+  with_server(() => {
+    hang_wall()
+    expect ask("op", "CUE out wall to=9") == "OK"
+    _ = hold_for("op", 100ms)
+    requests = [("op", "GO out"), ("rigger", "FAULT left")]
+    replies = simulate(only: [], () => tasks.map(requests, ((who, line)) => ask(who, line)))
+    expect replies[0] is "OK" | "ERR faulted winch=left" and replies[1] == "OK"
+    expect hold_for("op", 1s) == "held=yes running=0"
+    expect wall_status() == "piece wall height=0.000 lowest=0.000 tilt=0.0,0.0"
+  })
+}
+
 test "of two operators whose cues would meet, only one gets to go" with scenarios {
   with_server(() => {
     hang_wall()

@@ -21,6 +21,9 @@ pub type State {
   pub readonly news: News = News(),
   operator_count: Int = 0,
 }
+  claim every method {
+    @operator_count >= old @operator_count and @started == old @started
+  }
 
 fn State.visit_tables(edit self, edit visitor: Visitor) {
   @cues.visit(edit visitor)
@@ -33,12 +36,21 @@ pub fn new() -> SharedState<State> {
 
 // Brings the stage up to the present first, so a signal that comes late finds its cue stopped.
 pub fn change<R: Owned, E>(action: pure fn(edit State) -> R fails E) -> R fails E {
+  claim before State.act(state, _) {
+    last Clock.monotonic returned time and state.stage.now == time - state.started
+  }
+
   shared_state.change(Shared, (state, tx) => {
     state.catch_up(edit tx)
-    outcome = action(edit state)
+    outcome = state.act(action)
     state.publish_events(edit tx)
     outcome
   })
+}
+
+// This is a function so that a claim can name it.
+fn State.act<R, E>(edit self, action: pure fn(edit State) -> R fails E) -> R fails E {
+  action(edit self)
 }
 
 fn State.catch_up(edit self, edit tx: Tx) {
@@ -69,6 +81,9 @@ fn is_any_cue_running() -> Bool {
 }
 
 pub fn State.new_operator(edit self) -> Operator {
+  // The count never falls, so no two connections share an operator.
+  claim @operator_count > old @operator_count and result == Operator(@operator_count)
+
   @operator_count += 1
   Operator(@operator_count)
 }

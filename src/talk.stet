@@ -9,7 +9,8 @@ import ./protocol { Request, Verb }
 import ./refusal { Refusal }
 import ./report
 import ./run { Operator }
-import ./state { Shared, change }
+import ./stage { Stage }
+import ./state { Shared, State, change }
 
 const max_line_size = 32 << 10  // Enough for a cue that gives a height for every rope.
 
@@ -28,9 +29,17 @@ unique type Desk {
   news_position: Int? = none,  // How much of the news it has been sent, once it's watching.
 } cleanup release(operator)
 
-fn release(operator: Operator) { change(state => state.stage.release(operator)) }
+fn release(operator: Operator) {
+  claim Stage.release called
+  claim before Stage.release(_, released) { released == operator }
+
+  change(state => state.stage.release(operator))
+}
 
 pub fn handle_connection(edit connection: listener.Connection) {
+  // When the connection ends, its operator lets go.
+  claim any State.new_operator returned given { release(given) called }
+
   var desk = Desk { operator: change(state => state.new_operator()) }
   loop {
     line = desk.next_line(edit connection).utf8_lossy()
@@ -67,6 +76,23 @@ fn Desk.next_line(edit self, edit connection: listener.Connection) -> List<u8> {
 }
 
 fn Desk.answer(edit self, request: Request) -> Text {
+  // Whatever lets a piece move is done only when it's asked for.
+  claim before Stage.signal(_, _, quoted, _) { request is :hold(stamp) and stamp == quoted }
+  claim before Stage.go(_, _, _) { request is :go(_) }
+  claim before Stage.reset(_, winch) { request is :reset(name) and name == winch }
+
+  claim before release(released) { request is :release and released == old @operator }
+
+  // A request to start or to stop always reaches its rule.
+  claim if request is :hold(_) { Stage.signal called }
+  claim if request is :go(name) and succeeds {
+    State.go(name: name) returned _ and Stage.go returned _
+  }
+
+  claim if request is :stop { Stage.stop_all called }
+  claim if request is :release { release(@operator) called }
+  claim if request is :trip(winch) { Stage.trip(winch: winch) called }
+
   operator = @operator
   match request {
     :add_winch(winch) => change(state => state.stage.add_winch(winch))
