@@ -43,7 +43,11 @@ fn Solid.corner(self, bits: Int) -> Point {
   @center + @rotation.rotate(@half.times(vec3(signs[0], signs[1], signs[2])))
 }
 
-pub fn Solid.lowest(self) -> F64 { List.filled_by(8, bits => @corner(bits).z).min() else 0.0 }
+pub fn Solid.corners(self) -> List<Vec3<F64>> { List.filled_by(8, bits => @corner(bits)) }
+
+pub fn Solid.rope_ends(self, index: Int) -> List<Vec3<F64>> { [@ropes[index].0, @ropes[index].1] }
+
+pub fn Solid.lowest(self) -> F64 { @corners().map(corner => corner.z).min() else 0.0 }
 
 pub fn Solid.hook_heights(self) -> List<F64> { @ropes.map(rope => rope.0.z) }
 

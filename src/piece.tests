@@ -1,5 +1,6 @@
 import extra/space { Quat }
-import ./helpers { hung, outcome, stage_with }
+import ./helpers { hung, outcome, rig, stage_with }
+import ./stage { Stage }
 
 fn loads(places: Str, fields: Str, slope: Vec2<F64> = Vec2.zero()) -> Text {
   piece = hung(stage_with(places, "height=0 {fields}"), "p").piece
@@ -35,6 +36,15 @@ test "a piece that can't hang is refused" {
   expect hanging("0,0", "size=1,1,3 weight=250 height=15.001") == "ERR grid piece=p"
   expect hanging("0,0", "size=1,1,3 weight=250.1 height=0")
     == "ERR overload piece=p winch=p1 load=250.1 capacity=250.0"
+}
+
+test "a piece can't rise above the lowest of its winches" {
+  var stage = Stage()
+  rig(edit stage, "WINCH high at=-1,0,18 capacity=99 speed=1")
+  rig(edit stage, "WINCH low at=1,0,12 capacity=99 speed=1")
+  request = "PIECE p on={each("high,low", "low,high")} size=2,1,3 weight=9"
+  expect outcome(() => rig(edit stage, "{request} height=9.001")) == "ERR grid piece=p"
+  expect outcome(() => rig(edit stage, "{request} height=9")) == "OK"
 }
 
 type Step = Int where -10 <= it <= 10

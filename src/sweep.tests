@@ -1,5 +1,7 @@
+import random
 import vectors { vec2 }
 import ./helpers { hung, stage_with }
+import ./rigs { random_scenery }
 
 type Step = Int where -10 <= it <= 10
 
@@ -19,5 +21,33 @@ test "a sweep holds every corner all the way" (start: [Step; 3], end: [Step; 3])
       expect (piece.locate(corner, from.mix(to, fraction)) - on_chord).length()
         <= sweep.bulge + 1e-9
     }
+  }
+}
+
+// The proof that pieces stay apart takes this for granted.
+test "seen from any side, a sweep holds the model's body or rope all the way" (
+  seed: u16,
+  start: [Step; 3],
+  end: [Step; 3],
+  side: [Step; 3],
+) {
+  var rng = random.new(Int(seed))
+  scenery = random_scenery(edit rng, "p")
+  piece = Piece(scenery.design, scenery.winches)
+  (from, to) = (pose_of(start), pose_of(end))
+  axis = vec3(F64(side[0]), F64(side[1]), F64(side[2])).normalize_or_zero()
+  for solid in scenery.course(from, to, 10) {
+    expect_within(Sweep(piece, :body, from, to), solid.corners(), axis)
+    for index in 0..piece.ropes.size {
+      expect_within(Sweep(piece, :rope(index), from, to), solid.rope_ends(index), axis)
+    }
+  }
+}
+
+fn expect_within(sweep: Sweep, points: [Vec3<F64>], axis: Vec3<F64>) {
+  (low, high) = sweep.extent(axis)
+  for point in points {
+    expect low - 1e-9 <= point.dot(axis) <= high + 1e-9
+    expect (point.max(sweep.low).min(sweep.high) - point).length() <= 1e-9
   }
 }
