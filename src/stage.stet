@@ -200,6 +200,10 @@ pub fn Stage.remove_piece(edit self, name: Str) {
     any was in old @pieces { identical(was, hung) }
   }
 
+  claim every winch, obstacle in old @obstacles {
+    obstacle.piece == name or (@obstacles.get(winch) is some(kept) and identical(kept, obstacle))
+  }
+
   _ = @find_piece(name)
   check_idle(name, @runs)
   @pieces.retain(hung => hung.piece.name != name)
@@ -371,6 +375,10 @@ pub fn Stage.obstruct(edit self, winch: Str, height: F64) {
     @obstacles.get(winch) is some(obstacle) and identical(obstacle.height, height)
   }
 
+  claim every other: Text {
+    other == winch or identical(@obstacles.get(other), (old @obstacles).get(other))
+  }
+
   _ = @find_winch(winch)
   Hung { piece, pose } = @piece_on(winch) else fail Refusal.no_piece(winch)
   offset = piece.rope_on(winch)?.offset else panic("the piece hangs from this winch")
@@ -379,6 +387,11 @@ pub fn Stage.obstruct(edit self, winch: Str, height: F64) {
 }
 
 pub fn Stage.clear_obstacle(edit self, winch: Str) {
+  claim if @winches.has(winch) { succeeds and not @obstacles.has(winch) }
+  claim every other: Text {
+    other == winch or identical(@obstacles.get(other), (old @obstacles).get(other))
+  }
+
   _ = @find_winch(winch)
   @obstacles.swap_remove(winch)
 }
