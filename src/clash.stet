@@ -141,10 +141,6 @@ pub fn check(cue: [Track], others: [Track]) {
     invariant every j in 0..cue.size, k in 0..min(i, j) { stay_apart(cue[k], cue[j], :in_step) }
 
     for other in cue[i + 1..] { search.check_pair(track, other, :in_step) }
-    prove every j in i + 1..cue.size { stay_apart(track, cue[j], :in_step) } by {
-      prove identical(cue[i + 1..][j - i - 1], cue[j])
-    }
-
     for other in others { search.check_pair(track, other, :independent) }
   }
 }

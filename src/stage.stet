@@ -462,6 +462,13 @@ pub fn Stage.advance(edit self, now: Duration) {
     prove identical(@pieces[i].piece, hung.piece)
   }
 
+  // Each cue stopped short of its obstacles.
+  prove every each in all, _, obstacle in @obstacles, hung in @pieces {
+    if each.run.plan.moves_piece(hung.piece.name) and hung.piece.name == obstacle.piece {
+      not obstacle.is_passed_at(hung.pose)
+    }
+  }
+
   progress.add_faults(all, edit @faults)
   prove every each in all {
     if each.ending is some(:fault) {
