@@ -14,6 +14,8 @@ SPEC.md is a short brief. These are the choices that its owner is likeliest to w
 3. Pieces never touch, whichever cues run together and wherever any of them stops.
 4. Nothing moves without a fresh hold signal from the operator who started it.
 5. Nothing resumes by itself. After any stop, it takes a new GO.
+6. No rope passes its obstacle. Meeting one is a snag or a slack fault.
+7. A cue that passes its checks starts, and runs to its end while it's held, unless a fault or a STOP ends it.
 
 ## Other rules
 - A stage has at most 256 winches and 1,000 cues. A CHECK takes at most 100 cues, and a line at most 32 KiB.

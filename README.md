@@ -51,15 +51,35 @@ Numbers are metres, kilograms and seconds, with up to three decimals. x runs acr
 | `no-hold`, `faulted`, `busy` | You aren't holding, a winch has a fault, or the piece is in a running cue. |
 
 ## What's proved
-These are proved of the stage's rules, in src/stage.stet:
-- A piece with a fault on any of its winches is in no running cue, and doesn't move at all. Only a reset clears a fault.
+The claims are mostly in src/stage.stet and src/plan.stet, and those about connections are in src/main.stet, src/state.stet and src/talk.stet. A limit allows a billionth for rounding.
+
+**Loads and speeds.** In every running cue, each rope's calculated peak load, with acceleration, and its top speed are within its own winch's limits. Where a piece is hung, and where a cue ends, every rope is taut and within its capacity. Calculating a load, and finding its peak along the way, are only tested.
+
+**Contact.** The geometry has cleared every two pieces, and each one against the other's ropes, for where they are and for everywhere that running cues could yet stop them. So the search leaves out no pair, rope or moment. The geometry itself is only tested: that the space which it allows for a moving part holds that part, and that two spaces which it clears don't meet.
+
+**Faults.** A piece with a fault on any of its winches is in no running cue, and doesn't move at all. Only a reset clears a fault.
+
+**Obstacles.** No rope is ever past its obstacle. A cue that would take one past stops a microsecond short, and that winch gets a `snag` if the obstacle is overhead, or else a `slack`. No other fault comes by itself.
+
+**Holding.**
 - A piece moves only while it's in a running cue, and a cue runs only while the operator who started it is holding. However late the server is, no cue's clock is taken past the moment when that hold ran out.
 - A hold lasts half a second at most, and only a signal that quotes that operator's latest stamp, within half a second, renews it.
 - Only GO sets a piece going, so nothing resumes by itself. STOP ends every cue, and RELEASE ends all of its operator's.
 
-It's also proved that the distance a move has covered never shrinks, before it's turned into a floating-point height.
+**Cues do run.**
+- The stage starts a cue whenever its operator is holding, its pieces are idle and have no fault, and it passes the checks of its targets, moves and clashes. That those checks pass every good cue is only tested.
+- A cue starts from where its pieces are, with the waits and times that it asks for. It runs until they're at their targets, unless it meets an obstacle, one of its winches has a fault, its hold ends, or there's a STOP. Working out a target from ropes' heights is only tested.
+- The distance that a move has covered never shrinks, before it's turned into a floating-point height.
 
-## What's checked or tested
-Loads, speeds, limits and clashes are checked at every GO, but that arithmetic is only tested: against hand calculations, the balance of forces, and a separate model of contact in random sessions.
+**Connections.**
+- A request acts on the stage only after bringing it up to the time that the clock has just given.
+- A connection's HOLD, GO and RELEASE act for an operator that it was given, and each operator that's given out is new. When the connection ends, that operator lets go.
+- Only a HOLD signals, only a GO starts a cue, and only a RESET of that winch resets one. HOLD, STOP, RELEASE and FAULT always reach the stage.
 
-Also only tested are that cues arrive where they should, noticing snags and slack ropes, the events, that each request reaches the right rule with the right time, and that hanging up lets go.
+The proofs begin once a line has been read as a request, and end before the reply is worded. They don't rule out a panic, which drops the request's change and ends its connection.
+
+## What's only tested
+- **Loads and speeds** are compared with hand calculations, the balance of forces, and a separate model, on random pieces whose winches all differ.
+- **Clashes** are compared with a separate model of contact, on random rigs: along one cue, and for two cues at every pair of stopping places, about 10 cm apart. A refusal has to be for at least a near miss.
+- **Random sessions** check contact, speeds, loads and arrivals by that model, every 50 ms. Their loads count speeding up and slowing down, but not the instant stop of a cue that's cut short.
+- **Examples** cover the `floor`, `grid`, `tilt` and `twist` limits, reading requests, replies and events, CHECK, and connections that act at once.
