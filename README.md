@@ -53,7 +53,7 @@ Numbers are metres, kilograms and seconds, with up to three decimals. x runs acr
 ## What's proved
 The claims are mostly in src/stage.stet and src/plan.stet, and those about connections are in src/main.stet, src/state.stet and src/talk.stet. A limit allows a billionth for rounding.
 
-**Loads and speeds.** In every running cue, each rope's calculated peak load, with acceleration, and its top speed are within its own winch's limits. Where a piece is hung, and where a cue ends, every rope is taut and within its capacity. Calculating a load, and finding its peak along the way, are only tested.
+**Loads and speeds.** In every running cue, each rope's calculated peak load, with acceleration, and its top speed are within its own winch's limits. Where a piece is hung, and where a cue ends, every rope is taut and within its capacity. Calculating loads and speeds, and finding the peak along the way, are only tested.
 
 **Contact.** The geometry has cleared every two pieces, and each one against the other's ropes, for where they are and for everywhere that running cues could yet stop them. So the search leaves out no pair, rope or moment. The geometry itself is only tested: that the space which it allows for a moving part holds that part, and that two spaces which it clears don't meet.
 
