@@ -28,6 +28,11 @@ fn ask_for_listing(edit client: Connection, request: Str) -> List<Text> {
   List.filled_by(count, _ => read_line(edit client))
 }
 
+fn press(edit client: Connection) {
+  reply = ask(edit client, "HOLD")
+  _ = ask(edit client, "HOLD {reply.words().list()[1]}")
+}
+
 // The longest name that's allowed.
 fn name(number: Int) -> Text { "{number}".pad_start(32, 'n') }
 
@@ -48,6 +53,27 @@ fn tilt_one_piece_on_every_rope(edit client: Connection) {
   expect_reply(edit client, "CUE rake roof to={heights}", "OK")
   lines = ask_for_listing(edit client, "CHECK rake")
   if not lines[1].contains("tilt=14.5,0.0") { panic("wrong tilt: {lines[1]}") }
+}
+
+// The roof's events are the longest that there are, at 10 KB each.
+fn leave_a_watcher_far_behind(edit client: Connection, port: net.Port) {
+  socket = net.connect("127.0.0.1", port)
+  var watcher = listener.wrap_outgoing(socket.id(), 30s)
+  expect_reply(edit watcher, "WATCH", "OK")
+
+  starts = 3300  // Each makes three lines, and the server keeps 10,000.
+  for _ in 0..starts {
+    press(edit client)
+    expect_reply(edit client, "GO rake", "OK")
+    expect_reply(edit client, "STOP", "OK")
+  }
+
+  for _ in 0..starts {
+    for expected in ["EVENT started rake", "EVENT piece roof", "EVENT stopped rake"] {
+      if not read_line(edit watcher).starts_with(expected) { panic("expected {expected}") }
+    }
+  }
+
   expect_reply(edit client, "REMOVE piece roof", "OK")
   expect_reply(edit client, "REMOVE cue rake", "OK")
 }
@@ -118,6 +144,7 @@ fn main() {
   var watcher = listener.wrap_outgoing(watcher_socket.id(), 30s)
   fill_the_grid(edit client)
   tilt_one_piece_on_every_rope(edit client)
+  leave_a_watcher_far_behind(edit client, port)
   refuse_the_hardest_cue(edit client)
   load_the_largest_show(edit client)
   fly_every_piece(edit client, edit watcher)
