@@ -28,12 +28,15 @@ pub fn News.publish(edit self, edit tx: Tx, take lines: List<Text>) {
   tx.wake_all(published)
 }
 
-pub fn News.since(self, position: Int) -> Text {
+// Lines for a watcher, and its position once it has been sent them.
+pub data Batch { text: Text, next: Int }
+
+pub fn News.since(self, position: Int) -> Batch {
   var text = ""
   if position < @dropped { text.add("{report.missed(@dropped - position)}\n") }
   for index in max(position - @dropped, 0)..@lines.size() {
     text.add("{@lines.get(index) else panic("the index is within the queue")}\n")
   }
 
-  text
+  Batch { text, next: @end() }
 }

@@ -60,14 +60,14 @@ pub fn handle_connection(edit connection: listener.Connection) {
 fn Desk.next_line(edit self, edit connection: listener.Connection) -> List<u8> {
   while @news_position is some(position) {
     connection.idle_timeout = forever  // A watcher may only listen.
-    (text, end) = shared_state.read(Shared, state => (state.news.since(position), state.news.end()))
-    @news_position = end
-    connection.send(text)
+    batch = shared_state.read(Shared, state => state.news.since(position))
+    @news_position = batch.next
+    connection.send(batch.text)
     connection.mark_idle()
     return connection.read_line_or(
       max_line_size,
       news.published,
-      () => shared_state.read(Shared, state => state.news.end() != end),
+      () => shared_state.read(Shared, state => state.news.end() != batch.next),
     ) else continue
   }
 
