@@ -5,6 +5,7 @@ import tasks
 import ./report
 
 const max_lines = 10_000
+const batch_size = 64 << 10
 
 pub const published = tasks.Notify.new()
 
@@ -31,10 +32,12 @@ pub fn News.publish(edit self, edit tx: Tx, take lines: List<Text>) {
 // Lines for a watcher, and its position once it has been sent them.
 pub data Batch { text: Text, next: Int }
 
+// Stops once it has `batch_size` bytes, since a backlog can be more than a connection may hold.
 pub fn News.since(self, position: Int) -> Batch {
   var text = ""
   if position < @dropped { text.add("{report.missed(@dropped - position)}\n") }
   for index in max(position - @dropped, 0)..@lines.size() {
+    if text.size >= batch_size { return Batch { text, next: @dropped + index } }
     text.add("{@lines.get(index) else panic("the index is within the queue")}\n")
   }
 

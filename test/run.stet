@@ -33,6 +33,15 @@ fn press(edit client: Connection) {
   _ = ask(edit client, "HOLD {reply.words().list()[1]}")
 }
 
+fn expect_cue_events(edit watcher: Connection, first: Str, last: Str) {
+  var event = read_line(edit watcher)
+  if event != first { panic("the watcher got {event}") }
+  event = read_line(edit watcher)
+  if not event.starts_with("EVENT piece") { panic("the watcher got {event}") }
+  while event.starts_with("EVENT piece") { event = read_line(edit watcher) }
+  if event != last { panic("the watcher got {event}") }
+}
+
 // The longest name that's allowed.
 fn name(number: Int) -> Text { "{number}".pad_start(32, 'n') }
 
@@ -69,9 +78,7 @@ fn leave_a_watcher_far_behind(edit client: Connection, port: net.Port) {
   }
 
   for _ in 0..starts {
-    for expected in ["EVENT started rake", "EVENT piece roof", "EVENT stopped rake"] {
-      if not read_line(edit watcher).starts_with(expected) { panic("expected {expected}") }
-    }
+    expect_cue_events(edit watcher, "EVENT started rake", "EVENT stopped rake reason=stop")
   }
 
   expect_reply(edit client, "REMOVE piece roof", "OK")
@@ -120,11 +127,7 @@ fn fly_every_piece(edit client: Connection, edit watcher: Connection) {
     if reply.ends_with("running=0") { break }
   }
 
-  var event = read_line(edit watcher)
-  if event != "EVENT started 0" { panic("the watcher got {event}") }
-  event = read_line(edit watcher)
-  while event.starts_with("EVENT piece") { event = read_line(edit watcher) }
-  if event != "EVENT done 0" { panic("the watcher got {event}") }
+  expect_cue_events(edit watcher, "EVENT started 0", "EVENT done 0")
 
   arrived = ask_for_listing(edit client, "STATUS").count(line => line.contains(" height=1.000 "))
   if arrived != 512 { panic("only {arrived} pieces and winches arrived") }
