@@ -201,6 +201,30 @@ test "a watcher is told why a cue stopped" with scenarios {
   })
 }
 
+// Each start makes 4 KB of news, which "watcher" doesn't read. Its connection holds 64 KB.
+fn leave_watcher_behind(starts: Int) {
+  winches = List.filled_by(100, i => "{i}".pad_start(32, 'w'))
+  _ = ask("rigger", winches.map(name => "WINCH {name} at=0,9,18 capacity=9 speed=1").join("\n"))
+  expect ask("rigger", "PIECE lid on={winches.join(",")} size=1,1,1 weight=9 height=0") == "OK"
+  expect ask("rigger", "CUE lift lid to=9") == "OK" and ask("watcher", "WATCH") == "OK"
+  _ = hold_for("rigger", 100ms)
+  expect ask("rigger", "GO lift\nSTOP\n".repeat(starts)).count("OK") == 2 * starts
+}
+
+// It reads no more than has already arrived.
+fn send_and_leave(connection: Str, line: Str) {
+  _ = scenarios.write_bytes_until(connection, "{line}\n", 0s, _ => true)
+}
+
+test "a watcher who isn't reading can still STOP" with scenarios {
+  with_server(() => {
+    leave_watcher_behind(150)
+    start_wall()
+    send_and_leave("watcher", "STOP")
+    expect hold_for("op", 100ms) == "held=yes running=0"
+  })
+}
+
 test "signals that were held up on the way, or sent blind, don't count" with scenarios {
   with_server(() => {
     start_wall()
