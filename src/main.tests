@@ -212,16 +212,43 @@ fn leave_watcher_behind(starts: Int) {
 }
 
 // It reads no more than has already arrived.
-fn send_and_leave(connection: Str, line: Str) {
-  _ = scenarios.write_bytes_until(connection, "{line}\n", 0s, _ => true)
+fn send_and_leave(connection: Str, line: Str) -> Text {
+  scenarios.write_bytes_until(connection, "{line}\n", 0s, _ => true).bytes().utf8_lossy()
 }
 
 test "a watcher who isn't reading can still STOP" with scenarios {
   with_server(() => {
     leave_watcher_behind(150)
     start_wall()
-    send_and_leave("watcher", "STOP")
+    _ = send_and_leave("watcher", "STOP")
     expect hold_for("op", 100ms) == "held=yes running=0"
+  })
+}
+
+test "however far behind a watcher is, its requests act at once, and it's sent everything whole"
+    with scenarios {
+  set_time_limit(120s)
+  (starts, absence) = each((1, 0s), (20, 0s), (150, 0s), (150, 2h))
+  request = each("STOP", "FAULT left")
+  (last, last_reply) = each(
+    ("GO out", "ERR no-hold"),
+    ("DANCE", "ERR unknown-command"),
+    ("x".repeat(40_000), "ERR line-too-long"),
+  )
+  with_server(() => {
+    leave_watcher_behind(starts)
+    wait(absence)
+    start_wall()
+    listing = ask("rigger", "CHECK lift")
+    var received = send_and_leave("watcher", "CHECK lift\n{request}\n{last}")
+    expect hold_for("op", 100ms) == "held=yes running=0"
+
+    received.add(write_bytes("watcher", "", 1s).bytes().utf8_lossy())
+    replies = received.lines().filter(line => not line.starts_with("EVENT "))
+    expect replies.join("\n") == "{listing}\nOK\n{last_reply}" and received.contains(listing)
+    if last == "GO out" {
+      expect received.count("EVENT stopped lift reason=stop\n") == starts
+    }
   })
 }
 
@@ -327,6 +354,7 @@ test "of clients that add the same winch at once, only one succeeds" with scenar
 test "a shutdown doesn't wait for an idle client, a watcher or a cue" with scenarios {
   with_server(() => {
     expect ask("a", "STATUS") == "OK 0" and ask("watcher", "WATCH") == "OK"
+    if each(false, true) { leave_watcher_behind(150) }
     start_wall()
     since = checkpoint()
     send_sigterm()

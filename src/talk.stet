@@ -58,6 +58,9 @@ pub fn handle_connection(edit connection: listener.Connection) {
 
 // Sends a watcher the news while it waits, so an event never comes in the middle of a reply.
 fn Desk.next_line(edit self, edit connection: listener.Connection) -> List<u8> {
+  // That would wait for the client to read, and a STOP may be on its way.
+  claim listener.Connection.send never called
+
   while @news_position is some(position) {
     connection.idle_timeout = forever  // A watcher may only listen.
     batch = shared_state.read(Shared, state => state.news.since(position))
