@@ -32,4 +32,5 @@ SPEC.md is a short brief. These are the choices that its owner is likeliest to w
 - A winch that has a fault can't be removed or given a piece.
 - STOP and RELEASE are obeyed whatever words follow them.
 - Checking the hardest cue for a GO holds up other requests for about a tenth of a second. If that, or any other delay, makes a hold late, its cues stop.
-- A watcher that's over 10,000 lines behind gets `EVENT missed lines=n` in place of the oldest. Any other connection is closed after an hour of silence.
+- A watcher that's over 10,000 lines behind gets `EVENT missed lines=n` in place of the oldest. Its replies go ahead of events that it has no room for. Any other connection is closed after an hour of silence.
+- A request doesn't wait for its client to read events or replies, until 1 MiB of replies is unsent. Then it does, and a client that reads nothing for a minute is cut off.

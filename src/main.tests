@@ -237,6 +237,7 @@ test "however far behind a watcher is, its requests act at once, and it's sent e
   )
   with_server(() => {
     leave_watcher_behind(starts)
+    close("rigger")  // An hour of silence would close it anyway.
     wait(absence)
     start_wall()
     listing = ask("rigger", "CHECK lift")

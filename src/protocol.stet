@@ -6,6 +6,7 @@ import ./piece { Design }
 import ./refusal { Refusal }
 import ./winch { Winch }
 
+pub const max_line_size = 32 << 10  // Enough for a cue that gives a height for every rope.
 const max_cues_checked = 100
 
 pub type Request =

@@ -5,14 +5,13 @@ import shared_state
 import tasks
 import server/listener
 import ./news
-import ./protocol { Request, Verb }
+import ./outbox { Outbox }
+import ./protocol { Request, Verb, max_line_size }
 import ./refusal { Refusal }
 import ./report
 import ./run { Operator }
 import ./stage { Stage }
 import ./state { Shared, State, change }
-
-const max_line_size = 32 << 10  // Enough for a cue that gives a height for every rope.
 
 pub const options: listener.Options = listener.Options {
   idle_timeout: 1h,  // A designer may think for a long time between two requests.
@@ -40,40 +39,62 @@ pub fn handle_connection(edit connection: listener.Connection) {
   // When the connection ends, its operator lets go.
   claim any State.new_operator returned given { release(given) called }
 
+  var outbox = Outbox()
+  answer_requests(edit connection, edit outbox) catch reason {
+    if reason is :closed | :too_long { outbox.send_all(edit connection) }
+    fail reason
+  }
+
+  outbox.send_all(edit connection)
+}
+
+fn answer_requests(edit connection: listener.Connection, edit outbox: Outbox) {
   var desk = Desk { operator: change(state => state.new_operator()) }
   loop {
-    line = desk.next_line(edit connection).utf8_lossy()
+    line = desk.next_line(edit connection, edit outbox).utf8_lossy()
     words = protocol.words_of(line)
     first = words.first() else continue
 
     // The client may be speaking some other protocol, so this closes the connection.
-    verb = Verb.from_name(first.lower_ascii()) else return connection.send("ERR unknown-command\n")
+    verb = Verb.from_name(first.lower_ascii()) else return outbox.add("ERR unknown-command\n")
     reply = desk.answer(protocol.parse(verb, words[1..])) catch Refusal(refusal) {
       report.refused(refusal)
     }
 
-    connection.send("{reply}\n")
+    outbox.add("{reply}\n")
+    if outbox.is_full() { outbox.send_all(edit connection) }
   }
 }
 
-// Sends a watcher the news while it waits, so an event never comes in the middle of a reply.
-fn Desk.next_line(edit self, edit connection: listener.Connection) -> List<u8> {
+// Sends the replies while it waits, and then a watcher's news, so an event never comes in the
+// middle of a reply.
+fn Desk.next_line(
+  edit self,
+  edit connection: listener.Connection,
+  edit outbox: Outbox,
+) -> List<u8> {
   // That would wait for the client to read, and a STOP may be on its way.
   claim listener.Connection.send never called
 
   while @news_position is some(position) {
     connection.idle_timeout = forever  // A watcher may only listen.
+    connection.mark_idle()
+    outbox.send_until_request(edit connection)
+    if not outbox.is_empty() { return connection.read_line(max_line_size) }
+
     batch = shared_state.read(Shared, state => state.news.since(position))
     @news_position = batch.next
-    connection.send(batch.text)
-    connection.mark_idle()
+    outbox.add(batch.text)
+    if not outbox.is_empty() { continue }
+
     return connection.read_line_or(
       max_line_size,
       news.published,
-      () => shared_state.read(Shared, state => state.news.end() != batch.next),
+      () => shared_state.read(Shared, state => state.news.end() != position),
     ) else continue
   }
 
+  outbox.send_until_request(edit connection)
   connection.mark_idle()  // A shutdown doesn't wait for a connection that is between requests.
   connection.read_line(max_line_size)
 }

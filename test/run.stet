@@ -55,6 +55,20 @@ fn fill_the_grid(edit client: Connection) {
   expect_reply(edit client, "WINCH extra at=0,1,20 capacity=500 speed=2", "ERR full winches=256")
 }
 
+// The replies may be more than the connection holds, and the client stops sending before it reads
+// any.
+fn read_replies_late(port: net.Port) {
+  socket = net.connect("127.0.0.1", port)
+  var client = listener.wrap_outgoing(socket.id(), 30s)
+  client.send("STATUS\n".repeat(60))
+  Net.shutdown(socket)
+  _ = tasks.sleep(200ms)
+  for _ in 0..60 {
+    lines = List.filled_by(257, _ => read_line(edit client))
+    if lines[0] != "OK 256" { panic("a late reader got {lines[0]}") }
+  }
+}
+
 fn tilt_one_piece_on_every_rope(edit client: Connection) {
   winches = for_each_winch(name).join(",")
   expect_reply(edit client, "PIECE roof on={winches} size=16,16,1 weight=50000 height=9", "OK")
@@ -146,6 +160,7 @@ fn main() {
   watcher_socket = net.connect("127.0.0.1", port)
   var watcher = listener.wrap_outgoing(watcher_socket.id(), 30s)
   fill_the_grid(edit client)
+  read_replies_late(port)
   tilt_one_piece_on_every_rope(edit client)
   leave_a_watcher_far_behind(edit client, port)
   refuse_the_hardest_cue(edit client)
