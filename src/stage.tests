@@ -195,3 +195,14 @@ test "every rope that meets its obstacle in the same instant has a fault" {
   expect stage.height("cloud") == height.to_fixed(3)
   expect stage.faults == Map.of_pairs([("cloud1", fault), ("cloud2", fault)])
 }
+
+test "saying again where an obstacle is doesn't let a piece that has landed on it through" {
+  var stage = scene()
+  for _ in 0..2 {
+    stage.obstruct("cloud1", 4.0)
+    stage.reset("cloud1")
+    expect stage.start(ann, "in cloud to=3") == "OK"
+    stage.pass(3s, [ann])
+    expect stage.height("cloud") == "4.000" and stage.faults.get("cloud1") == Fault.slack
+  }
+}
