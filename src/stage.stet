@@ -375,6 +375,13 @@ pub fn Stage.obstruct(edit self, winch: Str, height: F64) {
     @obstacles.get(winch) is some(obstacle) and identical(obstacle.height, height)
   }
 
+  // An obstacle that hasn't been moved bars the same places as before.
+  claim every pose: Pose {
+    if (old @obstacles).get(winch) is some(was) and identical(was.height, height) {
+      @obstacles[winch].is_passed_at(pose) == was.is_passed_at(pose)
+    }
+  }
+
   claim every other: Text {
     other == winch or identical(@obstacles.get(other), (old @obstacles).get(other))
   }
