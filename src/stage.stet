@@ -388,6 +388,8 @@ pub fn Stage.obstruct(edit self, winch: Str, height: F64) {
 
   _ = @find_winch(winch)
   Hung { piece, pose } = @piece_on(winch) else fail Refusal.no_piece(winch)
+  if @obstacles.get(winch)?.height.bits() == height.bits() { return }  // It keeps its side.
+
   offset = piece.rope_on(winch)?.offset else panic("the piece hangs from this winch")
   is_overhead = pose.height_at(offset) - height <= rounding
   @obstacles[winch] = Obstacle { piece: piece.name, offset, height, is_overhead }
