@@ -1,4 +1,5 @@
 import ./helpers { check, cue, hang, outcome, stage_with }
+import ./report
 
 const ann = Operator(1)
 const bob = Operator(2)
@@ -204,5 +205,37 @@ test "saying again where an obstacle is doesn't let a piece that has landed on i
     expect stage.start(ann, "in cloud to=3") == "OK"
     stage.pass(3s, [ann])
     expect stage.height("cloud") == "4.000" and stage.faults.get("cloud1") == Fault.slack
+  }
+}
+
+type Level = Int where 0 <= it <= 4
+type Mishap = fly(to: Level) | obstruct(at: Level) | clear | trip | reset
+
+test "STATUS puts a piece's weight on its rope, unless an obstacle has taken it" (
+  steps: [Mishap; 6],
+) {
+  var stage = stage_with("0,0", "size=1,1,1 weight=80 height=3"), obstacle: Text? = none
+  var all: List<Mishap> = [:obstruct(2), :fly(0)]
+  all.extend(steps)
+  for step in all {
+    match step {
+      :fly(to) => {
+        _ = stage.start(ann, "c p to={to}")
+        stage.pass(5s, [ann])
+      }
+      :obstruct(at) => {
+        stage.obstruct("p1", F64(at))
+        obstacle = "{at}.000"
+      }
+      :clear => {
+        stage.clear_obstacle("p1")
+        obstacle = none
+      }
+      :trip => stage.trip("p1")
+      :reset => stage.reset("p1")
+    }
+
+    is_resting = stage.faults.get("p1") == Fault.slack and obstacle == stage.height("p")
+    expect report.status(stage).contains(if is_resting { "load=0.0" } else { "load=80.0" })
   }
 }
