@@ -29,6 +29,7 @@ SPEC.md is a short brief. These are the choices that its owner is likeliest to w
 - Ropes within 5 mm of a line are a row, and heights within 5 mm of flat are accepted and evened out.
 - Resting on the floor doesn't slacken a piece's ropes.
 - A rope has one obstacle at most. It's overhead if it's at or above the rope's height when it's placed, and placing it again at the same height changes nothing. It outlasts a reset, and goes when the piece is removed. Ropes that meet theirs in the same microsecond each have a fault.
+- A slack rope carries nothing until its winch is reset, or its obstacle is cleared or moved.
 - A winch that has a fault can't be removed or given a piece.
 - STOP and RELEASE are obeyed whatever words follow them.
 - Checking the hardest cue for a GO holds up other requests for about a tenth of a second. If that, or any other delay, makes a hold late, its cues stop.

@@ -62,6 +62,11 @@ pub spec fn is_caught(
     }
 }
 
+// Their heights are the same, to the nearest millimetre.
+pub fn Obstacle.touches(self, pose: Pose) -> Bool {
+  (pose.height_at(@offset) - @height).abs() < 0.0005
+}
+
 fn Obstacle.blocks(self, pose: Pose) -> Bool {
   above = pose.height_at(@offset) - @height
   if @is_overhead { above > rounding } else { above < -rounding }

@@ -156,6 +156,7 @@ test "a piece that lands on something leaves that rope slack" with scenarios {
     expect ask("op", "GO in") == "ERR faulted winch=right"
     expect ask("op", "CLEAR right") == "OK"
     expect ask("op", "STATUS").ends_with("height=7.500 load=150.0 fault=slack")
+    _ = hold_for("op", 100ms)
     expect ask("op", "RESET right\nGO in") == "OK\nOK"
     expect is_wall_moving()
   })

@@ -87,7 +87,7 @@ fn position(hung: Hung) -> Text {
 
 // What a slack rope carried is on the obstacle instead.
 fn load_on(stage: Stage, hung: Hung, rope: Rope) -> F64 {
-  if stage.faults.get(rope.winch.name) is some(:slack) { return 0.0 }
+  if stage.is_slack(rope.winch.name, hung.pose) { return 0.0 }
   hung.piece.load(rope, hung.pose)
 }
 

@@ -405,6 +405,13 @@ pub fn Stage.clear_obstacle(edit self, winch: Str) {
   @obstacles.swap_remove(winch)
 }
 
+// The fault stays until it's reset, but the rope takes the weight again once the obstacle has gone.
+pub fn Stage.is_slack(self, winch: Str, pose: Pose) -> Bool {
+  @faults.get(winch) is some(:slack)
+    and @obstacles.get(winch) is some(obstacle)
+    and obstacle.touches(pose)
+}
+
 // ## Time
 
 // Each cue goes only as far as its hold allowed, so it doesn't matter how late this is called.
