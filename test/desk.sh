@@ -1,0 +1,44 @@
+#!/usr/bin/env bash
+# The desk takes a request however the server would.
+set -e
+desk=$(dirname "$0")/../examples/desk.sh
+
+exec 4< <(exec "$PROGRAM" --port "$PORT")
+server=$!
+trap 'kill $server' EXIT
+read -r _ <&4
+
+play() { "$desk" "$PORT" | grep -v '^EVENT piece'; }
+
+cat >requests <<'END'
+WINCH w at=0,0,9 capacity=9 speed=1
+PIECE p on=w size=1,1,1 weight=5 height=0
+
+CUE c p to=1
+CHECK c
+GO c
+STATUS
+REMOVE piece p
+REMOVE winch w
+END
+
+cat >expected <<'END'
+OK
+OK
+OK
+OK 3
+cue c time=2.000
+move p height=1.000 lowest=1.000 tilt=0.0,0.0 wait=0.000 time=2.000
+rope w speed=1.000 load=5.5 capacity=9.0
+OK
+EVENT started c
+EVENT done c
+OK 2
+piece p height=1.000 lowest=1.000 tilt=0.0,0.0
+winch w capacity=9.0 piece=p height=1.000 load=5.0
+OK
+OK
+END
+
+play <requests | diff expected -
+tr A-Z a-z <requests | play | diff expected -
