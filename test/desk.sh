@@ -8,7 +8,8 @@ server=$!
 trap 'kill $server' EXIT
 read -r _ <&4
 
-play() { "$desk" "$PORT" | grep -v '^EVENT piece'; }
+# With TMOUT, a desk that waits for a reply that will never come gives up.
+play() { TMOUT=20 "$desk" "$PORT" | grep -v '^EVENT piece'; }
 
 cat >requests <<'END'
 WINCH w at=0,0,9 capacity=9 speed=1
@@ -40,5 +41,14 @@ OK
 OK
 END
 
-play <requests | diff expected -
-tr A-Z a-z <requests | play | diff expected -
+in_lower_case() { tr A-Z a-z; }
+with_crlf() { sed $'s/$/\r/'; }
+with_comments() { sed $'s/^/\t/; s/$/#note/'; }
+without_last_newline() { printf %s "$(cat)"; }
+
+status=0
+for rewrite in cat in_lower_case with_comments without_last_newline with_crlf; do
+  $rewrite <requests | play | diff expected - || { echo "the desk is wrong $rewrite"; status=1; }
+done
+
+exit $status
