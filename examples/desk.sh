@@ -4,6 +4,7 @@
 # A small operator's desk. It sends each line of its input to the server, and prints the reply.
 # After a GO it holds the button until the cue ends, so press Ctrl-C to let go.
 set -e
+shopt -s nocasematch
 exec 3<>"/dev/tcp/127.0.0.1/$1"
 
 # Sends a request, and leaves the first line of the answer in $reply.
@@ -22,8 +23,9 @@ hold() {
 }
 
 ask WATCH
-while read -r verb rest; do
-  [[ -z $verb || $verb == \#* ]] && continue
+while read -r request || [[ $request ]]; do  # A file's last line may have no newline.
+  IFS=$' \t\r' read -r verb rest <<<"${request%%#*}"
+  [[ $verb ]] || continue
   if [[ $verb == GO ]]; then hold; hold; fi
   ask "$verb $rest"
   echo "$reply"
