@@ -26,6 +26,9 @@ claim before Stage.go(_, operator, _) inside talk.handle_connection { is_own(ope
 claim never uses Stage.signal except [talk.Desk.answer]
 claim never uses Stage.go except [talk.Desk.answer]
 claim never uses Stage.reset except [talk.Desk.answer]
+claim never uses Stage.clear_obstacle except [talk.Desk.answer]
+claim never uses Stage.stop_all except [talk.Desk.answer]
+claim never uses Stage.trip except [talk.Desk.answer]
 
 spec fn is_own(operator: Operator) -> Bool {
   any State.new_operator returned given { given == operator }

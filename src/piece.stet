@@ -28,14 +28,22 @@ pub type Piece {
   center_of_gravity: Vec3<F64>,
 }
 
+pub spec fn Piece.is_sized_as(self, design: Design) -> Bool {
+  @name == design.name and identical(@size, design.size) and identical(@weight, design.weight)
+}
+
+// It has a rope from each of these winches, and no other.
+pub spec fn Piece.is_roped_to(self, winches: [Text]) -> Bool {
+  @ropes.size == winches.size and every i, rope in @ropes { rope.winch.name == winches[i] }
+}
+
 pub fn Piece.new(design: Design, winches: [Winch]) -> Piece {
   require not winches.is_empty()
 
-  claim if succeeds { result.name == design.name }
+  claim if succeeds { result.is_sized_as(design) }
   claim if succeeds {
-    every rope in result.ropes {
-      any winch in winches { identical(winch, rope.winch) }
-    }
+    result.ropes.size == winches.size
+      and every i, rope in result.ropes { identical(winches[i], rope.winch) }
   }
 
   spread = Spread(winches.map(winch => from_above(winch.at)))

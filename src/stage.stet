@@ -149,6 +149,8 @@ pub fn Stage.take_events(edit self) -> List<Event> { replace(edit @events, []) }
 // ## Rigging
 
 pub fn Stage.add_winch(edit self, take winch: Winch) {
+  claim if succeeds { identical(@winches[winch.name], winch) }
+
   if @winches.has(winch.name) { fail Refusal.exists("winch", winch.name) }
   if @winches.size >= max_winches { fail Refusal.full("winches", max_winches) }
   @winches[winch.name] = winch
@@ -167,7 +169,11 @@ pub fn Stage.remove_winch(edit self, name: Str) {
 
 fn Stage.new_piece(self, design: Design) -> Piece {
   claim if succeeds {
-    result.name == design.name and every rope in result.ropes {
+    result.is_sized_as(design) and result.is_roped_to(design.winches)
+  }
+
+  claim if succeeds {
+    every rope in result.ropes {
       @winches.get(rope.winch.name) is some(winch)
         and identical(winch, rope.winch)
         and every hung in @pieces { not hung.piece.hangs_from(winch.name) }
@@ -180,7 +186,11 @@ fn Stage.new_piece(self, design: Design) -> Piece {
 pub fn Stage.hang(edit self, design: Design, height: F64) {
   claim every i, hung in old @pieces { i < @pieces.size and identical(@pieces[i], hung) }
   claim if succeeds {
-    @pieces.last() is some(hung) and limits.is_carried(hung.piece, hung.pose)
+    @pieces.last() is some(hung)
+      and hung.piece.is_sized_as(design)
+      and hung.piece.is_roped_to(design.winches)
+      and identical(hung.pose.height, height)
+      and limits.is_carried(hung.piece, hung.pose)
   }
 
   if @pieces.any(hung => hung.piece.name == design.name) {
@@ -196,6 +206,14 @@ pub fn Stage.hang(edit self, design: Design, height: F64) {
 }
 
 pub fn Stage.remove_piece(edit self, name: Str) {
+  claim if succeeds {
+    every hung in @pieces { hung.piece.name != name }
+  }
+
+  claim every was in old @pieces {
+    was.piece.name == name or any hung in @pieces { identical(was, hung) }
+  }
+
   claim every hung in @pieces {
     any was in old @pieces { identical(was, hung) }
   }

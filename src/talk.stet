@@ -104,8 +104,12 @@ fn Desk.answer(edit self, request: Request) -> Text {
   claim before Stage.signal(_, _, quoted, _) { request is :hold(stamp) and stamp == quoted }
   claim before Stage.go(_, _, _) { request is :go(_) }
   claim before Stage.reset(_, winch) { request is :reset(name) and name == winch }
+  claim before Stage.clear_obstacle(_, winch) { request is :clear_obstacle(name) and name == winch }
 
+  // So is whatever stops one.
   claim before release(released) { request is :release and released == old @operator }
+  claim before Stage.stop_all(_) { request is :stop }
+  claim before Stage.trip(_, winch) { request is :trip(name) and name == winch }
 
   // A request to start or to stop always reaches its rule.
   claim if request is :hold(_) { Stage.signal called }
