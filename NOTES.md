@@ -2,9 +2,13 @@
 
 ## Open questions
 SPEC.md is a short brief. These are the choices that its owner is likeliest to want changed.
-- **How much physics?** Pieces are rigid boxes. Loads are those of vertical, equally stretchy ropes, plus an allowance for acceleration. A stop is instant. Swing, a rope's lean, a piece's resistance to turning and the shock of braking aren't modeled, and so tilt is limited to 30 degrees.
+- **How much physics?** Pieces are rigid boxes. Loads are those of vertical, equally stretchy ropes, plus an allowance for acceleration. A stop is instant. Swing, a rope's lean, a piece's resistance to turning and the shock of braking aren't modeled, and so tilt is limited to 30 degrees. Even so, a cue can pass here and fail on a real stage. Should such cues be modeled, or refused?
+  - A 12 m, 300 kg truss on ropes 1 m apart may tilt by 24 degrees in 2 s. CHECK gives a load of 177 kg, but turning it that fast takes about 300 kg.
+  - A 16 m truss that's tilted by 30 degrees, with its high end 1.7 m below the grid, would hang about 0.7 m to one side of where it's checked for clashes.
+- **Should ropes and idle winches clash?** One piece's rope may pass through another's as they tilt, and a piece may pass through a winch that holds nothing.
+- **Should a refusal name a cue's first clash?** It names the first that it finds. Finding the earliest would take a longer search.
 - **Is a near miss a clash?** No. Only contact is refused, so a designer who wants a margin adds it to the piece's size.
-- **How fresh is a fresh hold?** It lasts half a second, and has to quote a stamp that's less than half a second old.
+- **How fresh is a fresh hold?** It lasts half a second, and has to quote a stamp that's less than half a second old. It outlasts a STOP, so a GO that arrives just after one starts its cue. The alternative is for STOP to end every hold.
 - **Should the rig survive a restart?** It doesn't. A rig is a text file of commands, which is sent again.
 - **Who may operate?** Anyone on the same machine. There's no sign-in, so the server listens on the loopback address only.
 
@@ -19,14 +23,14 @@ SPEC.md is a short brief. These are the choices that its owner is likeliest to w
 
 ## Other rules
 - A stage has at most 256 winches and 1,000 cues. A CHECK takes at most 100 cues, and a line at most 32 KiB.
-- A name is 1 to 32 letters, digits, `-`, `_` or `.`, and its case matters. A command's doesn't.
+- A name is 1 to 32 letters, digits, `-`, `_` or `.`, and its case matters. That of a request's first word doesn't.
 - Positions are within 500 m of the origin, sizes and heights at most 200 m, weights at most 100,000 kg, and speeds at most 5 m/s. A move takes from 2 s to an hour, and waits at most an hour.
 - Loading a cue checks only where it ends. The rest depends on where it starts, so CHECK and GO do that.
 - A GO after a stop takes the cue's waits and times in full again.
 - CHECK answers as GO would, apart from the hold. Its later cues start once everything before them has finished. Neither knows about obstacles.
 - A cue's load allows for each rope at its heaviest, while the piece accelerates as its fastest rope does. STATUS and events give loads as if the piece were still.
-- Moving parts that pass within about a millimetre may be refused as a clash. Ropes aren't checked against each other.
-- Ropes within 5 mm of a line are a row, and heights within 5 mm of flat are accepted and evened out.
+- Moving parts that pass within about a millimetre may be refused as a clash.
+- Ropes within 5 mm of their least-squares line are a row, and heights within 5 mm of their least-squares plane are accepted and evened out.
 - Resting on the floor doesn't slacken a piece's ropes.
 - A rope has one obstacle at most. It's overhead if it's at or above the rope's height when it's placed, and placing it again at the same height changes nothing. It outlasts a reset, and goes when the piece is removed. Ropes that meet theirs in the same microsecond each have a fault.
 - A slack rope carries nothing until its winch is reset, or its obstacle is cleared or moved.

@@ -8,10 +8,10 @@ Then, in another terminal, play a short scene change:
 
     examples/desk.sh 7400 < examples/forest.txt
 
-Without the file, the desk takes requests as you type them. The server listens only on this machine, has no sign-in, and saves nothing.
+Without the file, the desk takes requests as you type them. After a GO it holds the button and reads nothing until the cue ends, so to stop, press Ctrl-C. The server listens only on this machine, has no sign-in, and saves nothing.
 
 ## The protocol
-A request is a line, and `#` starts a comment. The reply is `OK`, or `ERR` with a reason, in which case nothing has changed. CHECK and STATUS answer `OK n` and then n lines. A line that doesn't begin with a command closes the connection.
+A request is a line that ends in a newline, and `#` starts a comment. The reply is `OK`, or `ERR` with a reason, in which case nothing has changed. CHECK and STATUS answer `OK n` and then n lines. A line that doesn't begin with a command closes the connection. A connection's requests are taken in order, and a long CHECK can take seconds, so send an urgent STOP on another.
 
 Numbers are metres, kilograms and seconds, with up to three decimals. x runs across the stage, y upstage, and z up from the floor.
 
@@ -42,8 +42,8 @@ Numbers are metres, kilograms and seconds, with up to three decimals. x runs acr
 | A piece or a cue is refused with | If |
 |-|-|
 | `overload`, `slack` | A rope would carry more than its winch's capacity, allowing for acceleration, or would carry nothing. |
-| `clash` | A piece would touch another, or another's `rope`. `time` is how far into the cue. A cue has to keep clear of everywhere that a running cue has yet to go, since either may stop. For one piece to follow another, put both in one cue. |
-| `too-close` | Two pieces stay so close for so long that a clash couldn't be ruled out in time. |
+| `clash` | A piece would touch another, or another's `rope`. `time` is how far into the cue, but if there are several clashes, the one that's named may not be the first. A cue has to keep clear of everywhere that a running cue has yet to go, since either may stop. For one piece to follow another, put both in one cue. |
+| `too-close` | Pieces stay so close for so long that a clash couldn't be ruled out in time. All of a cue's close pairs count toward that. |
 | `too-fast` | The time is too short for a winch. |
 | `floor`, `grid`, `tilt` | A corner would go below the floor or above one of the piece's winches, or the tilt would be over 30 degrees. |
 | `twist` | The ropes' heights would bend the piece. |
@@ -53,17 +53,19 @@ Numbers are metres, kilograms and seconds, with up to three decimals. x runs acr
 ## What's proved
 The claims are mostly in src/stage.stet and src/plan.stet, and those about connections are in src/main.stet, src/state.stet and src/talk.stet. A limit allows a billionth for rounding.
 
+**The rig.** A piece is hung with the size, weight and height that were asked for, and has a rope from each winch that was named, and no other. Placing its center and its center of gravity is only tested.
+
 **Loads and speeds.** In every running cue, each rope's calculated peak load, with acceleration, and its top speed are within its own winch's limits. Where a piece is hung, and where a cue ends, every rope is taut and within its capacity. Calculating loads and speeds, and finding the peak along the way, are only tested.
 
 **Contact.** The geometry has cleared every two pieces, and each one against the other's ropes, for where they are and for everywhere that running cues could yet stop them. So the search leaves out no pair, rope or moment. The geometry itself is only tested: that the space which it allows for a moving part holds that part, and that two spaces which it clears don't meet.
 
 **Faults.** A piece with a fault on any of its winches is in no running cue, and doesn't move at all. Only a reset clears a fault.
 
-**Obstacles.** No rope is ever past its obstacle. A cue that would take one past stops a microsecond short, and that winch gets a `snag` if the obstacle is overhead, or else a `slack`. No other fault comes by itself.
+**Obstacles.** No rope is ever past its obstacle. A cue that would take one past stops a microsecond short, and that winch gets a `snag` if the obstacle is overhead, or else a `slack`. No other fault comes by itself. Placing an obstacle again at the same height never lets a rope through.
 
 **Holding.**
 - A piece moves only while it's in a running cue, and a cue runs only while the operator who started it is holding. However late the server is, no cue's clock is taken past the moment when that hold ran out.
-- A hold lasts half a second at most, and only a signal that quotes that operator's latest stamp, within half a second, renews it.
+- A hold lasts half a second at most, and only a signal that quotes that operator's latest stamp, within half a second, renews it. That a stamp can't be guessed isn't proved.
 - Only GO sets a piece going, so nothing resumes by itself. STOP ends every cue, and RELEASE ends all of its operator's.
 
 **Cues do run.**
@@ -74,12 +76,13 @@ The claims are mostly in src/stage.stet and src/plan.stet, and those about conne
 **Connections.**
 - A request acts on the stage only after bringing it up to the time that the clock has just given.
 - A connection's HOLD, GO and RELEASE act for an operator that it was given, and each operator that's given out is new. When the connection ends, that operator lets go.
-- Only a HOLD signals, only a GO starts a cue, and only a RESET of that winch resets one. HOLD, STOP, RELEASE and FAULT always reach the stage.
+- Only a HOLD signals, only a GO starts a cue, and only a STOP ends them all. Only a FAULT, RESET or CLEAR of that winch trips, resets or clears one.
+- Once they've been read, HOLD, STOP, RELEASE and FAULT always reach the stage. That they're read promptly is only tested.
 
-The proofs begin once a line has been read as a request, and end before the reply is worded. They don't rule out a panic, which drops the request's change and ends its connection.
+The proofs begin once a line has been read as a request, and end before the reply is worded. Storing a cue and finding it by its name are only tested. The proofs don't rule out a panic, which drops the request's change and ends its connection.
 
 ## What's only tested
 - **Loads and speeds** are compared with hand calculations, the balance of forces, and a separate model, on random pieces whose winches all differ.
 - **Clashes** are compared with a separate model of contact, on random rigs: along one cue, and for two cues at every pair of stopping places, about 10 cm apart. A refusal has to be for at least a near miss.
 - **Random sessions** check contact, speeds, loads and arrivals by that model, every 50 ms. Their loads count speeding up and slowing down, but not the instant stop of a cue that's cut short.
-- **Examples** cover the `floor`, `grid`, `tilt` and `twist` limits, reading requests, replies and events, CHECK, and connections that act at once.
+- **Examples** cover the `floor`, `grid`, `tilt` and `twist` limits, reading requests, replies and events, CHECK, connections that act at once or stop reading, and the desk.
