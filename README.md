@@ -61,7 +61,7 @@ The claims are mostly in src/stage.stet and src/plan.stet, and those about conne
 
 **Faults.** A piece with a fault on any of its winches is in no running cue, and doesn't move at all. Only a reset clears a fault.
 
-**Obstacles.** No rope is ever past its obstacle. A cue that would take one past stops a microsecond short, and that winch gets a `snag` if the obstacle is overhead, or else a `slack`. No other fault comes by itself. Placing an obstacle again at the same height never lets a rope through.
+**Obstacles.** No rope is ever past its obstacle. A cue that would take one past stops a microsecond short, and that winch gets a `snag` if the obstacle is overhead, or else a `slack`. No other fault comes by itself. An OBSTRUCT for an obstacle that's already there leaves it on the same side of the rope.
 
 **Holding.**
 - A piece moves only while it's in a running cue, and a cue runs only while the operator who started it is holding. However late the server is, no cue's clock is taken past the moment when that hold ran out.
