@@ -1,6 +1,7 @@
 import vectors { vec2 }
 import ./helpers { check, hang, hung, stage_with }
 import ./pose { Pose }
+import ./stage { Stage }
 
 const wall = "size=10,0.2,5 weight=300 height=0"
 
@@ -36,6 +37,37 @@ test "acceleration counts toward a rope's load" {
   expect check(stage, ["c p to=9"]).starts_with("OK 3\ncue c time=46.000")
   expect check(stage_with("0,0", "size=1,1,1 weight=250 height=0"), ["c p to=9"])
     .starts_with("ERR overload")
+}
+
+// It's far longer than its ropes are apart, so it's hard to turn.
+fn truss(capacity: Int) -> Stage {
+  stage_with("-0.5,0 0.5,0", "size=12,0.3,0.3 weight=300 height=8", "capacity={capacity} speed=1")
+}
+
+// The cue's time, and then each rope's load, as CHECK lists them.
+fn time_and_loads(stage: Stage, cue: Str) -> Text {
+  reply = check(stage, [cue])
+  time = reply.words().first_where(word => word.starts_with("time=")) else return reply
+  "{time} {reply.words().filter_map(word => word.strip_prefix("load=")).join(" ")}"
+}
+
+test "turning counts toward a rope's load" {
+  expect check(truss(200), ["tip p to=p1:7.8,p2:8.2 time=6"])
+    == "ERR overload piece=p winch=p2 load=209.5 capacity=200.0 cue=tip"
+  expect time_and_loads(truss(200), "tip p to=p1:7.8,p2:8.2") == "time=7.600 180.1 199.8"
+}
+
+test "a piece can't turn so quickly that a rope goes slack" {
+  expect check(truss(500), ["tip p to=p1:7.8,p2:8.2 time=2.5"])
+    == "ERR slack piece=p winch=p1 cue=tip"
+  expect time_and_loads(truss(500), "tip p to=p1:7.8,p2:8.2") == "time=2.600 274.3 294.2"
+}
+
+test "ropes share the efforts along x and y together" {
+  stage =
+    stage_with("-2,-1 2,-1 -2,1 2,1", "size=6,4,0.2 weight=400 height=8", "capacity=500 speed=1")
+  expect time_and_loads(stage, "tip p to=p1:7.6,p2:8,p3:8,p4:8.4 time=2")
+    == "time=2.000 109.8 105.7 107.3 112.4"
 }
 
 test "each cue starts where the last one ended" {
