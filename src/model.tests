@@ -1,6 +1,6 @@
 // A plain model of contact and of loads, which shares no arithmetic with the server. It turns boxes
 // with quaternions, and two of them meet if an edge of one passes through the other.
-import vectors { Vec3, vec3 }
+import vectors { Vec2, Vec3, vec2, vec3 }
 import extra/space { Quat }
 import ./piece { Design }
 import ./pose { Pose }
@@ -92,14 +92,36 @@ fn Equation.dot(self, other: Equation) -> F64 {
   List.filled_by(@factors.size, i => @factors[i] * other.factors[i]).sum()
 }
 
-// What each rope carries while the piece is still. Of all the loads that balance its weight and
-// its moments, equally stretchy ropes take those that store the least energy, which have the least
-// sum of squares. Gram-Schmidt finds them.
-pub fn Solid.loads(self) -> List<F64> {
+// What each rope carries while the piece is still.
+pub fn Solid.loads(self) -> List<F64> { @loads_for(@weight, Vec2.zero()) }
+
+// What each rope carries by Newton's laws, given where the piece is `step` seconds either side of
+// now. A solid, even box is a third as hard to turn as one with its weight at its corners.
+pub fn Solid.loads_in_motion(self, before: Solid, after: Solid, step: F64) -> List<F64> {
+  per_metre = @weight / (step * step) / 9.81
+  var torque = Vec3<F64>.zero()
+  for bits in 0..8 {
+    arm = @corner(bits) - @center
+    swerve = (before.corner(bits) - before.center) + (after.corner(bits) - after.center) - arm * 2.0
+    torque += arm.cross(swerve) * (per_metre / 8.0 / 3.0)
+  }
+
+  lift = before.center_of_gravity.z + after.center_of_gravity.z - @center_of_gravity.z * 2.0
+  @loads_for(@weight + lift * per_metre, vec2(-torque.y, torque.x))
+}
+
+// Of all the loads that add up to `force`, and have this moment about the center of gravity,
+// equally stretchy ropes take those that store the least energy, which have the least sum of
+// squares. Gram-Schmidt finds them.
+pub fn Solid.loads_for(self, force: F64, moment: Vec2<F64>) -> List<F64> {
+  // If the ropes are in a row, this is its direction.
+  along = (@ropes[@ropes.size - 1].0 - @ropes[0].0).xy().normalize_or_zero()
+  across = along.perpendicular()
+  arms = @ropes.map(rope => (rope.0 - @center_of_gravity).xy())
   balance = [
-    Equation { factors: @ropes.map(_ => 1.0), total: @weight },
-    Equation { factors: @ropes.map(rope => rope.0.x - @center_of_gravity.x), total: 0.0 },
-    Equation { factors: @ropes.map(rope => rope.0.y - @center_of_gravity.y), total: 0.0 },
+    Equation { factors: arms.map(_ => 1.0), total: force },
+    Equation { factors: arms.map(arm => arm.dot(along)), total: moment.dot(along) },
+    Equation { factors: arms.map(arm => arm.dot(across)), total: moment.dot(across) },
   ]
 
   var loads = @ropes.map(_ => 0.0), solved = List<Equation>()
