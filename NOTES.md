@@ -2,8 +2,7 @@
 
 ## Open questions
 SPEC.md is a short brief. These are the choices that its owner is likeliest to want changed.
-- **How much physics?** Pieces are rigid boxes. Loads are those of vertical, equally stretchy ropes, plus an allowance for acceleration. A stop is instant. Swing, a rope's lean, a piece's resistance to turning and the shock of braking aren't modeled, and so tilt is limited to 30 degrees. Even so, a cue can pass here and fail on a real stage. Should such cues be modeled, or refused?
-  - A 12 m, 300 kg truss on ropes 1 m apart may tilt by 24 degrees in 2 s. CHECK gives a load of 177 kg, but turning it that fast takes about 300 kg.
+- **How much physics?** Pieces are rigid boxes. Loads are those of vertical, equally stretchy ropes, plus allowances for acceleration and turning. A stop is instant. Swing, a rope's lean and the shock of braking aren't modeled, and so tilt is limited to 30 degrees. Even so, a cue can pass here and fail on a real stage. Should such cues be modeled, or refused?
   - A 16 m truss that's tilted by 30 degrees, with its high end 1.7 m below the grid, would hang about 0.7 m to one side of where it's checked for clashes.
 - **Should ropes and idle winches clash?** One piece's rope may pass through another's as they tilt, and a piece may pass through a winch that holds nothing.
 - **Should a refusal name a cue's first clash?** It names the first that it finds. Finding the earliest would take a longer search.
@@ -14,7 +13,7 @@ SPEC.md is a short brief. These are the choices that its owner is likeliest to w
 
 ## Rules that must always hold
 1. When one winch faults, every winch holding the same piece stops with it, and stays stopped until the fault is reset.
-2. A cue that would overload a rope is refused.
+2. No cue runs that would overload a rope or let it go slack, with turning allowed for.
 3. Pieces never touch, whichever cues run together and wherever any of them stops.
 4. Nothing moves without a fresh hold signal from the operator who started it.
 5. Nothing resumes by itself. After any stop, it takes a new GO.
@@ -28,7 +27,7 @@ SPEC.md is a short brief. These are the choices that its owner is likeliest to w
 - Loading a cue checks only where it ends. The rest depends on where it starts, so CHECK and GO do that.
 - A GO after a stop takes the cue's waits and times in full again.
 - CHECK answers as GO would, apart from the hold. Its later cues start once everything before them has finished. Neither knows about obstacles.
-- A cue's load allows for each rope at its heaviest, while the piece accelerates as its fastest rope does. STATUS and events give loads as if the piece were still.
+- A move whose time would leave a rope slack is refused as `too-fast` or `overload` if it's one of those too.
 - Moving parts that pass within about a millimetre may be refused as a clash.
 - Ropes within 5 mm of their least-squares line are a row, and heights within 5 mm of their least-squares plane are accepted and evened out.
 - Resting on the floor doesn't slacken a piece's ropes.

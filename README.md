@@ -35,13 +35,19 @@ Numbers are metres, kilograms and seconds, with up to three decimals. x runs acr
 
 **Speeds.** A move speeds up for a second, cruises, and slows down for a second, with its winches in proportion. The moves in a cue that have no `time` all take the shortest time that suits every one of their winches and ropes.
 
+**Loads.** STATUS and events give loads as if the piece were still. A cue also allows for the piece accelerating as its fastest rope does, and for turning it. A move's effort along x, in kilogram-metres, is
+
+    weight × (x size² + z size²) ÷ 9 × change in x slope ÷ (time − 1) ÷ 9.81
+
+and likewise along y, where a slope is the sine of a tilt. The ropes share the two efforts as they would an off-center weight on the level piece, and each share counts as positive. A rope's load in a cue is its greatest still load on the way, times (1 + acceleration ÷ 9.81), plus its share. It's slack unless its least still load, times (1 − acceleration ÷ 9.81), is above its share.
+
 **Holding.** Every HOLD is answered with a new stamp, as in `OK 481516234 held=yes running=1`. Quote the latest stamp within half a second, and you're holding for the next half second. So send a bare `HOLD` to begin, and then `HOLD stamp` about five times a second. A signal that was delayed on the way, or sent ahead of time, doesn't count.
 
 **Stopping.** A fault stops its winch's whole cue. A cue that has stopped, for any reason, is over. A new GO plans it again from where its pieces are.
 
 | A piece or a cue is refused with | If |
 |-|-|
-| `overload`, `slack` | A rope would carry more than its winch's capacity, allowing for acceleration, or would carry nothing. |
+| `overload`, `slack` | A rope would carry more than its winch's capacity, or would carry nothing, allowing for acceleration and turning. |
 | `clash` | A piece would touch another, or another's `rope`. `time` is how far into the cue, but if there are several clashes, the one that's named may not be the first. A cue has to keep clear of everywhere that a running cue has yet to go, since either may stop. For one piece to follow another, put both in one cue. |
 | `too-close` | Pieces stay so close for so long that a clash couldn't be ruled out in time. All of a cue's close pairs count toward that. |
 | `too-fast` | The time is too short for a winch. |
@@ -55,7 +61,7 @@ The claims are mostly in src/stage.stet and src/plan.stet, and those about conne
 
 **The rig.** A piece is hung with the size, weight and height that were asked for, and has a rope from each winch that was named, and no other. Placing its center and its center of gravity is only tested.
 
-**Loads and speeds.** In every running cue, each rope's calculated peak load, with acceleration, and its top speed are within its own winch's limits. Where a piece is hung, and where a cue ends, every rope is taut and within its capacity. Calculating loads and speeds, and finding the peak along the way, are only tested.
+**Loads and speeds.** In every running cue, each rope's calculated peak load, with acceleration and turning, and its top speed are within its own winch's limits, and its calculated least load is above nothing. Where a piece is hung, and where a cue ends, every rope is taut and within its capacity. Calculating still loads, shares of turning and speeds, and finding the greatest and least loads along the way, are only tested.
 
 **Contact.** The geometry has cleared every two pieces, and each one against the other's ropes, for where they are and for everywhere that running cues could yet stop them. So the search leaves out no pair, rope or moment. The geometry itself is only tested: that the space which it allows for a moving part holds that part, and that two spaces which it clears don't meet.
 
@@ -82,7 +88,7 @@ The claims are mostly in src/stage.stet and src/plan.stet, and those about conne
 The proofs begin once a line has been read as a request, and end before the reply is worded. Storing a cue and finding it by its name are only tested. The proofs don't rule out a panic, which drops the request's change and ends its connection.
 
 ## What's only tested
-- **Loads and speeds** are compared with hand calculations, the balance of forces, and a separate model, on random pieces whose winches all differ.
+- **Loads and speeds** are compared with hand calculations, the balance of forces, and a separate model, on random pieces whose winches all differ. The quickest moves are also tried against Newton's laws for a solid, even box.
 - **Clashes** are compared with a separate model of contact, on random rigs: along one cue, and for two cues at every pair of stopping places, about 10 cm apart. A refusal has to be for at least a near miss.
 - **Random sessions** check contact, speeds, loads and arrivals by that model, every 50 ms. Their loads count speeding up and slowing down, but not the instant stop of a cue that's cut short.
 - **Examples** cover the `floor`, `grid`, `tilt` and `twist` limits, reading requests, replies and events, CHECK, connections that act at once or stop reading, and the desk.

@@ -49,7 +49,7 @@ pub fn check_between(piece: Piece, from: Pose, to: Pose) {
   }
 
   for rope in piece.ropes {
-    if least_between(from, to, pose => piece.load(rope, pose)) < rounding {
+    if lightest_load(piece, rope, from, to) < rounding {
       fail Refusal.slack(piece.name, rope.winch.name)
     }
   }
@@ -58,6 +58,10 @@ pub fn check_between(piece: Piece, from: Pose, to: Pose) {
 // The most that a rope carries, wherever the piece stands still between two poses.
 pub fn heaviest_load(piece: Piece, rope: Rope, from: Pose, to: Pose) -> F64 {
   -least_between(from, to, pose => -piece.load(rope, pose))
+}
+
+pub fn lightest_load(piece: Piece, rope: Rope, from: Pose, to: Pose) -> F64 {
+  least_between(from, to, pose => piece.load(rope, pose))
 }
 
 // A ternary search, so `measure` must have at most one turning point on the way. That's true of a

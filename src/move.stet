@@ -1,5 +1,6 @@
 // One piece's part in a cue. The piece has a single pose at each moment, so its winches start, run
 // and stop in proportion.
+import vectors { vec2 }
 import ./limits { rounding }
 import ./piece { Hung, Piece, Rope }
 import ./pose { Pose }
@@ -20,21 +21,39 @@ fn Path.longest_travel(self) -> F64 {
 
 fn Path.heaviest(self, rope: Rope) -> F64 { limits.heaviest_load(@piece, rope, @from, @to) }
 
+fn Path.lightest(self, rope: Rope) -> F64 { limits.lightest_load(@piece, rope, @from, @to) }
+
+// A rope's share of the effort of turning the piece, times the move's cruising time in seconds.
+// Starting the turn adds it to the rope's load and ending it takes it off, or the other way round.
+fn Path.turning(self, rope: Rope) -> F64 {
+  // A solid, even box would have 12 in place of 9. The third more is for steep tilts.
+  squares = @piece.size.times(@piece.size)
+  inertia = vec2(squares.x + squares.z, squares.y + squares.z) * (@piece.weight / 9.0)
+  effort = inertia.times(@to.slope - @from.slope) / ramp.float_seconds() / gravity
+  @piece.spread.gradient_for(effort).dot(rope.offset).abs()
+}
+
 // The shortest time, in tenths of a second, in which no winch runs too fast and no rope is
-// overloaded by the acceleration. If there's none, `Move.check` refuses the time that this returns.
+// overloaded or goes slack. If there's none, `Move.check` refuses the time that this returns.
 pub fn Path.quickest_time(self) -> Duration {
-  longest_travel = @longest_travel()
-  var cruising = ramp.float_seconds()
+  // The acceleration as a part of gravity, times the cruising time.
+  surge = @longest_travel() / ramp.float_seconds() / gravity
+  var cruising = ramp.float_seconds(), slack_at = 0.0
   for rope in @piece.ropes {
     cruising = max(cruising, @travel(rope) / rope.winch.speed)
-    spare_acceleration = gravity * (rope.winch.capacity / @heaviest(rope) - 1.0)
-    if spare_acceleration > 0.0 {
-      cruising = max(cruising, longest_travel / (spare_acceleration * ramp.float_seconds()))
+    (heaviest, lightest, turning) = (@heaviest(rope), @lightest(rope), @turning(rope))
+    if heaviest < rope.winch.capacity {
+      cruising = max(cruising, (heaviest * surge + turning) / (rope.winch.capacity - heaviest))
+    }
+
+    if lightest > rounding {
+      slack_at = max(slack_at, (lightest * surge + turning) / (lightest - rounding))
     }
   }
 
-  tenths = (cruising * 10.0 - rounding).ceil().to_int_clamped(0, (max_time - ramp) / 100ms)
-  ramp + 100ms * tenths
+  // A winch may be exactly at its limits, but a rope mayn't be exactly slack.
+  tenths = max((cruising * 10.0 - rounding).ceil(), (slack_at * 10.0).floor() + 1.0)
+  ramp + 100ms * tenths.to_int_clamped(0, (max_time - ramp) / 100ms)
 }
 
 pub data Move { path: Path, timing: Timing }
@@ -52,17 +71,22 @@ pub spec fn Move.at(self, elapsed: Duration) -> Hung {
   Hung { piece: @path.piece, pose: @pose_at(elapsed) }
 }
 
-// What a move asks of one winch, at the most.
-pub data Demand { rope: Rope, speed: F64, load: F64 }
+// What a move asks of one winch at the most, and the least that it leaves on the rope.
+pub data Demand { rope: Rope, speed: F64, load: F64, least_load: F64 }
 
-// Each rope is allowed for at its heaviest, while the piece accelerates as its fastest rope does.
+// Each rope is allowed for at its heaviest and its lightest, while the piece turns, and accelerates
+// as its fastest rope does.
 pub fn Move.demands(self) -> List<Demand> {
   cruising = @timing.cruising_time().float_seconds()
   acceleration = @path.longest_travel() / cruising / ramp.float_seconds()
-  @path.piece.ropes.map(rope => Demand {
-    rope,
-    speed: @path.travel(rope) / cruising,
-    load: @path.heaviest(rope) * (1.0 + acceleration / gravity),
+  @path.piece.ropes.map(rope => {
+    share = @path.turning(rope) / cruising
+    Demand {
+      rope,
+      speed: @path.travel(rope) / cruising,
+      load: @path.heaviest(rope) * (1.0 + acceleration / gravity) + share,
+      least_load: @path.lightest(rope) * (1.0 - acceleration / gravity) - share,
+    }
   })
 }
 
@@ -70,10 +94,23 @@ pub spec fn Move.top_speed(self, rope: Rope) -> F64 {
   @path.travel(rope) / (@timing.time - 1s).float_seconds()
 }
 
-// A rope's heaviest load, while the piece gains its fastest rope's speed in a second.
+// The piece gains its fastest rope's speed in a second.
+spec fn Move.acceleration(self) -> F64 {
+  @path.longest_travel() / (@timing.time - 1s).float_seconds() / 1s.float_seconds()
+}
+
+spec fn Move.turning_share(self, rope: Rope) -> F64 {
+  @path.turning(rope) / (@timing.time - 1s).float_seconds()
+}
+
 pub spec fn Move.peak_load(self, rope: Rope) -> F64 {
-  acceleration = @path.longest_travel() / (@timing.time - 1s).float_seconds() / 1s.float_seconds()
-  @path.heaviest(rope) * (1.0 + acceleration / 9.81)
+  @path.heaviest(rope) * (1.0 + @acceleration() / 9.81) + @turning_share(rope)
+}
+
+pub spec fn Move.keeps_ropes_taut(self) -> Bool {
+  every rope in @path.piece.ropes {
+    @path.lightest(rope) * (1.0 - @acceleration() / 9.81) - @turning_share(rope) > 1e-9
+  }
 }
 
 pub spec fn Move.suits_every_winch(self) -> Bool {
@@ -84,16 +121,24 @@ pub spec fn Move.suits_every_winch(self) -> Bool {
 
 pub fn Move.check(self) {
   claim succeeds
-    == (limits.check_between(@path.piece, @path.from, @path.to) succeeds and @suits_every_winch())
+    == (limits.check_between(@path.piece, @path.from, @path.to) succeeds
+      and @suits_every_winch()
+      and @keeps_ropes_taut())
 
   piece = @path.piece
   limits.check_between(piece, @path.from, @path.to)
-  for Demand { rope, speed, load } in @demands() {
+  demands = @demands()
+  for Demand { rope, speed, load, .. } in demands {
     winch = rope.winch
     if not (speed <= winch.speed + rounding) {
       fail Refusal.too_fast(piece.name, winch.name, speed, winch.speed)
     }
 
     limits.check_load(piece, winch, load)
+  }
+
+  // This comes last, since a move that's far too fast would also leave its ropes slack.
+  for Demand { rope, least_load, .. } in demands {
+    if not (least_load > rounding) { fail Refusal.slack(piece.name, rope.winch.name) }
   }
 }

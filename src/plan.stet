@@ -8,8 +8,8 @@ import ./timing { Timing }
 
 // Only `Plan.new` makes one, so a plan has passed all of its checks.
 pub type Plan { pub readonly cue: Text, pub readonly moves: List<Move> }
-  // **Loads.** No rope is overloaded, on the way or where the cue leaves it.
-  claim every move in @moves { move.suits_every_winch() }
+  // **Loads.** No rope is overloaded or slack, on the way or where the cue leaves it.
+  claim every move in @moves { move.suits_every_winch() and move.keeps_ropes_taut() }
   claim every move in @moves { limits.is_carried(move.path.piece, move.path.to) }
 
   // **Contact.** Its own pieces are apart at every moment.

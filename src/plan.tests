@@ -12,8 +12,8 @@ test "winches run in proportion, and untimed pieces arrive together" {
     OK 6
     cue c time=8.000
     move p height=5.000 lowest=3.909 tilt=14.5,0.0 wait=0.000 time=7.000
-    rope p1 speed=0.667 load=165.3 capacity=250.0
-    rope p2 speed=1.000 load=192.0 capacity=250.0
+    rope p1 speed=0.667 load=167.5 capacity=250.0
+    rope p2 speed=1.000 load=194.2 capacity=250.0
     move moon height=9.000 lowest=9.000 tilt=0.0,0.0 wait=1.000 time=7.000
     rope moon1 speed=0.500 load=21.0 capacity=50.0
     """
@@ -61,6 +61,18 @@ test "a piece can't turn so quickly that a rope goes slack" {
   expect check(truss(500), ["tip p to=p1:7.8,p2:8.2 time=2.5"])
     == "ERR slack piece=p winch=p1 cue=tip"
   expect time_and_loads(truss(500), "tip p to=p1:7.8,p2:8.2") == "time=2.600 274.3 294.2"
+}
+
+test "a turn that would leave a rope with exactly nothing is too quick" {
+  // Its weight is in its top face, so each rope carries 150 kg at any tilt.
+  fields = "size=13.2,0.3,0.3 weight=300 height=8 balance=0,0,0.15"
+  stage = stage_with("-0.5,0 0.5,0", fields, "capacity=500 speed=1")
+  expect check(stage, ["c p to=p1:7.8,p2:8.2 time=2.6"]) == "ERR slack piece=p winch=p1 cue=c"
+  expect time_and_loads(stage, "c p to=p1:7.8,p2:8.2") == "time=2.700 291.2 291.2"
+}
+
+test "a move that's far too fast is called that, and not slack" {
+  expect check(stage_with("-4,0 4,0", wall), ["c p to=12 time=2"]).starts_with("ERR too-fast")
 }
 
 test "ropes share the efforts along x and y together" {

@@ -14,8 +14,8 @@ ERR clash piece=forest with=moon time=2.5 cue=reveal
 OK 6
 cue reveal time=5.700
 move forest height=6.500 lowest=5.914 tilt=7.2,0.0 wait=0.000 time=5.700
-rope left speed=1.277 load=172.8 capacity=250.0
-rope right speed=1.489 load=186.4 capacity=250.0
+rope left speed=1.277 load=174.2 capacity=250.0
+rope right speed=1.489 load=187.8 capacity=250.0
 move moon height=14.000 lowest=14.000 tilt=0.0,0.0 wait=0.000 time=5.700
 rope spot speed=1.277 load=28.3 capacity=60.0
 EVENT started reveal
