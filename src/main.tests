@@ -59,6 +59,17 @@ test "a cue is loaded only if its pieces can hang where it puts them" with scena
   })
 }
 
+test "a cue isn't loaded if a rope would lean too far where it ends" with scenarios {
+  with_server(() => {
+    expect ask("a", "WINCH a at=-8,0,18 capacity=500 speed=1") == "OK"
+    expect ask("a", "WINCH b at=8,0,18 capacity=500 speed=1") == "OK"
+    expect ask("a", "PIECE span on=a,b size=16,0.3,0.3 weight=300 height=12") == "OK"
+    expect ask("a", "CUE rake span to=a:10,b:16") == "ERR lean piece=span winch=b"
+    expect ask("a", "CUE rake span to=a:2,b:8") == "OK"
+    expect ask("a", "CHECK rake").starts_with("OK 4\n")
+  })
+}
+
 test "CHECK reports a cue's speeds and loads, and moves nothing" with scenarios {
   with_server(() => {
     hang_wall()

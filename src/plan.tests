@@ -95,6 +95,14 @@ test "a piece that would scrape the floor only partway is refused" {
   expect check(stage, ["up p to=1", "c p to=p1:0,p2:0.08"]).starts_with("OK")
 }
 
+test "a rope that would lean too far only partway is refused" {
+  // p2 starts upright and ends at 4.4 degrees, but passes 5.7 on the way.
+  stage = stage_with("-20,0 20,0 0,-0.3 0,0.3", "size=40,0.6,0.1 weight=90 height=9")
+  expect check(stage, ["roll p to=p3:16.45,p4:16.75", "c p to=p1:12.6,p2:16.6"])
+    == "ERR lean piece=p winch=p2 cue=c"
+  expect check(stage, ["c p to=p1:12.6,p2:16.6"]).starts_with("OK")
+}
+
 test "a rope's heaviest load can come partway through a move" {
   // The piece leans away from p3, and less steeply halfway through its swing than at either end.
   piece = hung(stage_with("-3,-1 3,-1 0,2", "size=6,4,2 weight=300 height=6"), "p").piece
