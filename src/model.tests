@@ -51,6 +51,11 @@ pub fn Solid.lowest(self) -> F64 { @corners().map(corner => corner.z).min() else
 
 pub fn Solid.hook_heights(self) -> List<F64> { @ropes.map(rope => rope.0.z) }
 
+// Each rope's angle from the vertical, in degrees.
+pub fn Solid.leans(self) -> List<F64> {
+  @ropes.map(((hook, winch)) => (winch - hook).xy().length().atan2(winch.z - hook.z).to_degrees())
+}
+
 fn Solid.lines(self) -> List<(Point, Point)> {
   var lines = copy @ropes
   for bits in 0..8 {
