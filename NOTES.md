@@ -2,8 +2,6 @@
 
 ## Open questions
 SPEC.md is a short brief. These are the choices that its owner is likeliest to want changed.
-- **How much physics?** Pieces are rigid boxes. Loads are those of vertical, equally stretchy ropes, plus allowances for acceleration and turning. A stop is instant. Swing, a rope's lean and the shock of braking aren't modeled, and so tilt is limited to 30 degrees. Even so, a cue can pass here and fail on a real stage. Should such cues be modeled, or refused?
-  - A 16 m truss that's tilted by 30 degrees, with its high end 1.7 m below the grid, would hang about 0.7 m to one side of where it's checked for clashes.
 - **Should ropes and idle winches clash?** One piece's rope may pass through another's as they tilt, and a piece may pass through a winch that holds nothing.
 - **Should a refusal name a cue's first clash?** It names the first that it finds. Finding the earliest would take a longer search.
 - **Is a near miss a clash?** No. Only contact is refused, so a designer who wants a margin adds it to the piece's size.
@@ -27,6 +25,7 @@ SPEC.md is a short brief. These are the choices that its owner is likeliest to w
 - Loading a cue checks only where it ends. The rest depends on where it starts, so CHECK and GO do that.
 - A GO after a stop takes the cue's waits and times in full again.
 - CHECK answers as GO would, apart from the hold. Its later cues start once everything before them has finished. Neither knows about obstacles.
+- At one position, `lean` comes after `tilt`, `floor`, `grid`, `slack` and `overload`. It names the first of the piece's ropes that leans too far, which may not be the steepest.
 - A move whose time would leave a rope slack is refused as `too-fast` or `overload` if it's one of those too.
 - Moving parts that pass within about a millimetre may be refused as a clash.
 - Ropes within 5 mm of their least-squares line are a row, and heights within 5 mm of their least-squares plane are accepted and evened out.

@@ -1,5 +1,5 @@
 # Theater scenery hoists
-A TCP server that plays the winches above a stage, so that a set designer can try a scene change before anything is hung. It coordinates the winches' speeds, works out tilt and rope loads, predicts clashes, and reports heights, snags and slack ropes. It's a simulator, and no substitute for a rigger's calculations: NOTES.md says what its physics leaves out.
+A TCP server that plays the winches above a stage, so that a set designer can try a scene change before anything is hung. It coordinates the winches' speeds, works out tilt and rope loads, predicts clashes, and reports heights, snags and slack ropes. It's a simulator, and no substitute for a rigger's calculations: see [what the physics leaves out](#what-the-physics-leaves-out).
 
     stet build
     tmp/main --port 7400
@@ -52,9 +52,17 @@ and likewise along y, where a slope is the sine of a tilt. The ropes share the t
 | `too-close` | Pieces stay so close for so long that a clash couldn't be ruled out in time. All of a cue's close pairs count toward that. |
 | `too-fast` | The time is too short for a winch. |
 | `floor`, `grid`, `tilt` | A corner would go below the floor or above one of the piece's winches, or the tilt would be over 30 degrees. |
+| `lean` | A rope would at some point be over 5 degrees from the vertical, as when a steep piece is near the grid. |
 | `twist` | The ropes' heights would bend the piece. |
 | `out-of-reach`, `unbalanced` | A winch isn't above the piece, or the center of gravity isn't below its single rope or row of ropes. |
 | `no-hold`, `faulted`, `busy` | You aren't holding, a winch has a fault, or the piece is in a running cue. |
+
+## What the physics leaves out
+Pieces are rigid boxes, and loads are those of vertical, equally stretchy ropes. A cue can pass here and still fail on a real stage, because these aren't modeled:
+- Swing.
+- The shock of a sudden stop. Here a stop is instant, and adds no load.
+- The effects of a lean within 5 degrees, on a rope's load and on where its piece hangs.
+- The harder turning of a piece whose weight is at its ends. Every piece turns as a solid, even box.
 
 ## What's proved
 The claims are mostly in src/stage.stet and src/plan.stet, and those about connections are in src/main.stet, src/state.stet and src/talk.stet. A limit allows a billionth for rounding.
@@ -62,6 +70,8 @@ The claims are mostly in src/stage.stet and src/plan.stet, and those about conne
 **The rig.** A piece is hung with the size, weight and height that were asked for, and has a rope from each winch that was named, and no other. Placing its center and its center of gravity is only tested.
 
 **Loads and speeds.** In every running cue, each rope's calculated peak load, with acceleration and turning, and its top speed are within its own winch's limits, and its calculated least load is above nothing. Where a piece is hung, and where a cue ends, every rope is taut and within its capacity. Calculating still loads, shares of turning and speeds, and finding the greatest and least loads along the way, are only tested.
+
+**Lean.** Where a cue ends, no rope's calculated lean is over the limit, and every running cue has passed the search for a greater lean on the way. That calculation, its 5 degrees and that search are only tested.
 
 **Contact.** The geometry has cleared every two pieces, and each one against the other's ropes, for where they are and for everywhere that running cues could yet stop them. So the search leaves out no pair, rope or moment. The geometry itself is only tested: that the space which it allows for a moving part holds that part, and that two spaces which it clears don't meet.
 
@@ -89,6 +99,7 @@ The proofs begin once a line has been read as a request, and end before the repl
 
 ## What's only tested
 - **Loads and speeds** are compared with hand calculations, the balance of forces, and a separate model, on random pieces whose winches all differ. The quickest moves are also tried against Newton's laws for a solid, even box.
+- **Leans** are compared with that model all along random moves that start and end near the limit.
 - **Clashes** are compared with a separate model of contact, on random rigs: along one cue, and for two cues at every pair of stopping places, about 10 cm apart. A refusal has to be for at least a near miss.
 - **Random sessions** check contact, speeds, loads and arrivals by that model, every 50 ms. Their loads count speeding up and slowing down, but not the instant stop of a cue that's cut short.
 - **Examples** cover the `floor`, `grid`, `tilt` and `twist` limits, reading requests, replies and events, CHECK, connections that act at once or stop reading, and the desk.

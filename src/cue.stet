@@ -16,7 +16,9 @@ pub data Cue { name: Text, orders: List<Order> }
 
 // Returns where the target puts the piece, provided that it can hang there.
 pub fn Target.pose_for(self, piece: Piece) -> Pose {
-  claim if succeeds { limits.is_carried(piece, result) }
+  claim if succeeds {
+    limits.is_carried(piece, result) and limits.hangs_plumb(piece, result)
+  }
 
   pose = match self {
     :level(height) => Pose { height }

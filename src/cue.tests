@@ -51,3 +51,17 @@ test "a tilt that would overload a rope, or leave one slack, is refused" {
   expect heights_at("-1,0 1,0", "size=2,0.2,6 weight=100", "p1:3,p2:3.8")
     == "ERR slack piece=p winch=p1"
 }
+
+test "tilt, floor and grid come before lean" {
+  expect truss("p1:13,p3:17") == "ERR lean piece=p winch=p1"
+  expect truss("p1:12.9,p3:17") == "ERR tilt piece=p"
+  expect truss("p1:13.5,p3:17.5") == "ERR grid piece=p"
+  expect heights_at("-16,0 16,0", "size=32,1,1 weight=9", "p1:0,p2:16")
+    == "ERR lean piece=p winch=p1"
+  expect heights_at("-16,0 16,0", "size=33,1,1 weight=9", "p1:0,p2:16") == "ERR floor piece=p"
+}
+
+test "a level piece may go right up to the grid, where its ropes have no length" {
+  expect truss("17.6") == "17.600 17.600 17.600"
+  expect truss("p1:17.6,p2:17.6,p3:17.6") == "17.600 17.600 17.600"
+}

@@ -1,4 +1,5 @@
 // The limits that a piece has to stay within, whatever else is on the stage.
+import vectors { Vec3 }
 import ./piece { Piece, Rope }
 import ./pose { Pose }
 import ./refusal { Refusal }
@@ -7,16 +8,30 @@ import ./winch { Winch }
 // Allows for floating-point error, so that something exactly at a limit is within it.
 pub const rounding = 1e-9
 
-// The sine of 30 degrees. Beyond that, ropes lean too far to be treated as vertical.
-const max_slope = 0.5
+const max_slope = 0.5  // The sine of 30 degrees.
+
+// The tangent of 5 degrees. Beyond that, a rope leans too far to be treated as vertical.
+const max_lean = (5.0).to_radians().tan()
 
 // While the piece is still, every rope is taut and within its own winch's capacity.
 pub spec fn is_carried(piece: Piece, pose: Pose) -> Bool {
   every rope in piece.ropes { 0.0 < piece.load(rope, pose) <= rope.winch.capacity + 1e-9 }
 }
 
+pub spec fn hangs_plumb(piece: Piece, pose: Pose) -> Bool {
+  opaque
+
+  every rope in piece.ropes { excess_lean(piece, rope, pose) <= 1e-9 }
+}
+
+pub spec fn stays_plumb(piece: Piece, from: Pose, to: Pose) -> Bool {
+  opaque
+
+  every rope in piece.ropes { not leans_between(piece, rope, from, to) }
+}
+
 pub fn check_pose(piece: Piece, pose: Pose) {
-  claim if succeeds { is_carried(piece, pose) }
+  claim if succeeds { is_carried(piece, pose) and hangs_plumb(piece, pose) }
 
   if pose.slope.length() > max_slope + rounding { fail Refusal.tilt(piece.name) }
   if piece.lowest(pose) < -rounding { fail Refusal.floor(piece.name) }
@@ -30,6 +45,12 @@ pub fn check_pose(piece: Piece, pose: Pose) {
     if load < rounding { fail Refusal.slack(piece.name, winch.name) }
     check_load(piece, winch, load)
   }
+
+  for rope in piece.ropes {
+    if not (excess_lean(piece, rope, pose) <= rounding) {
+      fail Refusal.lean(piece.name, rope.winch.name)
+    }
+  }
 }
 
 pub fn check_load(piece: Piece, winch: Winch, load: F64) {
@@ -40,8 +61,11 @@ pub fn check_load(piece: Piece, winch: Winch, load: F64) {
 }
 
 // Checks the way between two poses that have passed `check_pose`. The tilt and the top corners are
-// at their greatest at one end or the other, but a bottom corner can dip, and so can a load.
+// at their greatest at one end or the other, but a bottom corner or a load can dip on the way, and
+// a rope can lean further.
 pub fn check_between(piece: Piece, from: Pose, to: Pose) {
+  claim if succeeds { stays_plumb(piece, from, to) }
+
   for corner in piece.corners {
     if least_between(from, to, pose => piece.locate(corner, pose).z) < -rounding {
       fail Refusal.floor(piece.name)
@@ -52,7 +76,34 @@ pub fn check_between(piece: Piece, from: Pose, to: Pose) {
     if lightest_load(piece, rope, from, to) < rounding {
       fail Refusal.slack(piece.name, rope.winch.name)
     }
+
+    if leans_between(piece, rope, from, to) { fail Refusal.lean(piece.name, rope.winch.name) }
   }
+}
+
+// By how many metres a rope's hook is further to the side of its winch than it may be.
+fn excess_lean(piece: Piece, rope: Rope, pose: Pose) -> F64 {
+  line = rope.winch.at - piece.locate(Vec3.of(rope.offset, 0.0), pose)
+  line.xy().length() - line.z * max_lean
+}
+
+// A lean can rise and fall more than once, so a ternary search won't do. But a hook may be anywhere
+// in a cone, so it's enough to halve the way until each part is too straight to leave that cone.
+// allow(may-not-terminate): each halving quarters `stray`, so it goes about 20 deep at most.
+fn leans_between(piece: Piece, rope: Rope, from: Pose, to: Pose) -> Bool {
+  // A hook strays from its chord only sideways, and by at most an eighth of its second derivative.
+  // This bound holds up to the greatest tilt. It's nothing for a hook on the axis of the turn,
+  // which would otherwise take very long to clear if it were close under its winch.
+  (start, end) = (from.slope.dot(rope.offset), to.slope.dot(rope.offset))
+  turn = (to.slope - from.slope).length()
+  stray = turn * (turn * max(start.abs(), end.abs()) + 2.0 * (end - start).abs()) / 8.0
+  at_ends = max(excess_lean(piece, rope, from), excess_lean(piece, rope, to))
+  if stray <= rounding or at_ends + stray <= rounding { return false }
+
+  middle = from.mix(to, 0.5)
+  excess_lean(piece, rope, middle) > rounding
+    or leans_between(piece, rope, from, middle)
+    or leans_between(piece, rope, middle, to)
 }
 
 // The most that a rope carries, wherever the piece stands still between two poses.

@@ -124,6 +124,7 @@ pub fn Move.check(self) {
     == (limits.check_between(@path.piece, @path.from, @path.to) succeeds
       and @suits_every_winch()
       and @keeps_ropes_taut())
+  claim if succeeds { limits.stays_plumb(@path.piece, @path.from, @path.to) }
 
   piece = @path.piece
   limits.check_between(piece, @path.from, @path.to)

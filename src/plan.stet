@@ -12,6 +12,12 @@ pub type Plan { pub readonly cue: Text, pub readonly moves: List<Move> }
   claim every move in @moves { move.suits_every_winch() and move.keeps_ropes_taut() }
   claim every move in @moves { limits.is_carried(move.path.piece, move.path.to) }
 
+  // **Lean.** No rope leans too far where the cue leaves it, and the way there has been checked.
+  claim every move in @moves { limits.hangs_plumb(move.path.piece, move.path.to) }
+  claim every move in @moves {
+    limits.stays_plumb(move.path.piece, move.path.from, move.path.to)
+  }
+
   // **Contact.** Its own pieces are apart at every moment.
   claim every a in @moves, b in @moves, elapsed: Duration {
     if a.path.piece.name != b.path.piece.name and elapsed >= 0s {
@@ -92,6 +98,10 @@ pub fn moves_for(cue: Cue, pieces: [Hung]) -> List<Move> {
 
   claim if succeeds {
     every move in result { limits.is_carried(move.path.piece, move.path.to) }
+  }
+
+  claim if succeeds {
+    every move in result { limits.hangs_plumb(move.path.piece, move.path.to) }
   }
 
   paths = cue.orders.map(order => {

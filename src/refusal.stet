@@ -15,6 +15,7 @@ pub type Refusal =
   | twist(piece: Text)                // The ropes' heights don't fit a flat piece.
   | tilt(piece: Text)
   | floor(piece: Text)
+  | lean(piece: Text, winch: Text)  // That rope would be too far from the vertical.
   | too_fast(piece: Text, winch: Text, speed: F64, limit: F64)
   | clash(piece: Text, other: Text, rope: Text?, time: Duration)
   | too_close(piece: Text, other: Text)  // It would take too long to tell whether they clash.

@@ -43,6 +43,7 @@ pub fn refused(refusal: Refusal) -> Text {
     :twist(piece) => "ERR twist piece={piece}"
     :tilt(piece) => "ERR tilt piece={piece}"
     :floor(piece) => "ERR floor piece={piece}"
+    :lean(piece, winch) => "ERR lean piece={piece} winch={winch}"
     :too_fast(piece, winch, speed, limit) => {
       "ERR too-fast piece={piece} winch={winch} speed={metres(speed)} limit={metres(limit)}"
     }
