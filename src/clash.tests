@@ -67,3 +67,12 @@ test "a thin, fast piece doesn't skip through another" {
   hang(edit stage, "q", "0,0", "size=1,1,0.001 weight=9 height=8.123")
   expect verdict(stage, ["c p to=17"]).starts_with("ERR clash piece=p with=q")
 }
+
+test "one piece's rope can't be taken through another's" {
+  var stage = Stage()
+  hang(edit stage, "a", "-4,0 4,0", "size=8,0.2,0.2 weight=100 height=8")
+  hang(edit stage, "b", "3.8,-0.12 3.8,7.88", "size=0.2,8,0.2 weight=100 height=2")
+  (one, two) = ("one a to=a1:9.6,a2:6.4", "two b to=b1:0.4,b2:3.6")
+  expect verdict(stage, [one]) == "OK"
+  expect verdict(stage, [one, two]) == "ERR clash piece=b with=a rope=b1 time=2.2 cue=two"
+}
