@@ -49,7 +49,10 @@ spec fn is_wholly_parted(a: Hung, b: Hung) -> Bool {
 
   is_parted(a, :body, b, :body)
     and (every index in 0..b.piece.ropes.size { is_parted(a, :body, b, :rope(index)) })
-    and every index in 0..a.piece.ropes.size { is_parted(a, :rope(index), b, :body) }
+    and (every index in 0..a.piece.ropes.size { is_parted(a, :rope(index), b, :body) })
+    and every i in 0..a.piece.ropes.size, j in 0..b.piece.ropes.size {
+      is_parted(a, :rope(i), b, :rope(j))
+    }
 }
 
 // What the claims mean by two pieces not touching. That a sweep holds its part, and that a plane

@@ -11,13 +11,14 @@ type Point = Vec3<F64>
 pub type Solid {
   center: Point,
   half: Point,
+  margin: F64,
   rotation: Quat<F64>,
   ropes: List<(Point, Point)>,  // Each one's hook and winch.
   weight: F64,
   center_of_gravity: Point,
 }
 
-// `margin` is added to the box on every side.
+// `margin` is added to the box and its ropes on every side.
 pub fn Solid.new(design: Design, winches: [Winch], pose: Pose, margin: F64 = 0.0) -> Solid {
   count = F64(winches.size)
   x = winches.sum(winch => winch.at.x) / count
@@ -29,6 +30,7 @@ pub fn Solid.new(design: Design, winches: [Winch], pose: Pose, margin: F64 = 0.0
   Solid {
     center: pivot + rotation.rotate(center),
     half: design.size / 2.0 + vec3(margin, margin, margin),
+    margin,
     rotation,
     ropes: winches.map(winch => {
       (pivot + rotation.rotate(vec3(winch.at.x - x, winch.at.y - y, 0.0)), winch.at)
@@ -86,8 +88,45 @@ fn Solid.is_crossed_by(self, line: (Point, Point)) -> Bool {
   enter <= leave
 }
 
+// The level line from one rope to another, at the lowest and highest heights that both reach.
+data Gap { low: Vec2<F64>, high: Vec2<F64> }
+
+fn gap_between(a: (Point, Point), b: (Point, Point)) -> Gap? {
+  heights = [max(a.0.z, b.0.z), min(a.1.z, b.1.z)]
+  if heights[0] >= heights[1] { return none }
+  lines = heights.map(z => (point_at(b, z) - point_at(a, z)).xy())
+  Gap { low: lines[0], high: lines[1] }
+}
+
+fn point_at(rope: (Point, Point), z: F64) -> Point {
+  rope.0.mix(rope.1, (z - rope.0.z) / (rope.1.z - rope.0.z))
+}
+
+fn Gap.narrowest(self) -> F64 {
+  change = @high - @low
+  if @low.dot(change) >= 0.0 { return @low.length() }
+  if @high.dot(change) <= 0.0 { return @high.length() }
+  @low.cross(@high).abs() / change.length()
+}
+
 pub fn Solid.touches(self, other: Solid) -> Bool {
-  other.lines().any(line => @is_crossed_by(line)) or @lines().any(line => other.is_crossed_by(line))
+  other.lines().any(line => @is_crossed_by(line))
+    or @lines().any(line => other.is_crossed_by(line))
+    or any a in @ropes, b in other.ropes {
+      gap_between(a, b) is some(gap) and gap.narrowest() <= @margin + other.margin
+    }
+}
+
+// Ropes have no thickness, so no sample catches two in contact. This sees whether any that make an
+// X have changed sides, between two close samples of a pair of pieces.
+pub fn have_ropes_crossed(before: (Solid, Solid), after: (Solid, Solid)) -> Bool {
+  any i, a in before.0.ropes, j, b in before.1.ropes {
+    gap_between(a, b) is some(was)
+      and gap_between(after.0.ropes[i], after.1.ropes[j]) is some(now)
+      and was.low.dot(was.high) < 0.0
+      and now.low.dot(now.high) < 0.0
+      and was.low.cross(was.high) * now.low.cross(now.high) <= 0.0
+  }
 }
 
 // Says that the ropes' loads, each times its factor, add up to `total`.
