@@ -2,7 +2,7 @@
 
 ## Open questions
 SPEC.md is a short brief. These are the choices that its owner is likeliest to want changed.
-- **Should ropes and idle winches clash?** One piece's rope may pass through another's as they tilt, and a piece may pass through a winch that holds nothing.
+- **Should idle winches clash?** A piece may pass through a winch that holds nothing.
 - **Should a refusal name a cue's first clash?** It names the first that it finds. Finding the earliest would take a longer search.
 - **Is a near miss a clash?** No. Only contact is refused, so a designer who wants a margin adds it to the piece's size.
 - **How fresh is a fresh hold?** It lasts half a second, and has to quote a stamp that's less than half a second old. It outlasts a STOP, so a GO that arrives just after one starts its cue. The alternative is for STOP to end every hold.
@@ -12,7 +12,7 @@ SPEC.md is a short brief. These are the choices that its owner is likeliest to w
 ## Rules that must always hold
 1. When one winch faults, every winch holding the same piece stops with it, and stays stopped until the fault is reset.
 2. No cue runs that would overload a rope or let it go slack, with turning allowed for.
-3. Pieces never touch, whichever cues run together and wherever any of them stops.
+3. Pieces never touch, and nor do two pieces' ropes, whichever cues run together and wherever any of them stops.
 4. Nothing moves without a fresh hold signal from the operator who started it.
 5. Nothing resumes by itself. After any stop, it takes a new GO.
 6. No rope passes its obstacle. Meeting one is a snag or a slack fault.

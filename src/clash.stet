@@ -1,4 +1,4 @@
-// Predicts contact between pieces, or between a piece and another's rope.
+// Predicts contact between two pieces, whether by their bodies or their ropes.
 //
 // It looks for a plane between the spaces that two parts sweep. If there's none, it halves the time
 // and tries each half, until the parts hardly move. So it can't step over a brief contact.
@@ -153,9 +153,10 @@ type Search { comparisons: Int = 0 }
 fn Search.check_pair(edit self, a: Track, b: Track, pace: Pace) {
   claim if succeeds { stay_apart(a, b, pace) } else { not are_far(a, b) }
 
-  // The body comes first. Ropes aren't checked against each other.
-  for j in 0..b.parts.size { @check_parts(a, 0, b, j, pace) }
-  for i in 1..a.parts.size { @check_parts(a, i, b, 0, pace) }
+  for i in 0..a.parts.size {
+    for j in 0..b.parts.size { @check_parts(a, i, b, j, pace) }
+  }
+
   proof parts_suffice(a, b, pace)
 }
 

@@ -76,3 +76,12 @@ test "one piece's rope can't be taken through another's" {
   expect verdict(stage, [one]) == "OK"
   expect verdict(stage, [one, two]) == "ERR clash piece=b with=a rope=b1 time=2.2 cue=two"
 }
+
+test "ropes may lean side by side in one plane" {
+  // b1 passes 1 cm from the end of a, and leans in under a2's winch as they tilt.
+  var stage = Stage()
+  hang(edit stage, "a", "-4,0 4,0", "size=8,0.01,0.001 weight=100 height=8")
+  hang(edit stage, "b", "4.01,0 -7.99,0", "size=12,0.01,0.001 weight=100 height=4")
+  rake = "rake a to=a1:9.6,a2:6.4; b to=b1:1.8,b2:6.2"
+  expect verdict(stage, [rake, "up a to=a1:9.7,a2:6.5"]) == "OK"
+}

@@ -168,7 +168,7 @@ test "in one cue or two, ropes never cross, and are refused only for a near miss
   set_time_limit(120s)
   is_one_cue = each(false, true)
   var rng = random.new(6), accepted = 0, clashes = 0
-  for _ in 0..150 {
+  for _ in 0..300 {
     rig = rig_with_close_ropes(edit rng)
     orders = [rake(edit rng, "a", 8.0, 1.0), rake(edit rng, "b", 2.0, -1.0)]
     both = helpers.cue("c {orders.join("; ")}")

@@ -11,6 +11,7 @@ pub type Sweep {
   points: List<Vec3<F64>>,
   bulge: F64,
   edges: List<Vec3<F64>>,  // The directions of the part's edges, at the start.
+  winch: Vec3<F64>?,       // Where a rope hangs from.
   low: Vec3<F64>,          // With `high`, an upright box around it all.
   high: Vec3<F64>,
   pub readonly travel: F64,  // The furthest that any point of the part goes.
@@ -20,26 +21,27 @@ const stage_axes = [vec3(1.0, 0.0, 0.0), vec3(0.0, 1.0, 0.0), vec3(0.0, 0.0, 1.0
 
 pub fn Sweep.new(piece: Piece, part: Part, from: Pose, to: Pose) -> Sweep {
   match part {
-    :body => sweep_of(piece, piece.corners, from, to, [], stage_axes.map(axis => from.turn(axis)))
+    :body => sweep_of(piece, piece.corners, from, to, none, stage_axes.map(axis => from.turn(axis)))
     :rope(index) => {
       rope = piece.ropes[index]
       hook = vec3(rope.offset.x, rope.offset.y, 0.0)
       direction = (rope.winch.at - piece.locate(hook, from)).normalize_or_zero()
-      sweep_of(piece, [hook], from, to, [rope.winch.at], [direction])
+      sweep_of(piece, [hook], from, to, rope.winch.at, [direction])
     }
   }
 }
 
-// `moving` has points of the piece, and `fixed` has points of the stage.
+// `moving` has points of the piece, and `winch` is a point of the stage.
 fn sweep_of(
   piece: Piece,
   moving: [Vec3<F64>],
   from: Pose,
   to: Pose,
-  fixed: [Vec3<F64>],
+  winch: Vec3<F64>?,
   take edges: List<Vec3<F64>>,
 ) -> Sweep {
-  var points = copy fixed, travel = 0.0, radius = 0.0
+  var points = List<Vec3<F64>>(), travel = 0.0, radius = 0.0
+  if winch is some(fixed) { points.push(fixed) }
   for point in moving {
     start = piece.locate(point, from)
     end = piece.locate(point, to)
@@ -59,7 +61,7 @@ fn sweep_of(
   }
 
   margin = vec3(bulge, bulge, bulge)
-  Sweep { points, bulge, edges, low: low - margin, high: high + margin, travel }
+  Sweep { points, bulge, edges, winch, low: low - margin, high: high + margin, travel }
 }
 
 // A quick test, which settles most pairs.
@@ -75,6 +77,16 @@ pub fn Sweep.is_clear_of(self, other: Sweep) -> Bool {
     or @edges.any(edge => @is_clear_along(edge, other))
     or other.edges.any(edge => @is_clear_along(edge, other))
     or @edges.any(edge => other.edges.any(across => @is_clear_along(edge.cross(across), other)))
+    or @is_rope_beside(other)
+    or other.is_rope_beside(self)
+}
+
+// Two ropes in one plane have no edges whose cross product parts them. So this looks straight out
+// from one rope, toward the other's winch.
+fn Sweep.is_rope_beside(self, other: Sweep) -> Bool {
+  (some(own), some(others)) = (@winch, other.winch) else return false
+  gap = others - own
+  @edges.any(rope => @is_clear_along(gap - rope * rope.dot(gap), other))
 }
 
 fn Sweep.is_clear_along(self, direction: Vec3<F64>, other: Sweep) -> Bool {

@@ -77,12 +77,13 @@ proof fn windows_suffice(
 }
 
 proof fn parts_suffice(a: Track, b: Track, pace: Pace) {
-  require every (part, _) in b.parts { stay_parted(a, :body, b, part, pace) }
-  require every (part, _) in a.parts { stay_parted(a, part, b, :body, pace) }
+  require every (a_part, _) in a.parts, (b_part, _) in b.parts {
+    stay_parted(a, a_part, b, b_part, pace)
+  }
 
   claim stay_apart(a, b, pace)
 
-  prove stay_parted(a, a.parts[0].0, b, :body, pace)
+  prove stay_parted(a, a.parts[0].0, b, b.parts[0].0, pace)
   prove every index in 0..a.move.path.piece.ropes.size {
     stay_parted(a, :rope(index), b, :body, pace)
   } by {
@@ -93,5 +94,11 @@ proof fn parts_suffice(a: Track, b: Track, pace: Pace) {
     stay_parted(a, :body, b, :rope(index), pace)
   } by {
     prove b.parts[index + 1].0 == :rope(index)
+  }
+
+  prove every i in 0..a.move.path.piece.ropes.size, j in 0..b.move.path.piece.ropes.size {
+    stay_parted(a, :rope(i), b, :rope(j), pace)
+  } by {
+    prove a.parts[i + 1].0 == :rope(i) and b.parts[j + 1].0 == :rope(j)
   }
 }
