@@ -125,6 +125,22 @@ test "an operator holds a cue to its end" with scenarios {
   })
 }
 
+test "a piece and an idle winch are kept apart, whichever comes to the other" with scenarios {
+  with_server(() => {
+    rating = "capacity=500 speed=1"
+    expect ask("op", "WINCH l at=-4,5,18 {rating}\nWINCH r at=4,5,18 {rating}") == "OK\nOK"
+    expect ask("op", "PIECE wall on=l,r size=10,0.2,5 weight=300 height=0") == "OK"
+    expect ask("op", "WINCH in at=0,5,3 {rating}") == "ERR clash piece=wall winch=in time=0.0"
+    expect ask("op", "WINCH low at=0,5,9 {rating}\nCUE out wall to=12") == "OK\nOK"
+    expect ask("op", "CHECK out") == "ERR clash piece=wall winch=low time=4.5 cue=out"
+    expect ask("op", "REMOVE winch low") == "OK"
+    _ = hold_for("op", 100ms)
+    expect ask("op", "GO out") == "OK"
+    expect ask("rigger", "WINCH low at=0,5,9 {rating}") == "ERR clash piece=wall winch=low time=0.0"
+    expect hold_for("op", 1s) == "held=yes running=1"
+  })
+}
+
 type Interruption = silence | release | stop | hang_up | nonsense | fault
 
 test "whatever stops a cue, it takes a new GO to move again" with scenarios {
