@@ -88,6 +88,8 @@ fn Solid.is_crossed_by(self, line: (Point, Point)) -> Bool {
   enter <= leave
 }
 
+pub fn Solid.holds(self, point: Vec3<F64>) -> Bool { @is_crossed_by((point, point)) }
+
 // The level line from one rope to another, at the lowest and highest heights that both reach.
 data Gap { low: Vec2<F64>, high: Vec2<F64> }
 
