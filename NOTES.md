@@ -2,7 +2,6 @@
 
 ## Open questions
 SPEC.md is a short brief. These are the choices that its owner is likeliest to want changed.
-- **Should idle winches clash?** A piece may pass through a winch that holds nothing.
 - **Should a refusal name a cue's first clash?** It names the first that it finds. Finding the earliest would take a longer search.
 - **Is a near miss a clash?** No. Only contact is refused, so a designer who wants a margin adds it to the piece's size.
 - **How fresh is a fresh hold?** It lasts half a second, and has to quote a stamp that's less than half a second old. It outlasts a STOP, so a GO that arrives just after one starts its cue. The alternative is for STOP to end every hold.
@@ -12,7 +11,7 @@ SPEC.md is a short brief. These are the choices that its owner is likeliest to w
 ## Rules that must always hold
 1. When one winch faults, every winch holding the same piece stops with it, and stays stopped until the fault is reset.
 2. No cue runs that would overload a rope or let it go slack, with turning allowed for.
-3. Pieces never touch, and nor do two pieces' ropes, whichever cues run together and wherever any of them stops.
+3. No two pieces touch, nor do their ropes, and no piece touches an idle winch, whichever cues run together and wherever any of them stops.
 4. Nothing moves without a fresh hold signal from the operator who started it.
 5. Nothing resumes by itself. After any stop, it takes a new GO.
 6. No rope passes its obstacle. Meeting one is a snag or a slack fault.
@@ -28,6 +27,7 @@ SPEC.md is a short brief. These are the choices that its owner is likeliest to w
 - At one position, `lean` comes after `tilt`, `floor`, `grid`, `slack` and `overload`. It names the first of the piece's ropes that leans too far, which may not be the steepest.
 - A move whose time would leave a rope slack is refused as `too-fast` or `overload` if it's one of those too.
 - Moving parts that pass within about a millimetre may be refused as a clash.
+- If it's an idle winch that a piece stays too close to, the refusal is `ERR too-close piece=p winch=w`. WINCH can get that too.
 - Ropes within 5 mm of their least-squares line are a row, and heights within 5 mm of their least-squares plane are accepted and evened out.
 - Resting on the floor doesn't slacken a piece's ropes.
 - A rope has one obstacle at most. It's overhead if it's at or above the rope's height when it's placed, and placing it again at the same height changes nothing. It outlasts a reset, and goes when the piece is removed. Ropes that meet theirs in the same microsecond each have a fault.

@@ -17,7 +17,7 @@ Numbers are metres, kilograms and seconds, with up to three decimals. x runs acr
 
 | Request | What it does |
 |-|-|
-| `WINCH name at=x,y,z capacity=kg speed=m/s` | Rigs a winch. |
+| `WINCH name at=x,y,z capacity=kg speed=m/s` | Rigs a winch. It's a `clash`, with `time=0.0`, if a piece is there or a running cue has yet to take one there. |
 | `PIECE name on=winch,... size=x,y,z weight=kg height=m` | Hangs a box, level, with a rope straight down from each winch to its top. Add `at=x,y` if its center isn't under the middle of its ropes, and `balance=x,y,z` for how far its center of gravity is from its center. |
 | `CUE name piece to=height; piece ...` | Loads a cue, or replaces one. Each piece may have a `time=s`, and a `wait=s` before it starts. |
 | `REMOVE winch name`, `REMOVE piece name`, `REMOVE cue name` | Takes one away. |
@@ -48,7 +48,7 @@ and likewise along y, where a slope is the sine of a tilt. The ropes share the t
 | A piece or a cue is refused with | If |
 |-|-|
 | `overload`, `slack` | A rope would carry more than its winch's capacity, or would carry nothing, allowing for acceleration and turning. |
-| `clash` | A piece or one of its ropes would touch another piece or one of its ropes. `rope` names the rope's winch, and the first piece's if both are ropes. `time` is how far into the cue, but if there are several clashes, the one that's named may not be the first. A cue has to keep clear of everywhere that a running cue has yet to go, since either may stop. For one piece to follow another, put both in one cue. |
+| `clash` | A piece or one of its ropes would touch another piece or one of its ropes. `rope` names the rope's winch, and the first piece's if both are ropes. With `winch` in place of `with`, the piece would touch a winch that holds nothing. Ropes aren't checked against those. `time` is how far into the cue, but if there are several clashes, the one that's named may not be the first. A cue has to keep clear of everywhere that a running cue has yet to go, since either may stop. For one piece to follow another, put both in one cue. |
 | `too-close` | Pieces stay so close for so long that a clash couldn't be ruled out in time. All of a cue's close pairs count toward that. |
 | `too-fast` | The time is too short for a winch. |
 | `floor`, `grid`, `tilt` | A corner would go below the floor or above one of the piece's winches, or the tilt would be over 30 degrees. |
@@ -73,7 +73,7 @@ The claims are mostly in src/stage.stet and src/plan.stet, and those about conne
 
 **Lean.** Where a cue ends, no rope's calculated lean is over the limit, and every running cue has passed the search for a greater lean on the way. That calculation, its 5 degrees and that search are only tested.
 
-**Contact.** The geometry has cleared every two pieces, with their ropes, for where they are and for everywhere that running cues could yet stop them. So the search leaves out no pair, rope or moment. The geometry itself is only tested: that the space which it allows for a moving part holds that part, and that two spaces which it clears don't meet.
+**Contact.** The geometry has cleared every two pieces, with their ropes, for where they are and for everywhere that running cues could yet stop them. It has likewise cleared every piece against every idle winch, or against a rope that hung from it. So the search leaves out no pair, rope, winch or moment. The geometry itself is only tested: that the space which it allows for a moving part holds that part, and that two spaces which it clears don't meet.
 
 **Faults.** A piece with a fault on any of its winches is in no running cue, and doesn't move at all. Only a reset clears a fault.
 
@@ -100,6 +100,6 @@ The proofs begin once a line has been read as a request, and end before the repl
 ## What's only tested
 - **Loads and speeds** are compared with hand calculations, the balance of forces, and a separate model, on random pieces whose winches all differ. The quickest moves are also tried against Newton's laws for a solid, even box.
 - **Leans** are compared with that model all along random moves that start and end near the limit.
-- **Clashes** are compared with a separate model of contact, on random rigs: along one cue, and for two cues at every pair of stopping places, about 10 cm apart. Ropes that hang close together are watched for changing sides. A refusal has to be for at least a near miss.
+- **Clashes** are compared with a separate model of contact, on random rigs: along one cue, and for two cues at every pair of stopping places, about 10 cm apart. WINCH, PIECE and GO are tried with idle winches among the pieces. Ropes that hang close together are watched for changing sides. A refusal has to be for at least a near miss.
 - **Random sessions** check contact, speeds, loads and arrivals by that model, every 50 ms. Their loads count speeding up and slowing down, but not the instant stop of a cue that's cut short.
 - **Examples** cover the `floor`, `grid`, `tilt` and `twist` limits, reading requests, replies and events, CHECK, connections that act at once or stop reading, and the desk.

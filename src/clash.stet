@@ -1,4 +1,5 @@
-// Predicts contact between two pieces, whether by their bodies or their ropes.
+// Predicts contact between two pieces, by their bodies or their ropes, and between a piece and an
+// idle winch.
 //
 // It looks for a plane between the spaces that two parts sweep. If there's none, it halves the time
 // and tries each half, until the parts hardly move. So it can't step over a brief contact.
@@ -9,6 +10,7 @@ import ./piece { Hung }
 import ./refusal { Refusal }
 import ./sweep { Part, Sweep }
 import ./timing { Timing, max_time }
+import ./winch { Winch }
 
 // Parts that can't be told apart over this many metres of travel are taken to touch.
 const resolution = 0.001
@@ -58,6 +60,16 @@ spec fn is_wholly_parted(a: Hung, b: Hung) -> Bool {
 // What the claims mean by two pieces not touching. That a sweep holds its part, and that a plane
 // really is between two sweeps, is floating-point geometry, and only tested.
 pub spec fn are_apart(a: Hung, b: Hung) -> Bool { is_wholly_parted(a, b) or is_wholly_parted(b, a) }
+
+// What they mean by a piece not touching a winch. A rope's sweep holds its winch, so it's enough to
+// be apart from a piece that hung there.
+pub spec fn misses(hung: Hung, winch: Winch) -> Bool {
+  opaque
+
+  is_parted(hung, :body, hung, :point(winch.at)) or any other: Hung {
+    are_apart(hung, other) and any rope in other.piece.ropes { identical(rope.winch, winch) }
+  }
+}
 
 // All that a piece has yet to do, and what each of its parts will sweep.
 pub type Track { pub readonly move: Move, pub readonly window: Window, parts: List<(Part, Sweep)> }
@@ -125,8 +137,19 @@ spec fn are_far(a: Track, b: Track) -> Bool {
   every (_, a_sweep) in a.parts, (_, b_sweep) in b.parts { a_sweep.is_far_from(b_sweep) }
 }
 
-// Refuses unless the tracks of one cue keep clear of each other, and of all the others.
-pub fn check(cue: [Track], others: [Track]) {
+pub spec fn Track.misses(self, winch: Winch) -> Bool {
+  every elapsed: Duration {
+    if elapsed >= @window.start { misses(@move.at(elapsed), winch) }
+  }
+}
+
+spec fn Track.is_far_from(self, winch: Winch) -> Bool {
+  @parts[0].1.is_far_from(Sweep.of_point(winch.at))
+}
+
+// Refuses unless the tracks of one cue keep clear of each other, of all the others, and of the idle
+// winches.
+pub fn check(cue: [Track], others: [Track], idle: [Winch]) {
   claim if succeeds {
     every j in 0..cue.size, i in 0..j { stay_apart(cue[i], cue[j], :in_step) }
   }
@@ -135,20 +158,71 @@ pub fn check(cue: [Track], others: [Track]) {
     every track in cue, other in others { stay_apart(track, other, :independent) }
   }
 
+  claim if succeeds {
+    every winch in idle, track in cue { track.misses(winch) }
+  }
+
   claim succeeds
+    or (any winch in idle, track in cue { not track.is_far_from(winch) })
     or (any j in 0..cue.size, i in 0..j { not are_far(cue[i], cue[j]) })
     or any track in cue, other in others { not are_far(track, other) }
 
   var search = Search {}
   for i, track in cue {
     invariant every j in 0..cue.size, k in 0..min(i, j) { stay_apart(cue[k], cue[j], :in_step) }
+    invariant every k in 0..i, other in others { stay_apart(cue[k], other, :independent) }
 
     for other in cue[i + 1..] { search.check_pair(track, other, :in_step) }
     for other in others { search.check_pair(track, other, :independent) }
   }
+
+  for winch in idle { search.check_winch(cue, winch) }
+}
+
+// Refuses a winch that's on any of the tracks. It's in no cue, so its clash is at time 0.
+pub fn check_new_winch(tracks: [Track], winch: Winch) {
+  claim if succeeds {
+    every track in tracks { track.misses(winch) }
+  }
+
+  claim succeeds or any track in tracks { not track.is_far_from(winch) }
+
+  var search = Search {}
+  search.check_winch(tracks, winch) catch :winch_clash(piece, name, _) {
+    fail Refusal.winch_clash(piece, name, 0s)
+  }
 }
 
 type Search { comparisons: Int = 0 }
+
+fn Search.check_winch(edit self, tracks: [Track], winch: Winch) {
+  claim if succeeds {
+    every track in tracks { track.misses(winch) }
+  }
+
+  claim succeeds or any track in tracks { not track.is_far_from(winch) }
+
+  point = Sweep.of_point(winch.at)
+  for track in tracks {
+    if track.parts[0].1.is_far_from(point) {
+      proof far_winch_is_missed(track, winch)
+      continue
+    }
+
+    contact = @first_contact(
+      track,
+      :body,
+      track,
+      :point(winch.at),
+      :in_step,
+    ) catch :too_close(_, _) {
+      fail Refusal.winch_too_close(track.name(), winch.name)
+    }
+
+    if contact is some(time) { fail Refusal.winch_clash(track.name(), winch.name, time) }
+    proof parted_winch_is_missed(track, winch)
+  }
+}
 
 fn Search.check_pair(edit self, a: Track, b: Track, pace: Pace) {
   claim if succeeds { stay_apart(a, b, pace) } else { not are_far(a, b) }

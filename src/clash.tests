@@ -85,3 +85,19 @@ test "ropes may lean side by side in one plane" {
   rake = "rake a to=a1:9.6,a2:6.4; b to=b1:1.8,b2:6.2"
   expect verdict(stage, [rake, "up a to=a1:9.7,a2:6.5"]) == "OK"
 }
+
+test "a rope may pass through an idle winch, but its piece can't touch one" {
+  var stage = Stage()
+  helpers.rig(edit stage, "WINCH low at=4,0,9 capacity=1 speed=1")
+  hang(edit stage, "p", "-4,0 4,0", "size=10,1,2 weight=100 height=0")
+  helpers.rig(edit stage, "WINCH high at=-4,0,12 capacity=1 speed=1")
+  expect verdict(stage, ["c p to=6.999"]) == "OK"
+  expect verdict(stage, ["c p to=1", "d p to=7"]) == "ERR clash piece=p winch=low time=7.0 cue=d"
+}
+
+test "a winch is idle once its piece is taken down" {
+  var stage = stacked()
+  stage.remove_piece("cloud")
+  expect verdict(stage, ["c p to=15.999"]) == "OK"
+  expect verdict(stage, ["c p to=16"]) == "ERR clash piece=p winch=cloud1 time=17.0 cue=c"
+}

@@ -129,3 +129,33 @@ pub spec fn have_own_winches(pieces: [Hung]) -> Bool {
 pub fn find(pieces: [Hung], name: Str) -> read Hung {
   pieces.first_where(hung => hung.piece.name == name) else fail Refusal.unknown("piece", name)
 }
+
+pub spec fn is_idle(winch: Str, pieces: [Hung]) -> Bool {
+  every hung in pieces { not hung.piece.hangs_from(winch) }
+}
+
+// The winches that hold none of these pieces.
+pub fn idle_winches(winches: Map<Text, Winch>, pieces: [Hung]) -> List<Winch> {
+  claim every winch in result { is_idle(winch.name, pieces) }
+  claim every _, winch in winches {
+    if is_idle(winch.name, pieces) {
+      any each in result { identical(each, winch) }
+    }
+  }
+
+  in_use = winches_in_use(pieces)
+  winches.values().filter(winch => not in_use.has(winch.name))
+}
+
+fn winches_in_use(pieces: [Hung]) -> Set<Text> {
+  claim every name: Text { result.has(name) == not is_idle(name, pieces) }
+
+  var names = Set<Text>()
+  for i, hung in pieces {
+    invariant every name: Text { names.has(name) == not is_idle(name, pieces[..i]) }
+
+    names.extend(hung.piece.ropes.map(rope => rope.winch.name))
+  }
+
+  names
+}

@@ -1,10 +1,11 @@
 // A cue, worked out from where its pieces are now.
-import ./clash { Track, are_apart }
+import ./clash { Track, are_apart, misses }
 import ./cue { Cue }
 import ./limits
 import ./move { Move, Path }
 import ./piece { Hung }
 import ./timing { Timing }
+import ./winch { Winch }
 
 // Only `Plan.new` makes one, so a plan has passed all of its checks.
 pub type Plan { pub readonly cue: Text, pub readonly moves: List<Move> }
@@ -25,10 +26,11 @@ pub type Plan { pub readonly cue: Text, pub readonly moves: List<Move> }
     }
   }
 
-// `tracks` has what each of the pieces would do without this cue.
-pub fn Plan.new(cue: Cue, pieces: [Hung], tracks: [Track]) -> Plan {
+// `tracks` has what each of the pieces would do without this cue, and `idle` has the winches that
+// hold nothing.
+pub fn Plan.new(cue: Cue, pieces: [Hung], tracks: [Track], idle: [Winch]) -> Plan {
   claim if succeeds { carry_out(result.moves, cue, pieces) }
-  claim if moves_for(cue, pieces) returns moves and pass_checks(moves, tracks) { succeeds }
+  claim if moves_for(cue, pieces) returns moves and pass_checks(moves, tracks, idle) { succeeds }
   claim if succeeds {
     every move in result.moves, track in tracks, elapsed: Duration, place: Hung {
       if elapsed >= 0s and track.reaches(place) and not result.moves_piece(place.piece.name) {
@@ -37,17 +39,25 @@ pub fn Plan.new(cue: Cue, pieces: [Hung], tracks: [Track]) -> Plan {
     }
   }
 
+  claim if succeeds { miss_all(result.moves, idle) }
+
   moves = moves_for(cue, pieces)
   for move in moves { move.check() }
-  check_clashes(moves, tracks)
+  check_clashes(moves, tracks, idle)
   Plan { cue: cue.name, moves }
 }
 
-pub spec fn pass_checks(moves: [Move], tracks: [Track]) -> Bool {
-  (every move in moves { move.check() succeeds }) and check_clashes(moves, tracks) succeeds
+pub spec fn miss_all(moves: [Move], winches: [Winch]) -> Bool {
+  every winch in winches, move in moves, elapsed: Duration {
+    if elapsed >= 0s { misses(move.at(elapsed), winch) }
+  }
 }
 
-fn check_clashes(moves: [Move], tracks: [Track]) {
+pub spec fn pass_checks(moves: [Move], tracks: [Track], idle: [Winch]) -> Bool {
+  (every move in moves { move.check() succeeds }) and check_clashes(moves, tracks, idle) succeeds
+}
+
+fn check_clashes(moves: [Move], tracks: [Track], idle: [Winch]) {
   claim if succeeds {
     every a in moves, b in moves, elapsed: Duration {
       if a.path.piece.name != b.path.piece.name and elapsed >= 0s {
@@ -66,8 +76,10 @@ fn check_clashes(moves: [Move], tracks: [Track]) {
     }
   }
 
+  claim if succeeds { miss_all(moves, idle) }
+
   others = tracks.filter(track => moves.all(move => move.path.piece.name != track.name()))
-  clash.check(moves.map(move => Track(move, 0s)), others)
+  clash.check(moves.map(move => Track(move, 0s)), others, idle)
 }
 
 // There's a move for each order, which takes its piece from where it is to the order's target

@@ -19,6 +19,8 @@ pub type Refusal =
   | too_fast(piece: Text, winch: Text, speed: F64, limit: F64)
   | clash(piece: Text, other: Text, rope: Text?, time: Duration)
   | too_close(piece: Text, other: Text)  // It would take too long to tell whether they clash.
+  | winch_clash(piece: Text, winch: Text, time: Duration)  // The winch holds nothing.
+  | winch_too_close(piece: Text, winch: Text)
   | no_hold
   | busy(piece: Text, cue: Text)  // The piece is in a cue that's running.
   | faulted(winch: Text)

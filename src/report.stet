@@ -52,6 +52,10 @@ pub fn refused(refusal: Refusal) -> Text {
       "ERR clash piece={piece} with={other}{rope_field} time={fixed(time.float_seconds(), 1)}"
     }
     :too_close(piece, other) => "ERR too-close piece={piece} with={other}"
+    :winch_clash(piece, winch, time) => {
+      "ERR clash piece={piece} winch={winch} time={fixed(time.float_seconds(), 1)}"
+    }
+    :winch_too_close(piece, winch) => "ERR too-close piece={piece} winch={winch}"
     :no_hold => "ERR no-hold"
     :busy(piece, cue) => "ERR busy piece={piece} running={cue}"
     :faulted(winch) => "ERR faulted winch={winch}"

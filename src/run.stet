@@ -1,8 +1,9 @@
 // A cue that's in motion. A run can't be paused: stopping discards it, so there's nothing to
 // resume.
-import ./clash { Track, are_apart }
+import ./clash { Track, are_apart, misses }
 import ./piece { Hung }
 import ./plan { Plan }
+import ./winch { Winch }
 
 // Each connection is one operator.
 pub type Operator = distinct Int
@@ -42,6 +43,20 @@ pub spec fn can_stop_anywhere(pieces: [Hung], runs: [Run], now: Duration) -> Boo
         and is_possible(other, pieces, runs, now)
         and not run.plan.moves_piece(other.piece.name) {
       are_apart(own, other)
+    }
+  }
+}
+
+// Wherever a piece could yet be, it misses every winch that holds nothing.
+pub spec fn miss_idle_winches(
+  pieces: [Hung],
+  runs: [Run],
+  now: Duration,
+  winches: Map<Text, Winch>,
+) -> Bool {
+  every _, winch in winches, place: Hung {
+    if piece.is_idle(winch.name, pieces) and is_possible(place, pieces, runs, now) {
+      misses(place, winch)
     }
   }
 }

@@ -1,19 +1,20 @@
 // The stage, and every rule about what may happen on it.
 part proofs/stage
 
-import ./clash { Track, are_apart }
+import ./clash { Track, are_apart, misses }
 import ./cue { Cue }
 import ./event { Ending, Event }
 import ./fault { Fault, Obstacle, fault_due, is_caught, passes_any }
 import ./hold { Button }
 import ./limits { rounding }
-import ./piece { Design, Hung, Piece }
+import ./piece { Design, Hung, Piece, idle_winches }
 import ./plan { Plan, carry_out, moves_for, pass_checks }
 import ./pose { Pose }
 import ./progress { Progress, time_allowed }
 import ./refusal { Refusal }
 import ./run {
-  Operator, Run, are_all_apart, can_stop_anywhere, has_run, have_own_pieces, is_possible, tracks,
+  Operator, Run, are_all_apart, can_stop_anywhere, has_run, have_own_pieces, is_possible,
+  miss_idle_winches, tracks,
 }
 import ./winch { Winch }
 
@@ -54,6 +55,9 @@ pub type Stage {
   // **Contact.** No two pieces touch, whichever cues run together and wherever any of them stops.
   claim are_all_apart(@pieces)
   claim can_stop_anywhere(@pieces, @runs, @now)
+
+  // Nor does any piece touch an idle winch.
+  claim miss_idle_winches(@pieces, @runs, @now, @winches)
 
   // **Holding.** A cue is running only while the operator who started it is holding.
   claim every run in @runs { holds(@buttons, run.operator, @now) }
@@ -153,6 +157,8 @@ pub fn Stage.add_winch(edit self, take winch: Winch) {
 
   if @winches.has(winch.name) { fail Refusal.exists("winch", winch.name) }
   if @winches.size >= max_winches { fail Refusal.full("winches", max_winches) }
+  clash.check_new_winch(tracks(@pieces, @runs, @now), winch)
+  proof tracks_cover(self)
   @winches[winch.name] = winch
 }
 
@@ -199,7 +205,8 @@ pub fn Stage.hang(edit self, design: Design, height: F64) {
 
   hung = Hung { piece: Frozen.of(@new_piece(design)), pose: Pose { height } }
   limits.check_pose(hung.piece, hung.pose)
-  clash.check([Track.still(hung)], tracks(@pieces, @runs, @now))
+  idle = idle_winches(@winches, @pieces + [hung])
+  clash.check([Track.still(hung)], tracks(@pieces, @runs, @now), idle)
   proof tracks_cover(self)
   proof hanging_keeps_apart(self, hung)
   @pieces.push(hung)
@@ -239,7 +246,7 @@ fn check_idle(piece_name: Str, runs: [Run]) {
 // GO and CHECK both ask this, so they agree.
 fn Stage.plan_among(self, cue: Cue, pieces: [Hung], runs: [Run]) -> Plan {
   for order in cue.orders { check_idle(order.piece, runs) }
-  plan = Plan(cue, pieces, tracks(pieces, runs, @now))
+  plan = Plan(cue, pieces, tracks(pieces, runs, @now), idle_winches(@winches, pieces))
   if faulted_winch(plan, pieces, @faults) is some(winch) { fail Refusal.faulted(winch) }
   plan
 }
@@ -274,7 +281,8 @@ pub fn Stage.go(edit self, operator: Operator, cue: Cue) {
       and are_free(cue, @pieces, old @runs, @faults)
       and moves_for(cue, @pieces) returns moves
       and tracks(@pieces, old @runs, @now) returns others
-      and pass_checks(moves, others) {
+      and idle_winches(@winches, @pieces) returns idle
+      and pass_checks(moves, others, idle) {
     succeeds
   }
 

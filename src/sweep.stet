@@ -4,7 +4,10 @@ import ./limits { rounding }
 import ./piece { Piece }
 import ./pose { Pose }
 
-pub type Part = body | rope(index: Int)
+pub type Part =
+  | body
+  | rope(index: Int)
+  | point(Vec3<F64>)  // A point of the stage, which stays put however the piece moves.
 
 // Everything that's swept is within `bulge` of the convex hull of `points`.
 pub type Sweep {
@@ -28,7 +31,12 @@ pub fn Sweep.new(piece: Piece, part: Part, from: Pose, to: Pose) -> Sweep {
       direction = (rope.winch.at - piece.locate(hook, from)).normalize_or_zero()
       sweep_of(piece, [hook], from, to, rope.winch.at, [direction])
     }
+    :point(at) => Sweep.of_point(at)
   }
+}
+
+pub fn Sweep.of_point(at: Vec3<F64>) -> Sweep {
+  Sweep { points: [at], bulge: 0.0, edges: [], winch: none, low: at, high: at, travel: 0.0 }
 }
 
 // `moving` has points of the piece, and `winch` is a point of the stage.

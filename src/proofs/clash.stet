@@ -102,3 +102,19 @@ proof fn parts_suffice(a: Track, b: Track, pace: Pace) {
     prove a.parts[i + 1].0 == :rope(i) and b.parts[j + 1].0 == :rope(j)
   }
 }
+
+proof fn far_winch_is_missed(track: Track, winch: Winch) {
+  require track.is_far_from(winch)
+
+  claim track.misses(winch)
+
+  clear_sweeps_part(track.move, :body, track.window, track.move, :point(winch.at), track.window)
+  windows_suffice(track, :body, track.window, track, :point(winch.at), track.window, :in_step)
+  parted_winch_is_missed(track, winch)
+}
+
+proof fn parted_winch_is_missed(track: Track, winch: Winch) {
+  require stay_parted(track, :body, track, :point(winch.at), :in_step)
+
+  claim track.misses(winch)
+}

@@ -82,6 +82,7 @@ proof fn moving_keeps_apart(
 
   claim are_all_apart(pieces)
   claim can_stop_anywhere(pieces, runs, now)
+  claim miss_idle_winches(pieces, runs, now, stage.winches)
 
   prove every each in all, hung in pieces {
     if each.run.plan.move_of(hung.piece.name) is some(move) {
@@ -97,6 +98,10 @@ proof fn moving_keeps_apart(
     if is_possible(place, pieces, runs, now) {
       is_possible(place, stage.pieces, stage.runs, stage.now)
     }
+  }
+
+  prove every name: Text {
+    if piece.is_idle(name, pieces) { piece.is_idle(name, stage.pieces) }
   }
 
   // Two pieces in one cue are at the same moment of it. Any other two are at places that were
