@@ -48,10 +48,7 @@ fn name(number: Int) -> Text { "{number}".pad_start(32, 'n') }
 fn for_each_winch(f: fn(Int) -> Text) -> List<Text> { List.filled_by(256, f) }
 
 fn fill_the_grid(edit client: Connection) {
-  for i in 0..256 {
-    expect_reply(edit client, "WINCH {name(i)} at={i % 16},{i / 16},200 capacity=500 speed=5", "OK")
-  }
-
+  rig_winches(edit client, i => "{i % 16},{i / 16},200")
   expect_reply(edit client, "WINCH extra at=0,1,20 capacity=500 speed=2", "ERR full winches=256")
 }
 
@@ -99,6 +96,50 @@ fn leave_a_watcher_far_behind(edit client: Connection, port: net.Port) {
   expect_reply(edit client, "REMOVE cue rake", "OK")
 }
 
+// A hold that's given just before the GO has to outlast it.
+fn go_within_a_hold(edit client: Connection, cue: Str, expected: Str) {
+  press(edit client)
+  expect_reply(edit client, "GO {cue}", expected)
+  if not ask(edit client, "HOLD").contains("held=yes") { panic("GO {cue} made the hold late") }
+}
+
+fn rig_winches(edit client: Connection, place: fn(Int) -> Text) {
+  for i in 0..256 {
+    expect_reply(edit client, "WINCH {name(i)} at={place(i)} capacity=500 speed=5", "OK")
+  }
+}
+
+fn clear_the_stage(edit client: Connection, things: [Str]) {
+  for what in things { expect_reply(edit client, "REMOVE {what}", "OK") }
+  for i in 0..256 { expect_reply(edit client, "REMOVE winch {name(i)}", "OK") }
+}
+
+// Two trusses each have 64 ropes bunched at either end, and the bunches lean together, 1 cm apart.
+fn refuse_the_closest_ropes(edit client: Connection) {
+  rig_winches(edit client, i => {
+    x = if i < 128 { 4.0 - 0.001 * F64(i / 2) } else { 4.01 + 0.001 * F64(i / 2 - 64) }
+    "{(if i % 2 == 0 { -x } else { x }).to_fixed(3)},0,18"
+  })
+
+  (inner, outer) = (for_each_winch(name)[..128].join(","), for_each_winch(name)[128..].join(","))
+  expect_reply(edit client, "PIECE a on={inner} size=8,0.01,0.001 weight=900 height=8", "OK")
+  expect_reply(edit client, "PIECE b on={outer} size=9,0.01,0.001 weight=900 height=7", "OK")
+  orders = "a to={name(0)}:6.4,{name(1)}:9.6; b to={name(128)}:5.4,{name(129)}:8.6"
+  expect_reply(edit client, "CUE rake {orders}", "OK")
+  go_within_a_hold(edit client, "rake", "ERR too-close piece=a with=b")
+  clear_the_stage(edit client, ["piece a", "piece b", "cue rake"])
+}
+
+// A huge lid turns about a line of idle winches, 2 mm above it.
+fn refuse_the_closest_winches(edit client: Connection) {
+  rig_winches(edit client, i => if i < 2 { "0,{2 * i - 1},200" } else { "{i / 2 - 64},0,101.002" })
+  ropes = "{name(0)},{name(1)}"
+  expect_reply(edit client, "PIECE lid on={ropes} size=200,200,1 weight=90 height=100", "OK")
+  expect_reply(edit client, "CUE tip lid to={name(0)}:99.7,{name(1)}:100.3", "OK")
+  go_within_a_hold(edit client, "tip", "ERR too-close piece=lid winch={name(4)}")
+  clear_the_stage(edit client, ["piece lid", "cue tip"])
+}
+
 // Two pieces that keep 1 mm apart for 190 m are as hard a cue to check as there is.
 fn refuse_the_hardest_cue(edit client: Connection) {
   expect_reply(edit client, "PIECE low on={name(0)},{name(2)} size=2,1,1 weight=9 height=0", "OK")
@@ -107,6 +148,7 @@ fn refuse_the_hardest_cue(edit client: Connection) {
   started = Clock.monotonic()
   expect_reply(edit client, "CHECK up", "ERR too-close piece=low with=high cue=up")
   Log.line("the hardest cue took {Clock.monotonic() - started}")
+  go_within_a_hold(edit client, "up", "ERR too-close piece=low with=high")
   for what in ["piece low", "piece high", "cue up"] {
     expect_reply(edit client, "REMOVE {what}", "OK")
   }
@@ -159,6 +201,8 @@ fn main() {
   var client = listener.wrap_outgoing(socket.id(), 30s)
   watcher_socket = net.connect("127.0.0.1", port)
   var watcher = listener.wrap_outgoing(watcher_socket.id(), 30s)
+  refuse_the_closest_ropes(edit client)
+  refuse_the_closest_winches(edit client)
   fill_the_grid(edit client)
   read_replies_late(port)
   tilt_one_piece_on_every_rope(edit client)
