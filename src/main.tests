@@ -167,6 +167,21 @@ test "whatever stops a cue, it takes a new GO to move again" with scenarios {
   })
 }
 
+test "a STOP ends everyone's hold, and no earlier stamp counts" with scenarios {
+  with_server(() => {
+    hang_wall()
+    expect ask("op", "CUE out wall to=9") == "OK"
+    held = ask("op", "HOLD {stamp_in(ask("op", "HOLD"))}")
+    expect held.contains("held=yes") and ask("other", "STOP") == "OK"
+    expect ask("op", "GO out") == "ERR no-hold"
+
+    stale = ask("op", "HOLD {stamp_in(held)}")
+    expect stale.contains("held=no") and ask("op", "GO out") == "ERR no-hold"
+    expect ask("op", "HOLD {stamp_in(stale)}").contains("held=yes")
+    expect ask("op", "GO out") == "OK" and is_wall_moving()
+  })
+}
+
 test "a piece that lands on something leaves that rope slack" with scenarios {
   with_server(() => {
     start_wall()
