@@ -340,6 +340,18 @@ test "a fault and a GO that come at once leave the piece still" with scenarios {
   })
 }
 
+test "a STOP, a HOLD and a GO that come at once leave the piece still" with scenarios {
+  with_server(() => {
+    hang_wall()
+    expect ask("op", "CUE out wall to=9") == "OK"
+    stamp = stamp_in(ask("op", "HOLD {stamp_in(ask("op", "HOLD"))}"))
+    requests = [("op", "HOLD {stamp}\nGO out"), ("rigger", "STOP")]
+    replies = simulate(only: [], () => tasks.map(requests, ((who, line)) => ask(who, line)))
+    expect replies[1] == "OK" and hold_for("op", 100ms) == "held=yes running=0"
+    expect not is_wall_moving()
+  })
+}
+
 test "of two operators whose cues would meet, only one gets to go" with scenarios {
   with_server(() => {
     hang_wall()

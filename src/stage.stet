@@ -305,6 +305,9 @@ fn end_runs(edit runs: List<Run>, ending: Ending, matches: fn(Run) -> Bool) -> L
 pub fn Stage.stop_all(edit self) {
   claim @runs.is_empty()
 
+  // Nobody is holding, and nobody has a stamp that `signal` would accept.
+  claim every operator: Operator { @buttons.get(operator) is none }
+
   @events.append(end_runs(edit @runs, :stop, _ => true))
 }
 

@@ -87,6 +87,34 @@ test "each operator's hold covers only their own cues, and anyone can stop them 
   expect stage.height("cloud") == "7.500"
 }
 
+type Signal = stop | bare | latest_stamp | earlier_stamp
+
+test "GO works exactly if its operator has quoted a stamp that was given since the last STOP" (
+  steps: [(Bool, Signal); 12],
+) {
+  var stage = scene(), last_stop = -1
+  var stamps = [-1, -1], quoted = [-1, -1]  // Each stamp is the number of the step that gave it.
+  for step, (is_ann, signal) in steps {
+    (who, operator) = if is_ann { (0, ann) } else { (1, bob) }
+    match signal {
+      :stop => stage.stop_all()
+      :bare => stage.signal(operator, none, step)
+      :earlier_stamp => stage.signal(operator, stamps[who] - 1, step)
+      :latest_stamp => {
+        stage.signal(operator, stamps[who], step)
+        quoted[who] = stamps[who]
+      }
+    }
+
+    if signal is :stop { last_stop = step } else { stamps[who] = step }
+    for i, each_operator in [ann, bob] {
+      var trial = copy stage
+      expect outcome(() => trial.go(each_operator, cue("up moon to=9")))
+        == if quoted[i] > last_stop { "OK" } else { "ERR no-hold" }
+    }
+  }
+}
+
 test "a piece in a running cue can't be given another, or taken down" {
   var stage = scene()
   expect stage.start(ann, "up moon to=9 wait=5") == "OK"
