@@ -4,7 +4,7 @@
 SPEC.md is a short brief. These are the choices that its owner is likeliest to want changed.
 - **Should a refusal name a cue's first clash?** It names the first that it finds. Finding the earliest would take a longer search.
 - **Is a near miss a clash?** No. Only contact is refused, so a designer who wants a margin adds it to the piece's size.
-- **How fresh is a fresh hold?** It lasts half a second, and has to quote a stamp that's less than half a second old. It outlasts a STOP, so a GO that arrives just after one starts its cue. The alternative is for STOP to end every hold.
+- **How fresh is a fresh hold?** It lasts half a second, and has to quote a stamp that's less than half a second old.
 - **Should the rig survive a restart?** It doesn't. A rig is a text file of commands, which is sent again.
 - **Who may operate?** Anyone on the same machine. There's no sign-in, so the server listens on the loopback address only.
 
@@ -13,7 +13,7 @@ SPEC.md is a short brief. These are the choices that its owner is likeliest to w
 2. No cue runs that would overload a rope or let it go slack, with turning allowed for.
 3. No two pieces touch, nor do their ropes, and no piece touches an idle winch, whichever cues run together and wherever any of them stops.
 4. Nothing moves without a fresh hold signal from the operator who started it.
-5. Nothing resumes by itself. After any stop, it takes a new GO.
+5. Nothing resumes by itself. After any stop, it takes a new GO. After a STOP, nothing moves until its operator has quoted a stamp that was given after that STOP.
 6. No rope passes its obstacle. Meeting one is a snag or a slack fault.
 7. A cue that passes its checks starts, and runs to its end while it's held, unless a fault or a STOP ends it.
 

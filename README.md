@@ -25,7 +25,7 @@ Numbers are metres, kilograms and seconds, with up to three decimals. x runs acr
 | `HOLD`, `HOLD stamp` | The hold-to-run signal, described below. |
 | `GO cue` | Checks a cue and starts it. Several can run at once. |
 | `RELEASE` | Lets go, which stops this connection's cues. So does hanging up. |
-| `STOP` | Stops everyone's cues. |
+| `STOP` | Stops everyone's cues, and ends everyone's hold. |
 | `FAULT winch`, `RESET winch` | Makes a winch fail, and clears any kind of fault. |
 | `OBSTRUCT winch height`, `CLEAR winch` | Puts something unforeseen in a rope's way, and takes it out. Rising into it is a `snag` fault, and landing on it is a `slack` fault. |
 | `STATUS` | Lists the running cues, each piece's height and tilt, and each winch's height, load and fault. |
@@ -41,7 +41,7 @@ Numbers are metres, kilograms and seconds, with up to three decimals. x runs acr
 
 and likewise along y, where a slope is the sine of a tilt. The ropes share the two efforts as they would an off-center weight on the level piece, and each share counts as positive. A rope's load in a cue is its greatest still load on the way, times (1 + acceleration ÷ 9.81), plus its share. It's slack unless its least still load, times (1 − acceleration ÷ 9.81), is above its share.
 
-**Holding.** Every HOLD is answered with a new stamp, as in `OK 481516234 held=yes running=1`. Quote the latest stamp within half a second, and you're holding for the next half second. So send a bare `HOLD` to begin, and then `HOLD stamp` about five times a second. A signal that was delayed on the way, or sent ahead of time, doesn't count.
+**Holding.** Every HOLD is answered with a new stamp, as in `OK 481516234 held=yes running=1`. Quote the latest stamp within half a second, and you're holding for the next half second. So send a bare `HOLD` to begin, and then `HOLD stamp` about five times a second. A signal that was delayed on the way, or sent ahead of time, doesn't count. Nor does a stamp from before a STOP, which gets `held=no` and a new stamp.
 
 **Stopping.** A fault stops its winch's whole cue. A cue that has stopped, for any reason, is over. A new GO plans it again from where its pieces are.
 
@@ -83,6 +83,7 @@ The claims are mostly in src/stage.stet and src/plan.stet, and those about conne
 - A piece moves only while it's in a running cue, and a cue runs only while the operator who started it is holding. However late the server is, no cue's clock is taken past the moment when that hold ran out.
 - A hold lasts half a second at most, and only a signal that quotes that operator's latest stamp, within half a second, renews it. That a stamp can't be guessed isn't proved.
 - Only GO sets a piece going, so nothing resumes by itself. STOP ends every cue, and RELEASE ends all of its operator's.
+- STOP also ends every hold, and discards every stamp.
 
 **Cues do run.**
 - The stage starts a cue whenever its operator is holding, its pieces are idle and have no fault, and it passes the checks of its targets, moves and clashes. That those checks pass every good cue is only tested.

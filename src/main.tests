@@ -253,7 +253,8 @@ fn leave_watcher_behind(starts: Int) {
   expect ask("rigger", "PIECE lid on={winches.join(",")} size=1,1,1 weight=9 height=0") == "OK"
   expect ask("rigger", "CUE lift lid to=9") == "OK" and ask("watcher", "WATCH") == "OK"
   _ = hold_for("rigger", 100ms)
-  expect ask("rigger", "GO lift\nSTOP\n".repeat(starts)).count("OK") == 2 * starts
+  start_and_stop = "GO lift\nFAULT {winches[0]}\nRESET {winches[0]}\n"
+  expect ask("rigger", start_and_stop.repeat(starts)).count("OK") == 3 * starts
 }
 
 // It reads no more than has already arrived.
@@ -293,7 +294,7 @@ test "however far behind a watcher is, its requests act at once, and it's sent e
     replies = received.lines().filter(line => not line.starts_with("EVENT "))
     expect replies.join("\n") == "{listing}\nOK\n{last_reply}" and received.contains(listing)
     if last == "GO out" {
-      expect received.count("EVENT stopped lift reason=stop\n") == starts
+      expect received.count("EVENT stopped lift reason=fault\n") == starts
     }
   })
 }

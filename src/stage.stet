@@ -95,7 +95,7 @@ pub type Stage {
     every run in old @runs { has_run(@runs, run) }
   }
 
-  claim every method except [release, signal] { identical(@buttons, old @buttons) }
+  claim every method except [release, signal, stop_all] { identical(@buttons, old @buttons) }
   claim every method except [advance, reset, trip] { identical(@faults, old @faults) }
 
   // Only the passing of time moves a piece, and only a signal makes a hold last longer.
@@ -309,6 +309,7 @@ pub fn Stage.stop_all(edit self) {
   claim every operator: Operator { @buttons.get(operator) is none }
 
   @events.append(end_runs(edit @runs, :stop, _ => true))
+  @buttons.clear()
 }
 
 // ## Holding
