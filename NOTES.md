@@ -1,12 +1,8 @@
 # Notes
 
 ## Open questions
-SPEC.md is a short brief. These are the choices that its owner is likeliest to want changed.
-- **Should a refusal name a cue's first clash?** It names the first that it finds. Finding the earliest would take a longer search.
-- **Is a near miss a clash?** No. Only contact is refused, so a designer who wants a margin adds it to the piece's size.
-- **How fresh is a fresh hold?** It lasts half a second, and has to quote a stamp that's less than half a second old.
-- **Should the rig survive a restart?** It doesn't. A rig is a text file of commands, which is sent again.
-- **Who may operate?** Anyone on the same machine. There's no sign-in, so the server listens on the loopback address only.
+- **Is a third more enough for steep tilts?** The allowance for turning can fall a little short when a huge piece that's already steep turns about another axis. By Newton's laws, a 60 m by 34 m piece on five ropes within 5 m of each other, starting at 29 degrees, takes a rope 1.3% over its capacity. A rope can just go slack in the same way. The allowance is as the owner gave it.
+- **Should the example desk give up after a STOP?** When it plays a file, it goes on to the next GO with a new stamp, so scenery can move again at once.
 
 ## Rules that must always hold
 1. When one winch faults, every winch holding the same piece stops with it, and stays stopped until the fault is reset.

@@ -48,8 +48,8 @@ and likewise along y, where a slope is the sine of a tilt. The ropes share the t
 | A piece or a cue is refused with | If |
 |-|-|
 | `overload`, `slack` | A rope would carry more than its winch's capacity, or would carry nothing, allowing for acceleration and turning. |
-| `clash` | A piece or one of its ropes would touch another piece or one of its ropes. `rope` names the rope's winch, and the first piece's if both are ropes. With `winch` in place of `with`, the piece would touch a winch that holds nothing. Ropes aren't checked against those. `time` is how far into the cue, but if there are several clashes, the one that's named may not be the first. A cue has to keep clear of everywhere that a running cue has yet to go, since either may stop. For one piece to follow another, put both in one cue. |
-| `too-close` | Pieces stay so close for so long that a clash couldn't be ruled out in time. All of a cue's close pairs count toward that. |
+| `clash` | A piece or one of its ropes would touch another piece or one of its ropes. `rope` names the rope's winch, and the first piece's if both are ropes. With `winch` in place of `with`, the piece would touch a winch that holds nothing. Ropes aren't checked against those. Only contact is a clash, so for a margin, add to the piece's size. `time` is how far into the cue, but if there are several clashes, the one that's named may not be the first. A cue has to keep clear of everywhere that a running cue has yet to go, since either may stop. For one piece to follow another, put both in one cue. |
+| `too-close` | Pieces, ropes or idle winches stay so close for so long that a clash couldn't be ruled out in time. All of a cue's close pairs count toward that. |
 | `too-fast` | The time is too short for a winch. |
 | `floor`, `grid`, `tilt` | A corner would go below the floor or above one of the piece's winches, or the tilt would be over 30 degrees. |
 | `lean` | A rope would at some point be over 5 degrees from the vertical, as when a steep piece is near the grid. |
@@ -63,6 +63,7 @@ Pieces are rigid boxes, and loads are those of vertical, equally stretchy ropes.
 - The shock of a sudden stop. Here a stop is instant, and adds no load.
 - The effects of a lean within 5 degrees, on a rope's load and on where its piece hangs.
 - The harder turning of a piece whose weight is at its ends. Every piece turns as a solid, even box.
+- How a steep tilt changes which ropes turn a piece. They share the effort as if it were level, and NOTES.md has a case where that falls short.
 
 ## What's proved
 The claims are mostly in src/stage.stet and src/plan.stet, and those about connections are in src/main.stet, src/state.stet and src/talk.stet. A limit allows a billionth for rounding.
@@ -102,5 +103,6 @@ The proofs begin once a line has been read as a request, and end before the repl
 - **Loads and speeds** are compared with hand calculations, the balance of forces, and a separate model, on random pieces whose winches all differ. The quickest moves are also tried against Newton's laws for a solid, even box.
 - **Leans** are compared with that model all along random moves that start and end near the limit.
 - **Clashes** are compared with a separate model of contact, on random rigs: along one cue, and for two cues at every pair of stopping places, about 10 cm apart. WINCH, PIECE and GO are tried with idle winches among the pieces. Ropes that hang close together are watched for changing sides. A refusal has to be for at least a near miss.
-- **Random sessions** check contact, speeds, loads and arrivals by that model, every 50 ms. Their loads count speeding up and slowing down, but not the instant stop of a cue that's cut short.
+- **Random sessions** check contact, speeds, loads and arrivals by that model, every 50 ms. Their loads count speeding up and slowing down, but not turning, or the instant stop of a cue that's cut short.
 - **Examples** cover the `floor`, `grid`, `tilt` and `twist` limits, reading requests, replies and events, CHECK, connections that act at once or stop reading, and the desk.
+- **The largest stage** is tried on the built server, where the hardest GOs have to be answered within a hold.
