@@ -220,7 +220,6 @@ fn Search.check_winch(edit self, tracks: [Track], winch: Winch) {
     }
 
     if contact is some(time) { fail Refusal.winch_clash(track.name(), winch.name, time) }
-    proof parted_winch_is_missed(track, winch)
   }
 }
 

@@ -151,11 +151,7 @@ fn winches_in_use(pieces: [Hung]) -> Set<Text> {
   claim every name: Text { result.has(name) == not is_idle(name, pieces) }
 
   var names = Set<Text>()
-  for i, hung in pieces {
-    invariant every name: Text { names.has(name) == not is_idle(name, pieces[..i]) }
-
-    names.extend(hung.piece.ropes.map(rope => rope.winch.name))
-  }
+  for hung in pieces { names.extend(hung.piece.ropes.map(rope => rope.winch.name)) }
 
   names
 }

@@ -109,12 +109,4 @@ proof fn far_winch_is_missed(track: Track, winch: Winch) {
   claim track.misses(winch)
 
   clear_sweeps_part(track.move, :body, track.window, track.move, :point(winch.at), track.window)
-  windows_suffice(track, :body, track.window, track, :point(winch.at), track.window, :in_step)
-  parted_winch_is_missed(track, winch)
-}
-
-proof fn parted_winch_is_missed(track: Track, winch: Winch) {
-  require stay_parted(track, :body, track, :point(winch.at), :in_step)
-
-  claim track.misses(winch)
 }

@@ -100,10 +100,6 @@ proof fn moving_keeps_apart(
     }
   }
 
-  prove every name: Text {
-    if piece.is_idle(name, pieces) { piece.is_idle(name, stage.pieces) }
-  }
-
   // Two pieces in one cue are at the same moment of it. Any other two are at places that were
   // possible before.
   prove every each in all, a in pieces, b in pieces {
