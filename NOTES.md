@@ -1,8 +1,8 @@
 # Notes
 
 ## Open questions
-- **Is a third more enough for steep tilts?** The allowance for turning can fall a little short when a huge piece that's already steep turns about another axis. By Newton's laws, a 60 m by 34 m piece on five ropes within 5 m of each other, starting at 29 degrees, takes a rope 1.3% over its capacity. A rope can just go slack in the same way. The allowance is as the owner gave it.
-- **Should the example desk give up after a STOP?** When it plays a file, it goes on to the next GO with a new stamp, so scenery can move again at once.
+- **May an old false clash be mended?** When a piece tips from one slope to its opposite about one of its ropes, that rope can be refused for a piece that it misses by several centimetres. On ropes 8 m apart, going from `l:6,r:4` to `l:6,r:8` is refused for a piece 5 cm from l. It doesn't happen to a pair with a clearance or a fixed thing. Other pairs keep it, since they have to answer as before.
+- **Should the example desk give up at any STOP?** It does when a STOP ends its cue. One that comes between two of its cues ends nothing, so the desk goes on to its next GO.
 
 ## Rules that must always hold
 1. When one winch faults, every winch holding the same piece stops with it, and stays stopped until the fault is reset.
@@ -12,9 +12,12 @@
 5. Nothing resumes by itself. After any stop, it takes a new GO. After a STOP, nothing moves until its operator has quoted a stamp that was given after that STOP.
 6. No rope passes its obstacle. Meeting one is a snag or a slack fault.
 7. A cue that passes its checks starts, and runs to its end while it's held, unless a fault or a STOP ends it.
+8. No piece or rope touches a fixed thing or comes inside a clearance, whichever cues run and wherever they stop, except as a platform allows.
+9. GAPS never overstates a pair's least distance by more than 2 mm, and leaves out no pair that comes within 0.998 m. It answers whenever CHECK would pass.
+10. Neither GAPS nor GO makes a hold late, even on the largest stage.
 
 ## Other rules
-- A stage has at most 256 winches and 1,000 cues. A CHECK takes at most 100 cues, and a line at most 32 KiB.
+- A stage has at most 256 winches, 256 fixed things and 1,000 cues. A CHECK or a GAPS takes at most 100 cues, and a line at most 32 KiB.
 - A name is 1 to 32 letters, digits, `-`, `_` or `.`, and its case matters. That of a request's first word doesn't.
 - Positions are within 500 m of the origin, sizes and heights at most 200 m, weights at most 100,000 kg, and speeds at most 5 m/s. A move takes from 2 s to an hour, and waits at most an hour.
 - Loading a cue checks only where it ends. The rest depends on where it starts, so CHECK and GO do that.
@@ -22,8 +25,10 @@
 - CHECK answers as GO would, apart from the hold. Its later cues start once everything before them has finished. Neither knows about obstacles.
 - At one position, `lean` comes after `tilt`, `floor`, `grid`, `slack` and `overload`. It names the first of the piece's ropes that leans too far, which may not be the steepest.
 - A move whose time would leave a rope slack is refused as `too-fast` or `overload` if it's one of those too.
-- Moving parts that pass within about a millimetre may be refused as a clash.
-- If it's an idle winch that a piece stays too close to, the refusal is `ERR too-close piece=p winch=w`. WINCH can get that too.
+- Level things side by side may be exactly their clearance apart, unless they touch. Otherwise up to 2 mm more may be refused as a clash.
+- If it's an idle winch that a piece stays too close to, the refusal is `ERR too-close piece=p winch=w`. WINCH can get that too, and FIXED can get `ERR too-close piece=p with=f`. No `too-close` gives a clearance.
+- FIXED is refused for a taken name first, then for a full stage, and then for a clash. `platform` is `yes` or `no`, and `no` by default.
+- GAPS lists a pair that's exactly 1 m apart. It sorts names by their bytes, as the line gives them, and if a winch has the same name as another thing, its line comes second.
 - Ropes within 5 mm of their least-squares line are a row, and heights within 5 mm of their least-squares plane are accepted and evened out.
 - Resting on the floor doesn't slacken a piece's ropes.
 - A rope has one obstacle at most. It's overhead if it's at or above the rope's height when it's placed, and placing it again at the same height changes nothing. It outlasts a reset, and goes when the piece is removed. Ropes that meet theirs in the same microsecond each have a fault.

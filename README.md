@@ -63,7 +63,7 @@ Pieces are rigid boxes, and loads are those of vertical, equally stretchy ropes.
 - The shock of a sudden stop. Here a stop is instant, and adds no load.
 - The effects of a lean within 5 degrees, on a rope's load and on where its piece hangs.
 - The harder turning of a piece whose weight is at its ends. Every piece turns as a solid, even box.
-- How a steep tilt changes which ropes turn a piece. They share the effort as if it were level, and NOTES.md has a case where that falls short.
+- How a steep tilt changes which ropes turn a piece. They share the effort as if it were level, so the allowance for turning can fall a little short when a huge piece that's already steep turns about another axis. In the worst case found, a 60 m by 34 m piece on five ropes within 5 m of each other, starting at 29 degrees, takes a rope 1.3% over its capacity. A rope can just go slack in the same way.
 
 ## What's proved
 The claims are mostly in src/stage.stet and src/plan.stet, and those about connections are in src/main.stet, src/state.stet and src/talk.stet. A limit allows a billionth for rounding.
