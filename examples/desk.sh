@@ -2,17 +2,38 @@
 # desk.sh PORT
 #
 # A small operator's desk. It sends each line of its input to the server, and prints the reply.
-# After a GO it holds the button until the cue ends, so press Ctrl-C to let go.
+# After a GO it holds the button until the cue ends, so press Ctrl-C to let go. If a STOP ends the
+# cue, it gives up.
 set -e
 shopt -s nocasematch
 exec 3<>"/dev/tcp/127.0.0.1/$1"
+
+cue=  # The cue that this desk is holding the button for.
+
+give_up() {
+  echo "desk: giving up, because $1" >&2
+  exit 1
+}
+
+# A cue's name is compared with [ ], since its case matters.
+show_event() {
+  echo "$1"
+  if [ "$1" = "EVENT stopped $cue reason=stop" ]; then give_up "a STOP ended the cue $cue"; fi
+  if [ "$1" = "EVENT started $cue" ]; then has_ended=; fi
+  if [ "$1" = "EVENT done $cue" ] || [ "${1% *}" = "EVENT stopped $cue" ]; then has_ended=yes; fi
+}
+
+read_event() {
+  read -r -t 10 event <&3 || give_up "the server didn't say how the cue $cue ended"
+  show_event "$event"
+}
 
 # Sends a request, and leaves the first line of the answer in $reply.
 ask() {
   echo "$1" >&3
   while read -r reply <&3; do
     [[ $reply == EVENT* ]] || return 0
-    echo "$reply"
+    show_event "$reply"
   done
   exit 1
 }
@@ -20,6 +41,19 @@ ask() {
 hold() {
   ask "HOLD $stamp"
   read -r _ stamp _ <<<"$reply"
+}
+
+hold_to_the_end() {
+  cue=$1 has_ended=
+  until [[ $reply == *" running=0" ]]; do
+    sleep 0.2
+    while read -r -t 0 <&3; do read_event; done
+    hold
+  done
+
+  # A STOP also ends the hold, and that reply can come ahead of the event that says why.
+  while [[ $reply == *" held=no "* && ! $has_ended ]]; do read_event; done
+  cue=
 }
 
 ask WATCH
@@ -32,7 +66,6 @@ while read -r request || [[ $request ]]; do  # A file's last line may have no ne
   case "$verb $reply" in
     "CHECK OK "* | "STATUS OK "*)
       for ((left = ${reply#OK }; left > 0; left--)); do read -r line <&3; echo "$line"; done ;;
-    "GO OK")
-      until [[ $reply == *" running=0" ]]; do sleep 0.2; hold; done ;;
+    "GO OK") hold_to_the_end "${rest//[[:space:]]/}" ;;
   esac
 done
