@@ -19,8 +19,9 @@ Numbers are metres, kilograms and seconds, with up to three decimals. x runs acr
 |-|-|
 | `WINCH name at=x,y,z capacity=kg speed=m/s` | Rigs a winch. It's a `clash`, with `time=0.0`, if a piece is there or a running cue has yet to take one there. |
 | `PIECE name on=winch,... size=x,y,z weight=kg height=m` | Hangs a box, level, with a rope straight down from each winch to its top. Add `at=x,y` if its center isn't under the middle of its ropes, and `balance=x,y,z` for how far its center of gravity is from its center. |
+| `FIXED name at=x,y size=x,y,z height=m` | Places an upright box that never moves, centered on `at`, with its underside at `height`. It's a `clash`, with `time=0.0`, if it's in a piece's way now or anywhere that a running cue has yet to take one. Fixed things share their names with pieces, and aren't checked against each other or idle winches. |
 | `CUE name piece to=height; piece ...` | Loads a cue, or replaces one. Each piece may have a `time=s`, and a `wait=s` before it starts. |
-| `REMOVE winch name`, `REMOVE piece name`, `REMOVE cue name` | Takes one away. |
+| `REMOVE winch name`, `REMOVE piece name`, `REMOVE fixed name`, `REMOVE cue name` | Takes one away. |
 | `CHECK cue ...` | Tries cues in order, from where the pieces are, and moves nothing. It lists each move's time and final tilt, and each rope's top speed and greatest load. |
 | `HOLD`, `HOLD stamp` | The hold-to-run signal, described below. |
 | `GO cue` | Checks a cue and starts it. Several can run at once. |
@@ -28,7 +29,7 @@ Numbers are metres, kilograms and seconds, with up to three decimals. x runs acr
 | `STOP` | Stops everyone's cues, and ends everyone's hold. |
 | `FAULT winch`, `RESET winch` | Makes a winch fail, and clears any kind of fault. |
 | `OBSTRUCT winch height`, `CLEAR winch` | Puts something unforeseen in a rope's way, and takes it out. Rising into it is a `snag` fault, and landing on it is a `slack` fault. |
-| `STATUS` | Lists the running cues, each piece's height and tilt, and each winch's height, load and fault. |
+| `STATUS` | Lists the running cues, each piece's height and tilt, each winch's height, load and fault, and each fixed thing's `height` and `top`. |
 | `WATCH` | Asks for `EVENT` lines, which come between replies: `started`, `done`, `stopped`, `fault`, `reset`, and ten times a second, each moving `piece`. |
 
 **Heights and tilt.** A piece's height is that of its underside when it's level, and a rope's is measured in the same way. To tilt a piece, give heights for some of its ropes, as in `to=left:6,right:7`, and the others follow. `tilt=7.2,0.0` is the degrees by which it rises toward +x and +y, and `lowest` is the height of its lowest corner.
@@ -48,8 +49,8 @@ and likewise along y, where a slope is the sine of a tilt. The ropes share the t
 | A piece or a cue is refused with | If |
 |-|-|
 | `overload`, `slack` | A rope would carry more than its winch's capacity, or would carry nothing, allowing for acceleration and turning. |
-| `clash` | A piece or one of its ropes would touch another piece or one of its ropes. `rope` names the rope's winch, and the first piece's if both are ropes. With `winch` in place of `with`, the piece would touch a winch that holds nothing. Ropes aren't checked against those. Only contact is a clash, so for a margin, add to the piece's size. `time` is how far into the cue, but if there are several clashes, the one that's named may not be the first. A cue has to keep clear of everywhere that a running cue has yet to go, since either may stop. For one piece to follow another, put both in one cue. |
-| `too-close` | Pieces, ropes or idle winches stay so close for so long that a clash couldn't be ruled out in time. All of a cue's close pairs count toward that. |
+| `clash` | A piece or one of its ropes would touch another piece, one of its ropes or a fixed thing, which is always the `with`. `rope` names the rope's winch, and the first piece's if both are ropes. With `winch` in place of `with`, the piece would touch a winch that holds nothing. Ropes aren't checked against those. Only contact is a clash, so for a margin, add to the piece's size. `time` is how far into the cue, but if there are several clashes, the one that's named may not be the first. A cue has to keep clear of everywhere that a running cue has yet to go, since either may stop. For one piece to follow another, put both in one cue. |
+| `too-close` | Pieces, ropes, fixed things or idle winches stay so close for so long that a clash couldn't be ruled out in time. All of a cue's close pairs count toward that. |
 | `too-fast` | The time is too short for a winch. |
 | `floor`, `grid`, `tilt` | A corner would go below the floor or above one of the piece's winches, or the tilt would be over 30 degrees. |
 | `lean` | A rope would at some point be over 5 degrees from the vertical, as when a steep piece is near the grid. |

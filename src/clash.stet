@@ -1,10 +1,11 @@
 // Predicts contact between two pieces, by their bodies or their ropes, and between a piece and an
-// idle winch.
+// idle winch or a fixed thing.
 //
 // It looks for a plane between the spaces that two parts sweep. If there's none, it halves the time
 // and tries each half, until the parts hardly move. So it can't step over a brief contact.
 part proofs/clash
 
+import ./fixed { Fixed }
 import ./move { Move, Path }
 import ./piece { Hung }
 import ./refusal { Refusal }
@@ -68,6 +69,15 @@ pub spec fn misses(hung: Hung, winch: Winch) -> Bool {
 
   is_parted(hung, :body, hung, :point(winch.at)) or any other: Hung {
     are_apart(hung, other) and any rope in other.piece.ropes { identical(rope.winch, winch) }
+  }
+}
+
+// What they mean by a piece and its ropes keeping clear of a fixed thing.
+pub spec fn avoids(hung: Hung, thing: Fixed) -> Bool {
+  opaque
+
+  is_parted(hung, :body, hung, :fixed(thing)) and every index in 0..hung.piece.ropes.size {
+    is_parted(hung, :rope(index), hung, :fixed(thing))
   }
 }
 
@@ -147,9 +157,19 @@ spec fn Track.is_far_from(self, winch: Winch) -> Bool {
   @parts[0].1.is_far_from(Sweep.of_point(winch.at))
 }
 
-// Refuses unless the tracks of one cue keep clear of each other, of all the others, and of the idle
-// winches.
-pub fn check(cue: [Track], others: [Track], idle: [Winch]) {
+pub spec fn Track.avoids(self, thing: Fixed) -> Bool {
+  every elapsed: Duration {
+    if elapsed >= @window.start { avoids(@move.at(elapsed), thing) }
+  }
+}
+
+spec fn Track.is_far_from_fixed(self, thing: Fixed) -> Bool {
+  every (_, sweep) in @parts { sweep.is_far_from(Sweep.of_fixed(thing)) }
+}
+
+// Refuses unless the tracks of one cue keep clear of each other, of all the others, of the idle
+// winches and of the fixed things.
+pub fn check(cue: [Track], others: [Track], idle: [Winch], fixed: Map<Text, Fixed>) {
   claim if succeeds {
     every j in 0..cue.size, i in 0..j { stay_apart(cue[i], cue[j], :in_step) }
   }
@@ -162,8 +182,13 @@ pub fn check(cue: [Track], others: [Track], idle: [Winch]) {
     every winch in idle, track in cue { track.misses(winch) }
   }
 
+  claim if succeeds {
+    every _, thing in fixed, track in cue { track.avoids(thing) }
+  }
+
   claim succeeds
     or (any winch in idle, track in cue { not track.is_far_from(winch) })
+    or (any _, thing in fixed, track in cue { not track.is_far_from_fixed(thing) })
     or (any j in 0..cue.size, i in 0..j { not are_far(cue[i], cue[j]) })
     or any track in cue, other in others { not are_far(track, other) }
 
@@ -177,6 +202,7 @@ pub fn check(cue: [Track], others: [Track], idle: [Winch]) {
   }
 
   for winch in idle { search.check_winch(cue, winch) }
+  for name, thing in fixed { search.check_fixed(cue, name, thing) }
 }
 
 // Refuses a winch that's on any of the tracks. It's in no cue, so its clash is at time 0.
@@ -193,7 +219,44 @@ pub fn check_new_winch(tracks: [Track], winch: Winch) {
   }
 }
 
+// The same, for a fixed thing.
+pub fn check_new_fixed(tracks: [Track], name: Str, thing: Fixed) {
+  claim if succeeds {
+    every track in tracks { track.avoids(thing) }
+  }
+
+  claim succeeds or any track in tracks { not track.is_far_from_fixed(thing) }
+
+  var search = Search {}
+  search.check_fixed(tracks, name, thing) catch :clash(piece, other, rope, _) {
+    fail Refusal.clash(piece, other, rope, 0s)
+  }
+}
+
 type Search { comparisons: Int = 0 }
+
+fn Search.check_fixed(edit self, tracks: [Track], name: Str, thing: Fixed) {
+  claim if succeeds {
+    every track in tracks { track.avoids(thing) }
+  }
+
+  claim succeeds or any track in tracks { not track.is_far_from_fixed(thing) }
+
+  box = Sweep.of_fixed(thing)
+  for track in tracks {
+    for (part, sweep) in track.parts {
+      if sweep.is_far_from(box) { continue }
+
+      contact = @first_contact(track, part, track, :fixed(thing), :in_step) catch :too_close(_, _) {
+        fail Refusal.too_close(track.name(), name)
+      }
+
+      if contact is some(time) {
+        fail Refusal.clash(track.name(), name, track.winch_of(part), time)
+      }
+    }
+  }
+}
 
 fn Search.check_winch(edit self, tracks: [Track], winch: Winch) {
   claim if succeeds {
@@ -251,6 +314,12 @@ fn Search.check_parts(edit self, a: Track, i: Int, b: Track, j: Int, pace: Pace)
   fail Refusal.clash(a.name(), b.name(), a.winch_of(a_part) else b.winch_of(b_part), time)
 }
 
+// How far a sweep may reach beyond where its part starts. A hook can swing out and come back, and
+// then its sweep is all bulge and no travel.
+fn doubt(sweep: Sweep, counts_bulge: Bool) -> F64 {
+  if counts_bulge { sweep.travel + sweep.bulge } else { sweep.travel }
+}
+
 // Returns a time in a's cue at which the two parts could touch.
 fn Search.first_contact(
   edit self,
@@ -262,6 +331,7 @@ fn Search.first_contact(
 ) -> Duration? {
   claim if succeeds and result is none { stay_parted(a, a_part, b, b_part, pace) }
 
+  counts_bulge = b_part is :fixed(_)  // NOTES.md asks whether every pair should.
   whole = Window { start: a.window.start, end: max(a.window.end, b.window.end) }
   var pending: List<(Window, Window)> = match pace {
     :in_step => [(whole, whole)]
@@ -290,13 +360,14 @@ fn Search.first_contact(
       continue
     }
 
-    if a_sweep.travel + b_sweep.travel < resolution { return a_window.start }
+    (a_doubt, b_doubt) = (doubt(a_sweep, counts_bulge), doubt(b_sweep, counts_bulge))
+    if a_doubt + b_doubt < resolution { return a_window.start }
 
     (a_early, a_late) = a_window.halves()
     (b_early, b_late) = b_window.halves()
     pending.extend(match pace {
       :in_step => [(a_late, b_late), (a_early, b_early)]
-      :independent if a_sweep.travel >= b_sweep.travel => [(a_late, b_window), (a_early, b_window)]
+      :independent if a_doubt >= b_doubt => [(a_late, b_window), (a_early, b_window)]
       :independent => [(a_window, b_late), (a_window, b_early)]
     })
   }

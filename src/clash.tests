@@ -101,3 +101,16 @@ test "a winch is idle once its piece is taken down" {
   expect verdict(stage, ["c p to=15.999"]) == "OK"
   expect verdict(stage, ["c p to=16"]) == "ERR clash piece=p winch=cloud1 time=17.0 cue=c"
 }
+
+test "a rope can't lean into a fixed thing" {
+  var stage = stage_with("-4,0 4,0", "size=8,0.2,0.2 weight=100 height=8")
+  helpers.rig(edit stage, "FIXED bar at=3.4,0 size=1,1,1 height=11")
+  expect verdict(stage, ["c p to=p1:8.4,p2:7.6"]) == "OK"
+  expect verdict(stage, ["c p to=p1:9.6,p2:6.4"]).starts_with("ERR clash piece=p with=bar rope=p2")
+}
+
+test "a piece may tip both ways about a rope that's close beside a fixed thing" {
+  var stage = stage_with("-4,0 4,0", "size=10,0.2,1 weight=100 height=6")
+  helpers.rig(edit stage, "FIXED lamp at=-4,0.053 size=1,0.1,0.1 height=14")
+  expect verdict(stage, ["a p to=p1:6,p2:4", "b p to=p1:6,p2:8"]) == "OK"
+}

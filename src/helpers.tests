@@ -17,11 +17,12 @@ pub fn cue(text: Str) -> Cue {
   parsed
 }
 
-// Carries out a WINCH or a PIECE request.
+// Carries out a WINCH, a PIECE or a FIXED request.
 pub fn rig(edit stage: Stage, line: Str) {
   match request(line) {
     :add_winch(winch) => stage.add_winch(winch)
     :hang(design, height) => stage.hang(design, height)
+    :add_fixed(name, thing) => stage.add_fixed(name, thing)
     else => panic("that isn't rigging: {line}")
   }
 }

@@ -141,6 +141,67 @@ test "a piece and an idle winch are kept apart, whichever comes to the other" wi
   })
 }
 
+// A wall that's flown out, and a cue that brings it in.
+fn fly_wall() {
+  rating = "capacity=500 speed=1"
+  expect ask("op", "WINCH l at=-4,5,18 {rating}\nWINCH r at=4,5,18 {rating}") == "OK\nOK"
+  expect ask("op", "PIECE wall on=l,r size=10,0.2,5 weight=300 height=12") == "OK"
+  expect ask("op", "CUE in wall to=0") == "OK"
+}
+
+test "fixed things are placed, listed in order and taken away" with scenarios {
+  with_server(() => {
+    fly_wall()
+    box = "at=20,20 size=1,1,2 height=9"
+    expect ask("a", "FIXED c {box}\nFIXED l {box}\nFIXED b {box}") == "OK\nOK\nOK"
+    expect ask("a", "WINCH b at=20,20,10 capacity=9 speed=1") == "OK"
+    expect ask("a", "FIXED wall at=20,20 size=1,1,1 height=0") == "ERR exists piece=wall"
+    expect ask("a", "FIXED c {box}") == "ERR exists fixed=c"
+    expect ask("a", "PIECE c on=b size=1,1,1 weight=1 height=0") == "ERR exists fixed=c"
+    expect ask("a", "PIECE d on=b size=1,1,1 weight=1 height=0")
+      == "ERR clash piece=d with=c rope=b time=0.0"
+    expect ask("a", "FIXED d size=1,1,1 height=0") == "ERR syntax at is missing"
+    expect ask("a", "REMOVE piece c") == "ERR unknown piece=c"
+    expect ask("a", "REMOVE fixed wall") == "ERR unknown fixed=wall"
+    expect ask("a", "REMOVE fixed c") == "OK"
+    expect ask("a", "STATUS").lines()[4..] == [
+      "winch b capacity=9.0",
+      "fixed l height=9.000 top=11.000",
+      "fixed b height=9.000 top=11.000",
+    ]
+
+    replies = ask("a", List.filled_by(255, i => "FIXED {i} {box}").join("\n"))
+    expect replies == "OK\n".repeat(254) + "ERR full fixed=256"
+  })
+}
+
+test "a fixed thing can't be placed where a running cue has yet to go" with scenarios {
+  with_server(() => {
+    fly_wall()
+    request = "FIXED table at=0,5 size=2,1,0.8 height=0"
+    _ = hold_for("op", 100ms)
+    expect ask("op", "GO in") == "OK"
+    expect ask("rigger", request) == "ERR clash piece=wall with=table time=0.0"
+    expect hold_for("op", 1s) == "held=yes running=1"
+    expect ask("op", "RELEASE") == "OK" and ask("rigger", request) == "OK"
+    _ = hold_for("op", 100ms)
+    expect ask("op", "GO in").starts_with("ERR clash piece=wall with=table ")
+  })
+}
+
+test "of a GO and a FIXED in its way that come at once, only one succeeds" with scenarios {
+  with_server(() => {
+    fly_wall()
+    _ = hold_for("op", 100ms)
+    requests = [("op", "GO in"), ("rigger", "FIXED table at=0,5 size=2,1,0.8 height=0")]
+    replies = simulate(only: [], () => tasks.map(requests, ((who, line)) => {
+      copy ask(who, line).first_bytes(9)
+    }))
+
+    expect replies.sorted() == ["ERR clash", "OK"]
+  })
+}
+
 type Interruption = silence | release | stop | hang_up | nonsense | fault
 
 test "whatever stops a cue, it takes a new GO to move again" with scenarios {

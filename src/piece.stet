@@ -78,7 +78,7 @@ pub fn Piece.new(design: Design, winches: [Winch]) -> Piece {
 
 fn from_above(point: Vec3<F64>) -> Vec2<F64> { vec2(point.x, point.y) }
 
-fn corners_of(center: Vec3<F64>, half: Vec3<F64>) -> List<Vec3<F64>> {
+pub fn corners_of(center: Vec3<F64>, half: Vec3<F64>) -> List<Vec3<F64>> {
   var corners = List<Vec3<F64>>()
   for x in [-half.x, half.x] {
     for y in [-half.y, half.y] {

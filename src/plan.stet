@@ -1,6 +1,7 @@
 // A cue, worked out from where its pieces are now.
-import ./clash { Track, are_apart, misses }
+import ./clash { Track, are_apart, avoids, misses }
 import ./cue { Cue }
+import ./fixed { Fixed }
 import ./limits
 import ./move { Move, Path }
 import ./piece { Hung }
@@ -28,9 +29,18 @@ pub type Plan { pub readonly cue: Text, pub readonly moves: List<Move> }
 
 // `tracks` has what each of the pieces would do without this cue, and `idle` has the winches that
 // hold nothing.
-pub fn Plan.new(cue: Cue, pieces: [Hung], tracks: [Track], idle: [Winch]) -> Plan {
+pub fn Plan.new(
+  cue: Cue,
+  pieces: [Hung],
+  tracks: [Track],
+  idle: [Winch],
+  fixed: Map<Text, Fixed>,
+) -> Plan {
   claim if succeeds { carry_out(result.moves, cue, pieces) }
-  claim if moves_for(cue, pieces) returns moves and pass_checks(moves, tracks, idle) { succeeds }
+  claim if moves_for(cue, pieces) returns moves and pass_checks(moves, tracks, idle, fixed) {
+    succeeds
+  }
+
   claim if succeeds {
     every move in result.moves, track in tracks, elapsed: Duration, place: Hung {
       if elapsed >= 0s and track.reaches(place) and not result.moves_piece(place.piece.name) {
@@ -39,11 +49,13 @@ pub fn Plan.new(cue: Cue, pieces: [Hung], tracks: [Track], idle: [Winch]) -> Pla
     }
   }
 
-  claim if succeeds { miss_all(result.moves, idle) }
+  claim if succeeds {
+    miss_all(result.moves, idle) and avoid_all(result.moves, fixed)
+  }
 
   moves = moves_for(cue, pieces)
   for move in moves { move.check() }
-  check_clashes(moves, tracks, idle)
+  check_clashes(moves, tracks, idle, fixed)
   Plan { cue: cue.name, moves }
 }
 
@@ -53,11 +65,23 @@ pub spec fn miss_all(moves: [Move], winches: [Winch]) -> Bool {
   }
 }
 
-pub spec fn pass_checks(moves: [Move], tracks: [Track], idle: [Winch]) -> Bool {
-  (every move in moves { move.check() succeeds }) and check_clashes(moves, tracks, idle) succeeds
+pub spec fn avoid_all(moves: [Move], fixed: Map<Text, Fixed>) -> Bool {
+  every _, thing in fixed, move in moves, elapsed: Duration {
+    if elapsed >= 0s { avoids(move.at(elapsed), thing) }
+  }
 }
 
-fn check_clashes(moves: [Move], tracks: [Track], idle: [Winch]) {
+pub spec fn pass_checks(
+  moves: [Move],
+  tracks: [Track],
+  idle: [Winch],
+  fixed: Map<Text, Fixed>,
+) -> Bool {
+  (every move in moves { move.check() succeeds })
+    and check_clashes(moves, tracks, idle, fixed) succeeds
+}
+
+fn check_clashes(moves: [Move], tracks: [Track], idle: [Winch], fixed: Map<Text, Fixed>) {
   claim if succeeds {
     every a in moves, b in moves, elapsed: Duration {
       if a.path.piece.name != b.path.piece.name and elapsed >= 0s {
@@ -76,10 +100,10 @@ fn check_clashes(moves: [Move], tracks: [Track], idle: [Winch]) {
     }
   }
 
-  claim if succeeds { miss_all(moves, idle) }
+  claim if succeeds { miss_all(moves, idle) and avoid_all(moves, fixed) }
 
   others = tracks.filter(track => moves.all(move => move.path.piece.name != track.name()))
-  clash.check(moves.map(move => Track(move, 0s)), others, idle)
+  clash.check(moves.map(move => Track(move, 0s)), others, idle, fixed)
 }
 
 // There's a move for each order, which takes its piece from where it is to the order's target

@@ -2,6 +2,7 @@
 import vectors { vec2, vec3 }
 import ./cue { Cue, Order, RopeHeight, Target }
 import ./fields { Fields, Quantity, read_name, read_names }
+import ./fixed { Fixed }
 import ./piece { Design }
 import ./refusal { Refusal }
 import ./winch { Winch }
@@ -12,11 +13,13 @@ const max_cues_checked = 100
 pub type Request =
   | add_winch(Winch)
   | hang(Design, height: F64)
+  | add_fixed(name: Text, Fixed)
   | load(Cue)
   | rehearse(cues: List<Text>)
   | remove_cue(Text)
   | remove_winch(Text)
   | remove_piece(Text)
+  | remove_fixed(Text)
   | hold(stamp: Int?)
   | release
   | go(cue: Text)
@@ -32,9 +35,10 @@ pub type Request =
 pub table Verb | usage: Str {
   winch        | "WINCH name at=x,y,z capacity=kg speed=m/s"
   piece        | "PIECE name on=winch,... size=x,y,z weight=kg height=m [at=x,y] [balance=x,y,z]"
+  fixed        | "FIXED name at=x,y size=x,y,z height=m"
   cue          | "CUE name piece to=height|winch:height,... [time=s] [wait=s] [; piece ...]"
   check        | "CHECK cue ..."
-  remove       | "REMOVE winch|piece|cue name"
+  remove       | "REMOVE winch|piece|fixed|cue name"
   hold         | "HOLD [stamp]"
   release      | "RELEASE"
   go           | "GO cue"
@@ -54,6 +58,7 @@ pub fn parse(verb: Verb, words: [Str]) -> Request {
   match (verb, words) {
     (:winch, [name, ..]) => :add_winch(parse_winch(name, words[1..]))
     (:piece, [name, ..]) => parse_piece(name, words[1..])
+    (:fixed, [name, ..]) => :add_fixed(read_name(name), parse_fixed(words[1..]))
     (:cue, [name, _, ..]) => :load(parse_cue(name, words[1..]))
     (:check, [_, ..]) if words.size > max_cues_checked =>
       fail Refusal.full("cues", max_cues_checked)
@@ -61,6 +66,7 @@ pub fn parse(verb: Verb, words: [Str]) -> Request {
     (:remove, ["cue", name]) => :remove_cue(read_name(name))
     (:remove, ["winch", name]) => :remove_winch(read_name(name))
     (:remove, ["piece", name]) => :remove_piece(read_name(name))
+    (:remove, ["fixed", name]) => :remove_fixed(read_name(name))
     (:hold, []) => :hold(none)
     (:hold, [word]) if word.parse_digits(10) is some(stamp) => :hold(stamp)
     (:release, _) => :release  // A request to stop is obeyed, whatever follows it.
@@ -113,6 +119,14 @@ fn parse_piece(name: Str, words: [Str]) -> Request {
   }
 
   :hang(design, fields.number("height", :height))
+}
+
+fn parse_fixed(words: [Str]) -> Fixed {
+  fields = Fields(words, ["at", "size", "height"])
+  at = fields.numbers("at", [:position, :position])
+  size = fields.numbers("size", [:length, :length, :length])
+  low = vec3(at[0] - size[0] / 2.0, at[1] - size[1] / 2.0, fields.number("height", :height))
+  Fixed { low, high: low + vec3(size[0], size[1], size[2]) }
 }
 
 fn parse_cue(name: Str, words: [Str]) -> Cue {

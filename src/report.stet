@@ -78,7 +78,11 @@ pub fn hold(stage: Stage, operator: Operator, stamp: Int) -> Text {
 pub fn status(stage: Stage) -> Text {
   pieces = stage.pieces.map(hung => "piece {position(hung)}")
   winches = stage.winches.map((_, winch) => winch_status(stage, winch))
-  listing(stage.runs.map(run => run_status(run, stage.now)) + pieces + winches)
+  fixed_things = stage.fixed.map((name, thing) => {
+    "fixed {name} height={metres(thing.low.z)} top={metres(thing.high.z)}"
+  })
+
+  listing(stage.runs.map(run => run_status(run, stage.now)) + pieces + winches + fixed_things)
 }
 
 fn run_status(run: Run, now: Duration) -> Text {

@@ -1,6 +1,7 @@
 // A cue that's in motion. A run can't be paused: stopping discards it, so there's nothing to
 // resume.
-import ./clash { Track, are_apart, misses }
+import ./clash { Track, are_apart, avoids, misses }
+import ./fixed { Fixed }
 import ./piece { Hung }
 import ./plan { Plan }
 import ./winch { Winch }
@@ -58,6 +59,18 @@ pub spec fn miss_idle_winches(
     if piece.is_idle(winch.name, pieces) and is_possible(place, pieces, runs, now) {
       misses(place, winch)
     }
+  }
+}
+
+// Wherever a piece could yet be, it and its ropes keep clear of every fixed thing.
+pub spec fn avoid_fixed_things(
+  pieces: [Hung],
+  runs: [Run],
+  now: Duration,
+  fixed: Map<Text, Fixed>,
+) -> Bool {
+  every _, thing in fixed, place: Hung {
+    if is_possible(place, pieces, runs, now) { avoids(place, thing) }
   }
 }
 

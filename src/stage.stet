@@ -5,6 +5,7 @@ import ./clash { Track, are_apart, misses }
 import ./cue { Cue }
 import ./event { Ending, Event }
 import ./fault { Fault, Obstacle, fault_due, is_caught, passes_any }
+import ./fixed { Fixed }
 import ./hold { Button }
 import ./limits { rounding }
 import ./piece { Design, Hung, Piece, idle_winches }
@@ -13,18 +14,20 @@ import ./pose { Pose }
 import ./progress { Progress, time_allowed }
 import ./refusal { Refusal }
 import ./run {
-  Operator, Run, are_all_apart, can_stop_anywhere, has_run, have_own_pieces, is_possible,
-  miss_idle_winches, tracks,
+  Operator, Run, are_all_apart, avoid_fixed_things, can_stop_anywhere, has_run, have_own_pieces,
+  is_possible, miss_idle_winches, tracks,
 }
 import ./winch { Winch }
 
 const max_winches = 256
+const max_fixed = 256
 
 // Every method acts at `now`, which only `advance` changes.
 pub type Stage {
   pub readonly now: Duration = 0s,
   pub readonly winches: Map<Text, Winch> = Map(),
   pub readonly pieces: List<Hung> = [],
+  pub readonly fixed: Map<Text, Fixed> = Map(),
   pub readonly runs: List<Run> = [],
   pub readonly faults: Map<Text, Fault> = Map(),  // By winch, as the obstacles are.
   obstacles: Map<Text, Obstacle> = Map(),
@@ -58,6 +61,12 @@ pub type Stage {
 
   // Nor does any piece touch an idle winch.
   claim miss_idle_winches(@pieces, @runs, @now, @winches)
+
+  // **Fixed things.** No piece or rope touches one, wherever any cue stops. They never move, and
+  // none has a piece's name.
+  claim avoid_fixed_things(@pieces, @runs, @now, @fixed)
+  claim every method except [add_fixed, remove_fixed] { identical(@fixed, old @fixed) }
+  claim every hung in @pieces { not @fixed.has(hung.piece.name) }
 
   // **Holding.** A cue is running only while the operator who started it is holding.
   claim every run in @runs { holds(@buttons, run.operator, @now) }
@@ -189,6 +198,12 @@ fn Stage.new_piece(self, design: Design) -> Piece {
   Piece(design, design.winches.map(name => @free_winch(name)))
 }
 
+// Pieces and fixed things share their names.
+fn Stage.check_name_is_free(self, name: Str) {
+  if @pieces.any(hung => hung.piece.name == name) { fail Refusal.exists("piece", name) }
+  if @fixed.has(name) { fail Refusal.exists("fixed", name) }
+}
+
 pub fn Stage.hang(edit self, design: Design, height: F64) {
   claim every i, hung in old @pieces { i < @pieces.size and identical(@pieces[i], hung) }
   claim if succeeds {
@@ -199,14 +214,11 @@ pub fn Stage.hang(edit self, design: Design, height: F64) {
       and limits.is_carried(hung.piece, hung.pose)
   }
 
-  if @pieces.any(hung => hung.piece.name == design.name) {
-    fail Refusal.exists("piece", design.name)
-  }
-
+  @check_name_is_free(design.name)
   hung = Hung { piece: Frozen.of(@new_piece(design)), pose: Pose { height } }
   limits.check_pose(hung.piece, hung.pose)
   idle = idle_winches(@winches, @pieces + [hung])
-  clash.check([Track.still(hung)], tracks(@pieces, @runs, @now), idle)
+  clash.check([Track.still(hung)], tracks(@pieces, @runs, @now), idle, @fixed)
   proof tracks_cover(self)
   proof hanging_keeps_apart(self, hung)
   @pieces.push(hung)
@@ -235,6 +247,34 @@ pub fn Stage.remove_piece(edit self, name: Str) {
   @obstacles.retain((_, obstacle) => obstacle.piece != name)
 }
 
+pub fn Stage.add_fixed(edit self, name: Str, thing: Fixed) {
+  claim if succeeds {
+    not (old @fixed).has(name) and identical(@fixed[name], thing)
+  } else {
+    identical(self, old self)
+  }
+
+  claim every other: Text {
+    other == name or identical(@fixed.get(other), (old @fixed).get(other))
+  }
+
+  @check_name_is_free(name)
+  if @fixed.size >= max_fixed { fail Refusal.full("fixed", max_fixed) }
+  clash.check_new_fixed(tracks(@pieces, @runs, @now), name, thing)
+  proof tracks_cover(self)
+  @fixed[name] = thing
+}
+
+pub fn Stage.remove_fixed(edit self, name: Str) {
+  claim succeeds == (old @fixed).has(name) and not @fixed.has(name)
+  claim every other: Text {
+    other == name or identical(@fixed.get(other), (old @fixed).get(other))
+  }
+
+  if not @fixed.has(name) { fail Refusal.unknown("fixed", name) }
+  @fixed.retain((each, _) => each != name)
+}
+
 // ## Cues
 
 fn check_idle(piece_name: Str, runs: [Run]) {
@@ -246,7 +286,7 @@ fn check_idle(piece_name: Str, runs: [Run]) {
 // GO and CHECK both ask this, so they agree.
 fn Stage.plan_among(self, cue: Cue, pieces: [Hung], runs: [Run]) -> Plan {
   for order in cue.orders { check_idle(order.piece, runs) }
-  plan = Plan(cue, pieces, tracks(pieces, runs, @now), idle_winches(@winches, pieces))
+  plan = Plan(cue, pieces, tracks(pieces, runs, @now), idle_winches(@winches, pieces), @fixed)
   if faulted_winch(plan, pieces, @faults) is some(winch) { fail Refusal.faulted(winch) }
   plan
 }
@@ -282,7 +322,7 @@ pub fn Stage.go(edit self, operator: Operator, cue: Cue) {
       and moves_for(cue, @pieces) returns moves
       and tracks(@pieces, old @runs, @now) returns others
       and idle_winches(@winches, @pieces) returns idle
-      and pass_checks(moves, others, idle) {
+      and pass_checks(moves, others, idle, @fixed) {
     succeeds
   }
 

@@ -1,18 +1,20 @@
 // The space that part of a piece passes through between two poses.
 import vectors { Vec3, vec3 }
+import ./fixed { Fixed }
 import ./limits { rounding }
-import ./piece { Piece }
+import ./piece { Piece, corners_of }
 import ./pose { Pose }
 
 pub type Part =
   | body
   | rope(index: Int)
   | point(Vec3<F64>)  // A point of the stage, which stays put however the piece moves.
+  | fixed(Fixed)      // This stays put too.
 
 // Everything that's swept is within `bulge` of the convex hull of `points`.
 pub type Sweep {
   points: List<Vec3<F64>>,
-  bulge: F64,
+  pub readonly bulge: F64,
   edges: List<Vec3<F64>>,  // The directions of the part's edges, at the start.
   winch: Vec3<F64>?,       // Where a rope hangs from.
   low: Vec3<F64>,          // With `high`, an upright box around it all.
@@ -32,11 +34,18 @@ pub fn Sweep.new(piece: Piece, part: Part, from: Pose, to: Pose) -> Sweep {
       sweep_of(piece, [hook], from, to, rope.winch.at, [direction])
     }
     :point(at) => Sweep.of_point(at)
+    :fixed(thing) => Sweep.of_fixed(thing)
   }
 }
 
 pub fn Sweep.of_point(at: Vec3<F64>) -> Sweep {
   Sweep { points: [at], bulge: 0.0, edges: [], winch: none, low: at, high: at, travel: 0.0 }
+}
+
+pub fn Sweep.of_fixed(thing: Fixed) -> Sweep {
+  Fixed { low, high, .. } = thing
+  points = corners_of(low.mix(high, 0.5), (high - low) / 2.0)
+  Sweep { points, bulge: 0.0, edges: copy stage_axes[..], winch: none, low, high, travel: 0.0 }
 }
 
 // `moving` has points of the piece, and `winch` is a point of the stage.
@@ -49,7 +58,7 @@ fn sweep_of(
   take edges: List<Vec3<F64>>,
 ) -> Sweep {
   var points = List<Vec3<F64>>(), travel = 0.0, radius = 0.0
-  if winch is some(fixed) { points.push(fixed) }
+  if winch is some(at) { points.push(at) }
   for point in moving {
     start = piece.locate(point, from)
     end = piece.locate(point, to)

@@ -125,10 +125,12 @@ fn Desk.answer(edit self, request: Request) -> Text {
   match request {
     :add_winch(winch) => change(state => state.stage.add_winch(winch))
     :hang(design, height) => change(state => state.stage.hang(design, height))
+    :add_fixed(name, thing) => change(state => state.stage.add_fixed(name, thing))
     :load(cue) => change(state => state.load(cue))
     :remove_cue(name) => change(state => state.remove_cue(name))
     :remove_winch(name) => change(state => state.stage.remove_winch(name))
     :remove_piece(name) => change(state => state.stage.remove_piece(name))
+    :remove_fixed(name) => change(state => state.stage.remove_fixed(name))
     :rehearse(names) => return rehearse(names)
     :go(name) => change(state => state.go(operator, name))
     :stop => change(state => state.stage.stop_all())

@@ -83,6 +83,7 @@ proof fn moving_keeps_apart(
   claim are_all_apart(pieces)
   claim can_stop_anywhere(pieces, runs, now)
   claim miss_idle_winches(pieces, runs, now, stage.winches)
+  claim avoid_fixed_things(pieces, runs, now, stage.fixed)
 
   prove every each in all, hung in pieces {
     if each.run.plan.move_of(hung.piece.name) is some(move) {
