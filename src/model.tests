@@ -1,7 +1,8 @@
-// A plain model of contact and of loads, which shares no arithmetic with the server. It turns boxes
-// with quaternions, and two of them meet if an edge of one passes through the other.
+// A plain model of contact, distance and loads, which shares no arithmetic with the server. It
+// turns boxes with quaternions, and two of them meet if an edge of one passes through the other.
 import vectors { Vec2, Vec3, vec2, vec3 }
 import extra/space { Quat }
+import extra/space/shapes { closest_point_on_segment }
 import ./piece { Design }
 import ./pose { Pose }
 import ./winch { Winch }
@@ -39,6 +40,21 @@ pub fn Solid.new(design: Design, winches: [Winch], pose: Pose, margin: F64 = 0.0
     center_of_gravity: pivot + rotation.rotate(center + design.balance),
   }
 }
+
+// A fixed thing, or with no size, a winch.
+pub fn Solid.upright(center: Vec3<F64>, size: Vec3<F64>) -> Solid {
+  Solid {
+    center,
+    half: size / 2.0,
+    margin: 0.0,
+    rotation: Quat<F64>.identity(),
+    ropes: [],
+    weight: 0.0,
+    center_of_gravity: center,
+  }
+}
+
+pub fn Solid.without_ropes(self) -> Solid { Solid { ..self, ropes: [] } }
 
 fn Solid.corner(self, bits: Int) -> Point {
   signs = [1, 2, 4].map(bit => if (bits & bit) == 0 { -1.0 } else { 1.0 })
@@ -117,6 +133,44 @@ pub fn Solid.touches(self, other: Solid) -> Bool {
     or any a in @ropes, b in other.ropes {
       gap_between(a, b) is some(gap) and gap.narrowest() <= @margin + other.margin
     }
+}
+
+// The least distance between two solids, with their ropes. If they don't touch, it's between two
+// lines, or from the end of a line to a face.
+pub fn Solid.distance(self, other: Solid) -> F64 {
+  if @touches(other) { return 0.0 }
+
+  (own, others) = (@lines(), other.lines())
+  var least = F64.infinity()
+  for (start, end) in own {
+    least = min(least, min(other.reach_to(start), other.reach_to(end)))
+  }
+
+  for (start, end) in others { least = min(least, min(@reach_to(start), @reach_to(end))) }
+  for a in own {
+    for b in others { least = min(least, distance_between(a, b)) }
+  }
+
+  least
+}
+
+fn Solid.reach_to(self, point: Point) -> F64 {
+  (@rotation.inverse().rotate(point - @center).abs() - @half).max(Vec3.zero()).length()
+}
+
+// It's from the end of one line, unless they pass across each other.
+fn distance_between(a: (Point, Point), b: (Point, Point)) -> F64 {
+  (along_a, along_b, across) = (a.1 - a.0, b.1 - b.0, b.0 - a.0)
+  normal = along_a.cross(along_b)
+  passing = across.cross(along_b).dot(normal) / normal.dot(normal)
+  nearest = if 0.0 < passing < 1.0 { a.0 + along_a * passing } else { a.0 }
+
+  var least = F64.infinity()
+  for (point, line) in [(a.0, b), (a.1, b), (b.0, a), (b.1, a), (nearest, b)] {
+    least = min(least, (point - closest_point_on_segment(point, line.0, line.1)).length())
+  }
+
+  least
 }
 
 // Ropes have no thickness, so no sample catches two in contact. This sees whether any that make an

@@ -24,6 +24,7 @@ pub type Piece {
   pub readonly weight: F64,
   pub readonly ropes: List<Rope>,
   pub readonly spread: Spread,
+  pub readonly center: Vec3<F64>,
   pub readonly corners: List<Vec3<F64>>,
   center_of_gravity: Vec3<F64>,
 }
@@ -71,6 +72,7 @@ pub fn Piece.new(design: Design, winches: [Winch]) -> Piece {
     weight: design.weight,
     ropes,
     spread,
+    center,
     corners: corners_of(center, half),
     center_of_gravity,
   }

@@ -1,9 +1,11 @@
 // The space that part of a piece passes through between two poses.
+import arrays
 import vectors { Vec3, vec3 }
 import ./fixed { Fixed }
 import ./limits { rounding }
 import ./piece { Piece, corners_of }
 import ./pose { Pose }
+import ./shape { Cuboid, Line, Shape }
 
 pub type Part =
   | body
@@ -23,6 +25,24 @@ pub type Sweep {
 }
 
 const stage_axes = [vec3(1.0, 0.0, 0.0), vec3(0.0, 1.0, 0.0), vec3(0.0, 0.0, 1.0)]
+
+// Where a part is, in one pose of its piece.
+pub fn Part.shape(self, piece: Piece, pose: Pose) -> Shape {
+  match self {
+    :body => :cuboid(Cuboid {
+      center: piece.locate(piece.center, pose),
+      axes: arrays.map(stage_axes, axis => pose.turn(axis)),
+      half: piece.size / 2.0,
+    })
+    :rope(index) => {
+      rope = piece.ropes[index]
+      :line(Line { from: piece.locate(Vec3.of(rope.offset, 0.0), pose), to: rope.winch.at })
+    }
+    :point(at) => :line(Line { from: at, to: at })
+    :fixed(Fixed { low, high, .. }) =>
+      :cuboid(Cuboid { center: low.mix(high, 0.5), axes: stage_axes, half: (high - low) / 2.0 })
+  }
+}
 
 pub fn Sweep.new(piece: Piece, part: Part, from: Pose, to: Pose) -> Sweep {
   match part {

@@ -1,7 +1,7 @@
 import random
 import vectors { vec2 }
 import ./helpers { hung, stage_with }
-import ./rigs { random_scenery }
+import ./rigs { Scenery, random_scenery }
 
 type Step = Int where -10 <= it <= 10
 
@@ -50,4 +50,41 @@ fn expect_within(sweep: Sweep, points: [Vec3<F64>], axis: Vec3<F64>) {
     expect low - 1e-9 <= point.dot(axis) <= high + 1e-9
     expect (point.max(sweep.low).min(sweep.high) - point).length() <= 1e-9
   }
+}
+
+fn shapes_of(scenery: Scenery, pose: Pose) -> List<Shape> {
+  piece = Piece(scenery.design, scenery.winches)
+  List.filled_by(piece.ropes.size, i => Part.rope(i).shape(piece, pose))
+    + [Part.body.shape(piece, pose)]
+}
+
+test "two pieces' shapes are as far apart as the model says" (
+  seed: u16,
+  first: [Step; 3],
+  second: [Step; 3],
+) {
+  var rng = random.new(Int(seed))
+  for b_pose in [pose_of(second), Pose { ..pose_of(first), height: F64(second[0]) }] {
+    (a, b) = (random_scenery(edit rng, "a"), random_scenery(edit rng, "b"))
+    distances = shapes_of(a, pose_of(first)).flat_map(own => {
+      shapes_of(b, b_pose).map(other => own.offset_from(other).length())
+    })
+
+    expect distances.min() is some(least)
+      and least.is_near(a.solid(pose_of(first)).distance(b.solid(b_pose)), 1e-9)
+  }
+}
+
+test "the shortest line runs from the other shape, and is nothing from one that's around it" {
+  piece = hung(stage_with("0,0", "size=2,2,2 weight=9 height=0"), "p").piece
+  [body, rope, outside, inside] = [
+    Part.body,
+    :rope(0),
+    :point(vec3(4.0, -5.0, 1.0)),
+    :point(vec3(0.0, 0.0, 1.0)),
+  ].map(part => part.shape(piece, Pose { height: 0.0 })) else panic("there are four")
+  expect outside.offset_from(body) == vec3(3.0, -4.0, 0.0)
+  expect body.offset_from(outside) == vec3(-3.0, 4.0, 0.0)
+  expect rope.offset_from(outside) == vec3(-4.0, 5.0, 1.0)
+  expect inside.offset_from(body).length() == 0.0
 }
