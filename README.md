@@ -34,6 +34,8 @@ Numbers are metres, kilograms and seconds, with up to three decimals. x runs acr
 
 **Heights and tilt.** A piece's height is that of its underside when it's level, and a rope's is measured in the same way. To tilt a piece, give heights for some of its ropes, as in `to=left:6,right:7`, and the others follow. `tilt=7.2,0.0` is the degrees by which it rises toward +x and +y, and `lowest` is the height of its lowest corner.
 
+**Clearance.** PIECE and FIXED may have `clear=m`, from 0 to 5. It's 0 by default, and for an idle winch. Every pair that mustn't touch must also keep the larger of their two clearances, by the shortest straight line between them. A piece's ropes have its clearance, and it needs none from the floor or its own winches. Level things side by side may be exactly their clearance apart, unless they touch. Otherwise up to 2 mm more may be refused too.
+
 **Speeds.** A move speeds up for a second, cruises, and slows down for a second, with its winches in proportion. The moves in a cue that have no `time` all take the shortest time that suits every one of their winches and ropes.
 
 **Loads.** STATUS and events give loads as if the piece were still. A cue also allows for the piece accelerating as its fastest rope does, and for turning it. A move's effort along x, in kilogram-metres, is
@@ -49,7 +51,7 @@ and likewise along y, where a slope is the sine of a tilt. The ropes share the t
 | A piece or a cue is refused with | If |
 |-|-|
 | `overload`, `slack` | A rope would carry more than its winch's capacity, or would carry nothing, allowing for acceleration and turning. |
-| `clash` | A piece or one of its ropes would touch another piece, one of its ropes or a fixed thing, which is always the `with`. `rope` names the rope's winch, and the first piece's if both are ropes. With `winch` in place of `with`, the piece would touch a winch that holds nothing. Ropes aren't checked against those. Only contact is a clash, so for a margin, add to the piece's size. `time` is how far into the cue, but if there are several clashes, the one that's named may not be the first. A cue has to keep clear of everywhere that a running cue has yet to go, since either may stop. For one piece to follow another, put both in one cue. |
+| `clash` | A piece or one of its ropes would touch another piece, one of its ropes or a fixed thing, which is always the `with`. `rope` names the rope's winch, and the first piece's if both are ropes. With `winch` in place of `with`, the piece would touch a winch that holds nothing. Ropes aren't checked against those. Coming inside the pair's clearance is a clash too, and if that isn't 0, `clear` gives it. `time` is how far into the cue, but if there are several clashes, the one that's named may not be the first. A cue has to keep clear of everywhere that a running cue has yet to go, since either may stop. For one piece to follow another, put both in one cue. |
 | `too-close` | Pieces, ropes, fixed things or idle winches stay so close for so long that a clash couldn't be ruled out in time. All of a cue's close pairs count toward that. |
 | `too-fast` | The time is too short for a winch. |
 | `floor`, `grid`, `tilt` | A corner would go below the floor or above one of the piece's winches, or the tilt would be over 30 degrees. |

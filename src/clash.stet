@@ -1,5 +1,5 @@
 // Predicts contact between two pieces, by their bodies or their ropes, and between a piece and an
-// idle winch or a fixed thing.
+// idle winch or a fixed thing. Coming inside a clearance counts as contact.
 //
 // It looks for a plane between the spaces that two parts sweep. If there's none, it halves the time
 // and tries each half, until the parts hardly move. So it can't step over a brief contact.
@@ -33,7 +33,8 @@ spec fn Window.has(self, elapsed: Duration) -> Bool { @start <= elapsed <= @end 
 // A moment of a move, and a window around it.
 spec data Passage { move: Move, window: Window, elapsed: Duration }
 
-// Each part is somewhere in a sweep, and the geometry finds a plane between those two sweeps.
+// Each part is somewhere in a sweep, and the geometry finds room between those two sweeps for the
+// larger of the parts' clearances.
 spec fn is_parted(a: Hung, a_part: Part, b: Hung, b_part: Part) -> Bool {
   opaque
 
@@ -42,8 +43,10 @@ spec fn is_parted(a: Hung, a_part: Part, b: Hung, b_part: Part) -> Bool {
       and second.window.has(second.elapsed)
       and identical(first.move.at(first.elapsed), a)
       and identical(second.move.at(second.elapsed), b)
-      and sweep_in(first.move, a_part, first.window)
-        .is_clear_of(sweep_in(second.move, b_part, second.window))
+      and sweep_in(first.move, a_part, first.window).is_clear_of(
+        sweep_in(second.move, b_part, second.window),
+        max(a_part.clearance(a.piece), b_part.clearance(b.piece)),
+      )
   }
 }
 
@@ -126,6 +129,10 @@ fn Track.winch_of(self, part: Part) -> Text? {
   @move.path.piece.ropes[index].winch.name
 }
 
+fn clearance_of(a: Track, a_part: Part, b: Track, b_part: Part) -> F64 {
+  max(a_part.clearance(a.move.path.piece), b_part.clearance(b.move.path.piece))
+}
+
 // Pieces in one cue keep in step, because they only ever stop together. Any other two could be at
 // any two points on their tracks.
 pub type Pace = in_step | independent
@@ -142,9 +149,11 @@ pub spec fn stay_apart(a: Track, b: Track, pace: Pace) -> Bool {
   }
 }
 
-// The upright boxes around all that the two pieces' parts will sweep don't meet.
+// The upright boxes around all that the two pieces' parts will sweep keep their clearance.
 spec fn are_far(a: Track, b: Track) -> Bool {
-  every (_, a_sweep) in a.parts, (_, b_sweep) in b.parts { a_sweep.is_far_from(b_sweep) }
+  every (a_part, a_sweep) in a.parts, (b_part, b_sweep) in b.parts {
+    a_sweep.is_far_from(b_sweep, clearance_of(a, a_part, b, b_part))
+  }
 }
 
 pub spec fn Track.misses(self, winch: Winch) -> Bool {
@@ -154,7 +163,10 @@ pub spec fn Track.misses(self, winch: Winch) -> Bool {
 }
 
 spec fn Track.is_far_from(self, winch: Winch) -> Bool {
-  @parts[0].1.is_far_from(Sweep.of_point(winch.at))
+  @parts[0].1.is_far_from(
+    Sweep.of_point(winch.at),
+    clearance_of(self, :body, self, :point(winch.at)),
+  )
 }
 
 pub spec fn Track.avoids(self, thing: Fixed) -> Bool {
@@ -164,7 +176,9 @@ pub spec fn Track.avoids(self, thing: Fixed) -> Bool {
 }
 
 spec fn Track.is_far_from_fixed(self, thing: Fixed) -> Bool {
-  every (_, sweep) in @parts { sweep.is_far_from(Sweep.of_fixed(thing)) }
+  every (_, sweep) in @parts {
+    sweep.is_far_from(Sweep.of_fixed(thing), clearance_of(self, :body, self, :fixed(thing)))
+  }
 }
 
 // Refuses unless the tracks of one cue keep clear of each other, of all the others, of the idle
@@ -214,8 +228,8 @@ pub fn check_new_winch(tracks: [Track], winch: Winch) {
   claim succeeds or any track in tracks { not track.is_far_from(winch) }
 
   var search = Search {}
-  search.check_winch(tracks, winch) catch :winch_clash(piece, name, _) {
-    fail Refusal.winch_clash(piece, name, 0s)
+  search.check_winch(tracks, winch) catch :winch_clash(piece, name, clearance, _) {
+    fail Refusal.winch_clash(piece, name, clearance, 0s)
   }
 }
 
@@ -228,8 +242,8 @@ pub fn check_new_fixed(tracks: [Track], name: Str, thing: Fixed) {
   claim succeeds or any track in tracks { not track.is_far_from_fixed(thing) }
 
   var search = Search {}
-  search.check_fixed(tracks, name, thing) catch :clash(piece, other, rope, _) {
-    fail Refusal.clash(piece, other, rope, 0s)
+  search.check_fixed(tracks, name, thing) catch :clash(piece, other, rope, clearance, _) {
+    fail Refusal.clash(piece, other, rope, clearance, 0s)
   }
 }
 
@@ -244,15 +258,16 @@ fn Search.check_fixed(edit self, tracks: [Track], name: Str, thing: Fixed) {
 
   box = Sweep.of_fixed(thing)
   for track in tracks {
+    clearance = clearance_of(track, :body, track, :fixed(thing))
     for (part, sweep) in track.parts {
-      if sweep.is_far_from(box) { continue }
+      if sweep.is_far_from(box, clearance) { continue }
 
       contact = @first_contact(track, part, track, :fixed(thing), :in_step) catch :too_close(_, _) {
         fail Refusal.too_close(track.name(), name)
       }
 
       if contact is some(time) {
-        fail Refusal.clash(track.name(), name, track.winch_of(part), time)
+        fail Refusal.clash(track.name(), name, track.winch_of(part), clearance, time)
       }
     }
   }
@@ -267,7 +282,8 @@ fn Search.check_winch(edit self, tracks: [Track], winch: Winch) {
 
   point = Sweep.of_point(winch.at)
   for track in tracks {
-    if track.parts[0].1.is_far_from(point) {
+    clearance = clearance_of(track, :body, track, :point(winch.at))
+    if track.parts[0].1.is_far_from(point, clearance) {
       proof far_winch_is_missed(track, winch)
       continue
     }
@@ -282,7 +298,9 @@ fn Search.check_winch(edit self, tracks: [Track], winch: Winch) {
       fail Refusal.winch_too_close(track.name(), winch.name)
     }
 
-    if contact is some(time) { fail Refusal.winch_clash(track.name(), winch.name, time) }
+    if contact is some(time) {
+      fail Refusal.winch_clash(track.name(), winch.name, clearance, time)
+    }
   }
 }
 
@@ -300,18 +318,27 @@ fn Search.check_parts(edit self, a: Track, i: Int, b: Track, j: Int, pace: Pace)
   require 0 <= i < a.parts.size and 0 <= j < b.parts.size
 
   claim if succeeds { stay_parted(a, a.parts[i].0, b, b.parts[j].0, pace) }
-  claim if a.parts[i].1.is_far_from(b.parts[j].1) { succeeds }
+  claim if a.parts[i].1.is_far_from(b.parts[j].1, clearance_of(a, a.parts[i].0, b, b.parts[j].0)) {
+    succeeds
+  }
 
   (a_part, a_sweep) = a.parts[i]
   (b_part, b_sweep) = b.parts[j]
-  if a_sweep.is_far_from(b_sweep) {
+  clearance = clearance_of(a, a_part, b, b_part)
+  if a_sweep.is_far_from(b_sweep, clearance) {
     proof clear_sweeps_part(a.move, a_part, a.window, b.move, b_part, b.window)
     proof windows_suffice(a, a_part, a.window, b, b_part, b.window, :independent)
     return
   }
 
   time = @first_contact(a, a_part, b, b_part, pace) else return
-  fail Refusal.clash(a.name(), b.name(), a.winch_of(a_part) else b.winch_of(b_part), time)
+  fail Refusal.clash(
+    a.name(),
+    b.name(),
+    a.winch_of(a_part) else b.winch_of(b_part),
+    clearance,
+    time,
+  )
 }
 
 // How far a sweep may reach beyond where its part starts. A hook can swing out and come back, and
@@ -331,7 +358,8 @@ fn Search.first_contact(
 ) -> Duration? {
   claim if succeeds and result is none { stay_parted(a, a_part, b, b_part, pace) }
 
-  counts_bulge = b_part is :fixed(_)  // NOTES.md asks whether every pair should.
+  clearance = clearance_of(a, a_part, b, b_part)
+  counts_bulge = clearance > 0.0 or b_part is :fixed(_)  // NOTES.md asks whether every pair should.
   whole = Window { start: a.window.start, end: max(a.window.end, b.window.end) }
   var pending: List<(Window, Window)> = match pace {
     :in_step => [(whole, whole)]
@@ -355,7 +383,7 @@ fn Search.first_contact(
 
     a_sweep = sweep_in(a.move, a_part, a_window)
     b_sweep = sweep_in(b.move, b_part, b_window)
-    if a_sweep.is_clear_of(b_sweep) {
+    if a_sweep.is_clear_of(b_sweep, clearance) {
       proof clear_sweeps_part(a.move, a_part, a_window, b.move, b_part, b_window)
       continue
     }

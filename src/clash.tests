@@ -1,4 +1,4 @@
-import ./helpers { hang, stage_with }
+import ./helpers { hang, stage_with, wall_and }
 import ./report
 import ./stage { Stage }
 
@@ -113,4 +113,42 @@ test "a piece may tip both ways about a rope that's close beside a fixed thing" 
   var stage = stage_with("-4,0 4,0", "size=10,0.2,1 weight=100 height=6")
   helpers.rig(edit stage, "FIXED lamp at=-4,0.053 size=1,0.1,0.1 height=14")
   expect verdict(stage, ["a p to=p1:6,p2:4", "b p to=p1:6,p2:8"]) == "OK"
+}
+
+const wall_in = "in wall to=0"
+
+fn rigging_verdict(line: Str) -> Text {
+  helpers.outcome(() => { _ = wall_and([line]) })
+}
+
+test "level things side by side may be exactly their clearance apart, and no less" {
+  expect verdict(wall_and(["FIXED bridge at=0,5.65 size=16,1,2 height=9"]), [wall_in])
+    == "ERR clash piece=wall with=bridge clear=0.100 time=1.4 cue=in"
+  expect verdict(wall_and(["FIXED bridge at=0,5.699 size=16,1,2 height=9"]), [wall_in]) != "OK"
+  expect verdict(wall_and(["FIXED bridge at=0,5.7 size=16,1,2 height=9"]), [wall_in]) == "OK"
+}
+
+test "a clearance is measured along the shortest straight line" {
+  expect verdict(wall_and(["FIXED post at=5.57,5.67 size=1,1,8 height=0"]), [wall_in])
+    == "ERR clash piece=wall with=post clear=0.100 time=4.5 cue=in"
+  expect verdict(wall_and(["FIXED post at=5.56,5.68 size=1,1,8 height=0"]), [wall_in]) == "OK"
+}
+
+test "a pair keeps the larger of its clearances, by ropes and from idle winches too" {
+  expect rigging_verdict("FIXED lamp at=4,5.3 size=0.4,0.4,0.4 height=17.5 clear=0.3")
+    == "ERR clash piece=wall with=lamp rope=r clear=0.300 time=0.0"
+  expect rigging_verdict("FIXED lamp at=4,5.29 size=0.4,0.4,0.4 height=17.5 clear=0.05")
+    == "ERR clash piece=wall with=lamp rope=r clear=0.100 time=0.0"
+  expect rigging_verdict("WINCH low at=0,5.16,14 capacity=500 speed=1")
+    == "ERR clash piece=wall winch=low clear=0.100 time=0.0"
+
+  stage = wall_and([
+    "WINCH s at=0,5.5,18 capacity=500 speed=1",
+    "PIECE moon on=s size=2,0.2,2 weight=25 height=2 clear=0.35",
+  ])
+  expect verdict(stage, [wall_in]) == "ERR clash piece=wall with=moon clear=0.350 time=8.3 cue=in"
+}
+
+test "a piece needs no clearance from the floor or its own winches" {
+  expect verdict(wall_and([]), [wall_in, "out wall to=13"]) == "OK"
 }

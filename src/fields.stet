@@ -10,6 +10,7 @@ pub table Quantity | least: F64 | most: F64 {
   position         | -500.0     | 500.0
   length           | 0.001      | 200.0
   height           | 0.0        | 200.0
+  clearance        | 0.0        | 5.0
   weight           | 0.001      | 100_000.0
   wait             | 0.0        | 3600.0
   time             | 2.0        | 3600.0

@@ -4,4 +4,5 @@ import vectors { Vec3 }
 pub data Fixed {
   low: Vec3<F64>,  // With `high`, two opposite corners.
   high: Vec3<F64>,
+  clearance: F64,
 }

@@ -52,6 +52,16 @@ pub fn stage_with(places: Str, fields: Str, rating: Str = "capacity=250 speed=1"
   stage
 }
 
+// A stage with a wall that's flown out, and then these requests.
+pub fn wall_and(lines: [Str]) -> Stage {
+  var stage = Stage()
+  rig(edit stage, "WINCH l at=-4,5,18 capacity=500 speed=1")
+  rig(edit stage, "WINCH r at=4,5,18 capacity=500 speed=1")
+  rig(edit stage, "PIECE wall on=l,r size=10,0.2,5 weight=300 height=12 clear=0.1")
+  for line in lines { rig(edit stage, line) }
+  stage
+}
+
 pub fn hung(stage: Stage, name: Str) -> Hung { stage.find_piece(name) }
 
 // Returns "OK", or the reply that refuses the action.

@@ -145,7 +145,7 @@ test "a piece and an idle winch are kept apart, whichever comes to the other" wi
 fn fly_wall() {
   rating = "capacity=500 speed=1"
   expect ask("op", "WINCH l at=-4,5,18 {rating}\nWINCH r at=4,5,18 {rating}") == "OK\nOK"
-  expect ask("op", "PIECE wall on=l,r size=10,0.2,5 weight=300 height=12") == "OK"
+  expect ask("op", "PIECE wall on=l,r size=10,0.2,5 weight=300 height=12 clear=0.1") == "OK"
   expect ask("op", "CUE in wall to=0") == "OK"
 }
 
@@ -161,6 +161,8 @@ test "fixed things are placed, listed in order and taken away" with scenarios {
     expect ask("a", "PIECE d on=b size=1,1,1 weight=1 height=0")
       == "ERR clash piece=d with=c rope=b time=0.0"
     expect ask("a", "FIXED d size=1,1,1 height=0") == "ERR syntax at is missing"
+    expect ask("a", "FIXED d {box} clear=5.001")
+      .starts_with("ERR syntax clear takes numbers from 0 to 5,")
     expect ask("a", "REMOVE piece c") == "ERR unknown piece=c"
     expect ask("a", "REMOVE fixed wall") == "ERR unknown fixed=wall"
     expect ask("a", "REMOVE fixed c") == "OK"
@@ -181,7 +183,7 @@ test "a fixed thing can't be placed where a running cue has yet to go" with scen
     request = "FIXED table at=0,5 size=2,1,0.8 height=0"
     _ = hold_for("op", 100ms)
     expect ask("op", "GO in") == "OK"
-    expect ask("rigger", request) == "ERR clash piece=wall with=table time=0.0"
+    expect ask("rigger", request) == "ERR clash piece=wall with=table clear=0.100 time=0.0"
     expect hold_for("op", 1s) == "held=yes running=1"
     expect ask("op", "RELEASE") == "OK" and ask("rigger", request) == "OK"
     _ = hold_for("op", 100ms)

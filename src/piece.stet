@@ -13,6 +13,7 @@ pub data Design {
   winches: List<Text>,
   at: Vec2<F64>? = none,             // Its center, if that isn't under the middle of its ropes.
   balance: Vec3<F64> = Vec3.zero(),  // Its center of gravity, measured from its center.
+  clearance: F64 = 0.0,              // The room that it and its ropes need around them.
 }
 
 // A rope is tied to the piece's top face, directly below its winch.
@@ -22,6 +23,7 @@ pub type Piece {
   pub readonly name: Text,
   pub readonly size: Vec3<F64>,
   pub readonly weight: F64,
+  pub readonly clearance: F64,
   pub readonly ropes: List<Rope>,
   pub readonly spread: Spread,
   pub readonly center: Vec3<F64>,
@@ -30,7 +32,10 @@ pub type Piece {
 }
 
 pub spec fn Piece.is_sized_as(self, design: Design) -> Bool {
-  @name == design.name and identical(@size, design.size) and identical(@weight, design.weight)
+  @name == design.name
+    and identical(@size, design.size)
+    and identical(@weight, design.weight)
+    and identical(@clearance, design.clearance)
 }
 
 // It has a rope from each of these winches, and no other.
@@ -70,6 +75,7 @@ pub fn Piece.new(design: Design, winches: [Winch]) -> Piece {
     name: design.name,
     size: design.size,
     weight: design.weight,
+    clearance: design.clearance,
     ropes,
     spread,
     center,

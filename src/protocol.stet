@@ -34,8 +34,8 @@ pub type Request =
 // The first word of each request, and how the whole request is written.
 pub table Verb | usage: Str {
   winch        | "WINCH name at=x,y,z capacity=kg speed=m/s"
-  piece        | "PIECE name on=winch,... size=x,y,z weight=kg height=m [at=x,y] [balance=x,y,z]"
-  fixed        | "FIXED name at=x,y size=x,y,z height=m"
+  piece        | "PIECE name on=winch,... size=x,y,z weight=kg height=m [at=x,y] [balance=x,y,z] [clear=m]"
+  fixed        | "FIXED name at=x,y size=x,y,z height=m [clear=m]"
   cue          | "CUE name piece to=height|winch:height,... [time=s] [wait=s] [; piece ...]"
   check        | "CHECK cue ..."
   remove       | "REMOVE winch|piece|fixed|cue name"
@@ -95,13 +95,14 @@ fn parse_winch(name: Str, words: [Str]) -> Winch {
 }
 
 fn parse_piece(name: Str, words: [Str]) -> Request {
-  fields = Fields(words, ["on", "size", "weight", "height", "at", "balance"])
+  fields = Fields(words, ["on", "size", "weight", "height", "at", "balance", "clear"])
   size = fields.numbers("size", [:length, :length, :length])
   var design = Design {
     name: read_name(name),
     size: vec3(size[0], size[1], size[2]),
     weight: fields.number("weight", :weight),
     winches: read_names(fields.text("on").split(',').list()),
+    clearance: parse_clearance(fields),
   }
 
   if fields.has("at") {
@@ -122,11 +123,15 @@ fn parse_piece(name: Str, words: [Str]) -> Request {
 }
 
 fn parse_fixed(words: [Str]) -> Fixed {
-  fields = Fields(words, ["at", "size", "height"])
+  fields = Fields(words, ["at", "size", "height", "clear"])
   at = fields.numbers("at", [:position, :position])
   size = fields.numbers("size", [:length, :length, :length])
   low = vec3(at[0] - size[0] / 2.0, at[1] - size[1] / 2.0, fields.number("height", :height))
-  Fixed { low, high: low + vec3(size[0], size[1], size[2]) }
+  Fixed { low, high: low + vec3(size[0], size[1], size[2]), clearance: parse_clearance(fields) }
+}
+
+fn parse_clearance(fields: Fields) -> F64 {
+  if fields.has("clear") { fields.number("clear", :clearance) } else { 0.0 }
 }
 
 fn parse_cue(name: Str, words: [Str]) -> Cue {

@@ -17,9 +17,10 @@ pub type Refusal =
   | floor(piece: Text)
   | lean(piece: Text, winch: Text)  // That rope would be too far from the vertical.
   | too_fast(piece: Text, winch: Text, speed: F64, limit: F64)
-  | clash(piece: Text, other: Text, rope: Text?, time: Duration)
+  | clash(piece: Text, other: Text, rope: Text?, clearance: F64, time: Duration)
   | too_close(piece: Text, other: Text)  // It would take too long to tell whether they clash.
-  | winch_clash(piece: Text, winch: Text, time: Duration)  // The winch holds nothing.
+  // The winch holds nothing.
+  | winch_clash(piece: Text, winch: Text, clearance: F64, time: Duration)
   | winch_too_close(piece: Text, winch: Text)
   | no_hold
   | busy(piece: Text, cue: Text)  // The piece is in a cue that's running.

@@ -20,6 +20,8 @@ fn metres(length: F64) -> Text { fixed(length, 3) }
 
 fn seconds(time: Duration) -> Text { fixed(time.float_seconds(), 3) }
 
+fn moment(time: Duration) -> Text { fixed(time.float_seconds(), 1) }
+
 fn kilograms(weight: F64) -> Text { fixed(weight, 1) }
 
 // The angles by which the piece rises toward +x and toward +y.
@@ -47,13 +49,13 @@ pub fn refused(refusal: Refusal) -> Text {
     :too_fast(piece, winch, speed, limit) => {
       "ERR too-fast piece={piece} winch={winch} speed={metres(speed)} limit={metres(limit)}"
     }
-    :clash(piece, other, rope, time) => {
+    :clash(piece, other, rope, clearance, time) => {
       rope_field = rope.map(winch => " rope={winch}") else ""
-      "ERR clash piece={piece} with={other}{rope_field} time={fixed(time.float_seconds(), 1)}"
+      "ERR clash piece={piece} with={other}{rope_field}{clear_field(clearance)} time={moment(time)}"
     }
     :too_close(piece, other) => "ERR too-close piece={piece} with={other}"
-    :winch_clash(piece, winch, time) => {
-      "ERR clash piece={piece} winch={winch} time={fixed(time.float_seconds(), 1)}"
+    :winch_clash(piece, winch, clearance, time) => {
+      "ERR clash piece={piece} winch={winch}{clear_field(clearance)} time={moment(time)}"
     }
     :winch_too_close(piece, winch) => "ERR too-close piece={piece} winch={winch}"
     :no_hold => "ERR no-hold"
@@ -67,6 +69,10 @@ pub fn refused(refusal: Refusal) -> Text {
       "ERR overload piece={piece} winch={winch} load={kilograms(load)} capacity={kilograms(capacity)}"
     }
   }
+}
+
+fn clear_field(clearance: F64) -> Text {
+  if clearance == 0.0 { "" } else { " clear={metres(clearance)}" }
 }
 
 pub fn hold(stage: Stage, operator: Operator, stamp: Int) -> Text {

@@ -36,7 +36,7 @@ pub fn Scenery.hang_on(self, edit stage: Stage, height: F64) {
 
 pub fn between(edit rng: Rng, least: F64, most: F64) -> F64 { least + (most - least) * rng.float() }
 
-fn toward(angle: F64) -> Vec2<F64> { vec2(angle.cos(), angle.sin()) }
+pub fn toward(angle: F64) -> Vec2<F64> { vec2(angle.cos(), angle.sin()) }
 
 // Places for one rope, a row of two or three, or a ring of three to five, around a center of
 // gravity at the origin. They're uneven, so that every rope has a different load.
@@ -109,7 +109,10 @@ pub fn random_rig(edit rng: Rng) -> Rig {
   while rig.scenery.size < 4 {
     scenery = random_scenery(edit rng, ["a", "b", "c", "d"][rig.scenery.size])
     var stage = copy rig.stage
-    scenery.hang_on(edit stage, between(edit rng, 0.0, 13.0)) catch :clash(_, _, _, _) { continue }
+    scenery.hang_on(edit stage, between(edit rng, 0.0, 13.0)) catch :clash(_, _, _, _, _) {
+      continue
+    }
+
     rig.stage = stage
     rig.scenery.push(scenery)
   }

@@ -61,7 +61,7 @@ fn Cuboid.offset_of_edges(self, other: Cuboid) -> Vec3<F64> {
     }
   }
 
-  least
+  @to_stage_axes(least)
 }
 
 // The shortest line to a point, from an upright box that's centered on the origin.

@@ -18,13 +18,22 @@ pub type Sweep {
   points: List<Vec3<F64>>,
   pub readonly bulge: F64,
   edges: List<Vec3<F64>>,  // The directions of the part's edges, at the start.
-  winch: Vec3<F64>?,       // Where a rope hangs from.
-  low: Vec3<F64>,          // With `high`, an upright box around it all.
+  start: Shape,
+  winch: Vec3<F64>?,  // Where a rope hangs from.
+  low: Vec3<F64>,     // With `high`, an upright box around it all.
   high: Vec3<F64>,
   pub readonly travel: F64,  // The furthest that any point of the part goes.
 }
 
 const stage_axes = [vec3(1.0, 0.0, 0.0), vec3(0.0, 1.0, 0.0), vec3(0.0, 0.0, 1.0)]
+
+pub fn Part.clearance(self, piece: Piece) -> F64 {
+  match self {
+    :body | :rope(_) => piece.clearance
+    :point(_) => 0.0
+    :fixed(thing) => thing.clearance
+  }
+}
 
 // Where a part is, in one pose of its piece.
 pub fn Part.shape(self, piece: Piece, pose: Pose) -> Shape {
@@ -39,19 +48,24 @@ pub fn Part.shape(self, piece: Piece, pose: Pose) -> Shape {
       :line(Line { from: piece.locate(Vec3.of(rope.offset, 0.0), pose), to: rope.winch.at })
     }
     :point(at) => :line(Line { from: at, to: at })
-    :fixed(Fixed { low, high, .. }) =>
-      :cuboid(Cuboid { center: low.mix(high, 0.5), axes: stage_axes, half: (high - low) / 2.0 })
+    :fixed(thing) => :cuboid(cuboid_of(thing))
   }
+}
+
+fn cuboid_of(thing: Fixed) -> Cuboid {
+  Fixed { low, high, .. } = thing
+  Cuboid { center: low.mix(high, 0.5), axes: stage_axes, half: (high - low) / 2.0 }
 }
 
 pub fn Sweep.new(piece: Piece, part: Part, from: Pose, to: Pose) -> Sweep {
   match part {
-    :body => sweep_of(piece, piece.corners, from, to, none, stage_axes.map(axis => from.turn(axis)))
+    :body =>
+      sweep_of(piece, part, piece.corners, from, to, none, stage_axes.map(axis => from.turn(axis)))
     :rope(index) => {
       rope = piece.ropes[index]
       hook = vec3(rope.offset.x, rope.offset.y, 0.0)
       direction = (rope.winch.at - piece.locate(hook, from)).normalize_or_zero()
-      sweep_of(piece, [hook], from, to, rope.winch.at, [direction])
+      sweep_of(piece, part, [hook], from, to, rope.winch.at, [direction])
     }
     :point(at) => Sweep.of_point(at)
     :fixed(thing) => Sweep.of_fixed(thing)
@@ -59,18 +73,28 @@ pub fn Sweep.new(piece: Piece, part: Part, from: Pose, to: Pose) -> Sweep {
 }
 
 pub fn Sweep.of_point(at: Vec3<F64>) -> Sweep {
-  Sweep { points: [at], bulge: 0.0, edges: [], winch: none, low: at, high: at, travel: 0.0 }
+  start: Shape = :line(Line { from: at, to: at })
+  Sweep { points: [at], bulge: 0.0, edges: [], start, winch: none, low: at, high: at, travel: 0.0 }
 }
 
 pub fn Sweep.of_fixed(thing: Fixed) -> Sweep {
-  Fixed { low, high, .. } = thing
-  points = corners_of(low.mix(high, 0.5), (high - low) / 2.0)
-  Sweep { points, bulge: 0.0, edges: copy stage_axes[..], winch: none, low, high, travel: 0.0 }
+  box = cuboid_of(thing)
+  Sweep {
+    points: corners_of(box.center, box.half),
+    bulge: 0.0,
+    edges: copy stage_axes[..],
+    start: :cuboid(box),
+    winch: none,
+    low: thing.low,
+    high: thing.high,
+    travel: 0.0,
+  }
 }
 
 // `moving` has points of the piece, and `winch` is a point of the stage.
 fn sweep_of(
   piece: Piece,
+  part: Part,
   moving: [Vec3<F64>],
   from: Pose,
   to: Pose,
@@ -98,20 +122,38 @@ fn sweep_of(
   }
 
   margin = vec3(bulge, bulge, bulge)
-  Sweep { points, bulge, edges, winch, low: low - margin, high: high + margin, travel }
+  Sweep {
+    points,
+    bulge,
+    edges,
+    start: part.shape(piece, from),
+    winch,
+    low: low - margin,
+    high: high + margin,
+    travel,
+  }
 }
 
-// A quick test, which settles most pairs.
-pub fn Sweep.is_far_from(self, other: Sweep) -> Bool {
-  gap = (@low - other.high).max(other.low - @high)
-  gap.x > rounding or gap.y > rounding or gap.z > rounding
+// Things may be exactly their clearance apart, but may not touch.
+fn room_needed(clearance: F64) -> F64 { max(clearance - rounding, rounding) }
+
+// A quick test, which settles most pairs. It's exact for level things side by side.
+pub fn Sweep.is_far_from(self, other: Sweep, clearance: F64) -> Bool {
+  gap = (@low - other.high).max(other.low - @high).max(Vec3.zero())
+  gap.length() > room_needed(clearance)
 }
 
-// True only if there's a plane between the two. For parts that are still, the planes that it tries
-// are all that are needed (the separating axis theorem). For those that move, it may miss one.
-pub fn Sweep.is_clear_of(self, other: Sweep) -> Bool {
-  @is_far_from(other)
-    or @edges.any(edge => @is_clear_along(edge, other))
+// True only if the two don't touch, and are at least `clearance` apart. It's exact for parts that
+// are still. For those that move, it may miss a way to tell.
+pub fn Sweep.is_clear_of(self, other: Sweep, clearance: F64) -> Bool {
+  if @is_far_from(other, clearance) { return true }
+  if clearance == 0.0 { return @has_plane_between(other) }
+  @is_clear_along(@start.offset_from(other.start), other, clearance)
+}
+
+// These planes are all that still parts need (the separating axis theorem).
+fn Sweep.has_plane_between(self, other: Sweep) -> Bool {
+  @edges.any(edge => @is_clear_along(edge, other))
     or other.edges.any(edge => @is_clear_along(edge, other))
     or @edges.any(edge => other.edges.any(across => @is_clear_along(edge.cross(across), other)))
     or @is_rope_beside(other)
@@ -126,11 +168,11 @@ fn Sweep.is_rope_beside(self, other: Sweep) -> Bool {
   @edges.any(rope => @is_clear_along(gap - rope * rope.dot(gap), other))
 }
 
-fn Sweep.is_clear_along(self, direction: Vec3<F64>, other: Sweep) -> Bool {
+fn Sweep.is_clear_along(self, direction: Vec3<F64>, other: Sweep, clearance: F64 = 0.0) -> Bool {
   axis = direction.normalize() else return false
   (low, high) = @extent(axis)
   (other_low, other_high) = other.extent(axis)
-  max(low - other_high, other_low - high) > rounding
+  max(low - other_high, other_low - high) > room_needed(clearance)
 }
 
 fn Sweep.extent(self, axis: Vec3<F64>) -> (F64, F64) {

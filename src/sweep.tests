@@ -88,3 +88,19 @@ test "the shortest line runs from the other shape, and is nothing from one that'
   expect rope.offset_from(outside) == vec3(-4.0, 5.0, 1.0)
   expect inside.offset_from(body).length() == 0.0
 }
+
+test "two still bodies are clear by their distance, and by no more" (
+  seed: u16,
+  first: [Step; 3],
+  second: [Step; 3],
+) {
+  var rng = random.new(Int(seed))
+  sweeps = [pose_of(first), pose_of(second)].map(pose => {
+    scenery = random_scenery(edit rng, "p")
+    Sweep(Piece(scenery.design, scenery.winches), :body, pose, pose)
+  })
+
+  distance = sweeps[0].start.offset_from(sweeps[1].start).length()
+  expect distance < 1e-6 or sweeps[0].is_clear_of(sweeps[1], distance)
+  expect not sweeps[0].is_clear_of(sweeps[1], distance + 1e-6)
+}

@@ -17,7 +17,10 @@ proof fn clear_sweeps_part(
   b_part: Part,
   b_window: Window,
 ) {
-  require sweep_in(a, a_part, a_window).is_clear_of(sweep_in(b, b_part, b_window))
+  require sweep_in(a, a_part, a_window).is_clear_of(
+    sweep_in(b, b_part, b_window),
+    max(a_part.clearance(a.path.piece), b_part.clearance(b.path.piece)),
+  )
 
   claim every a_time: Duration, b_time: Duration {
     if a_window.has(a_time) and b_window.has(b_time) {
@@ -35,7 +38,10 @@ proof fn clear_sweeps_part(
 
 proof fn passages_part(a: Passage, a_part: Part, b: Passage, b_part: Part) {
   require a.window.has(a.elapsed) and b.window.has(b.elapsed)
-  require sweep_in(a.move, a_part, a.window).is_clear_of(sweep_in(b.move, b_part, b.window))
+  require sweep_in(a.move, a_part, a.window).is_clear_of(
+    sweep_in(b.move, b_part, b.window),
+    max(a_part.clearance(a.move.path.piece), b_part.clearance(b.move.path.piece)),
+  )
 
   claim is_parted(a.move.at(a.elapsed), a_part, b.move.at(b.elapsed), b_part)
 }
