@@ -36,6 +36,8 @@ Numbers are metres, kilograms and seconds, with up to three decimals. x runs acr
 
 **Clearance.** PIECE and FIXED may have `clear=m`, from 0 to 5. It's 0 by default, and for an idle winch. Every pair that mustn't touch must also keep the larger of their two clearances, by the shortest straight line between them. A piece's ropes have its clearance, and it needs none from the floor or its own winches. Level things side by side may be exactly their clearance apart, unless they touch. Otherwise up to 2 mm more may be refused too.
 
+**Platforms.** Scenery may land on a fixed thing that has `platform=yes`. While a piece's lowest corner is at or above that top, the two need no clearance, so the piece can rest on it exactly, as on the floor. At other times it's like any fixed thing.
+
 **Speeds.** A move speeds up for a second, cruises, and slows down for a second, with its winches in proportion. The moves in a cue that have no `time` all take the shortest time that suits every one of their winches and ropes.
 
 **Loads.** STATUS and events give loads as if the piece were still. A cue also allows for the piece accelerating as its fastest rope does, and for turning it. A move's effort along x, in kilogram-metres, is

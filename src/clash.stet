@@ -34,7 +34,7 @@ spec fn Window.has(self, elapsed: Duration) -> Bool { @start <= elapsed <= @end 
 spec data Passage { move: Move, window: Window, elapsed: Duration }
 
 // Each part is somewhere in a sweep, and the geometry finds room between those two sweeps for the
-// larger of the parts' clearances.
+// larger of the parts' clearances. Or else the second is a platform, and the first stays over it.
 spec fn is_parted(a: Hung, a_part: Part, b: Hung, b_part: Part) -> Bool {
   opaque
 
@@ -43,10 +43,10 @@ spec fn is_parted(a: Hung, a_part: Part, b: Hung, b_part: Part) -> Bool {
       and second.window.has(second.elapsed)
       and identical(first.move.at(first.elapsed), a)
       and identical(second.move.at(second.elapsed), b)
-      and sweep_in(first.move, a_part, first.window).is_clear_of(
+      and (sweep_in(first.move, a_part, first.window).is_clear_of(
         sweep_in(second.move, b_part, second.window),
         max(a_part.clearance(a.piece), b_part.clearance(b.piece)),
-      )
+      ) or stays_over_platform(first.move, first.window, b_part))
   }
 }
 
@@ -85,7 +85,13 @@ pub spec fn avoids(hung: Hung, thing: Fixed) -> Bool {
 }
 
 // All that a piece has yet to do, and what each of its parts will sweep.
-pub type Track { pub readonly move: Move, pub readonly window: Window, parts: List<(Part, Sweep)> }
+pub type Track {
+  pub readonly move: Move,
+  pub readonly window: Window,
+  parts: List<(Part, Sweep)>,
+  lowest: F64,
+}
+  claim lowest_in(@move, @window) returns _ and identical(@lowest, lowest_in(@move, @window))
   claim @window.end == max(@window.start, @move.timing.end())
   claim @parts.size == @move.path.piece.ropes.size + 1
   claim every i, (part, _) in @parts {
@@ -102,7 +108,12 @@ pub fn Track.new(move: Move, elapsed: Duration) -> Track {
   window = Window { start: elapsed, end: max(elapsed, move.timing.end()) }
   var parts: List<Part> = [:body]
   for index in 0..move.path.piece.ropes.size { parts.push(:rope(index)) }
-  Track { move, window, parts: parts.map(part => (part, sweep_in(move, part, window))) }
+  Track {
+    move,
+    window,
+    parts: parts.map(part => (part, sweep_in(move, part, window))),
+    lowest: lowest_in(move, window),
+  }
 }
 
 pub spec fn Track.reaches(self, place: Hung) -> Bool {
@@ -120,6 +131,14 @@ pub fn Track.still(hung: Hung) -> Track {
 
 fn sweep_in(move: Move, part: Part, window: Window) -> Sweep {
   Sweep(move.path.piece, part, move.pose_at(window.start), move.pose_at(window.end))
+}
+
+fn lowest_in(move: Move, window: Window) -> F64 {
+  move.path.piece.lowest_between(move.pose_at(window.start), move.pose_at(window.end))
+}
+
+fn stays_over_platform(move: Move, window: Window, other: Part) -> Bool {
+  other is :fixed(thing) and thing.is_platform_under(lowest_in(move, window))
 }
 
 pub fn Track.name(self) -> Str { @move.path.piece.name }
@@ -175,8 +194,8 @@ pub spec fn Track.avoids(self, thing: Fixed) -> Bool {
   }
 }
 
-spec fn Track.is_far_from_fixed(self, thing: Fixed) -> Bool {
-  every (_, sweep) in @parts {
+spec fn Track.is_plainly_clear_of(self, thing: Fixed) -> Bool {
+  thing.is_platform_under(@lowest) or every (_, sweep) in @parts {
     sweep.is_far_from(Sweep.of_fixed(thing), clearance_of(self, :body, self, :fixed(thing)))
   }
 }
@@ -202,7 +221,7 @@ pub fn check(cue: [Track], others: [Track], idle: [Winch], fixed: Map<Text, Fixe
 
   claim succeeds
     or (any winch in idle, track in cue { not track.is_far_from(winch) })
-    or (any _, thing in fixed, track in cue { not track.is_far_from_fixed(thing) })
+    or (any _, thing in fixed, track in cue { not track.is_plainly_clear_of(thing) })
     or (any j in 0..cue.size, i in 0..j { not are_far(cue[i], cue[j]) })
     or any track in cue, other in others { not are_far(track, other) }
 
@@ -239,7 +258,7 @@ pub fn check_new_fixed(tracks: [Track], name: Str, thing: Fixed) {
     every track in tracks { track.avoids(thing) }
   }
 
-  claim succeeds or any track in tracks { not track.is_far_from_fixed(thing) }
+  claim succeeds or any track in tracks { not track.is_plainly_clear_of(thing) }
 
   var search = Search {}
   search.check_fixed(tracks, name, thing) catch :clash(piece, other, rope, clearance, _) {
@@ -254,10 +273,12 @@ fn Search.check_fixed(edit self, tracks: [Track], name: Str, thing: Fixed) {
     every track in tracks { track.avoids(thing) }
   }
 
-  claim succeeds or any track in tracks { not track.is_far_from_fixed(thing) }
+  claim succeeds or any track in tracks { not track.is_plainly_clear_of(thing) }
 
   box = Sweep.of_fixed(thing)
   for track in tracks {
+    if thing.is_platform_under(track.lowest) { continue }
+
     clearance = clearance_of(track, :body, track, :fixed(thing))
     for (part, sweep) in track.parts {
       if sweep.is_far_from(box, clearance) { continue }
@@ -383,7 +404,7 @@ fn Search.first_contact(
 
     a_sweep = sweep_in(a.move, a_part, a_window)
     b_sweep = sweep_in(b.move, b_part, b_window)
-    if a_sweep.is_clear_of(b_sweep, clearance) {
+    if a_sweep.is_clear_of(b_sweep, clearance) or stays_over_platform(a.move, a_window, b_part) {
       proof clear_sweeps_part(a.move, a_part, a_window, b.move, b_part, b_window)
       continue
     }

@@ -152,3 +152,34 @@ test "a pair keeps the larger of its clearances, by ropes and from idle winches 
 test "a piece needs no clearance from the floor or its own winches" {
   expect verdict(wall_and([]), [wall_in, "out wall to=13"]) == "OK"
 }
+
+const deck = "FIXED deck at=0,5 size=12,4,0.6 height=0"
+const land = "land wall to=0.6"
+
+test "a piece can land exactly on a platform, from a tilt too, and go no lower" {
+  stage = wall_and(["{deck} platform=yes"])
+  rake = "rake wall to=l:4,r:5"
+  expect verdict(stage, [land]) == "OK" and verdict(stage, [rake, land, rake]) == "OK"
+  expect verdict(stage, [wall_in]) == "ERR clash piece=wall with=deck clear=0.100 time=11.9 cue=in"
+  expect verdict(stage, ["c wall to=0.599"]).starts_with("ERR clash")
+  expect verdict(wall_and([deck + each("", " platform=no")]), [land]).starts_with("ERR clash")
+}
+
+test "a piece can be hung on a platform, and a platform placed under a piece" {
+  var stage = wall_and(["{deck} platform=yes"])
+  hang(edit stage, "box", "0,6", "size=1,1,1 weight=9 height=0.6")
+  helpers.rig(edit stage, "FIXED shelf at=0,5 size=1,1,0.3 height=11.7 clear=0.5 platform=yes")
+}
+
+test "below its top, a platform needs its clearance" {
+  stage = wall_and(["FIXED deck at=0,7.15 size=12,4,0.6 height=0 platform=yes"])
+  expect verdict(stage, [land]) == "OK"
+  expect verdict(stage, [wall_in]) == "ERR clash piece=wall with=deck clear=0.100 time=11.9 cue=in"
+}
+
+test "a piece that would scrape a platform only partway is refused" {
+  var stage = stage_with("-0.1,0 0.1,0", "size=2,1,6 weight=9 height=1 balance=0,0,2.95")
+  helpers.rig(edit stage, "FIXED deck at=0,0 size=20,20,1 height=0 platform=yes")
+  expect verdict(stage, ["c p to=p1:1,p2:1.08"]).starts_with("ERR clash piece=p with=deck")
+  expect verdict(stage, ["up p to=2", "c p to=p1:1,p2:1.08"]) == "OK"
+}

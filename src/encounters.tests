@@ -66,7 +66,7 @@ fn go(edit stage: Stage, take orders: List<Order>) {
 }
 
 // What the other thing is. A `late_fixed` is placed once the piece's cue is running.
-pub type Kind = winch | fixed | late_fixed | still_piece | same_cue | running_cue
+pub type Kind = winch | fixed | late_fixed | platform | still_piece | same_cue | running_cue
 
 // The piece is named a, and the other thing b. If that isn't a piece, it has a center and a size.
 pub type Encounter { kind: Kind, a: Flight, b: Flight, center: Vec3<F64>, size: Vec3<F64> }
@@ -96,6 +96,11 @@ pub fn random_encounter(edit rng: Rng, kind: Kind) -> Encounter {
     encounter.b.from = Pose { height: encounter.b.from.height }
   }
 
+  if kind is :platform {
+    top = encounter.a.solid(4.0).lowest() + between(edit rng, -0.5, 0.5)
+    encounter.center.z = top - encounter.size.z / 2.0
+  }
+
   encounter
 }
 
@@ -122,7 +127,8 @@ fn Encounter.distance(self, elapsed: F64) -> F64 {
   own = @a.solid(elapsed)
   match @kind {
     :winch => own.without_ropes().distance(Solid.upright(@center, Vec3.zero()))
-    :fixed | :late_fixed => own.distance(Solid.upright(@center, @size))
+    :platform if own.lowest() >= @center.z + @size.z / 2.0 => F64.infinity()
+    :fixed | :late_fixed | :platform => own.distance(Solid.upright(@center, @size))
     :still_piece => own.distance(@b.solid(0.0))
     :same_cue => own.distance(@b.solid(elapsed))
     :running_cue => least_sample(0.0, longest_flight, time => own.distance(@b.solid(time)))
@@ -147,7 +153,12 @@ fn Flight.hang_on(self, edit stage: Stage, clearance: F64) {
 }
 
 fn Encounter.fixed(self, clearance: F64) -> Fixed {
-  Fixed { low: @center - @size / 2.0, high: @center + @size / 2.0, clearance }
+  Fixed {
+    low: @center - @size / 2.0,
+    high: @center + @size / 2.0,
+    clearance,
+    is_platform: @kind is :platform,
+  }
 }
 
 // The stage just before a's cue.
@@ -156,7 +167,7 @@ pub fn Encounter.stage(self, clearances: [F64; 2] = [0.0, 0.0]) -> Stage {
   @a.hang_on(edit stage, clearances[0])
   match @kind {
     :winch => stage.add_winch(Winch { name: "b", at: @center, capacity: 1.0, speed: 1.0 })
-    :fixed => stage.add_fixed("b", @fixed(clearances[1]))
+    :fixed | :platform => stage.add_fixed("b", @fixed(clearances[1]))
     :late_fixed => {}
     :still_piece | :same_cue | :running_cue => @b.hang_on(edit stage, clearances[1])
   }
@@ -192,6 +203,11 @@ test "any less than a clearance is refused, and over 2 mm more isn't" {
     if verdict.words().get(1) is some("slack" | "floor" | "too-fast" | "lean") { continue }
 
     least = encounter.least_distance()
+    if least == F64.infinity() {
+      expect encounter.verdict(edit rng, 5.0) == "OK"  // It stays over a platform.
+      continue
+    }
+
     expect encounter.verdict(edit rng, least + 1e-6).starts_with("ERR clash")
     if least == 0.0 {
       expect verdict.starts_with("ERR clash")

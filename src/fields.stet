@@ -70,6 +70,15 @@ pub fn Fields.text(self, key: Str) -> Str {
 
 pub fn Fields.number(self, key: Str, quantity: Quantity) -> F64 { quantity.read(key, @text(key)) }
 
+// Reads yes or no, from a field that means no if it's left out.
+pub fn Fields.is_yes(self, key: Str) -> Bool {
+  match @values.get(key) {
+    some("yes") => true
+    some("no") | none => false
+    else => fail Refusal.syntax("{key} takes yes or no")
+  }
+}
+
 // Reads a number of seconds, from a field that may be left out.
 pub fn Fields.duration(self, key: Str, quantity: Quantity) -> Duration? {
   if not @has(key) { return none }

@@ -163,6 +163,7 @@ test "fixed things are placed, listed in order and taken away" with scenarios {
     expect ask("a", "FIXED d size=1,1,1 height=0") == "ERR syntax at is missing"
     expect ask("a", "FIXED d {box} clear=5.001")
       .starts_with("ERR syntax clear takes numbers from 0 to 5,")
+    expect ask("a", "FIXED d {box} platform=1") == "ERR syntax platform takes yes or no"
     expect ask("a", "REMOVE piece c") == "ERR unknown piece=c"
     expect ask("a", "REMOVE fixed wall") == "ERR unknown fixed=wall"
     expect ask("a", "REMOVE fixed c") == "OK"

@@ -112,6 +112,18 @@ pub fn Piece.lowest(self, pose: Pose) -> F64 {
   @corners.map(corner => @locate(corner, pose).z).min() else panic("a box has corners")
 }
 
+// The lowest that any corner gets between two poses, which may be partway.
+pub fn Piece.lowest_between(self, from: Pose, to: Pose) -> F64 {
+  var lowest = F64.infinity()
+  for corner in @corners {
+    if corner.z < 0.0 {
+      lowest = min(lowest, @locate(corner, from.lowest_for(corner, to)).z)
+    }
+  }
+
+  lowest
+}
+
 // The load on a rope while the piece is still. It's negative if the rope would have to push.
 pub fn Piece.load(self, rope: Rope, pose: Pose) -> F64 {
   // The weight acts where the vertical through the center of gravity meets the top face, so

@@ -26,3 +26,14 @@ pub fn Pose.turn(self, point: Vec3<F64>) -> Vec3<F64> {
   sideways = rise / (1.0 + cos_tilt) + point.z
   vec3(point.x - @slope.x * sideways, point.y - @slope.y * sideways, rise + cos_tilt * point.z)
 }
+
+// Returns the pose, on the way to another, in which a point below the top face is lowest. Its
+// height is a straight line less an arc of a circle, so that's where the two are equally steep.
+pub fn Pose.lowest_for(self, point: Vec3<F64>, other: Pose) -> Pose {
+  climb = other.height_at(point.xy()) - @height_at(point.xy())
+  turn = other.slope - @slope
+  along = turn.normalize() else return if climb < 0.0 { other } else { self }
+  radius = (1.0 - @slope.cross(along).powi(2)).sqrt()
+  slope_there = -radius * climb / climb.hypot(point.z * turn.length())
+  @mix(other, ((slope_there - @slope.dot(along)) / turn.length()).clamp(0.0, 1.0))
+}

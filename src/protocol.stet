@@ -35,7 +35,7 @@ pub type Request =
 pub table Verb | usage: Str {
   winch        | "WINCH name at=x,y,z capacity=kg speed=m/s"
   piece        | "PIECE name on=winch,... size=x,y,z weight=kg height=m [at=x,y] [balance=x,y,z] [clear=m]"
-  fixed        | "FIXED name at=x,y size=x,y,z height=m [clear=m]"
+  fixed        | "FIXED name at=x,y size=x,y,z height=m [clear=m] [platform=yes]"
   cue          | "CUE name piece to=height|winch:height,... [time=s] [wait=s] [; piece ...]"
   check        | "CHECK cue ..."
   remove       | "REMOVE winch|piece|fixed|cue name"
@@ -123,11 +123,16 @@ fn parse_piece(name: Str, words: [Str]) -> Request {
 }
 
 fn parse_fixed(words: [Str]) -> Fixed {
-  fields = Fields(words, ["at", "size", "height", "clear"])
+  fields = Fields(words, ["at", "size", "height", "clear", "platform"])
   at = fields.numbers("at", [:position, :position])
   size = fields.numbers("size", [:length, :length, :length])
   low = vec3(at[0] - size[0] / 2.0, at[1] - size[1] / 2.0, fields.number("height", :height))
-  Fixed { low, high: low + vec3(size[0], size[1], size[2]), clearance: parse_clearance(fields) }
+  Fixed {
+    low,
+    high: low + vec3(size[0], size[1], size[2]),
+    clearance: parse_clearance(fields),
+    is_platform: fields.is_yes("platform"),
+  }
 }
 
 fn parse_clearance(fields: Fields) -> F64 {

@@ -104,3 +104,19 @@ test "two still bodies are clear by their distance, and by no more" (
   expect distance < 1e-6 or sweeps[0].is_clear_of(sweeps[1], distance)
   expect not sweeps[0].is_clear_of(sweeps[1], distance + 1e-6)
 }
+
+test "a piece's lowest point on the way is the model's" (
+  seed: u16,
+  start: [Step; 3],
+  end: [Step; 3],
+) {
+  var rng = random.new(Int(seed))
+  scenery = random_scenery(edit rng, "p")
+
+  // A corner dips only if the piece hardly rises or falls.
+  from = pose_of(start)
+  to = Pose { ..pose_of(end), height: from.height + F64(end[0]) / 10.0 }
+  lowest = Piece(scenery.design, scenery.winches).lowest_between(from, to)
+  expect scenery.course(from, to, 500).map(solid => solid.lowest()).min() is some(sampled)
+    and sampled - 1e-5 <= lowest <= sampled + 1e-12
+}
