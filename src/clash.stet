@@ -23,7 +23,7 @@ const max_comparisons = 100_000
 // A stretch of a cue's own time.
 pub data Window { start: Duration, end: Duration }
 
-fn Window.halves(self) -> (Window, Window) {
+pub fn Window.halves(self) -> (Window, Window) {
   middle = @start + (@end - @start) / 2
   (Window { start: @start, end: middle }, Window { start: middle, end: @end })
 }
@@ -129,7 +129,7 @@ pub fn Track.still(hung: Hung) -> Track {
   Track(Move { path, timing: Timing { wait: 0s, time: max_time } }, 0s)
 }
 
-fn sweep_in(move: Move, part: Part, window: Window) -> Sweep {
+pub fn sweep_in(move: Move, part: Part, window: Window) -> Sweep {
   Sweep(move.path.piece, part, move.pose_at(window.start), move.pose_at(window.end))
 }
 
@@ -137,7 +137,7 @@ fn lowest_in(move: Move, window: Window) -> F64 {
   move.path.piece.lowest_between(move.pose_at(window.start), move.pose_at(window.end))
 }
 
-fn stays_over_platform(move: Move, window: Window, other: Part) -> Bool {
+pub fn stays_over_platform(move: Move, window: Window, other: Part) -> Bool {
   other is :fixed(thing) and thing.is_platform_under(lowest_in(move, window))
 }
 
@@ -158,6 +158,15 @@ pub type Pace = in_step | independent
 
 spec fn Pace.allows(self, a_time: Duration, b_time: Duration) -> Bool {
   self is :independent or a_time == b_time
+}
+
+// All of the time to search, on each track.
+pub fn Pace.windows(self, a: Track, b: Track) -> (Window, Window) {
+  whole = Window { start: a.window.start, end: max(a.window.end, b.window.end) }
+  match self {
+    :in_step => (whole, whole)
+    :independent => (a.window, b.window)
+  }
 }
 
 pub spec fn stay_apart(a: Track, b: Track, pace: Pace) -> Bool {
@@ -365,7 +374,7 @@ fn Search.check_parts(edit self, a: Track, i: Int, b: Track, j: Int, pace: Pace)
 // How far a sweep may reach beyond where its part starts. A hook can swing out and come back, and
 // then its sweep is all bulge and no travel.
 fn doubt(sweep: Sweep, counts_bulge: Bool) -> F64 {
-  if counts_bulge { sweep.travel + sweep.bulge } else { sweep.travel }
+  if counts_bulge { sweep.motion() } else { sweep.travel }
 }
 
 // Returns a time in a's cue at which the two parts could touch.
@@ -381,11 +390,7 @@ fn Search.first_contact(
 
   clearance = clearance_of(a, a_part, b, b_part)
   counts_bulge = clearance > 0.0 or b_part is :fixed(_)  // NOTES.md asks whether every pair should.
-  whole = Window { start: a.window.start, end: max(a.window.end, b.window.end) }
-  var pending: List<(Window, Window)> = match pace {
-    :in_step => [(whole, whole)]
-    :independent => [(a.window, b.window)]
-  }
+  var pending: List<(Window, Window)> = [pace.windows(a, b)]
 
   spec (a_whole, b_whole) = pending[0]
   while pending.pop() is some((a_window, b_window)) {

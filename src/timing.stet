@@ -30,6 +30,31 @@ fn Timing.distance(self, elapsed: Duration) -> Int {
   ramp_time * (2 * moving - ramp_time)
 }
 
+// How much `distance` grows in a microsecond.
+fn Timing.speed(self, elapsed: Duration) -> Int {
+  2 * min(elapsed - @wait, @end() - elapsed).clamp(0s, ramp).micros()
+}
+
+// Between two times, neither of two moves gets further ahead than this, where each is measured from
+// 0 at the first time to 1 at the second. It's 0 if either stays still.
+pub fn Timing.greatest_lead(self, other: Timing, start: Duration, end: Duration) -> F64 {
+  own_way = F64(@distance(end) - @distance(start))
+  other_way = F64(other.distance(end) - other.distance(start))
+  if own_way == 0.0 or other_way == 0.0 { return 0.0 }
+
+  // Their speeds differ most at an end of a ramp, or else at one of the two times.
+  var gain = 0.0
+  for timing in [self, other] {
+    for corner in [timing.wait, timing.wait + ramp, timing.end() - ramp, timing.end()] {
+      time = corner.clamp(start, end)
+      gain = max(gain, (F64(@speed(time)) / own_way - F64(other.speed(time)) / other_way).abs())
+    }
+  }
+
+  // Any lead is lost again by the end.
+  gain * F64((end - start).micros()) / 2.0
+}
+
 // Looking for clashes and obstacles depends on this.
 pub proof fn never_turns_back(timing: Timing, earlier: Duration, later: Duration) {
   require earlier <= later

@@ -1,0 +1,116 @@
+// Finds how close two parts come. It measures them at the ends of a stretch of time, works out how
+// much closer they could be in between, and halves the stretch unless that hardly matters.
+//
+// Unlike the search for a clash, it may never give up. So what it allows for the time in between
+// shrinks with the square of the stretch, and is nothing for pieces that keep their distance.
+import vectors { Vec3 }
+import ./clash { Pace, Track, Window, stays_over_platform, sweep_in }
+import ./sweep { Part, Sweep }
+
+// The most by which a distance is overstated, in metres, before it's rounded for printing.
+pub const tolerance = 0.0002
+
+// The closest that two things have been seen, and when that is in the first one's cue.
+pub data Approach { distance: F64, time: Duration }
+
+// Whatever stays at least `least` apart isn't worth measuring.
+pub fn Approach.settles(self, least: F64) -> Bool { @distance <= least + tolerance }
+
+// A part on each of two tracks.
+pub data Pairing { a: read Track, a_part: Part, b: read Track, b_part: Part, pace: Pace }
+
+// A window on each of those tracks.
+data Stretch { a: Window, b: Window }
+
+// The shortest line between the parts, at a time in the first one's cue.
+data Sample { time: Duration, offset: Vec3<F64> }
+
+// Takes account of every moment of the pairing.
+pub fn Approach.narrow(edit self, pairing: Pairing) {
+  Pairing { a, a_part, b, b_part, pace } = pairing
+  (a_whole, b_whole) = pace.windows(a, b)
+  var pending: List<Stretch> = [Stretch { a: a_whole, b: b_whole }]
+  while pending.pop() is some(stretch) {
+    if stays_over_platform(a.move, stretch.a, b_part) { continue }
+
+    a_sweep = sweep_in(a.move, a_part, stretch.a)
+    b_sweep = sweep_in(b.move, b_part, stretch.b)
+    if @settles(a_sweep.box_distance(b_sweep)) { continue }
+
+    samples = pairing.samples(stretch, a_sweep.motion() > 0.0 and b_sweep.motion() > 0.0)
+    for sample in samples { @note(pairing, sample) }
+    if @settles(pairing.least_between(stretch, samples, a_sweep, b_sweep)) { continue }
+
+    pending.extend(stretch.halves(pace, a_sweep.motion() >= b_sweep.motion()))
+  }
+}
+
+fn Approach.note(edit self, pairing: Pairing, sample: Sample) {
+  instant = Window { start: sample.time, end: sample.time }
+  distance = sample.offset.length()
+  if distance < @distance and not stays_over_platform(pairing.a.move, instant, pairing.b_part) {
+    self = Approach { distance, time: sample.time }
+  }
+}
+
+// The later half comes first. They share no instant, so halving ends at single ones.
+fn Stretch.halves(self, pace: Pace, is_a_faster: Bool) -> [Stretch; 2] {
+  (a_early, b_early) = (@a.halves().0, @b.halves().0)
+  a_late = Window { start: a_early.end + 1us, end: @a.end }
+  b_late = Window { start: b_early.end + 1us, end: @b.end }
+  match pace {
+    :in_step => [Stretch { a: a_late, b: b_late }, Stretch { a: a_early, b: b_early }]
+    :independent if is_a_faster => [Stretch { a: a_late, b: @b }, Stretch { a: a_early, b: @b }]
+    :independent => [Stretch { a: @a, b: b_late }, Stretch { a: @a, b: b_early }]
+  }
+}
+
+fn Pairing.sample(self, a_time: Duration, b_time: Duration) -> Sample {
+  own = @a_part.shape(@a.move.path.piece, @a.move.pose_at(a_time))
+  other = @b_part.shape(@b.move.path.piece, @b.move.pose_at(b_time))
+  Sample { time: a_time, offset: own.offset_from(other) }
+}
+
+// Measures every way in which both parts can be at an end of the stretch.
+fn Pairing.samples(self, stretch: Stretch, do_both_move: Bool) -> List<Sample> {
+  Stretch { a, b } = stretch
+  var samples: List<Sample> = [@sample(a.start, b.start), @sample(a.end, b.end)]
+  if @pace is :independent and do_both_move {
+    samples.extend([@sample(a.start, b.end), @sample(a.end, b.start)])
+  }
+
+  samples
+}
+
+// The parts are at least this far apart all through the stretch.
+//
+// Along a sample's own direction, every point of one part is its distance or more beyond every
+// point of the other. In between, look along a blend of those directions. While the points keep to
+// their chords, that loses at most a quarter of the change in direction times their travel.
+fn Pairing.least_between(
+  self,
+  stretch: Stretch,
+  samples: [Sample],
+  a_sweep: Sweep,
+  b_sweep: Sweep,
+) -> F64 {
+  var least = F64.infinity(), swing = 0.0
+  for i, sample in samples {
+    least = min(least, sample.offset.length())
+    direction = sample.offset.normalize_or_zero()
+    for earlier in samples[..i] {
+      swing = max(swing, (direction - earlier.offset.normalize_or_zero()).length())
+    }
+  }
+
+  // Pieces in step are measured only at equal parts of their travel, but one may get ahead.
+  lead = match @pace {
+    :in_step => @a.move.timing.greatest_lead(@b.move.timing, stretch.a.start, stretch.a.end)
+    :independent => 0.0
+  }
+
+  least
+    - swing * (a_sweep.travel + b_sweep.travel) / 4.0
+    - (a_sweep.bulge + b_sweep.bulge)
+    - lead * min(a_sweep.travel, b_sweep.travel)
+}
