@@ -28,7 +28,7 @@
 - Level things side by side may be exactly their clearance apart, unless they touch. Otherwise up to 2 mm more may be refused as a clash.
 - If it's an idle winch that a piece stays too close to, the refusal is `ERR too-close piece=p winch=w`. WINCH can get that too, and FIXED can get `ERR too-close piece=p with=f`. No `too-close` gives a clearance.
 - FIXED is refused for a taken name first, then for a full stage, and then for a clash. `platform` is `yes` or `no`, and `no` by default.
-- GAPS lists a pair that's exactly 1 m apart. It sorts names by their bytes, as the line gives them, and if a winch has the same name as another thing, its line comes second.
+- GAPS rounds a distance to the nearest millimetre. It sorts names by their bytes, as the line gives them, and if a winch has the same name as another thing, its line comes second.
 - Ropes within 5 mm of their least-squares line are a row, and heights within 5 mm of their least-squares plane are accepted and evened out.
 - Resting on the floor doesn't slacken a piece's ropes.
 - A rope has one obstacle at most. It's overhead if it's at or above the rope's height when it's placed, and placing it again at the same height changes nothing. It outlasts a reset, and goes when the piece is removed. Ropes that meet theirs in the same microsecond each have a fault.

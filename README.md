@@ -11,7 +11,7 @@ Then, in another terminal, play a short scene change:
 Without the file, the desk takes requests as you type them. After a GO it holds the button and reads nothing until the cue ends, so to stop, press Ctrl-C. The server listens only on this machine, has no sign-in, and saves nothing.
 
 ## The protocol
-A request is a line that ends in a newline, and `#` starts a comment. The reply is `OK`, or `ERR` with a reason, in which case nothing has changed. CHECK and STATUS answer `OK n` and then n lines. A line that doesn't begin with a command closes the connection. A connection's requests are taken in order, and a long CHECK can take seconds, so send an urgent STOP on another.
+A request is a line that ends in a newline, and `#` starts a comment. The reply is `OK`, or `ERR` with a reason, in which case nothing has changed. CHECK, GAPS and STATUS answer `OK n` and then n lines. A line that doesn't begin with a command closes the connection. A connection's requests are taken in order, and a long CHECK or GAPS can take seconds. That delays no other connection, so send holds and an urgent STOP on another.
 
 Numbers are metres, kilograms and seconds, with up to three decimals. x runs across the stage, y upstage, and z up from the floor.
 
@@ -23,6 +23,7 @@ Numbers are metres, kilograms and seconds, with up to three decimals. x runs acr
 | `CUE name piece to=height; piece ...` | Loads a cue, or replaces one. Each piece may have a `time=s`, and a `wait=s` before it starts. |
 | `REMOVE winch name`, `REMOVE piece name`, `REMOVE fixed name`, `REMOVE cue name` | Takes one away. |
 | `CHECK cue ...` | Tries cues in order, from where the pieces are, and moves nothing. It lists each move's time and final tilt, and each rope's top speed and greatest load. |
+| `GAPS cue ...` | Tries cues as CHECK does, with the same refusals, and lists their tight spots, as described below. |
 | `HOLD`, `HOLD stamp` | The hold-to-run signal, described below. |
 | `GO cue` | Checks a cue and starts it. Several can run at once. |
 | `RELEASE` | Lets go, which stops this connection's cues. So does hanging up. |
@@ -36,7 +37,13 @@ Numbers are metres, kilograms and seconds, with up to three decimals. x runs acr
 
 **Clearance.** PIECE and FIXED may have `clear=m`, from 0 to 5. It's 0 by default, and for an idle winch. Every pair that mustn't touch must also keep the larger of their two clearances, by the shortest straight line between them. A piece's ropes have its clearance, and it needs none from the floor or its own winches. Level things side by side may be exactly their clearance apart, unless they touch. Otherwise up to 2 mm more may be refused too.
 
-**Platforms.** Scenery may land on a fixed thing that has `platform=yes`. While a piece's lowest corner is at or above that top, the two need no clearance, so the piece can rest on it exactly, as on the floor. At other times it's like any fixed thing.
+**Platforms.** Scenery may land on a fixed thing that has `platform=yes`. While a piece's lowest corner is at or above that top, the two need no clearance and have no gap to report, so the piece can rest on it exactly, as on the floor. At other times it's like any fixed thing.
+
+**Tight spots.** GAPS has a line for each pair that comes within 1 m during a cue that names either of them:
+
+    gap wall with=bridge distance=0.100 cue=in time=1.5
+
+`with` is a piece or a fixed thing, and an idle winch has `winch` in its place. It measures all that the clash check covers, with ropes, waits, and everywhere that a running cue has yet to go. `distance` is the pair's least over those cues, or up to 2 mm more, and `cue` and `time` give a moment when they're that far apart. The line begins with whichever of the two comes first in that cue. Lines go by distance, least first, and then by their two names.
 
 **Speeds.** A move speeds up for a second, cruises, and slows down for a second, with its winches in proportion. The moves in a cue that have no `time` all take the shortest time that suits every one of their winches and ropes.
 

@@ -64,7 +64,7 @@ while read -r request || [[ $request ]]; do  # A file's last line may have no ne
   ask "$verb $rest"
   echo "$reply"
   case "$verb $reply" in
-    "CHECK OK "* | "STATUS OK "*)
+    "CHECK OK "* | "GAPS OK "* | "STATUS OK "*)
       for ((left = ${reply#OK }; left > 0; left--)); do read -r line <&3; echo "$line"; done ;;
     "GO OK") hold_to_the_end "${rest//[[:space:]]/}" ;;
   esac

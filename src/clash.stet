@@ -88,7 +88,7 @@ pub spec fn avoids(hung: Hung, thing: Fixed) -> Bool {
 pub type Track {
   pub readonly move: Move,
   pub readonly window: Window,
-  parts: List<(Part, Sweep)>,
+  pub readonly parts: List<(Part, Sweep)>,
   lowest: F64,
 }
   claim lowest_in(@move, @window) returns _ and identical(@lowest, lowest_in(@move, @window))

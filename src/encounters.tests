@@ -1,5 +1,5 @@
 // A random piece on the move, and one other thing. The model finds how close they come, so a test
-// can try the clearances just either side of that.
+// can try the clearances just either side of that, and judge what GAPS says.
 import random { Rng }
 import vectors { Vec3, vec3 }
 import ./cue { Cue, Order, RopeHeight }
@@ -66,14 +66,14 @@ fn go(edit stage: Stage, take orders: List<Order>) {
 }
 
 // What the other thing is. A `late_fixed` is placed once the piece's cue is running.
-pub type Kind = winch | fixed | late_fixed | platform | still_piece | same_cue | running_cue
+type Kind = winch | fixed | late_fixed | platform | still_piece | same_cue | running_cue
 
 // The piece is named a, and the other thing b. If that isn't a piece, it has a center and a size.
-pub type Encounter { kind: Kind, a: Flight, b: Flight, center: Vec3<F64>, size: Vec3<F64> }
+type Encounter { kind: Kind, a: Flight, b: Flight, center: Vec3<F64>, size: Vec3<F64> }
 
 fn Encounter.has_two_pieces(self) -> Bool { @kind is :still_piece | :same_cue | :running_cue }
 
-pub fn random_encounter(edit rng: Rng, kind: Kind) -> Encounter {
+fn random_encounter(edit rng: Rng, kind: Kind) -> Encounter {
   var encounter = Encounter {
     kind,
     a: random_flight(edit rng, "a"),
@@ -104,9 +104,9 @@ pub fn random_encounter(edit rng: Rng, kind: Kind) -> Encounter {
   encounter
 }
 
-// The least of a measure between two times, by ever closer samples around the least so far.
-fn least_sample(start: F64, end: F64, measure: fn(F64) -> F64) -> F64 {
-  var best = (start, measure(start)), low = start, high = end
+// The least of a measure during a flight, by ever closer samples around the least so far.
+fn least_sample(measure: fn(F64) -> F64) -> F64 {
+  var best = (0.0, measure(0.0)), low = 0.0, high = longest_flight
   for count in [40, 8, 8, 8, 8, 8] {
     step = (high - low) / F64(count)
     for i in 0..=count {
@@ -115,8 +115,8 @@ fn least_sample(start: F64, end: F64, measure: fn(F64) -> F64) -> F64 {
       if value < best.1 { best = (time, value) }
     }
 
-    low = max(best.0 - step, start)
-    high = min(best.0 + step, end)
+    low = max(best.0 - step, 0.0)
+    high = min(best.0 + step, longest_flight)
   }
 
   best.1
@@ -131,13 +131,11 @@ fn Encounter.distance(self, elapsed: F64) -> F64 {
     :fixed | :late_fixed | :platform => own.distance(Solid.upright(@center, @size))
     :still_piece => own.distance(@b.solid(0.0))
     :same_cue => own.distance(@b.solid(elapsed))
-    :running_cue => least_sample(0.0, longest_flight, time => own.distance(@b.solid(time)))
+    :running_cue => least_sample(time => own.distance(@b.solid(time)))
   }
 }
 
-pub fn Encounter.least_distance(self, start: F64 = 0.0, end: F64 = longest_flight) -> F64 {
-  least_sample(start, end, elapsed => @distance(elapsed))
-}
+fn Encounter.least_distance(self) -> F64 { least_sample(elapsed => @distance(elapsed)) }
 
 fn Flight.hang_on(self, edit stage: Stage, clearance: F64) {
   var scenery = copy @scenery
@@ -162,7 +160,7 @@ fn Encounter.fixed(self, clearance: F64) -> Fixed {
 }
 
 // The stage just before a's cue.
-pub fn Encounter.stage(self, clearances: [F64; 2] = [0.0, 0.0]) -> Stage {
+fn Encounter.stage(self, clearances: [F64; 2] = [0.0, 0.0]) -> Stage {
   var stage = Stage()
   @a.hang_on(edit stage, clearances[0])
   match @kind {
@@ -176,7 +174,7 @@ pub fn Encounter.stage(self, clearances: [F64; 2] = [0.0, 0.0]) -> Stage {
   stage
 }
 
-pub fn Encounter.cue(self) -> Cue {
+fn Encounter.cue(self) -> Cue {
   var orders: List<Order> = [@a.order(@a.to)]
   if @kind is :same_cue { orders.push(@b.order(@b.to)) }
   Cue { name: "c", orders }
@@ -219,4 +217,29 @@ test "any less than a clearance is refused, and over 2 mm more isn't" {
   }
 
   expect touching > 5
+}
+
+test "GAPS gives the model's least distance, and a moment when the two are that far apart" {
+  set_time_limit(120s)
+  kind = each(Kind.winch, :fixed, :platform, :still_piece, :same_cue, :running_cue)
+  var rng = random.new(10 + Int(kind)), listed = 0, left_out = 0
+  while listed < (if kind is :running_cue { 20 } else { 150 }) {
+    encounter = random_encounter(edit rng, kind)
+    found = encounter.stage().find_gaps([encounter.cue()]) catch _ { continue }
+    least = encounter.least_distance()
+    [gap] = found else {
+      expect found.is_empty() and least > 0.9995
+      left_out += 1
+      continue
+    }
+
+    // Printing may add half a millimetre.
+    (distance, time) = (gap.closest.distance, gap.closest.time.float_seconds())
+    expect (gap.piece, gap.other, gap.is_winch) == ("a", "b", kind is :winch)
+    expect distance <= min(least + 0.0005, 1.0)
+    expect encounter.distance(time).is_near(distance, 0.0005)
+    listed += 1
+  }
+
+  expect left_out > 5
 }

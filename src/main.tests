@@ -192,6 +192,23 @@ test "a fixed thing can't be placed where a running cue has yet to go" with scen
   })
 }
 
+test "GAPS reports a cue's tight spots, and moves nothing" with scenarios {
+  with_server(() => {
+    fly_wall()
+    expect ask("a", "FIXED bridge at=0,5.65 size=16,1,2 height=9") == "OK"
+    before = ask("a", "STATUS")
+    expect before.ends_with("\nfixed bridge height=9.000 top=11.000")
+    for cues in ["in", "in out", "in ".repeat(101)] {
+      refusal = ask("a", "CHECK {cues}")
+      expect refusal.starts_with("ERR") and ask("a", "GAPS {cues}") == refusal
+    }
+
+    expect ask("a", "REMOVE fixed bridge\nFIXED bridge at=0,5.7 size=16,1,2 height=9") == "OK\nOK"
+    expect ask("a", "GAPS in").starts_with("OK 1\ngap wall with=bridge distance=0.100 cue=in time=")
+    expect ask("a", "STATUS") == before
+  })
+}
+
 test "of a GO and a FIXED in its way that come at once, only one succeeds" with scenarios {
   with_server(() => {
     fly_wall()

@@ -16,6 +16,7 @@ pub type Request =
   | add_fixed(name: Text, Fixed)
   | load(Cue)
   | rehearse(cues: List<Text>)
+  | find_gaps(cues: List<Text>)
   | remove_cue(Text)
   | remove_winch(Text)
   | remove_piece(Text)
@@ -38,6 +39,7 @@ pub table Verb | usage: Str {
   fixed        | "FIXED name at=x,y size=x,y,z height=m [clear=m] [platform=yes]"
   cue          | "CUE name piece to=height|winch:height,... [time=s] [wait=s] [; piece ...]"
   check        | "CHECK cue ..."
+  gaps         | "GAPS cue ..."
   remove       | "REMOVE winch|piece|fixed|cue name"
   hold         | "HOLD [stamp]"
   release      | "RELEASE"
@@ -60,9 +62,10 @@ pub fn parse(verb: Verb, words: [Str]) -> Request {
     (:piece, [name, ..]) => parse_piece(name, words[1..])
     (:fixed, [name, ..]) => :add_fixed(read_name(name), parse_fixed(words[1..]))
     (:cue, [name, _, ..]) => :load(parse_cue(name, words[1..]))
-    (:check, [_, ..]) if words.size > max_cues_checked =>
+    (:check | :gaps, [_, ..]) if words.size > max_cues_checked =>
       fail Refusal.full("cues", max_cues_checked)
     (:check, [_, ..]) => :rehearse(words.map(read_name))
+    (:gaps, [_, ..]) => :find_gaps(words.map(read_name))
     (:remove, ["cue", name]) => :remove_cue(read_name(name))
     (:remove, ["winch", name]) => :remove_winch(read_name(name))
     (:remove, ["piece", name]) => :remove_piece(read_name(name))

@@ -1,5 +1,6 @@
 // Words everything that the server says.
 import ./event { Ending, Event }
+import ./gaps { Gap }
 import ./move { Demand, Move }
 import ./piece { Hung, Rope }
 import ./plan { Plan }
@@ -141,6 +142,19 @@ fn demand_line(demand: Demand) -> Text {
   winch = demand.rope.winch
   loads = "load={kilograms(demand.load)} capacity={kilograms(winch.capacity)}"
   "rope {winch.name} speed={metres(demand.speed)} {loads}"
+}
+
+// They go by the distance as it's printed.
+pub fn tight_spots(take found: List<Gap>) -> Text {
+  found.sort_by(
+    gap => (gap.closest.distance.round_to(3), gap.piece[..], gap.other[..], gap.is_winch)
+  )
+  listing(found.map(gap_line))
+}
+
+fn gap_line(gap: Gap) -> Text {
+  pair = "{gap.piece} {if gap.is_winch { "winch" } else { "with" }}={gap.other}"
+  "gap {pair} distance={metres(gap.closest.distance)} cue={gap.cue} time={moment(gap.closest.time)}"
 }
 
 // ## Events

@@ -6,6 +6,7 @@ import ./cue { Cue }
 import ./event { Ending, Event }
 import ./fault { Fault, Obstacle, fault_due, is_caught, passes_any }
 import ./fixed { Fixed }
+import ./gaps { Gap, Survey }
 import ./hold { Button }
 import ./limits { rounding }
 import ./piece { Design, Hung, Piece, idle_winches }
@@ -297,13 +298,32 @@ pub fn Stage.rehearse(self, cues: [Cue]) -> List<Plan> {
   var pieces = copy @pieces, runs = copy @runs, plans = List<Plan>()
   for cue in cues {
     plan = @plan_among(cue, pieces, runs) catch refusal { fail Refusal.in_cue(cue.name, refusal) }
-    for run in runs { run.plan.place(edit pieces, run.plan.length()) }
-    runs.clear()
-    plan.place(edit pieces, plan.length())
+    finish(plan, edit pieces, edit runs)
     plans.push(plan)
   }
 
   plans
+}
+
+// Takes the plan, and every run, to its end.
+fn finish(plan: Plan, edit pieces: List<Hung>, edit runs: List<Run>) {
+  for run in runs { run.plan.place(edit pieces, run.plan.length()) }
+  runs.clear()
+  plan.place(edit pieces, plan.length())
+}
+
+// Rehearses the cues, and then finds their tight spots. Nothing moves.
+pub fn Stage.find_gaps(self, cues: [Cue]) -> List<Gap> {
+  claim succeeds == (@rehearse(cues) succeeds)
+
+  var pieces = copy @pieces, runs = copy @runs, survey = Survey()
+  idle = idle_winches(@winches, @pieces)
+  for plan in @rehearse(cues) {
+    survey.add_cue(plan, tracks(pieces, runs, @now), idle, @fixed)
+    finish(plan, edit pieces, edit runs)
+  }
+
+  survey.list()
 }
 
 pub fn Stage.go(edit self, operator: Operator, cue: Cue) {

@@ -132,6 +132,7 @@ fn Desk.answer(edit self, request: Request) -> Text {
     :remove_piece(name) => change(state => state.stage.remove_piece(name))
     :remove_fixed(name) => change(state => state.stage.remove_fixed(name))
     :rehearse(names) => return rehearse(names)
+    :find_gaps(names) => return find_gaps(names)
     :go(name) => change(state => state.go(operator, name))
     :stop => change(state => state.stage.stop_all())
     :release => release(operator)
@@ -160,6 +161,13 @@ fn hold(operator: Operator, quoted: Int?) -> Text {
 fn rehearse(names: [Text]) -> Text {
   (stage, cues) = change(state => (state.stage, state.find_cues(names)))
   cores.compute(() => report.rehearsal(stage.rehearse(cues))) else fail listener.EndReason.aborted
+}
+
+// So can this.
+fn find_gaps(names: [Text]) -> Text {
+  (stage, cues) = change(state => (state.stage, state.find_cues(names)))
+  cores.compute(() => report.tight_spots(stage.find_gaps(cues)))
+    else fail listener.EndReason.aborted
 }
 
 pub fn send_goodbye(socket: net.Conn, reason: listener.EndReason) {

@@ -17,6 +17,9 @@ PIECE p on=w size=1,1,1 weight=5 height=0
 
 CUE c p to=1
 CHECK c
+FIXED f at=1.3,0 size=1,1,1 height=2.4
+GAPS c
+REMOVE fixed f
 GO c
 STATUS
 REMOVE piece p
@@ -31,6 +34,10 @@ OK 3
 cue c time=2.000
 move p height=1.000 lowest=1.000 tilt=0.0,0.0 wait=0.000 time=2.000
 rope w speed=1.000 load=5.5 capacity=9.0
+OK
+OK 1
+gap p with=f distance=0.500 cue=c time=2.0
+OK
 OK
 EVENT started c
 EVENT done c
