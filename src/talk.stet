@@ -19,7 +19,9 @@ pub const options: listener.Options = listener.Options {
   shutdown_timeout: 4s,
   files_per_connection: 0,
   memory_per_connection: 256 << 10,
-  limits: tasks.Limits { cpu: :per_slice(10s), memory: 32 << 20 },
+
+  // The longest reply to GAPS has 13 MB, and takes up to 96 MiB to make.
+  limits: tasks.Limits { cpu: :per_slice(10s), memory: 128 << 20 },
 }
 
 // However a connection ends, even in a panic, its operator lets go of the button.

@@ -140,6 +140,64 @@ fn refuse_the_closest_winches(edit client: Connection) {
   clear_the_stage(edit client, ["piece lid", "cue tip"])
 }
 
+// Two pieces keep 1 mm outside their clearance for 190 m.
+fn refuse_the_hardest_clearance(edit client: Connection) {
+  box = "weight=9 clear=0.1"
+  expect_reply(edit client, "PIECE low on={name(0)},{name(2)} size=2,1,1 {box} height=0", "OK")
+  expect_reply(edit client, "PIECE high on={name(1)} size=1,1,1 {box} height=1.101", "OK")
+  expect_reply(edit client, "CUE up low to=190; high to=191.101", "OK")
+  go_within_a_hold(edit client, "up", "ERR too-close piece=low with=high")
+  for what in ["piece low", "piece high", "cue up"] {
+    expect_reply(edit client, "REMOVE {what}", "OK")
+  }
+}
+
+// Every piece passes within a metre of every other, and of every fixed thing.
+fn crowd_the_stage(edit client: Connection) {
+  rig_winches(edit client, i => "0.{(i % 16 * 2).zero_pad(2)},0.{(i / 16 * 2).zero_pad(2)},200")
+  for i in 0..256 {
+    rod = "size=0.01,0.01,1 weight=9 height=0 clear=0.01"
+    expect_reply(edit client, "PIECE {name(i)} on={name(i)} {rod}", "OK")
+    shelf = "at=0.5,0.1 size=0.1,0.1,0.1 height={3 + i / 2} platform=yes"
+    expect_reply(edit client, "FIXED {name(256 + i)} {shelf}", "OK")
+  }
+
+  for (cue, height) in [(name(0), 190), (name(1), 0)] {
+    orders = for_each_winch(i => "{name(i)} to={height} wait={i}").join("; ")
+    expect_reply(edit client, "CUE {cue} {orders}", "OK")
+  }
+}
+
+// Signals until it's canceled.
+fn keep_holding(port: net.Port) {
+  socket = net.connect("127.0.0.1", port)
+  var client = listener.wrap_outgoing(socket.id(), 30s)
+  var reply = ask(edit client, "HOLD")
+  while tasks.sleep(50ms) is :woke {
+    reply = ask(edit client, "HOLD {reply.words().list()[1]}")
+    if not reply.contains("held=yes") { panic("GAPS made a hold late") }
+  }
+}
+
+fn list_the_most_gaps(edit client: Connection, port: net.Port) {
+  crowd_the_stage(edit client)
+  lines = tasks.cancel_when(
+    () => ask_for_listing(edit client, "GAPS" + " {name(0)} {name(1)}".repeat(50)),
+    // If this ends first, the GAPS fails.
+    () => {
+      keep_holding(port) catch _ {}
+    },
+  )
+  if lines.size != 256 * 255 / 2 + 256 * 256 { panic("GAPS listed {lines.size} pairs") }
+
+  go_within_a_hold(edit client, name(0), "OK")
+  expect_reply(edit client, "RELEASE", "OK")
+  things = for_each_winch(i => "piece {name(i)}")
+    + for_each_winch(i => "fixed {name(256 + i)}")
+    + ["cue {name(0)}", "cue {name(1)}"]
+  clear_the_stage(edit client, things.map(what => what[..]))
+}
+
 // Two pieces that keep 1 mm apart for 190 m are as hard a cue to check as there is.
 fn refuse_the_hardest_cue(edit client: Connection) {
   expect_reply(edit client, "PIECE low on={name(0)},{name(2)} size=2,1,1 weight=9 height=0", "OK")
@@ -203,11 +261,13 @@ fn main() {
   var watcher = listener.wrap_outgoing(watcher_socket.id(), 30s)
   refuse_the_closest_ropes(edit client)
   refuse_the_closest_winches(edit client)
+  list_the_most_gaps(edit client, port)
   fill_the_grid(edit client)
   read_replies_late(port)
   tilt_one_piece_on_every_rope(edit client)
   leave_a_watcher_far_behind(edit client, port)
   refuse_the_hardest_cue(edit client)
+  refuse_the_hardest_clearance(edit client)
   load_the_largest_show(edit client)
   fly_every_piece(edit client, edit watcher)
 
