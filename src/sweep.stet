@@ -137,17 +137,18 @@ fn sweep_of(
 // No point of the part gets further than this from where it starts.
 pub fn Sweep.motion(self) -> F64 { @travel + @bulge }
 
-// The distance between the upright boxes around the two.
-pub fn Sweep.box_distance(self, other: Sweep) -> F64 {
-  (@low - other.high).max(other.low - @high).max(Vec3.zero()).length()
-}
+// How far apart the upright boxes around the two are, along each axis.
+fn Sweep.box_gap(self, other: Sweep) -> Vec3<F64> { (@low - other.high).max(other.low - @high) }
+
+pub fn Sweep.box_distance(self, other: Sweep) -> F64 { @box_gap(other).max(Vec3.zero()).length() }
 
 // Things may be exactly their clearance apart, but may not touch.
 fn room_needed(clearance: F64) -> F64 { max(clearance - rounding, rounding) }
 
 // A quick test, which settles most pairs. It's exact for level things side by side.
 pub fn Sweep.is_far_from(self, other: Sweep, clearance: F64) -> Bool {
-  @box_distance(other) > room_needed(clearance)
+  (gap, room) = (@box_gap(other), room_needed(clearance))
+  gap.x > room or gap.y > room or @box_distance(other) > room
 }
 
 // True only if the two don't touch, and are at least `clearance` apart. It's exact for parts that
