@@ -286,11 +286,21 @@ fn Search.check_fixed(edit self, tracks: [Track], name: Str, thing: Fixed) {
 
   box = Sweep.of_fixed(thing)
   for track in tracks {
-    if thing.is_platform_under(track.lowest) { continue }
+    if thing.is_platform_under(track.lowest) {
+      proof platform_is_avoided(track, thing)
+      continue
+    }
 
     clearance = clearance_of(track, :body, track, :fixed(thing))
-    for (part, sweep) in track.parts {
-      if sweep.is_far_from(box, clearance) { continue }
+    for i, (part, sweep) in track.parts {
+      invariant every k in 0..i {
+        stay_parted(track, track.parts[k].0, track, :fixed(thing), :in_step)
+      }
+
+      if sweep.is_far_from(box, clearance) {
+        proof whole_track_suffices(track, part, thing)
+        continue
+      }
 
       contact = @first_contact(track, part, track, :fixed(thing), :in_step) catch :too_close(_, _) {
         fail Refusal.too_close(track.name(), name)
@@ -300,6 +310,8 @@ fn Search.check_fixed(edit self, tracks: [Track], name: Str, thing: Fixed) {
         fail Refusal.clash(track.name(), name, track.winch_of(part), clearance, time)
       }
     }
+
+    proof parts_avoid(track, thing)
   }
 }
 

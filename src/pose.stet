@@ -1,6 +1,6 @@
 // How a piece hangs. It turns about the middle of its ropes, on its top face, and points on it are
 // measured from there.
-import vectors { Vec2, Vec3, vec3 }
+import vectors { Vec2, Vec3, vec2, vec3 }
 
 // `height` is that of the piece's underside, if it were level. `slope` is how much its top face
 // rises for each metre along that face, so its length is the sine of the tilt. That makes every
@@ -33,7 +33,8 @@ pub fn Pose.lowest_for(self, point: Vec3<F64>, other: Pose) -> Pose {
   climb = other.height_at(point.xy()) - @height_at(point.xy())
   turn = other.slope - @slope
   along = turn.normalize() else return if climb < 0.0 { other } else { self }
-  radius = (1.0 - @slope.cross(along).powi(2)).sqrt()
-  slope_there = -radius * climb / climb.hypot(point.z * turn.length())
+  across = @slope.cross(along)
+  radius = (1.0 - across * across).sqrt()
+  slope_there = -radius * climb / vec2(climb, point.z * turn.length()).length()
   @mix(other, ((slope_there - @slope.dot(along)) / turn.length()).clamp(0.0, 1.0))
 }

@@ -1,6 +1,8 @@
 // The shortest straight line between two things that are still.
 import vectors { Vec3, vec3 }
 
+pub const stage_axes = [vec3(1.0, 0.0, 0.0), vec3(0.0, 1.0, 0.0), vec3(0.0, 0.0, 1.0)]
+
 // Both ends may be the same point.
 pub data Line { from: Vec3<F64>, to: Vec3<F64> }
 
@@ -26,12 +28,14 @@ fn shorter(a: Vec3<F64>, b: Vec3<F64>) -> Vec3<F64> {
 }
 
 fn Line.as_cuboid(self) -> Cuboid {
-  along = (@to - @from).normalize() else vec3(0.0, 0.0, 1.0)  // Any direction suits a point.
-  across = along.unit_perpendicular() else panic("a direction has a perpendicular")
+  step = @to - @from
+  across = step.unit_perpendicular()
+    else return Cuboid { center: @from, axes: stage_axes, half: Vec3.zero() }
+  along = step / step.length()
   Cuboid {
     center: @from.mix(@to, 0.5),
     axes: [along, across, along.cross(across)],
-    half: vec3((@to - @from).length() / 2.0, 0.0, 0.0),
+    half: vec3(step.length() / 2.0, 0.0, 0.0),
   }
 }
 

@@ -57,6 +57,7 @@ pub type Stage {
   }
 
   // **Contact.** No two pieces touch, whichever cues run together and wherever any of them stops.
+  // Here and below, coming inside a clearance counts as touching.
   claim are_all_apart(@pieces)
   claim can_stop_anywhere(@pieces, @runs, @now)
 
@@ -219,7 +220,15 @@ pub fn Stage.hang(edit self, design: Design, height: F64) {
   hung = Hung { piece: Frozen.of(@new_piece(design)), pose: Pose { height } }
   limits.check_pose(hung.piece, hung.pose)
   idle = idle_winches(@winches, @pieces + [hung])
-  clash.check([Track.still(hung)], tracks(@pieces, @runs, @now), idle, @fixed)
+  own = [Track.still(hung)]
+  others = tracks(@pieces, @runs, @now)
+  clash.check(own, others, idle, @fixed)
+  prove every track in others { clash.stay_apart(own[0], track, :independent) }
+  prove every track in others, place: Hung {
+    if track.reaches(place) { are_apart(hung, place) }
+  }
+
+  prove every _, thing in @fixed { clash.avoids(hung, thing) }
   proof tracks_cover(self)
   proof hanging_keeps_apart(self, hung)
   @pieces.push(hung)

@@ -5,7 +5,7 @@ import ./fixed { Fixed }
 import ./limits { rounding }
 import ./piece { Piece, corners_of }
 import ./pose { Pose }
-import ./shape { Cuboid, Line, Shape }
+import ./shape { Cuboid, Line, Shape, stage_axes }
 
 pub type Part =
   | body
@@ -25,9 +25,12 @@ pub type Sweep {
   pub readonly travel: F64,  // The furthest that any point of the part goes.
 }
 
-const stage_axes = [vec3(1.0, 0.0, 0.0), vec3(0.0, 1.0, 0.0), vec3(0.0, 0.0, 1.0)]
-
 pub fn Part.clearance(self, piece: Piece) -> F64 {
+  // A piece's ropes have its clearance, and an idle winch has none.
+  claim if self is :body | :rope(_) { identical(result, piece.clearance) }
+  claim if self is :fixed(thing) { identical(result, thing.clearance) }
+  claim if self is :point(_) { result == 0.0 }
+
   match self {
     :body | :rope(_) => piece.clearance
     :point(_) => 0.0

@@ -20,7 +20,7 @@ proof fn clear_sweeps_part(
   require sweep_in(a, a_part, a_window).is_clear_of(
     sweep_in(b, b_part, b_window),
     max(a_part.clearance(a.path.piece), b_part.clearance(b.path.piece)),
-  )
+  ) or stays_over_platform(a, a_window, b_part)
 
   claim every a_time: Duration, b_time: Duration {
     if a_window.has(a_time) and b_window.has(b_time) {
@@ -41,7 +41,7 @@ proof fn passages_part(a: Passage, a_part: Part, b: Passage, b_part: Part) {
   require sweep_in(a.move, a_part, a.window).is_clear_of(
     sweep_in(b.move, b_part, b.window),
     max(a_part.clearance(a.move.path.piece), b_part.clearance(b.move.path.piece)),
-  )
+  ) or stays_over_platform(a.move, a.window, b_part)
 
   claim is_parted(a.move.at(a.elapsed), a_part, b.move.at(b.elapsed), b_part)
 }
@@ -115,4 +115,45 @@ proof fn far_winch_is_missed(track: Track, winch: Winch) {
   claim track.misses(winch)
 
   clear_sweeps_part(track.move, :body, track.window, track.move, :point(winch.at), track.window)
+}
+
+proof fn whole_track_suffices(track: Track, part: Part, thing: Fixed) {
+  require sweep_in(track.move, part, track.window).is_clear_of(
+    sweep_in(track.move, :fixed(thing), track.window),
+    clearance_of(track, part, track, :fixed(thing)),
+  ) or thing.is_platform_under(track.lowest)
+
+  claim stay_parted(track, part, track, :fixed(thing), :in_step)
+
+  clear_sweeps_part(track.move, part, track.window, track.move, :fixed(thing), track.window)
+  windows_suffice(track, part, track.window, track, :fixed(thing), track.window, :in_step)
+}
+
+proof fn parts_avoid(track: Track, thing: Fixed) {
+  require every (part, _) in track.parts {
+    stay_parted(track, part, track, :fixed(thing), :in_step)
+  }
+
+  claim track.avoids(thing)
+
+  prove stay_parted(track, track.parts[0].0, track, :fixed(thing), :in_step)
+  prove every index in 0..track.move.path.piece.ropes.size {
+    stay_parted(track, :rope(index), track, :fixed(thing), :in_step)
+  } by {
+    prove track.parts[index + 1].0 == :rope(index)
+  }
+}
+
+proof fn platform_is_avoided(track: Track, thing: Fixed) {
+  require thing.is_platform_under(track.lowest)
+
+  claim track.avoids(thing)
+
+  prove every (part, _) in track.parts {
+    stay_parted(track, part, track, :fixed(thing), :in_step)
+  } by {
+    whole_track_suffices(track, part, thing)
+  }
+
+  parts_avoid(track, thing)
 }
