@@ -25,27 +25,96 @@ data Stretch { a: Window, b: Window }
 // The shortest line between the parts, at a time in the first one's cue.
 data Sample { time: Duration, offset: Vec3<F64> }
 
-// Takes account of every moment of the pairing.
-pub fn Approach.narrow(edit self, pairing: Pairing) {
-  Pairing { a, a_part, b, b_part, pace } = pairing
-  (a_whole, b_whole) = pace.windows(a, b)
-  var pending: List<Stretch> = [Stretch { a: a_whole, b: b_whole }]
-  while pending.pop() is some(stretch) {
-    if stays_over_platform(a.move, stretch.a, b_part) { continue }
+spec fn Stretch.has(self, a_time: Duration, b_time: Duration) -> Bool {
+  @a.has(a_time) and @b.has(b_time)
+}
 
-    a_sweep = sweep_in(a.move, a_part, stretch.a)
-    b_sweep = sweep_in(b.move, b_part, stretch.b)
-    if @settles(a_sweep.box_distance(b_sweep)) { continue }
+pub spec fn Approach.is_as_close_as(self, other: Approach) -> Bool {
+  identical(self, other) or @distance < other.distance
+}
 
-    samples = pairing.samples(stretch, a_sweep.motion() > 0.0 and b_sweep.motion() > 0.0)
-    for sample in samples { @note(pairing, sample) }
-    if @settles(pairing.least_between(stretch, samples, a_sweep, b_sweep)) { continue }
+// By the geometry, which is only tested, the parts come no closer in this stretch by more than the
+// tolerance. Or else the second is a platform, and the first stays over it.
+spec fn Approach.bounds(self, pairing: Pairing, stretch: Stretch) -> Bool {
+  opaque
 
-    pending.extend(stretch.halves(pace, a_sweep.motion() >= b_sweep.motion()))
+  if stays_over_platform(pairing.a.move, stretch.a, pairing.b_part) { return true }
+
+  a_sweep = sweep_in(pairing.a.move, pairing.a_part, stretch.a)
+  b_sweep = sweep_in(pairing.b.move, pairing.b_part, stretch.b)
+  if @settles(a_sweep.box_distance(b_sweep)) { return true }
+
+  samples = pairing.samples(stretch, a_sweep.motion() > 0.0 and b_sweep.motion() > 0.0)
+  @settles(pairing.least_between(stretch, samples, a_sweep, b_sweep))
+}
+
+spec fn Approach.covers_moment(self, pairing: Pairing, a_time: Duration, b_time: Duration) -> Bool {
+  any earlier: Approach, stretch: Stretch {
+    @is_as_close_as(earlier) and stretch.has(a_time, b_time) and earlier.bounds(pairing, stretch)
   }
 }
 
+// No moment of the pairing has been left out.
+pub spec fn Approach.covers(self, pairing: Pairing) -> Bool {
+  opaque
+
+  (a_whole, b_whole) = pairing.pace.windows(pairing.a, pairing.b)
+  every a_time: Duration, b_time: Duration {
+    if a_whole.has(a_time) and b_whole.has(b_time) and pairing.pace.allows(a_time, b_time) {
+      @covers_moment(pairing, a_time, b_time)
+    }
+  }
+}
+
+pub fn Approach.narrow(edit self, pairing: Pairing) {
+  claim @is_as_close_as(old self)
+  claim @covers(pairing)
+
+  Pairing { a, b, pace, .. } = pairing
+  (a_whole, b_whole) = pace.windows(a, b)
+  var pending: List<Stretch> = [Stretch { a: a_whole, b: b_whole }]
+  while pending.pop() is some(stretch) {
+    invariant @is_as_close_as(old self)
+    invariant pace is :independent or every each in pending { each.a == each.b }
+    invariant every a_time: Duration, b_time: Duration {
+      if a_whole.has(a_time) and b_whole.has(b_time) and pace.allows(a_time, b_time) {
+        @covers_moment(pairing, a_time, b_time) or any each in pending { each.has(a_time, b_time) }
+      }
+    }
+
+    if @examine(pairing, stretch) is some(halves) { pending.extend(halves) }
+  }
+}
+
+// Measures the ends of the stretch, and returns its halves unless that settles it.
+fn Approach.examine(edit self, pairing: Pairing, stretch: Stretch) -> [Stretch; 2]? {
+  claim @is_as_close_as(old self)
+  claim match result {
+    some(halves) => any is_a_faster: Bool { halves == stretch.halves(pairing.pace, is_a_faster) }
+    none => @bounds(pairing, stretch)
+  }
+
+  Pairing { a, a_part, b, b_part, pace } = pairing
+  if stays_over_platform(a.move, stretch.a, b_part) { return none }
+
+  a_sweep = sweep_in(a.move, a_part, stretch.a)
+  b_sweep = sweep_in(b.move, b_part, stretch.b)
+  if @settles(a_sweep.box_distance(b_sweep)) { return none }
+
+  samples = pairing.samples(stretch, a_sweep.motion() > 0.0 and b_sweep.motion() > 0.0)
+  for sample in samples {
+    invariant @is_as_close_as(old self)
+
+    @note(pairing, sample)
+  }
+
+  if @settles(pairing.least_between(stretch, samples, a_sweep, b_sweep)) { return none }
+  stretch.halves(pace, a_sweep.motion() >= b_sweep.motion())
+}
+
 fn Approach.note(edit self, pairing: Pairing, sample: Sample) {
+  claim @is_as_close_as(old self)
+
   instant = Window { start: sample.time, end: sample.time }
   distance = sample.offset.length()
   if distance < @distance and not stays_over_platform(pairing.a.move, instant, pairing.b_part) {

@@ -28,7 +28,7 @@ pub fn Window.halves(self) -> (Window, Window) {
   (Window { start: @start, end: middle }, Window { start: middle, end: @end })
 }
 
-spec fn Window.has(self, elapsed: Duration) -> Bool { @start <= elapsed <= @end }
+pub spec fn Window.has(self, elapsed: Duration) -> Bool { @start <= elapsed <= @end }
 
 // A moment of a move, and a window around it.
 spec data Passage { move: Move, window: Window, elapsed: Duration }
@@ -156,7 +156,7 @@ fn clearance_of(a: Track, a_part: Part, b: Track, b_part: Part) -> F64 {
 // any two points on their tracks.
 pub type Pace = in_step | independent
 
-spec fn Pace.allows(self, a_time: Duration, b_time: Duration) -> Bool {
+pub spec fn Pace.allows(self, a_time: Duration, b_time: Duration) -> Bool {
   self is :independent or a_time == b_time
 }
 

@@ -3,7 +3,6 @@ import ./approach { Approach, Pairing, tolerance }
 import ./clash { Pace, Track }
 import ./fixed { Fixed }
 import ./limits { rounding }
-import ./plan { Plan }
 import ./sweep { Part, Sweep }
 import ./winch { Winch }
 
@@ -24,12 +23,21 @@ data Neighbor {
   name: Str,
   is_winch: Bool = false,
   track: read Track,
-  parts: [(Part, Sweep)],
-  pace: Pace,
+  parts: List<(Part, Sweep)>,
+  pace: Pace = :independent,
 }
 
 fn Neighbor.of_piece(track: Track, pace: Pace) -> Neighbor {
   Neighbor { name: track.name(), track, parts: track.parts, pace }
+}
+
+fn Neighbor.of_winch(winch: Winch, track: Track) -> Neighbor {
+  parts: List<(Part, Sweep)> = [(:point(winch.at), Sweep.of_point(winch.at))]
+  Neighbor { name: winch.name, is_winch: true, track, parts }
+}
+
+fn Neighbor.of_fixed(name: Str, thing: Fixed, track: Track) -> Neighbor {
+  Neighbor { name, track, parts: [(:fixed(thing), Sweep.of_fixed(thing))] }
 }
 
 fn Neighbor.pair_with(self, piece: Str) -> Pair {
@@ -41,52 +49,84 @@ pub type Survey { gaps: Map<Pair, Gap> = Map() }
 
 pub fn Survey.new() -> Survey { Survey {} }
 
-pub fn Survey.list(self) -> List<Gap> { @gaps.values() }
-
-// Measures all that `Plan.new` checked for a clash, given the same things.
-pub fn Survey.add_cue(
-  edit self,
-  plan: Plan,
-  tracks: [Track],
-  idle: [Winch],
-  fixed: Map<Text, Fixed>,
-) {
-  own = plan.moves.map(move => Track(move, 0s))
-  for i, track in own {
-    @measure(plan.cue, own[..i], Neighbor.of_piece(track, :in_step))
-  }
-
-  for track in tracks {
-    if not plan.moves_piece(track.name()) {
-      @measure(plan.cue, own, Neighbor.of_piece(track, :independent))
+pub fn Survey.list(self) -> List<Gap> {
+  claim every _, gap in @gaps {
+    if gap.closest.distance <= 1.0 {
+      any listed in result { identical(listed, gap) }
     }
   }
 
-  for winch in idle {
-    parts = [(Part.point(winch.at), Sweep.of_point(winch.at))]
-    @measure(plan.cue, own, Neighbor {
-      name: winch.name,
-      is_winch: true,
-      track: own[0],
-      parts,
-      pace: :independent,
-    })
-  }
+  @gaps.values().filter(gap => gap.closest.distance <= reach)
+}
 
-  for name, thing in fixed {
-    parts = [(Part.fixed(thing), Sweep.of_fixed(thing))]
-    @measure(plan.cue, own, Neighbor { name, track: own[0], parts, pace: :independent })
+fn Survey.closest(self, pair: Pair) -> Approach { @gaps.get(pair)?.closest else out_of_reach }
+
+// No pair's distance has grown, and none has been dropped.
+spec fn Survey.keeps(self, earlier: Survey) -> Bool {
+  every pair: Pair { @closest(pair).is_as_close_as(earlier.closest(pair)) }
+}
+
+spec fn Survey.has_measured(self, track: Track, neighbor: Neighbor) -> Bool {
+  neighbor.is_far_from(track) or any found: Approach {
+    @closest(neighbor.pair_with(track.name())).is_as_close_as(found)
+      and neighbor.is_covered(track, found)
   }
 }
 
+spec fn Survey.has_measured_all(self, tracks: [Track], neighbor: Neighbor) -> Bool {
+  opaque
+
+  every track in tracks { @has_measured(track, neighbor) }
+}
+
+// Measures every pair that `clash.check` checks, given the same things.
+pub fn Survey.add_cue(
+  edit self,
+  name: Str,
+  cue: [Track],
+  others: [Track],
+  idle: [Winch],
+  fixed: Map<Text, Fixed>,
+) {
+  require not cue.is_empty()
+
+  claim @keeps(old self)
+  claim every i, track in cue {
+    @has_measured_all(cue[..i], Neighbor.of_piece(track, :in_step))
+  }
+
+  claim every other in others {
+    @has_measured_all(cue, Neighbor.of_piece(other, :independent))
+  }
+
+  claim every winch in idle { @has_measured_all(cue, Neighbor.of_winch(winch, cue[0])) }
+  claim every key, thing in fixed {
+    @has_measured_all(cue, Neighbor.of_fixed(key, thing, cue[0]))
+  }
+
+  for i, track in cue { @measure(name, cue[..i], Neighbor.of_piece(track, :in_step)) }
+  for other in others { @measure(name, cue, Neighbor.of_piece(other, :independent)) }
+  for winch in idle { @measure(name, cue, Neighbor.of_winch(winch, cue[0])) }
+  for key, thing in fixed { @measure(name, cue, Neighbor.of_fixed(key, thing, cue[0])) }
+}
+
 fn Survey.measure(edit self, cue: Str, tracks: [Track], neighbor: Neighbor) {
-  for track in tracks {
+  claim @keeps(old self)
+  claim @has_measured_all(tracks, neighbor)
+  claim every earlier: List<Track>, other: Neighbor {
+    if (old self).has_measured_all(earlier, other) { @has_measured_all(earlier, other) }
+  }
+
+  for i, track in tracks {
+    invariant @keeps(old self)
+    invariant every k in 0..i { @has_measured(tracks[k], neighbor) }
+
     if neighbor.is_far_from(track) { continue }
 
     pair = neighbor.pair_with(track.name())
-    known = @gaps.get(pair)?.closest else out_of_reach
+    known = @closest(pair)
     closest = neighbor.closest_to(track, known)
-    if closest.distance < known.distance and closest.distance <= reach {
+    if closest.distance < known.distance {
       Neighbor { name, is_winch, .. } = neighbor
       @gaps[pair] = Gap { piece: track.name(), other: name, is_winch, cue, closest }
     }
@@ -103,13 +143,47 @@ fn Neighbor.is_far_from(self, track: Track) -> Bool {
   @facing(track).all(own => @parts.all(other => out_of_reach.settles(own.1.box_distance(other.1))))
 }
 
+// Two parts' boxes are too far apart to matter, or every moment of theirs has been searched.
+spec fn Neighbor.is_part_covered(self, track: Track, i: Int, j: Int, found: Approach) -> Bool {
+  opaque
+
+  (some((a_part, a_sweep)), some((b_part, b_sweep))) =
+    (@facing(track).get(i), @parts.get(j)) else return false
+  found.settles(a_sweep.box_distance(b_sweep))
+    or found.covers(Pairing { a: track, a_part, b: @track, b_part, pace: @pace })
+}
+
+spec fn Neighbor.has_covered(self, track: Track, i: Int, j: Int, found: Approach) -> Bool {
+  any earlier: Approach {
+    found.is_as_close_as(earlier) and @is_part_covered(track, i, j, earlier)
+  }
+}
+
+spec fn Neighbor.is_covered(self, track: Track, found: Approach) -> Bool {
+  opaque
+
+  every i in 0..@facing(track).size, j in 0..@parts.size { @has_covered(track, i, j, found) }
+}
+
 // Returns `known`, unless some part of the track's piece comes closer.
 fn Neighbor.closest_to(self, track: Track, known: Approach) -> Approach {
+  claim result.is_as_close_as(known) and @is_covered(track, result)
+
   var closest = known
-  for (a_part, a_sweep) in @facing(track) {
-    for (b_part, b_sweep) in @parts {
-      if closest.settles(a_sweep.box_distance(b_sweep)) { continue }
-      closest.narrow(Pairing { a: track, a_part, b: @track, b_part, pace: @pace })
+  for i, (a_part, a_sweep) in @facing(track) {
+    invariant closest.is_as_close_as(known)
+    invariant every k in 0..i, j in 0..@parts.size { @has_covered(track, k, j, closest) }
+
+    for j, (b_part, b_sweep) in @parts {
+      invariant closest.is_as_close_as(known)
+      invariant every k in 0..i, m in 0..@parts.size { @has_covered(track, k, m, closest) }
+      invariant every m in 0..j { @has_covered(track, i, m, closest) }
+
+      if not closest.settles(a_sweep.box_distance(b_sweep)) {
+        closest.narrow(Pairing { a: track, a_part, b: @track, b_part, pace: @pace })
+      }
+
+      prove @is_part_covered(track, i, j, closest)
     }
   }
 

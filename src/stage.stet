@@ -328,7 +328,8 @@ pub fn Stage.find_gaps(self, cues: [Cue]) -> List<Gap> {
   var pieces = copy @pieces, runs = copy @runs, survey = Survey()
   idle = idle_winches(@winches, @pieces)
   for plan in @rehearse(cues) {
-    survey.add_cue(plan, tracks(pieces, runs, @now), idle, @fixed)
+    others = tracks(pieces, runs, @now).filter(track => not plan.moves_piece(track.name()))
+    survey.add_cue(plan.cue, plan.moves.map(move => Track(move, 0s)), others, idle, @fixed)
     finish(plan, edit pieces, edit runs)
   }
 
