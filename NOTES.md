@@ -1,6 +1,7 @@
 # Notes
 
 ## Open questions
+- **May a long GAPS delay its own connection's hold?** It delays no other connection. But one connection's requests are taken in order, so a HOLD that's sent behind it waits, as it does behind a long CHECK. With 256 pieces a metre apart, 100 cues take about 0.15 s. With everything within a metre of everything else, one cue takes up to a second, and 100 that tilt every piece take half a minute.
 - **May an old false clash be mended?** When a piece tips from one slope to its opposite about one of its ropes, that rope can be refused for a piece that it misses by several centimetres. On ropes 8 m apart, going from `l:6,r:4` to `l:6,r:8` is refused for a piece 5 cm from l. It doesn't happen to a pair with a clearance or a fixed thing. Other pairs keep it, since they have to answer as before.
 - **Should the example desk give up at any STOP?** It does when a STOP ends its cue. One that comes between two of its cues ends nothing, so the desk goes on to its next GO.
 
@@ -14,7 +15,7 @@
 7. A cue that passes its checks starts, and runs to its end while it's held, unless a fault or a STOP ends it.
 8. No piece or rope touches a fixed thing or comes inside a clearance, whichever cues run and wherever they stop, except as a platform allows.
 9. GAPS never overstates a pair's least distance by more than 2 mm, and leaves out no pair that comes within 0.998 m. It answers whenever CHECK would pass.
-10. Neither GAPS nor GO makes a hold late, even on the largest stage.
+10. Neither GAPS nor GO makes a hold late, even on the largest stage. The first question above has the one exception.
 
 ## Other rules
 - A stage has at most 256 winches, 256 fixed things and 1,000 cues. A CHECK or a GAPS takes at most 100 cues, and a line at most 32 KiB.

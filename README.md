@@ -8,7 +8,7 @@ Then, in another terminal, play a short scene change:
 
     examples/desk.sh 7400 < examples/forest.txt
 
-Without the file, the desk takes requests as you type them. After a GO it holds the button and reads nothing until the cue ends, so to stop, press Ctrl-C. The server listens only on this machine, has no sign-in, and saves nothing.
+Without the file, the desk takes requests as you type them. After a GO it holds the button and reads nothing until the cue ends, so to stop, press Ctrl-C. If a STOP ends its cue, the desk sends nothing more, says why, and exits with a failure. The server listens only on this machine, has no sign-in, and saves nothing.
 
 ## The protocol
 A request is a line that ends in a newline, and `#` starts a comment. The reply is `OK`, or `ERR` with a reason, in which case nothing has changed. CHECK, GAPS and STATUS answer `OK n` and then n lines. A line that doesn't begin with a command closes the connection. A connection's requests are taken in order, and a long CHECK or GAPS can take seconds. That delays no other connection, so send holds and an urgent STOP on another.
@@ -78,15 +78,17 @@ Pieces are rigid boxes, and loads are those of vertical, equally stretchy ropes.
 - How a steep tilt changes which ropes turn a piece. They share the effort as if it were level, so the allowance for turning can fall a little short when a huge piece that's already steep turns about another axis. In the worst case found, a 60 m by 34 m piece on five ropes within 5 m of each other, starting at 29 degrees, takes a rope 1.3% over its capacity. A rope can just go slack in the same way.
 
 ## What's proved
-The claims are mostly in src/stage.stet and src/plan.stet, and those about connections are in src/main.stet, src/state.stet and src/talk.stet. A limit allows a billionth for rounding.
+The claims are mostly in src/stage.stet, src/plan.stet and src/gaps.stet, and those about connections are in src/main.stet, src/state.stet and src/talk.stet. A limit allows a billionth for rounding.
 
-**The rig.** A piece is hung with the size, weight and height that were asked for, and has a rope from each winch that was named, and no other. Placing its center and its center of gravity is only tested.
+**The rig.** A piece is hung with the size, weight, clearance and height that were asked for, and has a rope from each winch that was named, and no other. Placing its center and its center of gravity is only tested. A fixed thing stays as it was placed until it's removed, and never has a piece's name.
 
 **Loads and speeds.** In every running cue, each rope's calculated peak load, with acceleration and turning, and its top speed are within its own winch's limits, and its calculated least load is above nothing. Where a piece is hung, and where a cue ends, every rope is taut and within its capacity. Calculating still loads, shares of turning and speeds, and finding the greatest and least loads along the way, are only tested.
 
 **Lean.** Where a cue ends, no rope's calculated lean is over the limit, and every running cue has passed the search for a greater lean on the way. That calculation, its 5 degrees and that search are only tested.
 
-**Contact.** The geometry has cleared every two pieces, with their ropes, for where they are and for everywhere that running cues could yet stop them. It has likewise cleared every piece against every idle winch, or against a rope that hung from it. So the search leaves out no pair, rope, winch or moment. The geometry itself is only tested: that the space which it allows for a moving part holds that part, and that two spaces which it clears don't meet.
+**Contact and clearance.** The geometry has cleared every two pieces, with their ropes, by the larger of their clearances, for where they are and for everywhere that running cues could yet stop them. It has likewise cleared every piece against every idle winch, or against a rope that hung from it. And it has cleared every piece and rope against every fixed thing, except while that's a platform and the piece's calculated lowest corner is at or above its top. So the search leaves out no pair, rope, winch or moment. The geometry itself is only tested: that the space which it allows for a moving part holds that part, that two spaces which it clears are that far apart, and how low a corner gets.
+
+**Tight spots.** GAPS is refused exactly when CHECK is. Given a cue's moves and the other things on the stage, its search leaves out no pair, rope or moment: each is over a platform, or has a calculated least distance that's beyond 1 m or at most 0.2 mm below the one that's kept for the pair. A later cue never drops a pair or raises its distance. So the 2 mm and the 0.998 m rest on that calculation, which is only tested. So are finding where the pieces are for each cue, that a distance is never too small, and a line's `cue`, `time` and order.
 
 **Faults.** A piece with a fault on any of its winches is in no running cue, and doesn't move at all. Only a reset clears a fault.
 
@@ -115,6 +117,7 @@ The proofs begin once a line has been read as a request, and end before the repl
 - **Loads and speeds** are compared with hand calculations, the balance of forces, and a separate model, on random pieces whose winches all differ. The quickest moves are also tried against Newton's laws for a solid, even box.
 - **Leans** are compared with that model all along random moves that start and end near the limit.
 - **Clashes** are compared with a separate model of contact, on random rigs: along one cue, and for two cues at every pair of stopping places, about 10 cm apart. WINCH, PIECE and GO are tried with idle winches among the pieces. Ropes that hang close together are watched for changing sides. A refusal has to be for at least a near miss.
+- **Clearances and gaps** are compared with that model's least distance, as a random piece passes a fixed thing, a platform, an idle winch, or a piece that's still, in the same cue or in a running one. Any larger clearance has to be refused, and one that's 2 mm smaller has to pass.
 - **Random sessions** check contact, speeds, loads and arrivals by that model, every 50 ms. Their loads count speeding up and slowing down, but not turning, or the instant stop of a cue that's cut short.
 - **Examples** cover the `floor`, `grid`, `tilt` and `twist` limits, reading requests, replies and events, CHECK, connections that act at once or stop reading, and the desk.
-- **The largest stage** is tried on the built server, where the hardest GOs have to be answered within a hold.
+- **The largest stage** is tried on the built server, where the hardest GOs have to be answered within a hold, and another connection has to keep its hold all through the GAPS with the most lines.
