@@ -74,7 +74,6 @@ pub fn Approach.narrow(edit self, pairing: Pairing) {
   (a_whole, b_whole) = pace.windows(a, b)
   var pending: List<Stretch> = [Stretch { a: a_whole, b: b_whole }]
   while pending.pop() is some(stretch) {
-    invariant @is_as_close_as(old self)
     invariant pace is :independent or every each in pending { each.a == each.b }
     invariant every a_time: Duration, b_time: Duration {
       if a_whole.has(a_time) and b_whole.has(b_time) and pace.allows(a_time, b_time) {
@@ -102,11 +101,7 @@ fn Approach.examine(edit self, pairing: Pairing, stretch: Stretch) -> [Stretch; 
   if @settles(a_sweep.box_distance(b_sweep)) { return none }
 
   samples = pairing.samples(stretch, a_sweep.motion() > 0.0 and b_sweep.motion() > 0.0)
-  for sample in samples {
-    invariant @is_as_close_as(old self)
-
-    @note(pairing, sample)
-  }
+  for sample in samples { @note(pairing, sample) }
 
   if @settles(pairing.least_between(stretch, samples, a_sweep, b_sweep)) { return none }
   stretch.halves(pace, a_sweep.motion() >= b_sweep.motion())

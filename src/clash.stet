@@ -292,11 +292,7 @@ fn Search.check_fixed(edit self, tracks: [Track], name: Str, thing: Fixed) {
     }
 
     clearance = clearance_of(track, :body, track, :fixed(thing))
-    for i, (part, sweep) in track.parts {
-      invariant every k in 0..i {
-        stay_parted(track, track.parts[k].0, track, :fixed(thing), :in_step)
-      }
-
+    for (part, sweep) in track.parts {
       if sweep.is_far_from(box, clearance) {
         proof whole_track_suffices(track, part, thing)
         continue

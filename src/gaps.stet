@@ -171,11 +171,7 @@ fn Neighbor.closest_to(self, track: Track, known: Approach) -> Approach {
 
   var closest = known
   for i, (a_part, a_sweep) in @facing(track) {
-    invariant closest.is_as_close_as(known)
-    invariant every k in 0..i, j in 0..@parts.size { @has_covered(track, k, j, closest) }
-
     for j, (b_part, b_sweep) in @parts {
-      invariant closest.is_as_close_as(known)
       invariant every k in 0..i, m in 0..@parts.size { @has_covered(track, k, m, closest) }
       invariant every m in 0..j { @has_covered(track, i, m, closest) }
 

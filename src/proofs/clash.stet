@@ -126,7 +126,6 @@ proof fn whole_track_suffices(track: Track, part: Part, thing: Fixed) {
   claim stay_parted(track, part, track, :fixed(thing), :in_step)
 
   clear_sweeps_part(track.move, part, track.window, track.move, :fixed(thing), track.window)
-  windows_suffice(track, part, track.window, track, :fixed(thing), track.window, :in_step)
 }
 
 proof fn parts_avoid(track: Track, thing: Fixed) {
