@@ -1,5 +1,4 @@
 // The space that part of a piece passes through between two poses.
-import arrays
 import vectors { Vec3, vec3 }
 import ./fixed { Fixed }
 import ./limits { rounding }
@@ -43,7 +42,7 @@ pub fn Part.shape(self, piece: Piece, pose: Pose) -> Shape {
   match self {
     :body => :cuboid(Cuboid {
       center: piece.locate(piece.center, pose),
-      axes: arrays.map(stage_axes, axis => pose.turn(axis)),
+      axes: [pose.turn(stage_axes[0]), pose.turn(stage_axes[1]), pose.turn(stage_axes[2])],
       half: piece.size / 2.0,
     })
     :rope(index) => {
