@@ -1,9 +1,7 @@
 # Notes
 
 ## Open questions
-- **May a long GAPS delay its own connection's hold?** It delays no other connection. But one connection's requests are taken in order, so a HOLD that's sent behind it waits, as it does behind a long CHECK. With 256 pieces a metre apart, 100 cues take about 0.15 s. With everything within a metre of everything else, one cue takes up to a second, and 100 that tilt every piece take half a minute.
-- **May an old false clash be mended?** When a piece tips from one slope to its opposite about one of its ropes, that rope can be refused for a piece that it misses by several centimetres. On ropes 8 m apart, going from `l:6,r:4` to `l:6,r:8` is refused for a piece 5 cm from l. It doesn't happen to a pair with a clearance or a fixed thing. Other pairs keep it, since they have to answer as before.
-- **Should the example desk give up at any STOP?** It does when a STOP ends its cue. One that comes between two of its cues ends nothing, so the desk goes on to its next GO.
+- **Should a HALT stop the whole cue when the halted piece is in the way?** In one cue, a piece may follow another into the space that it leaves. If the leader is halted, carrying on would break rule 3 or 8. So that cue can't go on, and ends at once with `reason=halt`, even for its pieces that are nowhere near. The other choice is to halt just the pieces that are in danger, which nobody named.
 
 ## Rules that must always hold
 1. When one winch faults, every winch holding the same piece stops with it, and stays stopped until the fault is reset.
@@ -12,10 +10,12 @@
 4. Nothing moves without a fresh hold signal from the operator who started it.
 5. Nothing resumes by itself. After any stop, it takes a new GO. After a STOP, nothing moves until its operator has quoted a stamp that was given after that STOP.
 6. No rope passes its obstacle. Meeting one is a snag or a slack fault.
-7. A cue that passes its checks starts, and runs to its end while it's held, unless a fault or a STOP ends it.
+7. A cue that passes its checks starts, and runs to its end while it's held, unless a fault or a STOP ends it, or it can't go on after a HALT.
 8. No piece or rope touches a fixed thing or comes inside a clearance, whichever cues run and wherever they stop, except as a platform allows.
 9. GAPS never overstates a pair's least distance by more than 2 mm, and leaves out no pair that comes within 0.998 m. It answers whenever CHECK would pass.
-10. Neither GAPS nor GO makes a hold late, even on the largest stage. The first question above has the one exception.
+10. No GAPS, GO or HALT makes a hold late, even on the largest stage, except that a long GAPS may delay its own connection's.
+11. Once HALT has answered, that piece doesn't move until a new GO names it.
+12. HALT never changes the path or timing of a piece that keeps moving, and leaves every other cue running.
 
 ## Other rules
 - A stage has at most 256 winches, 256 fixed things and 1,000 cues. A CHECK or a GAPS takes at most 100 cues, and a line at most 32 KiB.
@@ -36,6 +36,8 @@
 - A slack rope carries nothing until its winch is reset, or its obstacle is cleared or moved.
 - A winch that has a fault can't be removed or given a piece.
 - STOP and RELEASE are obeyed whatever words follow them.
-- Checking the hardest cue for a GO holds up other requests for about a tenth of a second. If that, or any other delay, makes a hold late, its cues stop.
+- After a HALT, a piece that's already at its target has no further to go, even if its move has time left. One that's waiting to move has.
+- A HALT of a word that can't be a name is an `ERR syntax`, as in any other request.
+- Checking the hardest cue for a GO or a HALT holds up other requests for about a tenth of a second. If that, or any other delay, makes a hold late, its cues stop.
 - A watcher that's over 10,000 lines behind gets `EVENT missed lines=n` in place of the oldest. Its replies go ahead of events that it has no room for. Any other connection is closed after an hour of silence.
 - A request doesn't wait for its client to read events or replies, until 1 MiB of replies is unsent. Then it does, and a client that reads nothing for a minute is cut off.

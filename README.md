@@ -8,7 +8,7 @@ Then, in another terminal, play a short scene change:
 
     examples/desk.sh 7400 < examples/forest.txt
 
-Without the file, the desk takes requests as you type them. After a GO it holds the button and reads nothing until the cue ends, so to stop, press Ctrl-C. If a STOP ends its cue, the desk sends nothing more, says why, and exits with a failure. The server listens only on this machine, has no sign-in, and saves nothing.
+Without the file, the desk takes requests as you type them. After a GO it holds the button and reads nothing until the cue ends, so to stop, press Ctrl-C. If a STOP ends its cue, the desk sends nothing more, says why, and exits with a failure. A STOP that comes between its cues ends none of them, so the desk goes on to its next GO. The server listens only on this machine, has no sign-in, and saves nothing.
 
 ## The protocol
 A request is a line that ends in a newline, and `#` starts a comment. The reply is `OK`, or `ERR` with a reason, in which case nothing has changed. CHECK, GAPS and STATUS answer `OK n` and then n lines. A line that doesn't begin with a command closes the connection. A connection's requests are taken in order, and a long CHECK or GAPS can take seconds. That delays no other connection, so send holds and an urgent STOP on another.
