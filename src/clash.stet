@@ -379,12 +379,6 @@ fn Search.check_parts(edit self, a: Track, i: Int, b: Track, j: Int, pace: Pace)
   )
 }
 
-// How far a sweep may reach beyond where its part starts. A hook can swing out and come back, and
-// then its sweep is all bulge and no travel.
-fn doubt(sweep: Sweep, counts_bulge: Bool) -> F64 {
-  if counts_bulge { sweep.motion() } else { sweep.travel }
-}
-
 // Returns a time in a's cue at which the two parts could touch.
 fn Search.first_contact(
   edit self,
@@ -397,7 +391,6 @@ fn Search.first_contact(
   claim if succeeds and result is none { stay_parted(a, a_part, b, b_part, pace) }
 
   clearance = clearance_of(a, a_part, b, b_part)
-  counts_bulge = clearance > 0.0 or b_part is :fixed(_)  // NOTES.md asks whether every pair should.
   var pending: List<(Window, Window)> = [pace.windows(a, b)]
 
   spec (a_whole, b_whole) = pending[0]
@@ -422,7 +415,8 @@ fn Search.first_contact(
       continue
     }
 
-    (a_doubt, b_doubt) = (doubt(a_sweep, counts_bulge), doubt(b_sweep, counts_bulge))
+    // Travel alone wouldn't do, since a hook can swing out and come back to where it started.
+    (a_doubt, b_doubt) = (a_sweep.motion(), b_sweep.motion())
     if a_doubt + b_doubt < resolution { return a_window.start }
 
     (a_early, a_late) = a_window.halves()

@@ -115,6 +115,12 @@ test "a piece may tip both ways about a rope that's close beside a fixed thing" 
   expect verdict(stage, ["a p to=p1:6,p2:4", "b p to=p1:6,p2:8"]) == "OK"
 }
 
+test "a piece may tip both ways about a rope that's close beside another piece" {
+  var stage = stage_with("-4,0 4,0", "size=10,0.2,1 weight=100 height=6")
+  hang(edit stage, "q", each("-4.253,0", "-4,0.253"), "size=0.5,0.5,0.5 weight=5 height=12")
+  expect verdict(stage, ["a p to=p1:6,p2:4", "b p to=p1:6,p2:8"]) == "OK"
+}
+
 const wall_in = "in wall to=0"
 
 fn rigging_verdict(line: Str) -> Text {

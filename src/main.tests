@@ -222,6 +222,38 @@ test "of a GO and a FIXED in its way that come at once, only one succeeds" with 
   })
 }
 
+// A wall and a moon that are well apart, and two cues that bring both in.
+fn fly_wall_and_moon() {
+  requests = """
+    WINCH l at=-4,5,18 capacity=500 speed=1
+    WINCH r at=4,5,18 capacity=500 speed=1
+    WINCH s at=0,8,18 capacity=500 speed=1
+    PIECE wall on=l,r size=10,0.2,5 weight=300 height=12
+    PIECE moon on=s size=2,0.2,2 weight=25 height=12
+    CUE in wall to=9 time=4; moon to=6 time=8
+    CUE both wall to=11; moon to=6
+    """
+  expect ask("op", requests).count("OK") == 7
+}
+
+test "a piece that tips about one rope doesn't clash with what that rope misses" with scenarios {
+  with_server(() => {
+    fly_wall_and_moon()
+    requests = """
+      WINCH a at=-4,12,18 capacity=500 speed=1
+      WINCH b at=4,12,18 capacity=500 speed=1
+      WINCH c at=-4.3,12,18 capacity=500 speed=1
+      PIECE bar on=a,b size=10,0.2,1 weight=300 height=6
+      PIECE star on=c size=0.5,0.2,0.5 weight=5 height=12
+      CUE dip bar to=a:6,b:4
+      CUE tip bar to=a:6,b:8
+      """
+    expect ask("a", requests).count("OK") == 7
+    expect ask("a", "CHECK dip tip").starts_with("OK 8\n")
+    expect ask("a", "GAPS dip tip") == "OK 1\ngap bar with=star distance=0.050 cue=dip time=0.0"
+  })
+}
+
 type Interruption = silence | release | stop | hang_up | nonsense | fault
 
 test "whatever stops a cue, it takes a new GO to move again" with scenarios {
