@@ -67,6 +67,12 @@ pub fn Move.pose_at(self, elapsed: Duration) -> Pose {
   @path.from.mix(@path.to, @timing.progress(elapsed))
 }
 
+// A move may have time left and nowhere to go, if its piece began at its target.
+pub fn Move.has_further_to_go(self, elapsed: Duration) -> Bool {
+  rest = Path { ..@path, from: @pose_at(elapsed) }
+  @path.piece.ropes.any(rope => rest.travel(rope) > rounding)
+}
+
 pub spec fn Move.at(self, elapsed: Duration) -> Hung {
   Hung { piece: @path.piece, pose: @pose_at(elapsed) }
 }

@@ -8,7 +8,7 @@ import ./piece { Hung }
 import ./timing { Timing }
 import ./winch { Winch }
 
-// Only `Plan.new` makes one, so a plan has passed all of its checks.
+// Only `Plan.new` gives one its moves, so a plan has passed all of its checks.
 pub type Plan { pub readonly cue: Text, pub readonly moves: List<Move> }
   // **Loads.** No rope is overloaded or slack, on the way or where the cue leaves it.
   claim every move in @moves { move.suits_every_winch() and move.keeps_ropes_taut() }
@@ -178,6 +178,11 @@ pub fn Plan.moves_piece(self, name: Str) -> Bool {
   claim result == any move in @moves { move.path.piece.name == name }
 
   @move_of(name) is not none
+}
+
+// The other pieces' moves, just as they were planned.
+pub fn Plan.without(self, piece_name: Str) -> Plan {
+  Plan { cue: @cue, moves: @moves.filter(move => move.path.piece.name != piece_name) }
 }
 
 // The cue's pieces are where they are once it has run for `elapsed`.

@@ -25,6 +25,7 @@ pub type Request =
   | release
   | go(cue: Text)
   | stop
+  | halt(piece: Text)
   | trip(winch: Text)
   | reset(winch: Text)
   | obstruct(winch: Text, height: F64)
@@ -45,6 +46,7 @@ pub table Verb | usage: Str {
   release      | "RELEASE"
   go           | "GO cue"
   stop         | "STOP"
+  halt         | "HALT piece"
   fault        | "FAULT winch"
   reset        | "RESET winch"
   obstruct     | "OBSTRUCT winch height"
@@ -74,6 +76,7 @@ pub fn parse(verb: Verb, words: [Str]) -> Request {
     (:hold, [word]) if word.parse_digits(10) is some(stamp) => :hold(stamp)
     (:release, _) => :release  // A request to stop is obeyed, whatever follows it.
     (:stop, _) => :stop
+    (:halt, [name, ..]) => :halt(read_name(name))
     (:go, [name]) => :go(read_name(name))
     (:fault, [name]) => :trip(read_name(name))
     (:reset, [name]) => :reset(read_name(name))

@@ -159,18 +159,22 @@ fn gap_line(gap: Gap) -> Text {
 
 // ## Events
 
-// Where each of a cue's pieces is now, and what its ropes carry.
+// Where a piece is now, and what its ropes carry.
+fn piece_line(stage: Stage, hung: Hung) -> Text {
+  loads = hung.piece.ropes.map(rope => "{rope.winch.name}:{kilograms(load_on(stage, hung, rope))}")
+  "EVENT piece {position(hung)} loads={loads.join(",")}"
+}
+
 pub fn heights(stage: Stage, plan: Plan) -> List<Text> {
-  stage.pieces.filter(hung => plan.moves_piece(hung.piece.name)).map(hung => {
-    loads =
-      hung.piece.ropes.map(rope => "{rope.winch.name}:{kilograms(load_on(stage, hung, rope))}")
-    "EVENT piece {position(hung)} loads={loads.join(",")}"
-  })
+  stage.pieces
+    .filter(hung => plan.moves_piece(hung.piece.name))
+    .map(hung => piece_line(stage, hung))
 }
 
 pub fn event(stage: Stage, happened: Event) -> List<Text> {
   match happened {
     :started(cue) => ["EVENT started {cue}"]
+    :halted(hung, cue) => [piece_line(stage, hung), "EVENT halted {hung.piece.name} cue={cue}"]
     :ended(plan, ending) => heights(stage, plan) + [ending_line(plan.cue, ending)]
     :faulted(winch, fault) => ["EVENT fault {winch} kind={fault.name}"]
     :reset(winch) => ["EVENT reset {winch}"]
@@ -181,7 +185,7 @@ fn ending_line(cue: Str, ending: Ending) -> Text {
   match ending {
     :done => "EVENT done {cue}"
     :hold_lapsed => "EVENT stopped {cue} reason=hold-lapsed"
-    :released | :stop | :fault => "EVENT stopped {cue} reason={ending.name}"
+    :released | :stop | :fault | :halt => "EVENT stopped {cue} reason={ending.name}"
   }
 }
 

@@ -94,3 +94,23 @@ pub fn tracks(pieces: [Hung], runs: [Run], now: Duration) -> List<Track> {
     Track.still(hung)
   })
 }
+
+pub fn Run.without(self, piece_name: Str) -> Run {
+  Run { ..self, plan: Frozen.of(@plan.without(piece_name)) }
+}
+
+pub fn Run.has_further_to_go(self, now: Duration) -> Bool {
+  @plan.moves.any(move => move.has_further_to_go(now - @started))
+}
+
+pub fn Run.is_done_with(self, piece_name: Str, now: Duration) -> Bool {
+  @plan.move_of(piece_name) is some(move) and now - @started >= move.timing.end()
+}
+
+// Whether all that the run has yet to do keeps clear of a piece that stays there. If it would take
+// too long to tell, the answer is no.
+pub fn Run.keeps_clear_of(self, still: Hung, now: Duration) -> Bool {
+  own = @plan.moves.map(move => Track(move, now - @started))
+  clash.check([Track.still(still)], own, [], Map()) catch _ { return false }
+  true
+}

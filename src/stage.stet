@@ -94,15 +94,16 @@ pub type Stage {
     }
   }
 
-  // A run keeps its plan, its start and its operator for as long as it lasts.
-  claim every method except [go] {
+  // A run keeps its plan, its start and its operator for as long as it lasts. `halt` says what it
+  // takes out of a plan.
+  claim every method except [go, halt] {
     every run in @runs {
       any was in old @runs { identical(was, run) }
     }
   }
 
-  // **No needless stops.** Only these four can end a cue, and each says which ones it leaves.
-  claim every method except [advance, release, stop_all, trip] {
+  // **No needless stops.** Only these five can end a cue, and each says which ones it leaves.
+  claim every method except [advance, halt, release, stop_all, trip] {
     every run in old @runs { has_run(@runs, run) }
   }
 
@@ -380,6 +381,24 @@ pub fn Stage.stop_all(edit self) {
 
   @events.append(end_runs(edit @runs, :stop, _ => true))
   @buttons.clear()
+}
+
+// Takes one piece out of its cue. Another may have been following it into the space that it was to
+// leave, and then the whole cue has to stop.
+pub fn Stage.halt(edit self, name: Str) {
+  hung = piece.find(@pieces, name)
+  index = @runs.find_where(run => run.plan.moves_piece(name)) else return
+  rest = @runs[index].without(name)
+  @events.push(:halted(hung, rest.plan.cue))
+
+  // If its move is over, the cue was checked with the piece staying there.
+  if rest.has_further_to_go(@now)
+      and (@runs[index].is_done_with(name, @now) or rest.keeps_clear_of(hung, @now)) {
+    @runs[index] = rest
+  } else {
+    @runs.remove(index)
+    @events.push(:ended(rest.plan, :halt))
+  }
 }
 
 // ## Holding

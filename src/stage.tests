@@ -145,6 +145,63 @@ test "nothing can be moved or hung where a running cue has yet to go" {
     .starts_with("ERR clash piece=star with=moon")
 }
 
+test "a halted piece stays put, and the rest of its cue and every other cue go on" {
+  var stage = scene()
+  expect stage.start(ann, "out moon to=9; cloud to=14") == "OK"
+  expect stage.start(bob, "up p to=2 time=6") == "OK"
+  stage.pass(2s, [ann, bob])
+  stage.halt("moon")
+  stage.pass(2s, [ann, bob])
+  expect ["p", "cloud", "moon"].map(name => stage.height(name)) == ["1.400", "8.500", "1.500"]
+  stage.pass(6s, [ann, bob])
+  expect ["p", "cloud", "moon"].map(name => stage.height(name)) == ["2.000", "14.000", "1.500"]
+  expect stage.runs.is_empty() and stage.faults.is_empty()
+}
+
+// Halts the piece that far into the cue, and returns whether the cue goes on.
+fn goes_on(take stage: Stage, text: Str, piece_name: Str, time: Duration) -> Bool {
+  expect stage.start(ann, text) == "OK"
+  stage.pass(time, [ann])
+  stage.halt(piece_name)
+  not stage.runs.is_empty()
+}
+
+test "a cue ends if the halted piece is left in another's way, and only then" {
+  out = "out p to=6; cloud to=14; moon to=9"
+  expect not goes_on(scene(), out, "cloud", each(0s, 2s, 3.5s))
+  expect goes_on(scene(), out, "cloud", 3.6s)
+  expect goes_on(scene(), out, "p", 2s) and goes_on(scene(), out, "moon", 2s)
+  expect not goes_on(scene(), "late p to=6 wait=60; cloud to=14", "cloud", 2s)
+}
+
+test "a halted piece keeps its clearance from the rest of its cue" {
+  var stage = stage_with("-4,0 4,0", "size=10,1,2 weight=100 height=0")
+  hang(edit stage, "cloud", "-1,0 1,0", "size=4,1,1 weight=20 height=5 clear=0.5")
+  expect not goes_on(stage, "out p to=6; cloud to=14", "cloud", 3.9s)
+  expect goes_on(stage, "out p to=6; cloud to=14", "cloud", 4s)
+}
+
+test "a cue ends at a halt unless another piece is on its way, or waiting to go somewhere" {
+  expect not goes_on(scene(), "c moon to=9", "moon", 1s)
+  expect not goes_on(scene(), "c moon to=9; cloud to=6 time=2", "moon", 2s)
+  expect not goes_on(scene(), "c moon to=9; cloud to=5", "moon", 1s)
+  expect goes_on(scene(), "c moon to=9; cloud to=6 time=2", "moon", 1.9s)
+  expect goes_on(scene(), "c moon to=9; cloud to=5.001 wait=60", "moon", 1s)
+  expect goes_on(scene(), "c moon to=9; cloud to=6 time=2", "cloud", 3s)
+}
+
+test "a halted piece can be taken down, and one that takes its name is in no cue" {
+  var stage = scene()
+  expect stage.start(ann, "out moon to=9; cloud to=14") == "OK"
+  stage.halt("moon")
+  helpers.rig(edit stage, "FIXED shelf at=0.4,4 size=0.2,1,1 height=6")  // It was to pass here.
+  stage.remove_piece("moon")
+  helpers.rig(edit stage, "PIECE moon on=moon1 size=1,1,1 weight=9 height=2")
+  stage.obstruct("moon1", 3.0)
+  stage.pass(10s, [ann])
+  expect (stage.height("moon"), stage.height("cloud")) == ("2.000", "14.000")
+}
+
 test "a fault stops its whole cue, and no other" {
   var stage = scene()
   expect stage.start(ann, "out p to=9; cloud to=14") == "OK"

@@ -137,6 +137,7 @@ fn Desk.answer(edit self, request: Request) -> Text {
     :find_gaps(names) => return find_gaps(names)
     :go(name) => change(state => state.go(operator, name))
     :stop => change(state => state.stage.stop_all())
+    :halt(name) => change(state => state.stage.halt(name))
     :release => release(operator)
     :trip(winch) => change(state => state.stage.trip(winch))
     :reset(winch) => change(state => state.stage.reset(winch))
