@@ -82,7 +82,17 @@ fn Session.act(edit self, edit rng: Rng) {
       @rig.stage.signal(Operator(who), 1, 2)
       @pressed[who] = @rig.stage.now
     }
+    170 => @halt(@rig.scenery[rng.below(@rig.scenery.size)].design.name)
     else => @rig.stage.signal(Operator(who), 3, 4)
+  }
+}
+
+// run.tests judges whether the rest of the cue should go on.
+fn Session.halt(edit self, name: Str) {
+  @rig.stage.halt(name)
+  started = @movers.swap_remove(name)?.started else return
+  if @rig.stage.runs.all(run => run.started != started) {
+    @movers.retain((_, mover) => mover.started != started)
   }
 }
 
