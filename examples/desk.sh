@@ -3,7 +3,7 @@
 #
 # A small operator's desk. It sends each line of its input to the server, and prints the reply.
 # After a GO it holds the button until the cue ends, so press Ctrl-C to let go. If a STOP ends the
-# cue, it gives up.
+# cue, it gives up. If one of the cue's pieces is halted, it gives up once the cue has ended.
 set -e
 shopt -s nocasematch
 exec 3<>"/dev/tcp/127.0.0.1/$1"
@@ -21,6 +21,7 @@ show_event() {
   if [ "$1" = "EVENT stopped $cue reason=stop" ]; then give_up "a STOP ended the cue $cue"; fi
   if [ "$1" = "EVENT started $cue" ]; then has_ended=; fi
   if [ "$1" = "EVENT done $cue" ] || [ "${1% *}" = "EVENT stopped $cue" ]; then has_ended=yes; fi
+  if [[ $1 == "EVENT halted "* ]] && [ "${1##* }" = "cue=$cue" ]; then was_halted=yes; fi
 }
 
 read_event() {
@@ -44,15 +45,16 @@ hold() {
 }
 
 hold_to_the_end() {
-  cue=$1 has_ended=
+  cue=$1 has_ended= was_halted=
   until [[ $reply == *" running=0" ]]; do
     sleep 0.2
     while read -r -t 0 <&3; do read_event; done
     hold
   done
 
-  # A STOP also ends the hold, and that reply can come ahead of the event that says why.
-  while [[ $reply == *" held=no "* && ! $has_ended ]]; do read_event; done
+  # That reply can come ahead of the events that say why the cue ended.
+  until [[ $has_ended ]]; do read_event; done
+  if [[ $was_halted ]]; then give_up "a piece was halted in the cue $cue"; fi
   cue=
 }
 
