@@ -140,6 +140,37 @@ fn refuse_the_closest_winches(edit client: Connection) {
   clear_the_stage(edit client, ["piece lid", "cue tip"])
 }
 
+// The same lid is to turn once a line of rods has flown out. A halted rod is left 2 mm above it,
+// which is slow to clear, or 1 mm, which takes too long and so ends the cue.
+fn halt_the_closest_pieces(edit client: Connection) {
+  rig_winches(edit client, i => if i < 2 {
+    "0,{2 * i - 1},200"
+  } else {
+    "{F64(i) / 2.0 - 64.0},0,200"
+  })
+
+  ropes = "{name(0)},{name(1)}"
+  expect_reply(edit client, "PIECE lid on={ropes} size=200,200,1 weight=90 height=100", "OK")
+  var orders = "lid to={name(0)}:99.7,{name(1)}:100.3 wait=200"
+  for i in 2..256 {
+    rod = "size=0.001,0.001,1 weight=9 height={if i == 2 { 101.001 } else { 101.002 }}"
+    expect_reply(edit client, "PIECE {name(i)} on={name(i)} {rod}", "OK")
+    orders.add("; {name(i)} to=190 wait=100 time=30")
+  }
+
+  expect_reply(edit client, "CUE tip {orders}", "OK")
+  go_within_a_hold(edit client, "tip", "OK")
+  for (rod, running) in [(255, 1), (2, 0)] {
+    press(edit client)
+    expect_reply(edit client, "HALT {name(rod)}", "OK")
+    reply = ask(edit client, "HOLD")
+    if not reply.ends_with("held=yes running={running}") { panic("after a HALT, got {reply}") }
+  }
+
+  for i in 2..256 { expect_reply(edit client, "REMOVE piece {name(i)}", "OK") }
+  clear_the_stage(edit client, ["piece lid", "cue tip"])
+}
+
 // Two pieces keep 1 mm outside their clearance for 190 m.
 fn refuse_the_hardest_clearance(edit client: Connection) {
   box = "weight=9 clear=0.1"
@@ -261,6 +292,7 @@ fn main() {
   var watcher = listener.wrap_outgoing(watcher_socket.id(), 30s)
   refuse_the_closest_ropes(edit client)
   refuse_the_closest_winches(edit client)
+  halt_the_closest_pieces(edit client)
   list_the_most_gaps(edit client, port)
   fill_the_grid(edit client)
   read_replies_late(port)
