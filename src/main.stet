@@ -28,6 +28,7 @@ claim never uses Stage.go except [talk.Desk.answer]
 claim never uses Stage.reset except [talk.Desk.answer]
 claim never uses Stage.clear_obstacle except [talk.Desk.answer]
 claim never uses Stage.stop_all except [talk.Desk.answer]
+claim never uses Stage.halt except [talk.Desk.answer]
 claim never uses Stage.trip except [talk.Desk.answer]
 
 spec fn is_own(operator: Operator) -> Bool {

@@ -180,8 +180,19 @@ pub fn Plan.moves_piece(self, name: Str) -> Bool {
   @move_of(name) is not none
 }
 
-// The other pieces' moves, just as they were planned.
+// It lacks that piece, and has every other one's move just as it was planned.
+pub spec fn Plan.is_rest_of(self, whole: Plan, piece_name: Str) -> Bool {
+  @cue == whole.cue and not @moves_piece(piece_name) and every other: Text {
+    other == piece_name or identical(@move_of(other), whole.move_of(other))
+  }
+}
+
 pub fn Plan.without(self, piece_name: Str) -> Plan {
+  claim result.is_rest_of(self, piece_name)
+  claim every move in result.moves {
+    any planned in @moves { identical(move, planned) }
+  }
+
   Plan { cue: @cue, moves: @moves.filter(move => move.path.piece.name != piece_name) }
 }
 

@@ -95,7 +95,15 @@ pub fn tracks(pieces: [Hung], runs: [Run], now: Duration) -> List<Track> {
   })
 }
 
+pub spec fn Run.is_rest_of(self, whole: Run, piece_name: Str) -> Bool {
+  @operator == whole.operator
+    and @started == whole.started
+    and @plan.is_rest_of(whole.plan, piece_name)
+}
+
 pub fn Run.without(self, piece_name: Str) -> Run {
+  claim result.is_rest_of(self, piece_name)
+
   Run { ..self, plan: Frozen.of(@plan.without(piece_name)) }
 }
 
@@ -110,6 +118,12 @@ pub fn Run.is_done_with(self, piece_name: Str, now: Duration) -> Bool {
 // Whether all that the run has yet to do keeps clear of a piece that stays there. If it would take
 // too long to tell, the answer is no.
 pub fn Run.keeps_clear_of(self, still: Hung, now: Duration) -> Bool {
+  claim if result {
+    every place: Hung {
+      if @reaches(place, now) { are_apart(place, still) }
+    }
+  }
+
   own = @plan.moves.map(move => Track(move, now - @started))
   clash.check([Track.still(still)], own, [], Map()) catch _ { return false }
   true

@@ -386,15 +386,41 @@ pub fn Stage.stop_all(edit self) {
 // Takes one piece out of its cue. Another may have been following it into the space that it was to
 // leave, and then the whole cue has to stop.
 pub fn Stage.halt(edit self, name: Str) {
+  claim succeeds == any hung in @pieces { hung.piece.name == name }
+  claim not is_running(@runs, name)
+  claim is_running(old @runs, name) or identical(self, old self)
+
+  // Every other cue keeps running, and whatever still moves keeps its path, timing and operator.
+  claim every run in old @runs { run.plan.moves_piece(name) or has_run(@runs, run) }
+  claim every run in @runs {
+    any was in old @runs { run.is_rest_of(was, name) }
+  }
+
+  // The rest of its own cue goes on, if it has further to go and the piece isn't in the way.
+  claim every was in old @runs, hung in @pieces {
+    if hung.piece.name == name
+        and was.plan.moves_piece(name)
+        and was.without(name) returns rest
+        and rest.has_further_to_go(@now)
+        and (was.is_done_with(name, @now) or rest.keeps_clear_of(hung, @now)) {
+      has_run(@runs, rest)
+    }
+  }
+
   hung = piece.find(@pieces, name)
   index = @runs.find_where(run => run.plan.moves_piece(name)) else return
   rest = @runs[index].without(name)
+  prove every move in rest.plan.moves {
+    any each in @pieces { identical(each.piece, move.path.piece) }
+  }
+
   @events.push(:halted(hung, rest.plan.cue))
 
   // If its move is over, the cue was checked with the piece staying there.
   if rest.has_further_to_go(@now)
       and (@runs[index].is_done_with(name, @now) or rest.keeps_clear_of(hung, @now)) {
     @runs[index] = rest
+    proof halting_keeps_apart(old self, hung, index, @runs)
   } else {
     @runs.remove(index)
     @events.push(:ended(rest.plan, :halt))

@@ -111,6 +111,7 @@ fn Desk.answer(edit self, request: Request) -> Text {
   // So is whatever stops one.
   claim before release(released) { request is :release and released == old @operator }
   claim before Stage.stop_all(_) { request is :stop }
+  claim before Stage.halt(_, halted) { request is :halt(name) and name == halted }
   claim before Stage.trip(_, winch) { request is :trip(name) and name == winch }
 
   // A request to start or to stop always reaches its rule.
@@ -120,6 +121,7 @@ fn Desk.answer(edit self, request: Request) -> Text {
   }
 
   claim if request is :stop { Stage.stop_all called }
+  claim if request is :halt(name) { Stage.halt(name: name) called }
   claim if request is :release { release(@operator) called }
   claim if request is :trip(winch) { Stage.trip(winch: winch) called }
 

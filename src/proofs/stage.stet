@@ -1,4 +1,4 @@
-// Why hanging a piece, starting a cue and the passing of time keep the stage's rules.
+// Why hanging a piece, starting a cue, a halt and the passing of time keep the stage's rules.
 part of stage
 
 // A winch holds one piece, which is in one cue, so a snag in one cue needn't stop any other.
@@ -56,6 +56,70 @@ proof fn starting_keeps_apart(stage: Stage, run: Run) {
   }
 
   claim can_stop_anywhere(stage.pieces, stage.runs + [run], stage.now)
+}
+
+// A piece whose move is over is already where the rest of its cue expects it to stay.
+proof fn arrived_piece_stays_apart(stage: Stage, run: Run, arrived: Hung) {
+  require has_run(stage.runs, run) and run.is_done_with(arrived.piece.name, stage.now)
+  require any hung in stage.pieces { identical(hung, arrived) }
+
+  claim every place: Hung {
+    if run.reaches(place, stage.now) and place.piece.name != arrived.piece.name {
+      are_apart(place, arrived)
+    }
+  }
+
+  move = run.plan.move_of(arrived.piece.name) else return
+  prove identical(move.path.piece, arrived.piece)
+  prove identical(move.path.to, arrived.pose)
+  prove every elapsed: Duration {
+    if elapsed >= stage.now - run.started { identical(move.at(elapsed), arrived) }
+  }
+
+  prove every other in run.plan.moves, elapsed: Duration {
+    if elapsed >= stage.now - run.started and other.path.piece.name != arrived.piece.name {
+      are_apart(other.at(elapsed), arrived)
+    }
+  } by {
+    prove are_apart(other.at(elapsed), move.at(elapsed))
+  }
+}
+
+proof fn halting_keeps_apart(stage: Stage, halted: Hung, index: Int, runs: [Run]) {
+  require any hung in stage.pieces { identical(hung, halted) }
+  require 0 <= index < runs.size and runs.size == stage.runs.size
+  require every i, run in runs { i == index or identical(run, stage.runs[i]) }
+  require stage.runs[index].plan.moves_piece(halted.piece.name)
+  require runs[index].is_rest_of(stage.runs[index], halted.piece.name)
+  require stage.runs[index].is_done_with(halted.piece.name, stage.now) or every place: Hung {
+    if runs[index].reaches(place, stage.now) { are_apart(place, halted) }
+  }
+
+  claim can_stop_anywhere(stage.pieces, runs, stage.now)
+  claim miss_idle_winches(stage.pieces, runs, stage.now, stage.winches)
+  claim avoid_fixed_things(stage.pieces, runs, stage.now, stage.fixed)
+
+  prove every i, run in runs, place: Hung {
+    if run.reaches(place, stage.now) {
+      stage.runs[i].reaches(place, stage.now) and place.piece.name != halted.piece.name
+    }
+  }
+
+  // No place has become possible, and the halted piece has only the one where it is.
+  prove every place: Hung {
+    if is_possible(place, stage.pieces, runs, stage.now) {
+      is_possible(place, stage.pieces, stage.runs, stage.now)
+        and (place.piece.name != halted.piece.name or identical(place, halted))
+    }
+  }
+
+  if stage.runs[index].is_done_with(halted.piece.name, stage.now) {
+    arrived_piece_stays_apart(stage, stage.runs[index], halted)
+  }
+
+  prove every place: Hung {
+    if runs[index].reaches(place, stage.now) { are_apart(place, halted) }
+  }
 }
 
 proof fn moving_keeps_apart(
