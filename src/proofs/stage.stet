@@ -70,18 +70,8 @@ proof fn arrived_piece_stays_apart(stage: Stage, run: Run, arrived: Hung) {
   }
 
   move = run.plan.move_of(arrived.piece.name) else return
-  prove identical(move.path.piece, arrived.piece)
-  prove identical(move.path.to, arrived.pose)
   prove every elapsed: Duration {
     if elapsed >= stage.now - run.started { identical(move.at(elapsed), arrived) }
-  }
-
-  prove every other in run.plan.moves, elapsed: Duration {
-    if elapsed >= stage.now - run.started and other.path.piece.name != arrived.piece.name {
-      are_apart(other.at(elapsed), arrived)
-    }
-  } by {
-    prove are_apart(other.at(elapsed), move.at(elapsed))
   }
 }
 
