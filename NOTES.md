@@ -38,6 +38,8 @@
 - STOP and RELEASE are obeyed whatever words follow them.
 - After a HALT, a piece that's already at its target has no further to go, even if its move has time left. One that's waiting to move has.
 - A HALT of a word that can't be a name is an `ERR syntax`, as in any other request.
+- When a HALT ends a cue, its other pieces' last `EVENT piece` lines come between `halted` and `stopped`.
+- The example desk knows its cue only by name, so it also gives up for a halt in another running cue of that name.
 - Checking the hardest cue for a GO or a HALT holds up other requests for about a tenth of a second. If that, or any other delay, makes a hold late, its cues stop.
 - A watcher that's over 10,000 lines behind gets `EVENT missed lines=n` in place of the oldest. Its replies go ahead of events that it has no room for. Any other connection is closed after an hour of silence.
 - A request doesn't wait for its client to read events or replies, until 1 MiB of replies is unsent. Then it does, and a client that reads nothing for a minute is cut off.

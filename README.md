@@ -8,10 +8,10 @@ Then, in another terminal, play a short scene change:
 
     examples/desk.sh 7400 < examples/forest.txt
 
-Without the file, the desk takes requests as you type them. After a GO it holds the button and reads nothing until the cue ends, so to stop, press Ctrl-C. If a STOP ends its cue, the desk sends nothing more, says why, and exits with a failure. A STOP that comes between its cues ends none of them, so the desk goes on to its next GO. The server listens only on this machine, has no sign-in, and saves nothing.
+Without the file, the desk takes requests as you type them. After a GO it holds the button and reads nothing until the cue ends, so to stop, press Ctrl-C. If a STOP ends its cue, the desk sends nothing more, says why, and exits with a failure. A STOP that comes between its cues ends none of them, so the desk goes on to its next GO. If a piece is halted in its cue, the desk holds until that cue ends, and then gives up as after a STOP. The server listens only on this machine, has no sign-in, and saves nothing.
 
 ## The protocol
-A request is a line that ends in a newline, and `#` starts a comment. The reply is `OK`, or `ERR` with a reason, in which case nothing has changed. CHECK, GAPS and STATUS answer `OK n` and then n lines. A line that doesn't begin with a command closes the connection. A connection's requests are taken in order, and a long CHECK or GAPS can take seconds. That delays no other connection, so send holds and an urgent STOP on another.
+A request is a line that ends in a newline, and `#` starts a comment. The reply is `OK`, or `ERR` with a reason, in which case nothing has changed. CHECK, GAPS and STATUS answer `OK n` and then n lines. A line that doesn't begin with a command closes the connection. A connection's requests are taken in order, and a long CHECK or GAPS can take seconds. That delays no other connection, so send holds and an urgent STOP or HALT on another.
 
 Numbers are metres, kilograms and seconds, with up to three decimals. x runs across the stage, y upstage, and z up from the floor.
 
@@ -28,10 +28,11 @@ Numbers are metres, kilograms and seconds, with up to three decimals. x runs acr
 | `GO cue` | Checks a cue and starts it. Several can run at once. |
 | `RELEASE` | Lets go, which stops this connection's cues. So does hanging up. |
 | `STOP` | Stops everyone's cues, and ends everyone's hold. |
+| `HALT piece` | Stops one piece, and lets the rest of its cue go on if it can, as described below. |
 | `FAULT winch`, `RESET winch` | Makes a winch fail, and clears any kind of fault. |
 | `OBSTRUCT winch height`, `CLEAR winch` | Puts something unforeseen in a rope's way, and takes it out. Rising into it is a `snag` fault, and landing on it is a `slack` fault. |
 | `STATUS` | Lists the running cues, each piece's height and tilt, each winch's height, load and fault, and each fixed thing's `height` and `top`. |
-| `WATCH` | Asks for `EVENT` lines, which come between replies: `started`, `done`, `stopped`, `fault`, `reset`, and ten times a second, each moving `piece`. |
+| `WATCH` | Asks for `EVENT` lines, which come between replies: `started`, `done`, `stopped`, `halted`, `fault`, `reset`, and ten times a second, each moving `piece`. |
 
 **Heights and tilt.** A piece's height is that of its underside when it's level, and a rope's is measured in the same way. To tilt a piece, give heights for some of its ropes, as in `to=left:6,right:7`, and the others follow. `tilt=7.2,0.0` is the degrees by which it rises toward +x and +y, and `lowest` is the height of its lowest corner.
 
@@ -56,6 +57,12 @@ and likewise along y, where a slope is the sine of a tilt. The ropes share the t
 **Holding.** Every HOLD is answered with a new stamp, as in `OK 481516234 held=yes running=1`. Quote the latest stamp within half a second, and you're holding for the next half second. So send a bare `HOLD` to begin, and then `HOLD stamp` about five times a second. A signal that was delayed on the way, or sent ahead of time, doesn't count. Nor does a stamp from before a STOP, which gets `held=no` and a new stamp.
 
 **Stopping.** A fault stops its winch's whole cue. A cue that has stopped, for any reason, is over. A new GO plans it again from where its pieces are.
+
+**Halting.** HALT stops a piece at once and takes it out of its running cue, even if it's waiting or has arrived. Anyone may send it, without a hold, and words after the name are ignored. It's no fault, ends no hold, and changes nothing if the piece is in no running cue. Watchers get the piece's last `EVENT piece`, and then `EVENT halted moon cue=in`. It's now like any other still piece, and the loaded cue still names it.
+
+The rest of the cue keeps its paths and times, under the same hold. It's done when its last remaining move ends, which is now its `time` in STATUS. But it ends at once, with `EVENT stopped in reason=halt`, if:
+- No other piece has any further to go.
+- The halted piece is in the way, as when another was following it. That's judged as a `clash` or `too-close` is, over all that the cue has yet to do.
 
 | A piece or a cue is refused with | If |
 |-|-|
@@ -100,16 +107,21 @@ The claims are mostly in src/stage.stet, src/plan.stet and src/gaps.stet, and th
 - Only GO sets a piece going, so nothing resumes by itself. STOP ends every cue, and RELEASE ends all of its operator's.
 - STOP also ends every hold, and discards every stamp.
 
+**Halting.**
+- HALT succeeds for any hung piece and no other name, and leaves that piece in no running cue, so it doesn't move until a new GO names it. It changes no hold or fault, and nothing at all if the piece was in no running cue.
+- Every other cue keeps running, and whatever keeps moving has the same path, timing and operator. All that's proved above about contact and clearance holds after a HALT too.
+- The rest of the cue goes on if it's found to have further to go, and either the piece's move was over or the search for a clash clears it. That those two judge rightly, and that a cue with no further to go ends, are only tested.
+
 **Cues do run.**
 - The stage starts a cue whenever its operator is holding, its pieces are idle and have no fault, and it passes the checks of its targets, moves and clashes. That those checks pass every good cue is only tested.
-- A cue starts from where its pieces are, with the waits and times that it asks for. It runs until they're at their targets, unless it meets an obstacle, one of its winches has a fault, its hold ends, or there's a STOP. Working out a target from ropes' heights is only tested.
+- A cue starts from where its pieces are, with the waits and times that it asks for. It runs until they're at their targets, unless it meets an obstacle, one of its winches has a fault, its hold ends, there's a STOP, or one of its pieces is halted. Working out a target from ropes' heights is only tested.
 - The distance that a move has covered never shrinks, before it's turned into a floating-point height.
 
 **Connections.**
 - A request acts on the stage only after bringing it up to the time that the clock has just given.
 - A connection's HOLD, GO and RELEASE act for an operator that it was given, and each operator that's given out is new. When the connection ends, that operator lets go.
-- Only a HOLD signals, only a GO starts a cue, and only a STOP ends them all. Only a FAULT, RESET or CLEAR of that winch trips, resets or clears one.
-- Once they've been read, HOLD, STOP, RELEASE and FAULT always reach the stage. That they're read promptly is only tested.
+- Only a HOLD signals, only a GO starts a cue, and only a STOP ends them all. Only a FAULT, RESET or CLEAR of that winch trips, resets or clears one, and only a HALT of that piece halts one.
+- Once they've been read, HOLD, STOP, HALT, RELEASE and FAULT always reach the stage. That they're read promptly is only tested.
 
 The proofs begin once a line has been read as a request, and end before the reply is worded. Storing a cue and finding it by its name are only tested. The proofs don't rule out a panic, which drops the request's change and ends its connection.
 
@@ -118,6 +130,7 @@ The proofs begin once a line has been read as a request, and end before the repl
 - **Leans** are compared with that model all along random moves that start and end near the limit.
 - **Clashes** are compared with a separate model of contact, on random rigs: along one cue, and for two cues at every pair of stopping places, about 10 cm apart. WINCH, PIECE and GO are tried with idle winches among the pieces. Ropes that hang close together are watched for changing sides. A refusal has to be for at least a near miss.
 - **Clearances and gaps** are compared with that model's least distance, as a random piece passes a fixed thing, a platform, an idle winch, or a piece that's still, in the same cue or in a running one. Any larger clearance has to be refused, and one that's 2 mm smaller has to pass.
+- **Halts** are tried on random cues whose pieces follow one another. The rest has to move exactly as on a stage with no HALT, and the cue has to end if the model sees contact ahead, and otherwise only for a near miss or when the rest has arrived.
 - **Random sessions** check contact, speeds, loads and arrivals by that model, every 50 ms. Their loads count speeding up and slowing down, but not turning, or the instant stop of a cue that's cut short.
 - **Examples** cover the `floor`, `grid`, `tilt` and `twist` limits, reading requests, replies and events, CHECK, connections that act at once or stop reading, and the desk.
-- **The largest stage** is tried on the built server, where the hardest GOs have to be answered within a hold, and another connection has to keep its hold all through the GAPS with the most lines.
+- **The largest stage** is tried on the built server, where the hardest GOs and HALTs have to be answered within a hold, and another connection has to keep its hold all through the GAPS with the most lines.
