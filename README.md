@@ -89,13 +89,18 @@ The claims are mostly in src/stage.stet, src/plan.stet and src/gaps.stet, and th
 
 **The rig.** A piece is hung with the size, weight, clearance and height that were asked for, and has a rope from each winch that was named, and no other. Placing its center and its center of gravity is only tested. A fixed thing stays as it was placed until it's removed, and never has a piece's name.
 
-**Loads and speeds.** In every running cue, each rope's calculated peak load, with acceleration and turning, and its top speed are within its own winch's limits, and its calculated least load is above nothing. Where a piece is hung, and where a cue ends, every rope is taut and within its capacity. Calculating still loads, shares of turning and speeds, and finding the greatest and least loads along the way, are only tested.
+**Loads and speeds.** In every running cue, each rope's calculated peak load, with acceleration and turning, and its top speed are within its own winch's limits, and its calculated least load is above nothing. Where a piece is hung, and where a cue ends, every rope is taut and within its capacity. Calculating those loads and speeds is only tested, as is that a moving piece keeps to them.
 
 **Lean.** Where a cue ends, no rope's calculated lean is over the limit, and every running cue has passed the search for a greater lean on the way. That calculation, its 5 degrees and that search are only tested.
 
-**Contact and clearance.** The geometry has cleared every two pieces, with their ropes, by the larger of their clearances, for where they are and for everywhere that running cues could yet stop them. It has likewise cleared every piece against every idle winch, or against a rope that hung from it. And it has cleared every piece and rope against every fixed thing, except while that's a platform and the piece's calculated lowest corner is at or above its top. So the search leaves out no pair, rope, winch or moment. The geometry itself is only tested: that the space which it allows for a moving part holds that part, that two spaces which it clears are that far apart, and how low a corner gets.
+**Contact and clearance.** The search for clashes leaves nothing out. These have all been found to keep their clearance, where they are and wherever a running cue could yet stop them:
+- Every two pieces, with their ropes.
+- Every piece and every idle winch.
+- Every piece, with its ropes, and every fixed thing, except while a platform allows otherwise.
 
-**Tight spots.** GAPS is refused exactly when CHECK is. Given a cue's moves and the other things on the stage, its search leaves out no pair, rope or moment: each is over a platform, or has a calculated least distance that's beyond 1 m or at most 0.2 mm below the one that's kept for the pair. A later cue never drops a pair or raises its distance. So the 2 mm and the 0.998 m rest on that calculation, which is only tested. So are finding where the pieces are for each cue, that a distance is never too small, and a line's `cue`, `time` and order.
+The geometry that finds this is only tested: how much space a moving part needs, how far apart two such spaces are, and how low a corner gets.
+
+**Tight spots.** GAPS is refused exactly when CHECK is. When it measures two parts it skips no moment, and a later cue never drops a pair or raises its distance. Choosing which pairs and ropes to measure is only tested, and so is the measuring. So it isn't proved that every close pair is listed, that a distance is within 2 mm, or that a line's `cue`, `time` and order are right.
 
 **Faults.** A piece with a fault on any of its winches is in no running cue, and doesn't move at all. Only a reset clears a fault.
 
@@ -110,20 +115,26 @@ The claims are mostly in src/stage.stet, src/plan.stet and src/gaps.stet, and th
 **Halting.**
 - HALT succeeds for any hung piece and no other name, and leaves that piece in no running cue, so it doesn't move until a new GO names it. It changes no hold or fault, and nothing at all if the piece was in no running cue.
 - Every other cue keeps running, and whatever keeps moving has the same path, timing and operator. All that's proved above about contact and clearance holds after a HALT too.
-- The rest of the cue goes on if it's found to have further to go, and either the piece's move was over or the search for a clash clears it. That those two judge rightly, and that a cue with no further to go ends, are only tested.
+- Judging whether the rest of the cue can go on, or has to end, is only tested.
 
 **Cues do run.**
 - The stage starts a cue whenever its operator is holding, its pieces are idle and have no fault, and it passes the checks of its targets, moves and clashes. That those checks pass every good cue is only tested.
-- A cue starts from where its pieces are, with the waits and times that it asks for. It runs until they're at their targets, unless it meets an obstacle, one of its winches has a fault, its hold ends, there's a STOP, or one of its pieces is halted. Working out a target from ropes' heights is only tested.
-- The distance that a move has covered never shrinks, before it's turned into a floating-point height.
+- A cue starts from where its pieces are, with the waits and times that it asks for. It runs until they're at their targets, unless it meets an obstacle, one of its winches has a fault, its hold ends, there's a STOP, or one of its pieces is halted. Working out a target from `to=`, and choosing a time for a move that has none, are only tested.
+- A move's calculated progress never goes backward. Turning that into a height along the way is only tested.
 
 **Connections.**
 - A request acts on the stage only after bringing it up to the time that the clock has just given.
-- A connection's HOLD, GO and RELEASE act for an operator that it was given, and each operator that's given out is new. When the connection ends, that operator lets go.
+- Each connection is a new operator, and its HOLD, GO and RELEASE act for no other. When the connection ends, that operator lets go.
 - Only a HOLD signals, only a GO starts a cue, and only a STOP ends them all. Only a FAULT, RESET or CLEAR of that winch trips, resets or clears one, and only a HALT of that piece halts one.
 - Once they've been read, HOLD, STOP, HALT, RELEASE and FAULT always reach the stage. That they're read promptly is only tested.
 
-The proofs begin once a line has been read as a request, and end before the reply is worded. Storing a cue and finding it by its name are only tested. The proofs don't rule out a panic, which drops the request's change and ends its connection.
+**What all of these leave out.** These jobs are only tested:
+- Reading a request, and wording replies and events.
+- Passing a request on to the stage, apart from what's listed under Connections.
+- Storing a cue, and finding it by its name.
+- Having CHECK answer as GO would. What's proved above is about cues that run.
+
+The proofs don't rule out a panic, which drops the request's change and ends its connection.
 
 ## What's only tested
 - **Loads and speeds** are compared with hand calculations, the balance of forces, and a separate model, on random pieces whose winches all differ. The quickest moves are also tried against Newton's laws for a solid, even box.
