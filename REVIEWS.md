@@ -54,3 +54,55 @@ Each begins with this stage.
 - **A hasty HALT can miss.** `HALT moon, now` is an `ERR syntax`, and `HALT moon wall` answers `OK` while the wall keeps moving.
 - **A STOP waits behind its own connection's unread replies.** Sent after 300 long CHECKs whose replies weren't read, it hadn't acted 5 s later. NOTES.md allows that. It also closes a connection that's kept just for STOP after an hour of silence, which wasn't tried.
 - **An obstacle that's put back may be on either side of its rope.** Land the moon on `OBSTRUCT s 11` with `GO both`, and send `RESET s`, `CLEAR s`, the same OBSTRUCT and `GO both`. The moon goes on down to 6. With 11.9 in place of 11, it gets a `slack` fault again.
+
+## 2027-01-08, at f975e09
+This one looked where the first didn't. There are four bugs. The first is a wrong assurance about loads, and the others are small. The code hasn't changed, so the three above are still there.
+
+### What was tried
+All of it was on the built server.
+- About 170,000 random cues, on 22,000 pieces with one to eight ropes, against a separate model of README.md's rules. They had diagonal rows, uneven winches, `at` and `balance`. No load, speed, shortest time or tilt was wrong. Nor was any `overload`, `slack`, `too-fast`, `floor`, `grid`, `tilt` or `lean` missed or false.
+- A search for moves that those rules pass and Newton's laws don't, which gave bug 1.
+- 2,560 tilting cues run among random obstacles, 64 at once. Each stopped at the right height, with the right event. Only bug 2 came of it.
+- The edges of capacity, the grid, twist and rows of ropes.
+- 1,000 cues of 255 pieces, a CHECK and a GAPS of 100 of them, and pieces with up to 127 ropes. The slowest answer took 1.1 s. Floods of up to 100,000 requests from one connection made nobody else's hold late, nor did 900 watchers.
+- A STOP from a client that hangs up at once, resets, or sends a byte at a time. Also half-closed connections with 9,000 replies unread, and a restart during a cue.
+- The desk with refused requests, and with odd characters in its file.
+
+### Bugs
+Bugs 1 and 3 begin with an empty stage, and the others with the first review's.
+
+**1. The allowance for turning can fall far shorter than README.md says, even for a truss that starts level.**
+- Input:
+
+      WINCH a at=-2,0,18 capacity=250 speed=1
+      WINCH b at=2,0,18 capacity=250 speed=1
+      WINCH c at=0,0.3,18 capacity=125 speed=1
+      PIECE truss on=a,b,c size=16,0.4,0.2 weight=300 height=8
+      CUE tip truss to=a:7.2,b:8.8,c:7.94
+      CHECK tip
+
+- Right: a slower move, or a true warning. README.md says that the allowance can fall "a little short when a huge piece that's already steep turns about another axis", by 1.3% in the worst case found. But by Newton's laws, at 1.99 s this move needs 165.0 kg from c, which is 32% over its capacity, and −7.5 kg from b, which is slack. `Solid.loads_in_motion` in src/model.tests and a separate calculation both give those numbers.
+- Seen: `OK`, with `time=2.000` and `rope c speed=0.060 load=108.6 capacity=125.0`, and GO runs it.
+- The server follows the owner's formula exactly, so the owner may prefer to correct README.md alone. The formula was kept with that 1.3% as its known limit.
+- Those loads are for the path that the server plays. A real truss could swivel about the vertical instead, and a rough allowance for that puts this one within its limits. That doesn't cover every case. Hang a piece with `size=12,8,0.2` in its place, and check `to=a:8.4,b:7.6,c:7.88` and then `to=a:7.6,b:8.4,c:7.88`. The second cue lists 61.0 kg for c, which needs 81.2 kg, or 71.6 kg with the swivel.
+
+**2. When two ropes meet their obstacles together at different speeds, the slower one may get no fault.**
+- Input: `OBSTRUCT l 11`, `OBSTRUCT r 11`, `CUE in wall to=9` and `GO in`. The wall lands, and both winches have `fault=slack`. Then `RESET l`, `RESET r`, `CUE rake wall to=l:9,r:10` and `GO rake`.
+- Right: both have `load=0.0 fault=slack` again. Both ends rest on their obstacles and start down at the same moment, and NOTES.md says that ropes that meet theirs in the same microsecond each have a fault. With `GO in` in place of `GO rake`, they do.
+- Seen: only l has a fault, and STATUS gives r `height=11.000 load=150.0`, in three tries of three. The wall does stop. An exact tie partway through a move also lost a fault, in 1 of 128 cues.
+
+**3. The same rig or twist is accepted in one place and refused in another, if it's exactly 5 mm out.**
+- Input: rig a, b, c and d at -3,8,18 and -1,8.01,18 and 1,8.01,18 and 3,8,18, each with `capacity=500 speed=1`. Then `PIECE wall on=a,b,c,d size=8,0.2,5 weight=300 height=8 at=0,8`.
+- Right: `OK`. NOTES.md says that ropes within 5 mm of their least-squares line are a row, and each of these is 5 mm from it.
+- Seen: `ERR slack piece=wall winch=b`. Moved to a y of 2, 3, 4, 5, 6 or 7, it's `OK`, and at 1 or 9 it's refused again.
+- Heights do the same. Rig those four at -2,-1,18 and 2,-1,18 and -2,1,18 and 2,1,18, and hang `PIECE lid on=a,b,c,d size=6,4,0.2 weight=400 height=8`. `CUE t lid to=a:7,b:7,c:7,d:7.02` is `OK`, but `CUE t lid to=a:8,b:8,c:8,d:8.02` is `ERR twist piece=lid`.
+
+**4. The desk hangs at a page break in its file.**
+- Input: `printf 'CLEAR s\n\f# Act 2\nGO in\n' | examples/desk.sh 7400`. A form feed alone on its line does it too.
+- Right: the desk skips that line, which the server takes as blank, and plays `in`.
+- Seen: it prints the first `OK` and nothing more, and was still waiting after 75 s.
+
+### For the owner to decide
+- **The desk plays the old cue when its replacement is refused.** Given `CUE x moon to=6`, `CUE x moon to=13;` and `GO x`, it printed the `ERR syntax`, lowered the moon to 6 and exited with 0. It also exits with 0 after a refused GO. Should a refusal, other than that of a CHECK or a GAPS, end a file?
+- **A row that's 8 mm out of line gets surprising answers.** Hang the wall from l, r and a third winch at 1,5.007,18, and `to=m:6,r:7` lists 147.2 kg for r. With that winch, m, at 1,5.008,18, it lists 213.8 kg, and `to=l:6,m:6.63,r:7`, a rake of 7 degrees, is an `ERR tilt`. That follows from the 5 mm in NOTES.md, which README.md doesn't mention.
+- **A file that begins with a byte order mark can't be played.** Some editors add one. Even before a comment, it gets `ERR unknown-command`, and the desk exits with a failure.
