@@ -67,6 +67,7 @@ All of it was on the built server.
 - 1,000 cues of 255 pieces, a CHECK and a GAPS of 100 of them, and pieces with up to 127 ropes. The slowest answer took 1.1 s. Floods of up to 100,000 requests from one connection made nobody else's hold late, nor did 900 watchers.
 - A STOP from a client that hangs up at once, resets, or sends a byte at a time. Also half-closed connections with 9,000 replies unread, and a restart during a cue.
 - The desk with refused requests, and with odd characters in its file.
+- An hour-long cue for a piece on 250 ropes. It arrived, no hold waited over 9 ms, and memory leveled off at about 110 MB. Silent connections were closed after an hour, and watchers weren't, as NOTES.md says.
 
 ### Bugs
 Bugs 1 and 3 begin with an empty stage, and the others with the first review's.
@@ -106,3 +107,4 @@ Bugs 1 and 3 begin with an empty stage, and the others with the first review's.
 - **The desk plays the old cue when its replacement is refused.** Given `CUE x moon to=6`, `CUE x moon to=13;` and `GO x`, it printed the `ERR syntax`, lowered the moon to 6 and exited with 0. It also exits with 0 after a refused GO. Should a refusal, other than that of a CHECK or a GAPS, end a file?
 - **A row that's 8 mm out of line gets surprising answers.** Hang the wall from l, r and a third winch at 1,5.007,18, and `to=m:6,r:7` lists 147.2 kg for r. With that winch, m, at 1,5.008,18, it lists 213.8 kg, and `to=l:6,m:6.63,r:7`, a rake of 7 degrees, is an `ERR tilt`. That follows from the 5 mm in NOTES.md, which README.md doesn't mention.
 - **A file that begins with a byte order mark can't be played.** Some editors add one. Even before a comment, it gets `ERR unknown-command`, and the desk exits with a failure.
+- **A half-sent line closes its connection after a minute.** A client that sent `STO` and paused was cut off at 60 s with no message, even as a watcher. Neither README.md nor NOTES.md gives that limit.
