@@ -1,7 +1,7 @@
 # Notes
 
 ## Open questions
-- **Should a HALT stop the whole cue when the halted piece is in the way?** In one cue, a piece may follow another into the space that it leaves. If the leader is halted, carrying on would break rule 3 or 8. So that cue can't go on, and ends at once with `reason=halt`, even for its pieces that are nowhere near. The other choice is to halt just the pieces that are in danger, which nobody named.
+None.
 
 ## Rules that must always hold
 1. When one winch faults, every winch holding the same piece stops with it, and stays stopped until the fault is reset.
@@ -13,7 +13,7 @@
 7. A cue that passes its checks starts, and runs to its end while it's held, unless a fault or a STOP ends it, or it can't go on after a HALT.
 8. No piece or rope touches a fixed thing or comes inside a clearance, whichever cues run and wherever they stop, except as a platform allows.
 9. GAPS never overstates a pair's least distance by more than 2 mm, and leaves out no pair that comes within 0.998 m. It answers whenever CHECK would pass.
-10. No GAPS, GO or HALT makes a hold late, even on the largest stage, except that a long GAPS may delay its own connection's.
+10. No single GAPS, GO or HALT makes a hold late, even on the largest stage, except that a long GAPS may delay its own connection's. Many hard GOs at once may make a hold late, which stops its cues.
 11. Once HALT has answered, that piece doesn't move until a new GO names it.
 12. HALT never changes the path or timing of a piece that keeps moving, and leaves every other cue running.
 
@@ -38,7 +38,7 @@
 - STOP and RELEASE are obeyed whatever words follow them.
 - After a HALT, a piece that's already at its target has no further to go, even if its move has time left. One that's waiting to move has.
 - A HALT of a word that can't be a name is an `ERR syntax`, as in any other request.
-- When a HALT ends a cue, its other pieces' last `EVENT piece` lines come between `halted` and `stopped`.
+- A HALT that leaves its piece in another's way ends the whole cue, even for pieces that are nowhere near. When a HALT ends a cue, its other pieces' last `EVENT piece` lines come between `halted` and `stopped`.
 - The example desk knows its cue only by name, so it also gives up for a halt in another running cue of that name.
 - Checking the hardest cue for a GO or a HALT holds up other requests for about a tenth of a second. If that, or any other delay, makes a hold late, its cues stop.
 - A watcher that's over 10,000 lines behind gets `EVENT missed lines=n` in place of the oldest. Its replies go ahead of events that it has no room for. Any other connection is closed after an hour of silence.
