@@ -16,6 +16,7 @@ None.
 10. No single GAPS, GO or HALT makes a hold late, even on the largest stage, except that a long GAPS may delay its own connection's. Many hard GOs at once may make a hold late, which stops its cues.
 11. Once HALT has answered, that piece doesn't move until a new GO names it.
 12. HALT never changes the path or timing of a piece that keeps moving, and leaves every other cue running.
+13. Moving a whole rig changes nothing about what's a row or a twist.
 
 ## Other rules
 - A stage has at most 256 winches, 256 fixed things and 1,000 cues. A CHECK or a GAPS takes at most 100 cues, and a line at most 32 KiB.
@@ -30,7 +31,8 @@ None.
 - If it's an idle winch that a piece stays too close to, the refusal is `ERR too-close piece=p winch=w`. WINCH can get that too, and FIXED can get `ERR too-close piece=p with=f`. No `too-close` gives a clearance.
 - FIXED is refused for a taken name first, then for a full stage, and then for a clash. `platform` is `yes` or `no`, and `no` by default.
 - GAPS rounds a distance to the nearest millimetre. It sorts names by their bytes, as the line gives them, and if a winch has the same name as another thing, its line comes second.
-- Ropes within 5 mm of their least-squares line are a row, and heights within 5 mm of their least-squares plane are accepted and evened out.
+- Ropes within 5 mm of their middle, both along their least-squares line and across it, count as one. If no one line fits best, the stage's axes are used.
+- A winch may be up to 5 mm beyond its piece's edge, and a center of gravity up to 5 mm from below its single rope or row.
 - Resting on the floor doesn't slacken a piece's ropes.
 - A rope has one obstacle at most. It's overhead if it's at or above the rope's height when it's placed, and placing it again at the same height changes nothing. It outlasts a reset, and goes when the piece is removed. Ropes that meet theirs in the same microsecond each have a fault.
 - A slack rope carries nothing until its winch is reset, or its obstacle is cleared or moved.

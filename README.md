@@ -36,6 +36,8 @@ Numbers are metres, kilograms and seconds, with up to three decimals. x runs acr
 
 **Heights and tilt.** A piece's height is that of its underside when it's level, and a rope's is measured in the same way. To tilt a piece, give heights for some of its ropes, as in `to=left:6,right:7`, and the others follow. `tilt=7.2,0.0` is the degrees by which it rises toward +x and +y, and `lowest` is the height of its lowest corner.
 
+**Rows and twists.** Seen from above, ropes that are all within 5 mm of their least-squares line are a row, which can tilt its piece only along that line. A cue's heights that are all within 5 mm of their least-squares plane are accepted and evened out, and any others are a `twist`. Exactly 5 mm is within 5 mm.
+
 **Clearance.** PIECE and FIXED may have `clear=m`, from 0 to 5. It's 0 by default, and for an idle winch. Every pair that mustn't touch must also keep the larger of their two clearances, by the shortest straight line between them. A piece's ropes have its clearance, and it needs none from the floor or its own winches. Level things side by side may be exactly their clearance apart, unless they touch. Otherwise up to 2 mm more may be refused too.
 
 **Platforms.** Scenery may land on a fixed thing that has `platform=yes`. While a piece's lowest corner is at or above that top, the two need no clearance and have no gap to report, so the piece can rest on it exactly, as on the floor. At other times it's like any fixed thing.
@@ -138,6 +140,7 @@ The proofs don't rule out a panic, which drops the request's change and ends its
 
 ## What's only tested
 - **Loads and speeds** are compared with hand calculations, the balance of forces, and a separate model, on random pieces whose winches all differ. The quickest moves are also tried against Newton's laws for a solid, even box.
+- **Rows and twists** are tried at exactly 5 mm and beyond it, and random rigs have to get the same answer wherever they're moved.
 - **Leans** are compared with that model all along random moves that start and end near the limit.
 - **Clashes** are compared with a separate model of contact, on random rigs: along one cue, and for two cues at every pair of stopping places, about 10 cm apart. WINCH, PIECE and GO are tried with idle winches among the pieces. Ropes that hang close together are watched for changing sides. A refusal has to be for at least a near miss.
 - **Clearances and gaps** are compared with that model's least distance, as a random piece passes a fixed thing, a platform, an idle winch, or a piece that's still, in the same cue or in a running one. Any larger clearance has to be refused, and one that's 2 mm smaller has to pass.

@@ -1,9 +1,10 @@
 // How a set of ropes is spread out, seen from above. One rope has no leverage on a piece, a row of
 // them has it in one direction, and any other set has it in two.
 import vectors { Vec2, vec2 }
+import ./limits { rounding }
 
 // Measurements that agree to within this many metres are taken to be the same.
-pub const tolerance = 0.005
+pub const tolerance = 0.005 + rounding
 
 // A principal direction of the ropes, and the sum of their squared distances along it.
 data Lever { direction: Vec2<F64>, moment: F64 }
@@ -16,7 +17,10 @@ pub fn Spread.new(points: [Vec2<F64>]) -> Spread {
   middle = vec2(points.sum(point => point.x), points.sum(point => point.y)) / F64(points.size)
   offsets = points.map(point => point - middle)
   skew = offsets.sum(offset => 2.0 * offset.x * offset.y)
-  angle = skew.atan2(offsets.sum(offset => offset.x * offset.x - offset.y * offset.y)) / 2.0
+  stretch = offsets.sum(offset => offset.x * offset.x - offset.y * offset.y)
+
+  // Ropes that spread equally every way get the stage's axes, so that rounding errors don't choose.
+  angle = if vec2(stretch, skew).length() > rounding { skew.atan2(stretch) / 2.0 } else { 0.0 }
 
   var levers = List<Lever>()
   for direction in [vec2(angle.cos(), angle.sin()), vec2(-angle.sin(), angle.cos())] {
