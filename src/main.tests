@@ -323,6 +323,57 @@ fn news() -> List<Text> {
   write_bytes("watcher", "", 1s).bytes().utf8_lossy().lines().map(line => copy line)
 }
 
+// Runs a cue for the wall until it ends. Returns the winches' lines of STATUS, from their heights
+// on, and the faults that the watcher is told of.
+fn send_wall_to(target: Str) -> (List<Text>, List<Text>) {
+  _ = news()
+  _ = hold_for("op", 100ms)
+  expect ask("op", "CUE c wall to={target}\nGO c") == "OK\nOK"
+  expect hold_for("op", 4s) == "held=yes running=0"
+  winches = ask("op", "STATUS").lines().filter_map(line => copy try line.cut_text("=wall ").1)
+  (winches, news().filter_map(line => copy try line.strip_prefix("EVENT fault ")))
+}
+
+test "a wall that rests on two obstacles has a fault at each end that starts down" with scenarios {
+  (height, target, has_right_fault) = each(
+    ("11.000", "l:9,r:10", true),
+    ("11.900", "l:9,r:10", true),
+    ("11.000", "l:10,r:11.5", false),
+  )
+  with_server(() => {
+    fly_wall_and_moon()
+    expect ask("watcher", "WATCH") == "OK"
+    expect ask("op", "OBSTRUCT l {height}\nOBSTRUCT r {height}") == "OK\nOK"
+    _ = send_wall_to("9")
+    expect ask("op", "RESET l\nRESET r") == "OK\nOK"
+
+    slack = "height={height} load=0.0 fault=slack"
+    (winches, faults) = send_wall_to(target)
+    if has_right_fault {
+      expect winches == [slack, slack] and faults == ["l kind=slack", "r kind=slack"]
+    } else {
+      expect winches == [slack, "height={height} load=150.0"] and faults == ["l kind=slack"]
+    }
+  })
+}
+
+test "ropes that meet their obstacles together at different speeds each have a fault"
+    with scenarios {
+  (left, right, target, expected) = each(
+    ("11.000", "11.500", "l:9,r:10.5", "l kind=slack; r kind=slack"),
+    ("11.000", "11.498", "l:9,r:10.5", "l kind=slack"),
+    ("12.400", "12.200", "l:12.8,r:12.4", "l kind=snag; r kind=snag"),
+  )
+  with_server(() => {
+    fly_wall_and_moon()
+    expect ask("watcher", "WATCH") == "OK"
+    expect ask("op", "OBSTRUCT l {left}\nOBSTRUCT r {right}") == "OK\nOK"
+    (winches, faults) = send_wall_to(target)
+    expect faults.join("; ") == expected and winches[0].starts_with("height={left}")
+    expect winches[1].starts_with("height={right}") == (faults.size == 2)
+  })
+}
+
 test "a watcher follows a cue from its start to its end" with scenarios {
   with_server(() => {
     expect ask("watcher", "WATCH") == "OK"
