@@ -34,7 +34,15 @@ pub spec fn passes_any(plan: Plan, obstacles: Map<Text, Obstacle>, elapsed: Dura
   any _, obstacle in obstacles { obstacle.is_passed_by(plan, elapsed) }
 }
 
-// The fault that a winch is due if a cue gets as far as `elapsed`.
+// The rope's wait is over, its target is past the obstacle, and it's within half a millimetre.
+spec fn Obstacle.is_met_by(self, plan: Plan, elapsed: Duration) -> Bool {
+  plan.move_of(@piece) is some(move)
+    and elapsed > move.timing.wait
+    and @is_passed_at(move.path.to)
+    and (move.pose_at(elapsed).height_at(@offset) - @height).abs() <= 0.0005 + 1e-9
+}
+
+// The fault that a winch is due if an obstacle keeps a cue from getting to `elapsed`.
 pub spec fn fault_due(
   winch: Str,
   plan: Plan,
@@ -42,12 +50,12 @@ pub spec fn fault_due(
   elapsed: Duration,
 ) -> Fault? {
   obstacle = obstacles.get(winch) else return none
-  if not obstacle.is_passed_by(plan, elapsed) { return none }
+  if not (obstacle.is_passed_by(plan, elapsed) or obstacle.is_met_by(plan, elapsed)) { return none }
   if obstacle.is_overhead { :snag } else { :slack }
 }
 
-// A cue's pieces are a microsecond short of passing an obstacle, and each winch whose rope would
-// pass one has its fault.
+// A cue's pieces are a microsecond short of passing an obstacle, and each winch whose rope was
+// running into one has its fault.
 pub spec fn is_caught(
   plan: Plan,
   elapsed: Duration,

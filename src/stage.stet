@@ -596,8 +596,8 @@ pub fn Stage.advance(edit self, now: Duration) {
     }
   }
 
-  // A cue that would have taken a rope past an obstacle stops right at it, with a snag or a slack
-  // rope. No other fault comes by itself.
+  // A cue that would have taken a rope past an obstacle stops right at it, and each rope that was
+  // then running into one is snagged or slack. No other fault comes by itself.
   claim every run in old @runs {
     if passes_any(run.plan, @obstacles, time_allowed(run, @buttons[run.operator], now)) {
       any elapsed: Duration { is_caught(run.plan, elapsed, @pieces, @obstacles, @faults) }
@@ -606,8 +606,9 @@ pub fn Stage.advance(edit self, now: Duration) {
 
   claim every winch, fault in @faults {
     (old @faults).get(winch) == fault or any run in old @runs, elapsed: Duration {
-      elapsed <= time_allowed(run, @buttons[run.operator], now)
-        and fault_due(winch, run.plan, @obstacles, elapsed) == fault
+      elapsed < time_allowed(run, @buttons[run.operator], now)
+        and is_caught(run.plan, elapsed, @pieces, @obstacles, @faults)
+        and fault_due(winch, run.plan, @obstacles, elapsed + 1us) == fault
     }
   }
 
