@@ -9,7 +9,7 @@ None.
 3. No two pieces touch, nor do their ropes, and no piece touches an idle winch, whichever cues run together and wherever any of them stops.
 4. Nothing moves without a fresh hold signal from the operator who started it.
 5. Nothing resumes by itself. After any stop, it takes a new GO. After a STOP, nothing moves until its operator has quoted a stamp that was given after that STOP.
-6. No rope passes its obstacle. Meeting one is a snag or a slack fault.
+6. No rope passes its obstacle. Meeting one is a snag or a slack fault. When a cue stops at an obstacle, every rope that was running into one has its fault, and no other rope gets one.
 7. A cue that passes its checks starts, and runs to its end while it's held, unless a fault or a STOP ends it, or it can't go on after a HALT.
 8. No piece or rope touches a fixed thing or comes inside a clearance, whichever cues run and wherever they stop, except as a platform allows.
 9. GAPS never overstates a pair's least distance by more than 2 mm, and leaves out no pair that comes within 0.998 m. It answers whenever CHECK would pass.
@@ -34,7 +34,7 @@ None.
 - Ropes within 5 mm of their middle, both along their least-squares line and across it, count as one. If no one line fits best, the stage's axes are used.
 - A winch may be up to 5 mm beyond its piece's edge, and a center of gravity up to 5 mm from below its single rope or row.
 - Resting on the floor doesn't slacken a piece's ropes.
-- A rope has one obstacle at most. It's overhead if it's at or above the rope's height when it's placed, and placing it again at the same height changes nothing. It outlasts a reset, and goes when the piece is removed. Ropes that meet theirs in the same microsecond each have a fault.
+- A rope has one obstacle at most. It's overhead if it's at or above the rope's height when it's placed, and placing it again at the same height changes nothing. It outlasts a reset, and goes when the piece is removed.
 - A slack rope carries nothing until its winch is reset, or its obstacle is cleared or moved.
 - A winch that has a fault can't be removed or given a piece.
 - STOP and RELEASE are obeyed whatever words follow them.

@@ -58,7 +58,7 @@ and likewise along y, where a slope is the sine of a tilt. The ropes share the t
 
 **Holding.** Every HOLD is answered with a new stamp, as in `OK 481516234 held=yes running=1`. Quote the latest stamp within half a second, and you're holding for the next half second. So send a bare `HOLD` to begin, and then `HOLD stamp` about five times a second. A signal that was delayed on the way, or sent ahead of time, doesn't count. Nor does a stamp from before a STOP, which gets `held=no` and a new stamp.
 
-**Stopping.** A fault stops its winch's whole cue. A cue that has stopped, for any reason, is over. A new GO plans it again from where its pieces are.
+**Stopping.** A fault stops its winch's whole cue. When a cue stops at an obstacle, each of its ropes gets its `snag` or `slack` if its wait is over, its target is past its own obstacle, and it's within half a millimetre of that obstacle. A cue that has stopped, for any reason, is over. A new GO plans it again from where its pieces are.
 
 **Halting.** HALT stops a piece at once and takes it out of its running cue, even if it's waiting or has arrived. Anyone may send it, without a hold, and words after the name are ignored. It's no fault, ends no hold, and changes nothing if the piece is in no running cue. Watchers get the piece's last `EVENT piece`, and then `EVENT halted moon cue=in`. It's now like any other still piece, and the loaded cue still names it.
 
@@ -106,7 +106,7 @@ The geometry that finds this is only tested: how much space a moving part needs,
 
 **Faults.** A piece with a fault on any of its winches is in no running cue, and doesn't move at all. Only a reset clears a fault.
 
-**Obstacles.** No rope is ever past its obstacle. A cue that would take one past stops a microsecond short, and that winch gets a `snag` if the obstacle is overhead, or else a `slack`. No other fault comes by itself. An OBSTRUCT for an obstacle that's already there leaves it on the same side of the rope.
+**Obstacles.** No rope is ever past its obstacle. A cue that would take one past stops a microsecond short. That rope's winch gets a `snag` if the obstacle is overhead, or else a `slack`. So does that of each other rope in the cue whose wait is over, whose target is past its own obstacle, and which would have been within half a millimetre of it in that microsecond. No other fault comes by itself. An OBSTRUCT for an obstacle that's already there leaves it on the same side of the rope.
 
 **Holding.**
 - A piece moves only while it's in a running cue, and a cue runs only while the operator who started it is holding. However late the server is, no cue's clock is taken past the moment when that hold ran out.
@@ -144,6 +144,7 @@ The proofs don't rule out a panic, which drops the request's change and ends its
 - **Leans** are compared with that model all along random moves that start and end near the limit.
 - **Clashes** are compared with a separate model of contact, on random rigs: along one cue, and for two cues at every pair of stopping places, about 10 cm apart. WINCH, PIECE and GO are tried with idle winches among the pieces. Ropes that hang close together are watched for changing sides. A refusal has to be for at least a near miss.
 - **Clearances and gaps** are compared with that model's least distance, as a random piece passes a fixed thing, a platform, an idle winch, or a piece that's still, in the same cue or in a running one. Any larger clearance has to be refused, and one that's 2 mm smaller has to pass.
+- **Obstacles** are put in the way of random cues, about where several ropes will be at once, and the faults and slack ropes are compared with a separate model.
 - **Halts** are tried on random cues whose pieces follow one another. The rest has to move exactly as on a stage with no HALT, and the cue has to end if the model sees contact ahead, and otherwise only for a near miss or when the rest has arrived.
 - **Random sessions** check contact, speeds, loads and arrivals by that model, every 50 ms. Their loads count speeding up and slowing down, but not turning, or the instant stop of a cue that's cut short.
 - **Examples** cover the `floor`, `grid`, `tilt` and `twist` limits, reading requests, replies and events, CHECK, connections that act at once or stop reading, and the desk.

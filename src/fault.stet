@@ -70,9 +70,13 @@ pub spec fn is_caught(
     }
 }
 
-// Their heights are the same, to the nearest millimetre.
-pub fn Obstacle.touches(self, pose: Pose) -> Bool {
-  (pose.height_at(@offset) - @height).abs() < 0.0005
+// A rope that's running into an obstacle has met it once it's this many metres away.
+const reach = 0.0005 + rounding
+
+// The rope's end is on top of it. A cue stops a microsecond short, which may leave that end up to
+// 5 micrometres out of reach.
+pub fn Obstacle.bears(self, pose: Pose) -> Bool {
+  -rounding <= pose.height_at(@offset) - @height <= reach + 5e-6
 }
 
 fn Obstacle.blocks(self, pose: Pose) -> Bool {
@@ -84,13 +88,22 @@ fn Obstacle.blocks_cue(self, plan: Plan, elapsed: Duration) -> Bool {
   plan.move_of(@piece) is some(move) and @blocks(move.pose_at(elapsed))
 }
 
+fn Obstacle.catches(self, plan: Plan, elapsed: Duration) -> Bool {
+  claim result == (@is_passed_by(plan, elapsed) or @is_met_by(plan, elapsed))
+
+  move = plan.move_of(@piece) else return false
+  pose = move.pose_at(elapsed)
+  is_running_into = elapsed > move.timing.wait and @blocks(move.path.to)
+  @blocks(pose) or (is_running_into and (pose.height_at(@offset) - @height).abs() <= reach)
+}
+
 fn is_blocked(plan: Plan, obstacles: Map<Text, Obstacle>, elapsed: Duration) -> Bool {
   claim result == passes_any(plan, obstacles, elapsed)
 
   obstacles.any((_, obstacle) => obstacle.blocks_cue(plan, elapsed))
 }
 
-// The last moment at which a cue is free, and the fault of each winch whose rope is blocked next.
+// The last moment at which a cue is free, and the fault of each winch whose rope is then caught.
 pub data Catch { elapsed: Duration, faults: Map<Text, Fault> }
 
 // Returns where a cue first meets an obstacle between two of its own times.
@@ -126,7 +139,7 @@ pub fn first_catch(
 
   var faults = Map<Text, Fault>()
   for winch, obstacle in obstacles {
-    if obstacle.blocks_cue(plan, blocked) {
+    if obstacle.catches(plan, blocked) {
       faults[winch] = if obstacle.is_overhead { :snag } else { :slack }
     }
   }

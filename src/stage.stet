@@ -554,7 +554,7 @@ pub fn Stage.clear_obstacle(edit self, winch: Str) {
 pub fn Stage.is_slack(self, winch: Str, pose: Pose) -> Bool {
   @faults.get(winch) is some(:slack)
     and @obstacles.get(winch) is some(obstacle)
-    and obstacle.touches(pose)
+    and obstacle.bears(pose)
 }
 
 // ## Time
