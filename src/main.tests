@@ -254,6 +254,20 @@ test "a piece that tips about one rope doesn't clash with what that rope misses"
   })
 }
 
+test "a piece that waits on a platform clashes with it only once it starts down" with scenarios {
+  with_server(() => {
+    fly_wall_and_moon()
+    expect ask("op", "FIXED deck at=0,8 size=4,4,1 height=11 platform=yes") == "OK"
+    expect ask("op", "CUE d moon to=11.8 wait=30 time=31") == "OK"
+    clash = "ERR clash piece=moon with=deck time=30.0"
+    expect ask("op", "CHECK d") == "{clash} cue=d" and ask("op", "GAPS d") == "{clash} cue=d"
+    _ = hold_for("op", 100ms)
+    expect ask("op", "GO d") == clash
+    expect ask("op", "CUE d moon to=12.5 wait=30 time=31") == "OK"
+    expect ask("op", "CHECK d").starts_with("OK 3\n")
+  })
+}
+
 type Interruption = silence | release | stop | hang_up | nonsense | fault | halt
 
 test "whatever stops a cue, it takes a new GO to move again" with scenarios {
