@@ -243,3 +243,30 @@ test "GAPS gives the model's least distance, and a moment when the two are that 
 
   expect left_out > 5
 }
+
+test "a cue's refusal gives a time at which the two clash" {
+  set_time_limit(120s)
+  kind = each(Kind.winch, :fixed, :platform, :still_piece, :same_cue, :running_cue)
+  var rng = random.new(20 + Int(kind)), clashes = 0
+  while clashes < (if kind is :running_cue { 30 } else { 200 }) {
+    var encounter = random_encounter(edit rng, kind)
+    if kind is :platform {
+      // The piece begins on it, or just over it, or well clear.
+      top = encounter.a.solid(0.0).lowest() - [1e-12, 0.0004, 0.3][rng.below(3)]
+      encounter.center.z = top - encounter.size.z / 2.0
+    }
+
+    clearance = [0.0, rng.float()][rng.below(2)]
+    stage = encounter.stage([clearance, 0.0]) catch _ { continue }
+    encounter.a.wait = rng.below(60)
+    encounter.a.time = [6, 30, 3600][rng.below(3)]
+    _ = stage.rehearse([encounter.cue()]) catch refusal {
+      if refusal is :in_cue(_, :clash(_, _, _, _, time) | :winch_clash(_, _, _, time)) {
+        expect encounter.distance(time.float_seconds()) <= clearance + 0.002
+        clashes += 1
+      }
+
+      continue
+    }
+  }
+}
