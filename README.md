@@ -69,7 +69,7 @@ The rest of the cue keeps its paths and times, under the same hold. It's done wh
 | A piece or a cue is refused with | If |
 |-|-|
 | `overload`, `slack` | A rope would carry more than its winch's capacity, or would carry nothing, allowing for acceleration and turning. |
-| `clash` | A piece or one of its ropes would touch another piece, one of its ropes or a fixed thing, which is always the `with`. `rope` names the rope's winch, and the first piece's if both are ropes. With `winch` in place of `with`, the piece would touch a winch that holds nothing. Ropes aren't checked against those. Coming inside the pair's clearance is a clash too, and if that isn't 0, `clear` gives it. `time` is how far into the cue, but if there are several clashes, the one that's named may not be the first. A cue has to keep clear of everywhere that a running cue has yet to go, since either may stop. For one piece to follow another, put both in one cue. |
+| `clash` | A piece or one of its ropes would touch another piece, one of its ropes or a fixed thing, which is always the `with`. `rope` names the rope's winch, and the first piece's if both are ropes. With `winch` in place of `with`, the piece would touch a winch that holds nothing. Ropes aren't checked against those. Coming inside the pair's clearance is a clash too, and if that isn't 0, `clear` gives it. `time` is how far into the cue they clash, to the tenth of a second and within 2 mm, and resting on a platform is no clash. If there are several clashes, the one that's named may not be the first. A cue has to keep clear of everywhere that a running cue has yet to go, since either may stop. For one piece to follow another, put both in one cue. |
 | `too-close` | Pieces, ropes, fixed things or idle winches stay so close for so long that a clash couldn't be ruled out in time. All of a cue's close pairs count toward that. |
 | `too-fast` | The time is too short for a winch. |
 | `floor`, `grid`, `tilt` | A corner would go below the floor or above one of the piece's winches, or the tilt would be over 30 degrees. |
@@ -143,7 +143,7 @@ The proofs don't rule out a panic, which drops the request's change and ends its
 - **Rows and twists** are tried at exactly 5 mm and beyond it, and random rigs have to get the same answer wherever they're moved.
 - **Leans** are compared with that model all along random moves that start and end near the limit.
 - **Clashes** are compared with a separate model of contact, on random rigs: along one cue, and for two cues at every pair of stopping places, about 10 cm apart. WINCH, PIECE and GO are tried with idle winches among the pieces. Ropes that hang close together are watched for changing sides. A refusal has to be for at least a near miss.
-- **Clearances and gaps** are compared with that model's least distance, as a random piece passes a fixed thing, a platform, an idle winch, or a piece that's still, in the same cue or in a running one. Any larger clearance has to be refused, and one that's 2 mm smaller has to pass.
+- **Clearances and gaps** are compared with that model's least distance, as a random piece passes a fixed thing, a platform, an idle winch, or a piece that's still, in the same cue or in a running one. Any larger clearance has to be refused, and one that's 2 mm smaller has to pass. The pair has to clash at a refusal's `time`.
 - **Obstacles** are put in the way of random cues, about where several ropes will be at once, and the faults and slack ropes are compared with a separate model.
 - **Halts** are tried on random cues whose pieces follow one another. The rest has to move exactly as on a stage with no HALT, and the cue has to end if the model sees contact ahead, and otherwise only for a near miss or when the rest has arrived.
 - **Random sessions** check contact, speeds, loads and arrivals by that model, every 50 ms. Their loads count speeding up and slowing down, but not turning, or the instant stop of a cue that's cut short.

@@ -141,6 +141,22 @@ pub fn stays_over_platform(move: Move, window: Window, other: Part) -> Bool {
   other is :fixed(thing) and thing.is_platform_under(lowest_in(move, window))
 }
 
+// The window's first moment, leaving out any for which the piece stays over a platform. It may rest
+// there for long, and then go only a little way down.
+fn first_moment_exposed(move: Move, window: Window, other: Part) -> Duration {
+  var early = window.start, late = window.end
+  while early < late {
+    so_far = Window { start: window.start, end: early + (late - early) / 2 }
+    if stays_over_platform(move, so_far, other) {
+      early = so_far.end + 1us
+    } else {
+      late = so_far.end
+    }
+  }
+
+  early
+}
+
 pub fn Track.name(self) -> Str { @move.path.piece.name }
 
 fn Track.winch_of(self, part: Part) -> Text? {
@@ -417,7 +433,7 @@ fn Search.first_contact(
 
     // Travel alone wouldn't do, since a hook can swing out and come back to where it started.
     (a_doubt, b_doubt) = (a_sweep.motion(), b_sweep.motion())
-    if a_doubt + b_doubt < resolution { return a_window.start }
+    if a_doubt + b_doubt < resolution { return first_moment_exposed(a.move, a_window, b_part) }
 
     (a_early, a_late) = a_window.halves()
     (b_early, b_late) = b_window.halves()
