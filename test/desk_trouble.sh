@@ -77,3 +77,52 @@ expect 1 in "its hold lapsed in the cue in"
 play "CHECK nope" "GO in"
 expect 0 in
 grep -q '^EVENT done in$' output
+
+# Any other refusal does it too, however the GO is written. The desk is holding after `GO nope`, so
+# a GO that it didn't recognize would start.
+for verb in WINCH PIECE FIXED CUE REMOVE HOLD GO HALT FAULT RESET OBSTRUCT CLEAR STATUS WATCH; do
+  play "$verb ?" "CHECK both" "GO both"
+  expect 1 "" "a request was refused: $verb ?"
+done
+
+for blank in " " $'\t' $'\r' $'\f'; do
+  for go in "${blank}GO both" "go${blank}both" "Go both$blank#note"; do
+    play "GO nope" "$go"
+    expect 1 "" "a request was refused: GO nope"
+  done
+done
+
+# So does any kind of fault, even once it's reset. With no later GO, the file plays to its end.
+for way in "9.01 10" "8.99 8"; do
+  read -r obstacle target <<<"$way"
+  lines=("OBSTRUCT l $obstacle" "CUE c wall to=$target" "GO c" "RESET l" "CLEAR l")
+  play "${lines[@]}" "GO both"
+  expect 1 c "a fault ended the cue c"
+done
+
+play "OBSTRUCT l 9" "CUE c wall to=10" "GO c" "RESET nope" "RESET l" "CLEAR l" "CHECK both"
+expect 0 c
+grep -q '^cue both ' output
+
+# Someone else finishes a cue of the same name while the desk is suspended.
+play "CUE c wall to=10" "GO c" "GO both"
+await "EVENT piece wall"
+kill -STOP $player
+await "EVENT stopped c reason=hold-lapsed"
+"$desk" "$PORT" <<<"GO c" >other
+kill -CONT $player
+expect 1 "c c" "its hold lapsed in the cue c"
+
+# A fault in someone else's cue is no trouble, even if it has the same name.
+play "GAPS nope" "CUE c wall to=11 time=5" "GO c" "CUE d wall to=10" "GO d"
+await "EVENT started c"
+printf '%s\n' "OBSTRUCT s 5.99" "CUE c moon to=5" "GO c" "RESET s" "CLEAR s" | "$desk" "$PORT" >other
+grep -q '^EVENT stopped c reason=fault$' other
+expect 0 "c c d"
+
+# Someone at a terminal can see what went wrong, and decide for themselves.
+printf '%s\n' "GO nope" "OBSTRUCT l 9.99" "GO in" "RESET l" "GO d" >file
+export desk
+script -qec '"$desk" "$PORT" 2>errors' /dev/null <file >output &
+player=$! started=
+expect 0 "in d"
