@@ -17,6 +17,7 @@ None.
 11. Once HALT has answered, that piece doesn't move until a new GO names it.
 12. HALT never changes the path or timing of a piece that keeps moving, and leaves every other cue running.
 13. Moving a whole rig changes nothing about what's a row or a twist.
+14. Playing a file, the desk starts no cue once one of its own has failed to finish.
 
 ## Other rules
 - A stage has at most 256 winches, 256 fixed things and 1,000 cues. A CHECK or a GAPS takes at most 100 cues, and a line at most 32 KiB.
@@ -41,7 +42,7 @@ None.
 - After a HALT, a piece that's already at its target has no further to go, even if its move has time left. One that's waiting to move has.
 - A HALT of a word that can't be a name is an `ERR syntax`, as in any other request.
 - A HALT that leaves its piece in another's way ends the whole cue, even for pieces that are nowhere near. When a HALT ends a cue, its other pieces' last `EVENT piece` lines come between `halted` and `stopped`.
-- The example desk knows its cue only by name, so it also gives up for a halt in another running cue of that name.
+- The example desk knows its cue only by name, so it also gives up for a halt in another running cue of that name. It counts its cue as unfinished if a fault or a lapsed hold ends another of that name just as its own ends, or if it misses events then.
 - Checking the hardest cue for a GO or a HALT holds up other requests for about a tenth of a second. If that, or any other delay, makes a hold late, its cues stop.
 - A watcher that's over 10,000 lines behind gets `EVENT missed lines=n` in place of the oldest. Its replies go ahead of events that it has no room for. Any other connection is closed after an hour of silence.
 - A request doesn't wait for its client to read events or replies, until 1 MiB of replies is unsent. Then it does, and a client that reads nothing for a minute is cut off.

@@ -8,7 +8,11 @@ Then, in another terminal, play a short scene change:
 
     examples/desk.sh 7400 < examples/forest.txt
 
-Without the file, the desk takes requests as you type them. After a GO it holds the button and reads nothing until the cue ends, so to stop, press Ctrl-C. If a STOP ends its cue, the desk sends nothing more, says why, and exits with a failure. A STOP that comes between its cues ends none of them, so the desk goes on to its next GO. If a piece is halted in its cue, the desk holds until that cue ends, and then gives up as after a STOP. The server listens only on this machine, has no sign-in, and saves nothing.
+Without the file, the desk takes requests as you type them. After a GO it holds the button and reads nothing until the cue ends, so to stop, press Ctrl-C. If a STOP ends its cue, the desk sends nothing more, says why, and exits with a failure. A STOP that comes between its cues ends none of them, and is no reason to give up. If a piece is halted in its cue, the desk holds until that cue ends, and then gives up as after a STOP.
+
+Once a fault or a lapsed hold has ended one of its cues, or any request but CHECK or GAPS has been refused, the desk sends no further GO from a file or a pipe. It sends other requests as usual, and on reaching a GO, it says why and exits with a failure. At a terminal, it leaves that choice to you.
+
+The server listens only on this machine, has no sign-in, and saves nothing.
 
 ## The protocol
 A request is a line that ends in a newline, and `#` starts a comment. The reply is `OK`, or `ERR` with a reason, in which case nothing has changed. CHECK, GAPS and STATUS answer `OK n` and then n lines. A line that doesn't begin with a command closes the connection. A connection's requests are taken in order, and a long CHECK or GAPS can take seconds. That delays no other connection, so send holds and an urgent STOP or HALT on another.
