@@ -1,9 +1,11 @@
 // Compares what a move asks of its winches with the model, on random pieces.
 import random { Rng }
-import vectors { vec2, vec3 }
+import vectors { Vec2, vec2, vec3 }
 import ./helpers { cue }
-import ./rigs { Scenery, between, random_scenery }
+import ./piece { Design }
+import ./rigs { Scenery, between, random_scenery, toward }
 import ./stage { Stage }
+import ./winch { Winch }
 
 data Peak { speed: F64, load: F64, least_load: F64 }
 
@@ -142,23 +144,152 @@ test "an untimed move takes the shortest time that the model allows" {
   expect slowed > 100
 }
 
-// This knows nothing of the allowances for acceleration and turning.
-test "by Newton's laws, the quickest move neither overloads a rope nor lets one go slack" {
+// Each rope's least and greatest load by Newton's laws, which know nothing of the allowances for
+// acceleration and turning.
+fn newton_loads(scenery: Scenery, move: Move) -> List<(F64, F64)> {
+  time = move.timing.time
+  var ranges = scenery.winches.map(_ => (F64.infinity(), -F64.infinity()))
+  for at in [10ms, 500ms, 990ms, time / 2, time - 990ms, time - 500ms, time - 10ms] {
+    solids = [at - 10ms, at, at + 10ms].map(elapsed => scenery.solid(move.pose_at(elapsed)))
+    for i, load in solids[1].loads_in_motion(solids[0], solids[2], 0.01) {
+      ranges[i] = (min(ranges[i].0, load), max(ranges[i].1, load))
+    }
+  }
+
+  ranges
+}
+
+test "by Newton's laws, the quickest move on widely spread ropes leaves none overloaded or slack" {
   is_hard_to_turn = each(false, true)
   var rng = random.new(3), tried = 0
   for _ in 0..300 {
     trial = random_trial(edit rng, is_hard_to_turn) else continue
-    move = trial.move("")
-    time = move.timing.time
-    for at in [10ms, 500ms, 990ms, time / 2, time - 990ms, time - 500ms, time - 10ms] {
-      solids = [at - 10ms, at, at + 10ms].map(elapsed => trial.scenery.solid(move.pose_at(elapsed)))
-      for i, load in solids[1].loads_in_motion(solids[0], solids[2], 0.01) {
-        expect 0.0 < load <= trial.scenery.winches[i].capacity
-      }
+    for i, (least, most) in newton_loads(trial.scenery, trial.move("")) {
+      expect 0.0 < least and most <= trial.scenery.winches[i].capacity
     }
 
     tried += 1
   }
 
   expect tried > 100
+}
+
+// ## Where the allowance for turning falls short
+
+// Hangs a piece on these winches and plans the cues. For the last one, returns each rope's listed
+// load, and its least and greatest by Newton's laws.
+fn listed_and_real(winches: [Str], fields: Str, cues: [Str]) -> List<Text> {
+  var stage = Stage()
+  for winch in winches { helpers.rig(edit stage, "WINCH {winch} speed=1") }
+  :hang(design, height) = helpers.request("PIECE p on=a,b,c weight=300 height=8 {fields}")
+    else panic("that's a PIECE request")
+  stage.hang(design, height)
+  move = stage.rehearse(cues.map(cue))[cues.size - 1].moves[0]
+  real = newton_loads(Scenery { design, winches: stage.winches.values() }, move)
+  List.filled_by(real.size, i => {
+    "{move.demands()[i].load.to_fixed(1)} for {real[i].0.to_fixed(1)} to {real[i].1.to_fixed(1)}"
+  })
+}
+
+fn tip_truss(order: Str) -> List<Text> {
+  winches = ["a at=-2,0,18 capacity=250", "b at=2,0,18 capacity=250", "c at=0,0.3,18 capacity=125"]
+  listed_and_real(winches, "size=16,0.4,0.2", ["tip p {order}"])
+}
+
+test "a truss that tips about both axes can need far more than is listed, unless it goes slowly" {
+  target = "to=a:7.2,b:8.8,c:7.94"
+  expect tip_truss(target) == tip_truss("{target} time=2")
+  expect tip_truss(target)[1..] == ["211.1 for -7.5 to 207.5", "108.6 for 35.3 to 165.0"]
+  expect tip_truss("{target} time=10")[2] == "101.0 for 86.4 to 99.9"
+}
+
+test "it can need more than is listed even for a tilt of under 5 degrees" {
+  winches = ["a at=-2,0,18 capacity=250", "b at=2,0,18 capacity=250", "c at=0,0.05,18 capacity=250"]
+  tip = "tip p to=a:7.88,b:8.12,c:7.997"  // 3.4 degrees each way, and 4.9 in all.
+  expect listed_and_real(winches, "size=24,0.1,0.02", [tip])[2] == "101.3 for 93.6 to 102.8"
+}
+
+test "so can the middle rope of a row, when a tall piece tips from one side to the other" {
+  winches = [
+    "a at=-0.5,0,18 capacity=250",
+    "b at=0,0,18 capacity=250",
+    "c at=0.5,0,18 capacity=250",
+  ]
+  cues = ["left p to=a:7.8,c:8.2", "right p to=a:8.2,c:7.8"]
+  expect listed_and_real(winches, "size=1,0.2,1.35", cues)[1] == "104.1 for 97.6 to 104.4"
+}
+
+// The kinds of move that README.md calls safe.
+type Kind = same_tilt | two_ropes_along_x | two_ropes_along_y
+
+// Each power of ten is as likely as any other.
+fn any_scale(edit rng: Rng, least: F64, most: F64) -> F64 {
+  least * (most / least).pow(rng.float())
+}
+
+// A piece of any shape, from 20 cm to 100 m each way, on ropes that may be close together.
+fn extreme_scenery(edit rng: Rng, kind: Kind) -> Scenery {
+  sides = List.filled_by(3, _ => any_scale(edit rng, 0.2, 100.0))
+  reach = vec2(any_scale(edit rng, 0.1, sides[0] / 2.0), any_scale(edit rng, 0.1, sides[1] / 2.0))
+  hooks: List<Vec2<F64>> = match kind {
+    :same_tilt => {
+      count = 1 + rng.below(5)
+      List.filled_by(
+        count,
+        i => reach.times(toward(6.3 * (F64(i) + rng.float() / 2.0) / F64(count))),
+      )
+    }
+    :two_ropes_along_x => [vec2(-reach.x, 0.0), vec2(reach.x, 0.0)]
+    :two_ropes_along_y => [vec2(0.0, -reach.y), vec2(0.0, reach.y)]
+  }
+
+  var weight_at = Vec2<F64>.zero()
+  for hook in hooks { weight_at += hook / F64(hooks.size) }
+  weight_at = weight_at.mix(hooks[0], rng.float() * rng.float())
+  winches = List.filled_by(hooks.size, i => {
+    Winch { name: "p{i}", at: vec3(hooks[i].x, hooks[i].y, 200.0), capacity: 9000.0, speed: 5.0 }
+  })
+
+  design = Design {
+    name: "p",
+    size: vec3(sides[0], sides[1], sides[2]),
+    weight: 300.0,
+    winches: winches.map(winch => winch.name),
+    at: Vec2<F64>.zero(),
+    balance: vec3(weight_at.x, weight_at.y, sides[2] * between(edit rng, -0.5, 0.5)),
+  }
+
+  Scenery { design, winches }
+}
+
+test "a move that keeps its tilt, or is on two ropes along an axis, needs no more than is listed" {
+  set_time_limit(120s)
+  kind = each(Kind.all)
+  var rng = random.new(4), tried = 0
+  for _ in 0..5000 {
+    scenery = extreme_scenery(edit rng, kind)
+    piece = Frozen.of(Piece(scenery.design, scenery.winches)) catch _ { continue }
+    slopes = List.filled_by(2, _ => {
+      piece.spread.along(toward(between(edit rng, 0.0, 6.3)) * between(edit rng, 0.0, 0.5))
+    })
+
+    from = Pose { height: 60.0, slope: slopes[0] }
+    to = Pose {
+      height: 60.0 + [0.0, between(edit rng, -6.0, 6.0)][rng.below(2)],
+      slope: if kind is :same_tilt { slopes[0] } else { slopes[1] },
+    }
+
+    path = Path { piece, from, to }
+    move = Move { path, timing: Timing { wait: 0s, time: path.quickest_time() } }
+    move.check() catch _ { continue }
+    for i, (least, most) in newton_loads(scenery, move) {
+      // The model's own arithmetic is good to about a gram.
+      demand = move.demands()[i]
+      expect demand.least_load - 0.001 <= least and most <= demand.load + 0.001
+    }
+
+    tried += 1
+  }
+
+  expect tried > 1000
 }
