@@ -5,7 +5,7 @@ None.
 
 ## Rules that must always hold
 1. When one winch faults, every winch holding the same piece stops with it, and stays stopped until the fault is reset.
-2. No cue runs that would overload a rope or let it go slack, with turning allowed for.
+2. No cue runs that would overload a rope or let it go slack, with turning allowed for by README.md's formula, which can fall short of the real load.
 3. No two pieces touch, nor do their ropes, and no piece touches an idle winch, whichever cues run together and wherever any of them stops.
 4. Nothing moves without a fresh hold signal from the operator who started it.
 5. Nothing resumes by itself. After any stop, it takes a new GO. After a STOP, nothing moves until its operator has quoted a stamp that was given after that STOP.

@@ -58,7 +58,7 @@ Numbers are metres, kilograms and seconds, with up to three decimals. x runs acr
 
     weight × (x size² + z size²) ÷ 9 × change in x slope ÷ (time − 1) ÷ 9.81
 
-and likewise along y, where a slope is the sine of a tilt. The ropes share the two efforts as they would an off-center weight on the level piece, and each share counts as positive. A rope's load in a cue is its greatest still load on the way, times (1 + acceleration ÷ 9.81), plus its share. It's slack unless its least still load, times (1 − acceleration ÷ 9.81), is above its share.
+and likewise along y, where a slope is the sine of a tilt. The ropes share the two efforts as they would an off-center weight on the level piece, and each share counts as positive. A rope's load in a cue is its greatest still load on the way, times (1 + acceleration ÷ 9.81), plus its share. It's slack unless its least still load, times (1 − acceleration ÷ 9.81), is above its share. That share is an estimate, and a real rope may carry far more or go slack: see [where the allowance for turning falls short](#where-the-allowance-for-turning-falls-short).
 
 **Holding.** Every HOLD is answered with a new stamp, as in `OK 481516234 held=yes running=1`. Quote the latest stamp within half a second, and you're holding for the next half second. So send a bare `HOLD` to begin, and then `HOLD stamp` about five times a second. A signal that was delayed on the way, or sent ahead of time, doesn't count. Nor does a stamp from before a STOP, which gets `held=no` and a new stamp.
 
@@ -88,7 +88,26 @@ Pieces are rigid boxes, and loads are those of vertical, equally stretchy ropes.
 - The shock of a sudden stop. Here a stop is instant, and adds no load.
 - The effects of a lean within 5 degrees, on a rope's load and on where its piece hangs.
 - The harder turning of a piece whose weight is at its ends. Every piece turns as a solid, even box.
-- How a steep tilt changes which ropes turn a piece. They share the effort as if it were level, so the allowance for turning can fall a little short when a huge piece that's already steep turns about another axis. In the worst case found, a 60 m by 34 m piece on five ropes within 5 m of each other, starting at 29 degrees, takes a rope 1.3% over its capacity. A rope can just go slack in the same way.
+- How a tilt about one axis changes the effort of turning about the other, as follows.
+
+### Where the allowance for turning falls short
+The ropes share the effort of turning as if the piece were level, and each axis is taken by itself. So a cue can pass, and still overload a rope or let one go slack, when a piece on three or more ropes changes its tilt. The shortfall is large for quick, steep tilts about both axes, even from level, and above all for a long piece whose ropes are close together across it. Such moves have needed twice the listed load and more, and no worst case is known.
+
+    WINCH a at=-2,0,18 capacity=250 speed=1
+    WINCH b at=2,0,18 capacity=250 speed=1
+    WINCH c at=0,0.3,18 capacity=125 speed=1
+    PIECE truss on=a,b,c size=16,0.4,0.2 weight=300 height=8
+    CUE tip truss to=a:7.2,b:8.8,c:7.94
+
+This cue takes 2 s, and passes with 108.6 kg listed for c, a 125 kg winch. By Newton's laws, on the path that's played, c carries 165.0 kg and b goes slack. The real load depends on how the piece would swivel, which the server can't know.
+
+**A longer `time` helps.** With `time=10`, that cue lists 101.0 kg for c, which carries 99.9 kg.
+
+Two kinds of move are safe from this, as far as tests on random pieces show:
+- A move that doesn't change the piece's tilt.
+- Any move of a piece on just two ropes, in a line along x or along y.
+
+Don't count on any other. A 24 m truss on ropes 5 cm out of line falls a little short at under 5 degrees. So does the middle rope of a row of three along x, when a tall piece tips from one side to the other.
 
 ## What's proved
 The claims are mostly in src/stage.stet, src/plan.stet and src/gaps.stet, and those about connections are in src/main.stet, src/state.stet and src/talk.stet. A limit allows a billionth for rounding.
@@ -143,7 +162,7 @@ The geometry that finds this is only tested: how much space a moving part needs,
 The proofs don't rule out a panic, which drops the request's change and ends its connection.
 
 ## What's only tested
-- **Loads and speeds** are compared with hand calculations, the balance of forces, and a separate model, on random pieces whose winches all differ. The quickest moves are also tried against Newton's laws for a solid, even box.
+- **Loads and speeds** are compared with hand calculations, the balance of forces, and a separate model, on random pieces whose winches all differ. The quickest moves are also tried against Newton's laws for a solid, even box: on widely spread ropes, and for pieces of any shape in the two kinds of move that are [called safe](#where-the-allowance-for-turning-falls-short).
 - **Rows and twists** are tried at exactly 5 mm and beyond it, and random rigs have to get the same answer wherever they're moved.
 - **Leans** are compared with that model all along random moves that start and end near the limit.
 - **Clashes** are compared with a separate model of contact, on random rigs: along one cue, and for two cues at every pair of stopping places, about 10 cm apart. WINCH, PIECE and GO are tried with idle winches among the pieces. Ropes that hang close together are watched for changing sides. A refusal has to be for at least a near miss.
