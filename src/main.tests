@@ -268,6 +268,60 @@ test "a piece that waits on a platform clashes with it only once it starts down"
   })
 }
 
+// A huge lid that waits for a minute, and then tips about the x axis.
+fn rig_lid() {
+  requests = """
+    WINCH a at=0,-1,200 capacity=500 speed=5
+    WINCH b at=0,1,200 capacity=500 speed=5
+    PIECE lid on=a,b size=200,200,1 weight=90 height=100
+    CUE tip lid to=a:99.6,b:100.4 wait=60
+    """
+  expect ask("op", requests).count("OK") == 4
+}
+
+test "a winch that's too close to a running cue to judge isn't rigged, and the cue goes on"
+    with scenarios {
+  with_server(() => {
+    rig_lid()
+    _ = hold_for("op", 100ms)
+    expect ask("op", "GO tip") == "OK"
+    expect ask("rigger", "WINCH w at=0,0,101.001 capacity=500 speed=1")
+      == "ERR too-close piece=lid winch=w"
+    expect hold_for("op", 1s) == "held=yes running=1"
+    status = ask("op", "STATUS")
+    expect status.starts_with("OK 4\nrunning tip ") and not status.contains("winch w ")
+  })
+}
+
+test "every fixed thing that a cue stays close to counts toward too-close" with scenarios {
+  with_server(() => {
+    rig_lid()
+    rod = "size=0.001,0.001,1 height=101.002"
+    expect ask("op", "FIXED p at=0,0 {rod}") == "OK"
+      and ask("op", "CHECK tip").starts_with("OK 4\n")
+    expect ask("op", "FIXED q at=1,0 {rod}") == "OK"
+    for verb in ["CHECK", "GAPS"] {
+      expect ask("op", "{verb} tip") == "ERR too-close piece=lid with=q cue=tip"
+    }
+  })
+}
+
+test "FIXED is refused for a taken name, then for a full stage, and then for a clash"
+    with scenarios {
+  with_server(() => {
+    fly_wall_and_moon()
+    requests = List.filled_by(256, i => "FIXED f{i} at=20,20 size=1,1,1 height=0")
+    expect ask("a", requests.join("\n")).count("OK") == 256
+
+    in_wall = "at=0,5 size=1,1,1 height=13"
+    expect ask("a", "FIXED wall {in_wall}") == "ERR exists piece=wall"
+    expect ask("a", "FIXED f0 {in_wall}") == "ERR exists fixed=f0"
+    expect ask("a", "FIXED box {in_wall}") == "ERR full fixed=256"
+    expect ask("a", "REMOVE fixed f0") == "OK"
+    expect ask("a", "FIXED box {in_wall}") == "ERR clash piece=wall with=box time=0.0"
+  })
+}
+
 type Interruption = silence | release | stop | hang_up | nonsense | fault | halt
 
 test "whatever stops a cue, it takes a new GO to move again" with scenarios {
@@ -385,6 +439,33 @@ test "ropes that meet their obstacles together at different speeds each have a f
     (winches, faults) = send_wall_to(target)
     expect faults.join("; ") == expected and winches[0].starts_with("height={left}")
     expect winches[1].starts_with("height={right}") == (faults.size == 2)
+  })
+}
+
+test "a second FAULT or RESET of a winch changes nothing, and makes no event" with scenarios {
+  with_server(() => {
+    fly_wall_and_moon()
+    expect ask("watcher", "WATCH") == "OK"
+    expect ask("op", "FAULT l\nFAULT l\nRESET l\nRESET l") == "OK\nOK\nOK\nOK"
+    expect news() == ["EVENT fault l kind=tripped", "EVENT reset l"]
+
+    _ = hold_for("op", 100ms)
+    expect ask("op", "OBSTRUCT s 11\nGO both") == "OK\nOK"
+    expect hold_for("op", 2s) == "held=yes running=0"
+    expect news().last() == "EVENT stopped both reason=fault"
+    expect ask("op", "FAULT s") == "OK" and news().is_empty()
+    expect ask("op", "STATUS").ends_with("piece=moon height=11.000 load=0.0 fault=slack")
+  })
+}
+
+test "an obstacle goes when its piece is taken down" with scenarios {
+  with_server(() => {
+    fly_wall_and_moon()
+    expect ask("op", "OBSTRUCT s 11\nREMOVE piece moon") == "OK\nOK"
+    expect ask("op", "PIECE moon on=s size=2,0.2,2 weight=25 height=12") == "OK"
+    expect_end_at(watch_cue_for("both", 1s), 7s)
+    expect news().last() == "EVENT done both" and heights() == [11.0, 6.0]
+    expect not ask("op", "STATUS").contains("fault")
   })
 }
 
@@ -541,6 +622,29 @@ test "HALT takes any hung piece, and changes nothing if that's still" with scena
 
     expect ask("a", "HALT") == "ERR syntax write HALT piece"
     expect news().is_empty() and ask("a", "STATUS") == before
+  })
+}
+
+test "HALT takes just the word after it, which has to be a name" with scenarios {
+  with_server(() => {
+    fly_wall_and_moon()
+    started = watch_cue_for("in", 1s)
+    expect ask("other", "HALT moon, now") == bad_name
+    hold_until(started, 2s)
+    expect ask("other", "HALT moon wall") == "OK"
+    expect_end_at(started, 4s)
+    expect heights() is [wall, moon] and wall == 9.0 and moon.is_near(10.714, 0.002)
+    expect news().filter(line => not line.starts_with("EVENT piece"))
+      == ["EVENT started in", "EVENT halted moon cue=in", "EVENT done in"]
+  })
+}
+
+test "RELEASE is obeyed whatever words follow it" with scenarios {
+  with_server(() => {
+    fly_wall_and_moon()
+    _ = watch_cue_for("in", 1s)
+    expect ask("op", "RELEASE now please") == "OK"
+    expect news().last() == "EVENT stopped in reason=released"
   })
 }
 
@@ -709,6 +813,18 @@ test "a malformed request is explained" with scenarios {
     }
 
     expect ask("a", "STATUS") == "OK 0"
+  })
+}
+
+const bad_name = "ERR syntax a name is 1 to 32 letters, digits, '-', '_' or '.'"
+
+test "a name has at most 32 letters, and case matters in every word but the first" with scenarios {
+  with_server(() => {
+    fly_wall_and_moon()
+    expect ask("a", "WINCH {"w".repeat(33)} at=9,9,18 capacity=500 speed=1") == bad_name
+    expect ask("a", "HALT Moon") == "ERR unknown piece=Moon"
+    expect ask("a", "REMOVE PIECE moon") == "ERR syntax write REMOVE winch|piece|fixed|cue name"
+    expect ask("a", "remove piece moon") == "OK"
   })
 }
 

@@ -78,6 +78,13 @@ play "CHECK nope" "GO in"
 expect 0 in
 grep -q '^EVENT done in$' output
 
+# A page break is no trouble, with or without a comment after it.
+for page_break in $'\f# Act 2' $'\f'; do
+  play "CLEAR s" "$page_break" "GO in"
+  expect 0 in
+  grep -q '^EVENT done in$' output
+done
+
 # Any other refusal does it too, however the GO is written. The desk is holding after `GO nope`, so
 # a GO that it didn't recognize would start.
 for verb in WINCH PIECE FIXED CUE REMOVE HOLD GO HALT FAULT RESET OBSTRUCT CLEAR STATUS WATCH; do
