@@ -6,9 +6,10 @@
 part proofs/clash
 
 import ./fixed { Fixed }
+import ./label { Label }
 import ./move { Move, Path }
 import ./piece { Hung }
-import ./refusal { Refusal }
+import ./refusal { Clash, Refusal }
 import ./sweep { Part, Sweep }
 import ./timing { Timing, max_time }
 import ./winch { Winch }
@@ -159,6 +160,8 @@ fn first_moment_exposed(move: Move, window: Window, other: Part) -> Duration {
 
 pub fn Track.name(self) -> Str { @move.path.piece.name }
 
+pub fn Track.label(self) -> Label { Label { name: @name() } }
+
 fn Track.winch_of(self, part: Part) -> Text? {
   :rope(index) = part else return none
   @move.path.piece.ropes[index].winch.name
@@ -272,8 +275,8 @@ pub fn check_new_winch(tracks: [Track], winch: Winch) {
   claim succeeds or any track in tracks { not track.is_far_from(winch) }
 
   var search = Search {}
-  search.check_winch(tracks, winch) catch :winch_clash(piece, name, clearance, _) {
-    fail Refusal.winch_clash(piece, name, clearance, 0s)
+  search.check_winch(tracks, winch) catch :clash(found) {
+    fail Refusal.clash(Clash { ..found, time: 0s })
   }
 }
 
@@ -286,8 +289,8 @@ pub fn check_new_fixed(tracks: [Track], name: Str, thing: Fixed) {
   claim succeeds or any track in tracks { not track.is_plainly_clear_of(thing) }
 
   var search = Search {}
-  search.check_fixed(tracks, name, thing) catch :clash(piece, other, rope, clearance, _) {
-    fail Refusal.clash(piece, other, rope, clearance, 0s)
+  search.check_fixed(tracks, name, thing) catch :clash(found) {
+    fail Refusal.clash(Clash { ..found, time: 0s })
   }
 }
 
@@ -315,11 +318,12 @@ fn Search.check_fixed(edit self, tracks: [Track], name: Str, thing: Fixed) {
       }
 
       contact = @first_contact(track, part, track, :fixed(thing), :in_step) catch :too_close(_, _) {
-        fail Refusal.too_close(track.name(), name)
+        fail Refusal.too_close(track.name(), Label { name })
       }
 
       if contact is some(time) {
-        fail Refusal.clash(track.name(), name, track.winch_of(part), clearance, time)
+        (other, rope) = (Label { name }, track.winch_of(part))
+        fail Refusal.clash(Clash { piece: track.name(), other, rope, clearance, time })
       }
     }
 
@@ -342,6 +346,7 @@ fn Search.check_winch(edit self, tracks: [Track], winch: Winch) {
       continue
     }
 
+    other = Label { name: winch.name, kind: :winch }
     contact = @first_contact(
       track,
       :body,
@@ -349,11 +354,11 @@ fn Search.check_winch(edit self, tracks: [Track], winch: Winch) {
       :point(winch.at),
       :in_step,
     ) catch :too_close(_, _) {
-      fail Refusal.winch_too_close(track.name(), winch.name)
+      fail Refusal.too_close(track.name(), other)
     }
 
     if contact is some(time) {
-      fail Refusal.winch_clash(track.name(), winch.name, clearance, time)
+      fail Refusal.clash(Clash { piece: track.name(), other, rope: none, clearance, time })
     }
   }
 }
@@ -386,13 +391,8 @@ fn Search.check_parts(edit self, a: Track, i: Int, b: Track, j: Int, pace: Pace)
   }
 
   time = @first_contact(a, a_part, b, b_part, pace) else return
-  fail Refusal.clash(
-    a.name(),
-    b.name(),
-    a.winch_of(a_part) else b.winch_of(b_part),
-    clearance,
-    time,
-  )
+  rope = a.winch_of(a_part) else b.winch_of(b_part)
+  fail Refusal.clash(Clash { piece: a.name(), other: b.label(), rope, clearance, time })
 }
 
 // Returns a time in a's cue at which the two parts could touch.
@@ -422,7 +422,7 @@ fn Search.first_contact(
     }
 
     @comparisons += 1
-    if @comparisons > max_comparisons { fail Refusal.too_close(a.name(), b.name()) }
+    if @comparisons > max_comparisons { fail Refusal.too_close(a.name(), b.label()) }
 
     a_sweep = sweep_in(a.move, a_part, a_window)
     b_sweep = sweep_in(b.move, b_part, b_window)

@@ -235,7 +235,7 @@ test "GAPS gives the model's least distance, and a moment when the two are that 
 
     // Printing may add half a millimetre.
     (distance, time) = (gap.closest.distance, gap.closest.time.float_seconds())
-    expect (gap.piece, gap.other, gap.is_winch) == ("a", "b", kind is :winch)
+    expect (gap.piece, gap.other.name, gap.other.kind is :winch) == ("a", "b", kind is :winch)
     expect distance <= min(least + 0.0005, 1.0)
     expect encounter.distance(time).is_near(distance, 0.0005)
     listed += 1
@@ -261,8 +261,8 @@ test "a cue's refusal gives a time at which the two clash" {
     encounter.a.wait = rng.below(60)
     encounter.a.time = [6, 30, 3600][rng.below(3)]
     _ = stage.rehearse([encounter.cue()]) catch refusal {
-      if refusal is :in_cue(_, :clash(_, _, _, _, time) | :winch_clash(_, _, _, time)) {
-        expect encounter.distance(time.float_seconds()) <= clearance + 0.002
+      if refusal is :in_cue(_, :clash(found)) {
+        expect encounter.distance(found.time.float_seconds()) <= clearance + 0.002
         clashes += 1
       }
 

@@ -2,6 +2,7 @@
 import ./approach { Approach, Pairing, tolerance }
 import ./clash { Pace, Track }
 import ./fixed { Fixed }
+import ./label { Label }
 import ./limits { rounding }
 import ./sweep { Part, Sweep }
 import ./winch { Winch }
@@ -12,37 +13,36 @@ const reach = 1.0 + rounding
 // A search that starts from this looks at everything within reach.
 const out_of_reach = Approach { distance: reach + tolerance, time: 0s }
 
-// `piece` comes first in the cue. `other` is a piece or a fixed thing, unless it's an idle winch.
-pub data Gap { piece: Text, other: Text, is_winch: Bool, cue: Text, closest: Approach }
+// `piece` comes first in the cue.
+pub data Gap { piece: Text, other: Label, cue: Text, closest: Approach }
 
-// A pair is the same whichever of its pieces comes first. A winch may have another thing's name.
-type Pair = things(Text, Text) | with_winch(piece: Text, winch: Text)
+data Pair { first: Text, second: Label }
+
+// A pair is the same whichever of its pieces comes first.
+fn Pair.new(piece: Str, other: Label) -> Pair {
+  if other.kind is :winch or piece < other.name { return Pair { first: piece, second: other } }
+  Pair { first: other.name, second: Label { name: piece } }
+}
 
 // Something that a piece may come close to. If it stays put, any track will do.
 data Neighbor {
-  name: Str,
-  is_winch: Bool = false,
+  label: Label,
   track: read Track,
   parts: List<(Part, Sweep)>,
   pace: Pace = :independent,
 }
 
 fn Neighbor.of_piece(track: Track, pace: Pace) -> Neighbor {
-  Neighbor { name: track.name(), track, parts: track.parts, pace }
+  Neighbor { label: track.label(), track, parts: track.parts, pace }
 }
 
 fn Neighbor.of_winch(winch: Winch, track: Track) -> Neighbor {
   parts: List<(Part, Sweep)> = [(:point(winch.at), Sweep.of_point(winch.at))]
-  Neighbor { name: winch.name, is_winch: true, track, parts }
+  Neighbor { label: Label { name: winch.name, kind: :winch }, track, parts }
 }
 
 fn Neighbor.of_fixed(name: Str, thing: Fixed, track: Track) -> Neighbor {
-  Neighbor { name, track, parts: [(:fixed(thing), Sweep.of_fixed(thing))] }
-}
-
-fn Neighbor.pair_with(self, piece: Str) -> Pair {
-  if @is_winch { return :with_winch(piece, @name) }
-  if piece < @name { :things(piece, @name) } else { :things(@name, piece) }
+  Neighbor { label: Label { name }, track, parts: [(:fixed(thing), Sweep.of_fixed(thing))] }
 }
 
 pub type Survey { gaps: Map<Pair, Gap> = Map() }
@@ -68,7 +68,7 @@ spec fn Survey.keeps(self, earlier: Survey) -> Bool {
 
 spec fn Survey.has_measured(self, track: Track, neighbor: Neighbor) -> Bool {
   neighbor.is_far_from(track) or any found: Approach {
-    @closest(neighbor.pair_with(track.name())).is_as_close_as(found)
+    @closest(Pair(track.name(), neighbor.label)).is_as_close_as(found)
       and neighbor.is_covered(track, found)
   }
 }
@@ -123,19 +123,18 @@ fn Survey.measure(edit self, cue: Str, tracks: [Track], neighbor: Neighbor) {
 
     if neighbor.is_far_from(track) { continue }
 
-    pair = neighbor.pair_with(track.name())
+    pair = Pair(track.name(), neighbor.label)
     known = @closest(pair)
     closest = neighbor.closest_to(track, known)
     if closest.distance < known.distance {
-      Neighbor { name, is_winch, .. } = neighbor
-      @gaps[pair] = Gap { piece: track.name(), other: name, is_winch, cue, closest }
+      @gaps[pair] = Gap { piece: track.name(), other: neighbor.label, cue, closest }
     }
   }
 }
 
 // The track's parts that have to keep clear of it. Ropes aren't checked against idle winches.
 fn Neighbor.facing(self, track: Track) -> [(Part, Sweep)] {
-  if @is_winch { track.parts[..1] } else { track.parts[..] }
+  if @label.kind is :winch { track.parts[..1] } else { track.parts[..] }
 }
 
 // A quick test, which settles most pairs.

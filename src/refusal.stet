@@ -1,4 +1,8 @@
 // Why a request was refused. A refused request changes nothing.
+import ./label { Label }
+
+// `rope` is the winch of a rope that's in it, and `time` is how far into the piece's cue it is.
+pub data Clash { piece: Text, other: Label, rope: Text?, clearance: F64, time: Duration }
 
 pub type Refusal =
   | syntax(problem: Text)
@@ -17,11 +21,8 @@ pub type Refusal =
   | floor(piece: Text)
   | lean(piece: Text, winch: Text)  // That rope would be too far from the vertical.
   | too_fast(piece: Text, winch: Text, speed: F64, limit: F64)
-  | clash(piece: Text, other: Text, rope: Text?, clearance: F64, time: Duration)
-  | too_close(piece: Text, other: Text)  // It would take too long to tell whether they clash.
-  // The winch holds nothing.
-  | winch_clash(piece: Text, winch: Text, clearance: F64, time: Duration)
-  | winch_too_close(piece: Text, winch: Text)
+  | clash(Clash)
+  | too_close(piece: Text, other: Label)  // It would take too long to tell whether they clash.
   | no_hold
   | busy(piece: Text, cue: Text)  // The piece is in a cue that's running.
   | faulted(winch: Text)

@@ -1,11 +1,12 @@
 // Words everything that the server says.
 import ./event { Ending, Event }
 import ./gaps { Gap }
+import ./label { Label }
 import ./move { Demand, Move }
 import ./piece { Hung, Rope }
 import ./plan { Plan }
 import ./pose { Pose }
-import ./refusal { Refusal }
+import ./refusal { Clash, Refusal }
 import ./run { Operator, Run }
 import ./stage { Stage }
 import ./winch { Winch }
@@ -50,15 +51,11 @@ pub fn refused(refusal: Refusal) -> Text {
     :too_fast(piece, winch, speed, limit) => {
       "ERR too-fast piece={piece} winch={winch} speed={metres(speed)} limit={metres(limit)}"
     }
-    :clash(piece, other, rope, clearance, time) => {
-      rope_field = rope.map(winch => " rope={winch}") else ""
-      "ERR clash piece={piece} with={other}{rope_field}{clear_field(clearance)} time={moment(time)}"
+    :clash(Clash { piece, other, rope, clearance, time }) => {
+      fields = "{other_field(other)}{rope_field(rope)}{clear_field(clearance)}"
+      "ERR clash piece={piece}{fields} time={moment(time)}"
     }
-    :too_close(piece, other) => "ERR too-close piece={piece} with={other}"
-    :winch_clash(piece, winch, clearance, time) => {
-      "ERR clash piece={piece} winch={winch}{clear_field(clearance)} time={moment(time)}"
-    }
-    :winch_too_close(piece, winch) => "ERR too-close piece={piece} winch={winch}"
+    :too_close(piece, other) => "ERR too-close piece={piece}{other_field(other)}"
     :no_hold => "ERR no-hold"
     :busy(piece, cue) => "ERR busy piece={piece} running={cue}"
     :faulted(winch) => "ERR faulted winch={winch}"
@@ -71,6 +68,15 @@ pub fn refused(refusal: Refusal) -> Text {
     }
   }
 }
+
+fn other_field(other: Label) -> Text {
+  match other.kind {
+    :piece_or_fixed => " with={other.name}"
+    :winch => " winch={other.name}"
+  }
+}
+
+fn rope_field(rope: Text?) -> Text { rope.map(winch => " rope={winch}") else "" }
 
 fn clear_field(clearance: F64) -> Text {
   if clearance == 0.0 { "" } else { " clear={metres(clearance)}" }
@@ -144,16 +150,21 @@ fn demand_line(demand: Demand) -> Text {
   "rope {winch.name} speed={metres(demand.speed)} {loads}"
 }
 
-// They go by the distance as it's printed.
+// They go by the distance as it's printed. A winch comes after another thing of the same name.
 pub fn tight_spots(take found: List<Gap>) -> Text {
   found.sort_by(
-    gap => (gap.closest.distance.round_to(3), gap.piece[..], gap.other[..], gap.is_winch)
+    gap => (
+      gap.closest.distance.round_to(3),
+      gap.piece[..],
+      gap.other.name[..],
+      Int(gap.other.kind),
+    )
   )
   listing(found.map(gap_line))
 }
 
 fn gap_line(gap: Gap) -> Text {
-  pair = "{gap.piece} {if gap.is_winch { "winch" } else { "with" }}={gap.other}"
+  pair = "{gap.piece}{other_field(gap.other)}"
   "gap {pair} distance={metres(gap.closest.distance)} cue={gap.cue} time={moment(gap.closest.time)}"
 }
 

@@ -109,9 +109,7 @@ pub fn random_rig(edit rng: Rng) -> Rig {
   while rig.scenery.size < 4 {
     scenery = random_scenery(edit rng, ["a", "b", "c", "d"][rig.scenery.size])
     var stage = copy rig.stage
-    scenery.hang_on(edit stage, between(edit rng, 0.0, 13.0)) catch :clash(_, _, _, _, _) {
-      continue
-    }
+    scenery.hang_on(edit stage, between(edit rng, 0.0, 13.0)) catch :clash(_) { continue }
 
     rig.stage = stage
     rig.scenery.push(scenery)

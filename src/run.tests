@@ -77,9 +77,9 @@ test "a second cue is refused if the two could stop in contact, and otherwise on
     var stage = copy rig.stage
     stage.go(Operator(1), cue) catch refusal {
       // sessions.tests covers a clash within one cue.
-      if refusal is :clash(name, other, _, _, _) and cue.orders.all(order => order.piece != other) {
-        other_way = way_of(running, other)
-        expect way_of(ways(rig, cue), name).nearly_meets(other_way)
+      if refusal is :clash(found) and cue.orders.all(order => order.piece != found.other.name) {
+        other_way = way_of(running, found.other.name)
+        expect way_of(ways(rig, cue), found.piece).nearly_meets(other_way)
         if other_way.from != other_way.to { clashes_with_running += 1 }
       }
 
@@ -105,8 +105,8 @@ test "a piece can be hung only where no running cue could stop in contact with i
     pose = Pose { height: between(edit rng, 0.0, 13.0) }
     way = Way { scenery: random_scenery(edit rng, "new"), from: pose, to: pose }
     var stage = copy rig.stage
-    way.scenery.hang_on(edit stage, pose.height) catch :clash(_, other, _, _, _) {
-      other_way = way_of(running, other)
+    way.scenery.hang_on(edit stage, pose.height) catch :clash(found) {
+      other_way = way_of(running, found.other.name)
       expect way.nearly_meets(other_way)
       if other_way.from != other_way.to { clashes_with_running += 1 }
       continue

@@ -209,7 +209,7 @@ fn judge_lone_cue(rig: Rig, edit rng: Rng) -> Verdict {
   var wanted = rig.random_cue(edit rng)
   for edit order in wanted.orders { order.time = 40s }
   _ = rig.stage.rehearse([wanted]) catch refusal {
-    if refusal is not :in_cue(_, :clash(_, _, _, _, _)) { return :other_refusal }
+    if refusal is not :in_cue(_, :clash(_)) { return :other_refusal }
     expect poses_during(rig.stage, wanted).any(poses => any_touch(rig.solids(poses, 0.01)))
     return :clash
   }
