@@ -4,7 +4,7 @@
 // Unlike the search for a clash, it may never give up. So what it allows for the time in between
 // shrinks with the square of the stretch, and is nothing for pieces that keep their distance.
 import vectors { Vec3 }
-import ./clash { Pace, Track, Window, stays_over_platform, sweep_in }
+import ./clash { Counterpart, Pace, Track, Window, sweep_in }
 import ./sweep { Part, Sweep }
 
 // The most by which a distance is overstated, in metres, before it's rounded for printing.
@@ -16,10 +16,10 @@ pub data Approach { distance: F64, time: Duration }
 // Whatever stays at least `least` apart isn't worth measuring.
 pub fn Approach.settles(self, least: F64) -> Bool { @distance <= least + tolerance }
 
-// A part on each of two tracks.
-pub data Pairing { a: read Track, a_part: Part, b: read Track, b_part: Part, pace: Pace }
+// A part of a piece on its track, and what it's measured against.
+pub data Pairing { a: read Track, a_part: Part, b: Counterpart }
 
-// A window on each of those tracks.
+// A window of time for each of those two.
 data Stretch { a: Window, b: Window }
 
 // The shortest line between the parts, at a time in the first one's cue.
@@ -38,10 +38,10 @@ pub spec fn Approach.is_as_close_as(self, other: Approach) -> Bool {
 spec fn Approach.bounds(self, pairing: Pairing, stretch: Stretch) -> Bool {
   opaque
 
-  if stays_over_platform(pairing.a.move, stretch.a, pairing.b_part) { return true }
+  if pairing.b.is_platform_under(pairing.a.move, stretch.a) { return true }
 
   a_sweep = sweep_in(pairing.a.move, pairing.a_part, stretch.a)
-  b_sweep = sweep_in(pairing.b.move, pairing.b_part, stretch.b)
+  b_sweep = pairing.b.sweep_in(stretch.b)
   if @settles(a_sweep.box_distance(b_sweep)) { return true }
 
   samples = pairing.samples(stretch, a_sweep.motion() > 0.0 and b_sweep.motion() > 0.0)
@@ -58,9 +58,9 @@ spec fn Approach.covers_moment(self, pairing: Pairing, a_time: Duration, b_time:
 pub spec fn Approach.covers(self, pairing: Pairing) -> Bool {
   opaque
 
-  (a_whole, b_whole) = pairing.pace.windows(pairing.a, pairing.b)
+  (a_whole, b_whole) = pairing.b.windows(pairing.a)
   every a_time: Duration, b_time: Duration {
-    if a_whole.has(a_time) and b_whole.has(b_time) and pairing.pace.allows(a_time, b_time) {
+    if a_whole.has(a_time) and b_whole.has(b_time) and pairing.b.pace().allows(a_time, b_time) {
       @covers_moment(pairing, a_time, b_time)
     }
   }
@@ -70,8 +70,8 @@ pub fn Approach.narrow(edit self, pairing: Pairing) {
   claim @is_as_close_as(old self)
   claim @covers(pairing)
 
-  Pairing { a, b, pace, .. } = pairing
-  (a_whole, b_whole) = pace.windows(a, b)
+  spec pace = pairing.b.pace()
+  (a_whole, b_whole) = pairing.b.windows(pairing.a)
   var pending: List<Stretch> = [Stretch { a: a_whole, b: b_whole }]
   while pending.pop() is some(stretch) {
     invariant pace is :independent or every each in pending { each.a == each.b }
@@ -89,22 +89,24 @@ pub fn Approach.narrow(edit self, pairing: Pairing) {
 fn Approach.examine(edit self, pairing: Pairing, stretch: Stretch) -> [Stretch; 2]? {
   claim @is_as_close_as(old self)
   claim match result {
-    some(halves) => any is_a_faster: Bool { halves == stretch.halves(pairing.pace, is_a_faster) }
+    some(halves) => any is_a_faster: Bool {
+      halves == stretch.halves(pairing.b.pace(), is_a_faster)
+    }
     none => @bounds(pairing, stretch)
   }
 
-  Pairing { a, a_part, b, b_part, pace } = pairing
-  if stays_over_platform(a.move, stretch.a, b_part) { return none }
+  Pairing { a, a_part, b } = pairing
+  if b.is_platform_under(a.move, stretch.a) { return none }
 
   a_sweep = sweep_in(a.move, a_part, stretch.a)
-  b_sweep = sweep_in(b.move, b_part, stretch.b)
+  b_sweep = b.sweep_in(stretch.b)
   if @settles(a_sweep.box_distance(b_sweep)) { return none }
 
   samples = pairing.samples(stretch, a_sweep.motion() > 0.0 and b_sweep.motion() > 0.0)
   for sample in samples { @note(pairing, sample) }
 
   if @settles(pairing.least_between(stretch, samples, a_sweep, b_sweep)) { return none }
-  stretch.halves(pace, a_sweep.motion() >= b_sweep.motion())
+  stretch.halves(b.pace(), a_sweep.motion() >= b_sweep.motion())
 }
 
 fn Approach.note(edit self, pairing: Pairing, sample: Sample) {
@@ -112,7 +114,7 @@ fn Approach.note(edit self, pairing: Pairing, sample: Sample) {
 
   instant = Window { start: sample.time, end: sample.time }
   distance = sample.offset.length()
-  if distance < @distance and not stays_over_platform(pairing.a.move, instant, pairing.b_part) {
+  if distance < @distance and not pairing.b.is_platform_under(pairing.a.move, instant) {
     self = Approach { distance, time: sample.time }
   }
 }
@@ -131,15 +133,14 @@ fn Stretch.halves(self, pace: Pace, is_a_faster: Bool) -> [Stretch; 2] {
 
 fn Pairing.sample(self, a_time: Duration, b_time: Duration) -> Sample {
   own = @a_part.shape(@a.move.path.piece, @a.move.pose_at(a_time))
-  other = @b_part.shape(@b.move.path.piece, @b.move.pose_at(b_time))
-  Sample { time: a_time, offset: own.offset_from(other) }
+  Sample { time: a_time, offset: own.offset_from(@b.shape_at(b_time)) }
 }
 
 // Measures every way in which both parts can be at an end of the stretch.
 fn Pairing.samples(self, stretch: Stretch, do_both_move: Bool) -> List<Sample> {
   Stretch { a, b } = stretch
   var samples: List<Sample> = [@sample(a.start, b.start), @sample(a.end, b.end)]
-  if @pace is :independent and do_both_move {
+  if @b.pace() is :independent and do_both_move {
     samples.extend([@sample(a.start, b.end), @sample(a.end, b.start)])
   }
 
@@ -168,9 +169,10 @@ fn Pairing.least_between(
   }
 
   // Pieces in step are measured only at equal parts of their travel, but one may get ahead.
-  lead = match @pace {
-    :in_step => @a.move.timing.greatest_lead(@b.move.timing, stretch.a.start, stretch.a.end)
-    :independent => 0.0
+  lead = match @b {
+    :part(other, _, :in_step) =>
+      @a.move.timing.greatest_lead(other.move.timing, stretch.a.start, stretch.a.end)
+    :part(_, _, :independent) | :fixture(_, _) => 0.0
   }
 
   least

@@ -30,7 +30,7 @@ test "two parts are never closer within a stretch than its ends allow" {
   var rng = random.new(1)
   for _ in 0..3000 {
     (a, b) = (random_track(edit rng), random_track(edit rng))
-    pairing = Pairing { a, a_part, b, b_part, pace }
+    pairing = Pairing { a, a_part, b: :part(b, b_part, pace) }
     window = random_window(edit rng)
     stretch = Stretch {
       a: window,
@@ -58,7 +58,7 @@ test "the search finds a distance that no moment beats by more than its toleranc
   var rng = random.new(2)
   for _ in 0..300 {
     (a, b) = (random_track(edit rng), random_track(edit rng))
-    pairing = Pairing { a, a_part: :body, b, b_part: :body, pace: :in_step }
+    pairing = Pairing { a, a_part: :body, b: :part(b, :body, :in_step) }
     var found = Approach { distance: F64.infinity(), time: 0s }
     found.narrow(pairing)
     expect pairing.sample(found.time, found.time).offset.length() == found.distance

@@ -1,15 +1,17 @@
-// Predicts contact between two pieces, by their bodies or their ropes, and between a piece and an
-// idle winch or a fixed thing. Coming inside a clearance counts as contact.
+// Predicts contact between two pieces, by their bodies or their ropes, and between a piece and a
+// fixture, which is an idle winch or a fixed thing. Coming inside a clearance counts as contact.
 //
 // It looks for a plane between the spaces that two parts sweep. If there's none, it halves the time
 // and tries each half, until the parts hardly move. So it can't step over a brief contact.
 part proofs/clash
 
 import ./fixed { Fixed }
-import ./label { Label }
+import ./fixture { Fixture }
+import ./label { Kind, Label }
 import ./move { Move, Path }
 import ./piece { Hung }
 import ./refusal { Clash, Refusal }
+import ./shape { Shape }
 import ./sweep { Part, Sweep }
 import ./timing { Timing, max_time }
 import ./winch { Winch }
@@ -35,7 +37,7 @@ pub spec fn Window.has(self, elapsed: Duration) -> Bool { @start <= elapsed <= @
 spec data Passage { move: Move, window: Window, elapsed: Duration }
 
 // Each part is somewhere in a sweep, and the geometry finds room between those two sweeps for the
-// larger of the parts' clearances. Or else the second is a platform, and the first stays over it.
+// larger of the pieces' clearances.
 spec fn is_parted(a: Hung, a_part: Part, b: Hung, b_part: Part) -> Bool {
   opaque
 
@@ -44,10 +46,10 @@ spec fn is_parted(a: Hung, a_part: Part, b: Hung, b_part: Part) -> Bool {
       and second.window.has(second.elapsed)
       and identical(first.move.at(first.elapsed), a)
       and identical(second.move.at(second.elapsed), b)
-      and (sweep_in(first.move, a_part, first.window).is_clear_of(
+      and sweep_in(first.move, a_part, first.window).is_clear_of(
         sweep_in(second.move, b_part, second.window),
-        max(a_part.clearance(a.piece), b_part.clearance(b.piece)),
-      ) or stays_over_platform(first.move, first.window, b_part))
+        max(a.piece.clearance, b.piece.clearance),
+      )
   }
 }
 
@@ -66,12 +68,27 @@ spec fn is_wholly_parted(a: Hung, b: Hung) -> Bool {
 // really is between two sweeps, is floating-point geometry, and only tested.
 pub spec fn are_apart(a: Hung, b: Hung) -> Bool { is_wholly_parted(a, b) or is_wholly_parted(b, a) }
 
-// What they mean by a piece not touching a winch. A rope's sweep holds its winch, so it's enough to
-// be apart from a piece that hung there.
+// The geometry finds such room between a sweep of the part and the fixture. Or else the fixture is
+// a platform, and the piece stays over it.
+spec fn is_parted_from(hung: Hung, part: Part, fixture: Fixture) -> Bool {
+  opaque
+
+  any passage: Passage {
+    passage.window.has(passage.elapsed)
+      and identical(passage.move.at(passage.elapsed), hung)
+      and (sweep_in(passage.move, part, passage.window)
+          .is_clear_of(Sweep.of_fixture(fixture), max(hung.piece.clearance, fixture.clearance()))
+        or (fixture is :fixed(thing)
+          and thing.is_platform_under(lowest_in(passage.move, passage.window))))
+  }
+}
+
+// What the claims mean by a piece not touching a winch. A rope's sweep holds its winch, so it's
+// enough to be apart from a piece that hung there.
 pub spec fn misses(hung: Hung, winch: Winch) -> Bool {
   opaque
 
-  is_parted(hung, :body, hung, :point(winch.at)) or any other: Hung {
+  is_parted_from(hung, :body, :idle_winch(winch.at)) or any other: Hung {
     are_apart(hung, other) and any rope in other.piece.ropes { identical(rope.winch, winch) }
   }
 }
@@ -80,8 +97,8 @@ pub spec fn misses(hung: Hung, winch: Winch) -> Bool {
 pub spec fn avoids(hung: Hung, thing: Fixed) -> Bool {
   opaque
 
-  is_parted(hung, :body, hung, :fixed(thing)) and every index in 0..hung.piece.ropes.size {
-    is_parted(hung, :rope(index), hung, :fixed(thing))
+  is_parted_from(hung, :body, :fixed(thing)) and every index in 0..hung.piece.ropes.size {
+    is_parted_from(hung, :rope(index), :fixed(thing))
   }
 }
 
@@ -138,26 +155,6 @@ fn lowest_in(move: Move, window: Window) -> F64 {
   move.path.piece.lowest_between(move.pose_at(window.start), move.pose_at(window.end))
 }
 
-pub fn stays_over_platform(move: Move, window: Window, other: Part) -> Bool {
-  other is :fixed(thing) and thing.is_platform_under(lowest_in(move, window))
-}
-
-// The window's first moment, leaving out any for which the piece stays over a platform. It may rest
-// there for long, and then go only a little way down.
-fn first_moment_exposed(move: Move, window: Window, other: Part) -> Duration {
-  var early = window.start, late = window.end
-  while early < late {
-    so_far = Window { start: window.start, end: early + (late - early) / 2 }
-    if stays_over_platform(move, so_far, other) {
-      early = so_far.end + 1us
-    } else {
-      late = so_far.end
-    }
-  }
-
-  early
-}
-
 pub fn Track.name(self) -> Str { @move.path.piece.name }
 
 pub fn Track.label(self) -> Label { Label { name: @name() } }
@@ -167,8 +164,15 @@ fn Track.winch_of(self, part: Part) -> Text? {
   @move.path.piece.ropes[index].winch.name
 }
 
-fn clearance_of(a: Track, a_part: Part, b: Track, b_part: Part) -> F64 {
-  max(a_part.clearance(a.move.path.piece), b_part.clearance(b.move.path.piece))
+fn Track.clearance(self) -> F64 { @move.path.piece.clearance }
+
+// The parts that have to keep clear of that kind of thing. Ropes aren't checked against idle
+// winches.
+pub fn Track.facing(self, kind: Kind) -> [(Part, Sweep)] {
+  match kind {
+    :piece_or_fixed => @parts[..]
+    :winch => @parts[..1]
+  }
 }
 
 // Pieces in one cue keep in step, because they only ever stop together. Any other two could be at
@@ -179,13 +183,68 @@ pub spec fn Pace.allows(self, a_time: Duration, b_time: Duration) -> Bool {
   self is :independent or a_time == b_time
 }
 
-// All of the time to search, on each track.
-pub fn Pace.windows(self, a: Track, b: Track) -> (Window, Window) {
-  whole = Window { start: a.window.start, end: max(a.window.end, b.window.end) }
+// What a part of a piece is compared with: a part of another piece, or a fixture.
+pub type Counterpart =
+  | part(track: read Track, part: Part, pace: Pace)
+  | fixture(name: Str, fixture: Fixture)
+
+pub fn Counterpart.pace(self) -> Pace {
   match self {
-    :in_step => (whole, whole)
-    :independent => (a.window, b.window)
+    :part(_, _, pace) => pace
+    :fixture(_, _) => :independent
   }
+}
+
+// All of the time to search, on the piece's own track and on the counterpart's. A fixture never
+// moves, so one instant will do.
+pub fn Counterpart.windows(self, own: Track) -> (Window, Window) {
+  match self {
+    :part(track, _, :in_step) => {
+      whole = Window { start: own.window.start, end: max(own.window.end, track.window.end) }
+      (whole, whole)
+    }
+    :part(track, _, :independent) => (own.window, track.window)
+    :fixture(_, _) => (own.window, Window { start: 0s, end: 0s })
+  }
+}
+
+pub fn Counterpart.sweep_in(self, window: Window) -> Sweep {
+  match self {
+    :part(track, part, _) => sweep_in(track.move, part, window)
+    :fixture(_, fixture) => Sweep.of_fixture(fixture)
+  }
+}
+
+pub fn Counterpart.shape_at(self, time: Duration) -> Shape {
+  match self {
+    :part(track, part, _) => part.shape(track.move.path.piece, track.move.pose_at(time))
+    :fixture(_, fixture) => fixture.shape()
+  }
+}
+
+// It's a platform, and the moving piece stays over it all through the window.
+pub fn Counterpart.is_platform_under(self, move: Move, window: Window) -> Bool {
+  self is :fixture(_, :fixed(thing)) and thing.is_platform_under(lowest_in(move, window))
+}
+
+fn Counterpart.clearance(self) -> F64 {
+  match self {
+    :part(track, _, _) => track.clearance()
+    :fixture(_, fixture) => fixture.clearance()
+  }
+}
+
+fn Counterpart.label(self) -> Label {
+  match self {
+    :part(track, _, _) => track.label()
+    :fixture(name, fixture) => Label { name, kind: fixture.kind() }
+  }
+}
+
+// The winch that it hangs from, if it's a rope.
+fn Counterpart.rope(self) -> Text? {
+  :part(track, part, _) = self else return none
+  track.winch_of(part)
 }
 
 pub spec fn stay_apart(a: Track, b: Track, pace: Pace) -> Bool {
@@ -198,8 +257,8 @@ pub spec fn stay_apart(a: Track, b: Track, pace: Pace) -> Bool {
 
 // The upright boxes around all that the two pieces' parts will sweep keep their clearance.
 spec fn are_far(a: Track, b: Track) -> Bool {
-  every (a_part, a_sweep) in a.parts, (b_part, b_sweep) in b.parts {
-    a_sweep.is_far_from(b_sweep, clearance_of(a, a_part, b, b_part))
+  every (_, a_sweep) in a.parts, (_, b_sweep) in b.parts {
+    a_sweep.is_far_from(b_sweep, max(a.clearance(), b.clearance()))
   }
 }
 
@@ -209,22 +268,27 @@ pub spec fn Track.misses(self, winch: Winch) -> Bool {
   }
 }
 
-spec fn Track.is_far_from(self, winch: Winch) -> Bool {
-  @parts[0].1.is_far_from(
-    Sweep.of_point(winch.at),
-    clearance_of(self, :body, self, :point(winch.at)),
-  )
-}
-
 pub spec fn Track.avoids(self, thing: Fixed) -> Bool {
   every elapsed: Duration {
     if elapsed >= @window.start { avoids(@move.at(elapsed), thing) }
   }
 }
 
-spec fn Track.is_plainly_clear_of(self, thing: Fixed) -> Bool {
-  thing.is_platform_under(@lowest) or every (_, sweep) in @parts {
-    sweep.is_far_from(Sweep.of_fixed(thing), clearance_of(self, :body, self, :fixed(thing)))
+pub spec fn Track.stays_clear_of(self, fixture: Fixture) -> Bool {
+  match fixture {
+    :idle_winch(_) => every elapsed: Duration {
+      if elapsed >= @window.start { is_parted_from(@move.at(elapsed), :body, fixture) }
+    }
+    :fixed(thing) => @avoids(thing)
+  }
+}
+
+spec fn Track.is_plainly_clear_of(self, fixture: Fixture) -> Bool {
+  (space, clearance) = (Sweep.of_fixture(fixture), max(@clearance(), fixture.clearance()))
+  match fixture {
+    :idle_winch(_) => @parts[0].1.is_far_from(space, clearance)
+    :fixed(thing) => thing.is_platform_under(@lowest)
+      or every (_, sweep) in @parts { sweep.is_far_from(space, clearance) }
   }
 }
 
@@ -248,12 +312,12 @@ pub fn check(cue: [Track], others: [Track], idle: [Winch], fixed: Map<Text, Fixe
   }
 
   claim succeeds
-    or (any winch in idle, track in cue { not track.is_far_from(winch) })
-    or (any _, thing in fixed, track in cue { not track.is_plainly_clear_of(thing) })
+    or (any winch in idle, track in cue { not track.is_plainly_clear_of(:idle_winch(winch.at)) })
+    or (any _, thing in fixed, track in cue { not track.is_plainly_clear_of(:fixed(thing)) })
     or (any j in 0..cue.size, i in 0..j { not are_far(cue[i], cue[j]) })
     or any track in cue, other in others { not are_far(track, other) }
 
-  var search = Search {}
+  var search = Search { is_for_cue: true }
   for i, track in cue {
     invariant every j in 0..cue.size, k in 0..min(i, j) { stay_apart(cue[k], cue[j], :in_step) }
     invariant every k in 0..i, other in others { stay_apart(cue[k], other, :independent) }
@@ -262,104 +326,51 @@ pub fn check(cue: [Track], others: [Track], idle: [Winch], fixed: Map<Text, Fixe
     for other in others { search.check_pair(track, other, :independent) }
   }
 
-  for winch in idle { search.check_winch(cue, winch) }
-  for name, thing in fixed { search.check_fixed(cue, name, thing) }
+  for winch in idle { search.check_fixture(cue, winch.name, :idle_winch(winch.at)) }
+  for name, thing in fixed { search.check_fixture(cue, name, :fixed(thing)) }
 }
 
-// Refuses a winch that's on any of the tracks. It's in no cue, so its clash is at time 0.
-pub fn check_new_winch(tracks: [Track], winch: Winch) {
+// Refuses a fixture that's in the way of any of the tracks.
+pub fn check_new_fixture(tracks: [Track], name: Str, fixture: Fixture) {
   claim if succeeds {
-    every track in tracks { track.misses(winch) }
+    every track in tracks { track.stays_clear_of(fixture) }
   }
 
-  claim succeeds or any track in tracks { not track.is_far_from(winch) }
+  claim succeeds or any track in tracks { not track.is_plainly_clear_of(fixture) }
 
-  var search = Search {}
-  search.check_winch(tracks, winch) catch :clash(found) {
-    fail Refusal.clash(Clash { ..found, time: 0s })
-  }
+  var search = Search { is_for_cue: false }
+  search.check_fixture(tracks, name, fixture)
 }
 
-// The same, for a fixed thing.
-pub fn check_new_fixed(tracks: [Track], name: Str, thing: Fixed) {
-  claim if succeeds {
-    every track in tracks { track.avoids(thing) }
-  }
-
-  claim succeeds or any track in tracks { not track.is_plainly_clear_of(thing) }
-
-  var search = Search {}
-  search.check_fixed(tracks, name, thing) catch :clash(found) {
-    fail Refusal.clash(Clash { ..found, time: 0s })
-  }
+type Search {
+  is_for_cue: Bool,  // A new fixture is in no cue, so its clash is at time 0.
+  comparisons: Int = 0,
 }
 
-type Search { comparisons: Int = 0 }
-
-fn Search.check_fixed(edit self, tracks: [Track], name: Str, thing: Fixed) {
+fn Search.check_fixture(edit self, tracks: [Track], name: Str, fixture: Fixture) {
   claim if succeeds {
-    every track in tracks { track.avoids(thing) }
+    every track in tracks { track.stays_clear_of(fixture) }
   }
 
-  claim succeeds or any track in tracks { not track.is_plainly_clear_of(thing) }
+  claim succeeds or any track in tracks { not track.is_plainly_clear_of(fixture) }
 
-  box = Sweep.of_fixed(thing)
+  (space, kind) = (Sweep.of_fixture(fixture), fixture.kind())
   for track in tracks {
-    if thing.is_platform_under(track.lowest) {
-      proof platform_is_avoided(track, thing)
+    if fixture.is_platform_under(track.lowest) {
+      proof platform_is_avoided(track, fixture)
       continue
     }
 
-    clearance = clearance_of(track, :body, track, :fixed(thing))
-    for (part, sweep) in track.parts {
-      if sweep.is_far_from(box, clearance) {
-        proof whole_track_suffices(track, part, thing)
-        continue
-      }
-
-      contact = @first_contact(track, part, track, :fixed(thing), :in_step) catch :too_close(_, _) {
-        fail Refusal.too_close(track.name(), Label { name })
-      }
-
-      if contact is some(time) {
-        (other, rope) = (Label { name }, track.winch_of(part))
-        fail Refusal.clash(Clash { piece: track.name(), other, rope, clearance, time })
+    clearance = max(track.clearance(), fixture.clearance())
+    for (part, sweep) in track.facing(kind) {
+      if sweep.is_far_from(space, clearance) {
+        proof whole_track_suffices(track, part, fixture)
+      } else {
+        @check_closely(track, part, :fixture(name, fixture))
       }
     }
 
-    proof parts_avoid(track, thing)
-  }
-}
-
-fn Search.check_winch(edit self, tracks: [Track], winch: Winch) {
-  claim if succeeds {
-    every track in tracks { track.misses(winch) }
-  }
-
-  claim succeeds or any track in tracks { not track.is_far_from(winch) }
-
-  point = Sweep.of_point(winch.at)
-  for track in tracks {
-    clearance = clearance_of(track, :body, track, :point(winch.at))
-    if track.parts[0].1.is_far_from(point, clearance) {
-      proof far_winch_is_missed(track, winch)
-      continue
-    }
-
-    other = Label { name: winch.name, kind: :winch }
-    contact = @first_contact(
-      track,
-      :body,
-      track,
-      :point(winch.at),
-      :in_step,
-    ) catch :too_close(_, _) {
-      fail Refusal.too_close(track.name(), other)
-    }
-
-    if contact is some(time) {
-      fail Refusal.clash(Clash { piece: track.name(), other, rope: none, clearance, time })
-    }
+    proof facing_parts_suffice(track, fixture)
   }
 }
 
@@ -376,38 +387,26 @@ fn Search.check_pair(edit self, a: Track, b: Track, pace: Pace) {
 fn Search.check_parts(edit self, a: Track, i: Int, b: Track, j: Int, pace: Pace) {
   require 0 <= i < a.parts.size and 0 <= j < b.parts.size
 
-  claim if succeeds { stay_parted(a, a.parts[i].0, b, b.parts[j].0, pace) }
-  claim if a.parts[i].1.is_far_from(b.parts[j].1, clearance_of(a, a.parts[i].0, b, b.parts[j].0)) {
-    succeeds
-  }
+  claim if succeeds { stay_parted(a, a.parts[i].0, :part(b, b.parts[j].0, pace)) }
+  claim if a.parts[i].1.is_far_from(b.parts[j].1, max(a.clearance(), b.clearance())) { succeeds }
 
   (a_part, a_sweep) = a.parts[i]
   (b_part, b_sweep) = b.parts[j]
-  clearance = clearance_of(a, a_part, b, b_part)
-  if a_sweep.is_far_from(b_sweep, clearance) {
-    proof clear_sweeps_part(a.move, a_part, a.window, b.move, b_part, b.window)
-    proof windows_suffice(a, a_part, a.window, b, b_part, b.window, :independent)
+  if a_sweep.is_far_from(b_sweep, max(a.clearance(), b.clearance())) {
+    proof clear_sweeps_part(a, a_part, a.window, :part(b, b_part, :independent), b.window)
+    proof windows_suffice(a, a_part, :part(b, b_part, :independent))
     return
   }
 
-  time = @first_contact(a, a_part, b, b_part, pace) else return
-  rope = a.winch_of(a_part) else b.winch_of(b_part)
-  fail Refusal.clash(Clash { piece: a.name(), other: b.label(), rope, clearance, time })
+  @check_closely(a, a_part, :part(b, b_part, pace))
 }
 
-// Returns a time in a's cue at which the two parts could touch.
-fn Search.first_contact(
-  edit self,
-  a: Track,
-  a_part: Part,
-  b: Track,
-  b_part: Part,
-  pace: Pace,
-) -> Duration? {
-  claim if succeeds and result is none { stay_parted(a, a_part, b, b_part, pace) }
+// Refuses unless the part keeps clear of its counterpart at every moment.
+fn Search.check_closely(edit self, a: Track, a_part: Part, b: Counterpart) {
+  claim if succeeds { stay_parted(a, a_part, b) }
 
-  clearance = clearance_of(a, a_part, b, b_part)
-  var pending: List<(Window, Window)> = [pace.windows(a, b)]
+  (clearance, pace) = (max(a.clearance(), b.clearance()), b.pace())
+  var pending: List<(Window, Window)> = [b.windows(a)]
 
   spec (a_whole, b_whole) = pending[0]
   while pending.pop() is some((a_window, b_window)) {
@@ -416,7 +415,7 @@ fn Search.first_contact(
     // Every two times are either settled, or still to be looked at.
     invariant every a_time: Duration, b_time: Duration {
       if a_whole.has(a_time) and b_whole.has(b_time) and pace.allows(a_time, b_time) {
-        is_parted(a.move.at(a_time), a_part, b.move.at(b_time), b_part)
+        are_parted_at(a, a_part, a_time, b, b_time)
           or any pair in pending { pair.0.has(a_time) and pair.1.has(b_time) }
       }
     }
@@ -425,15 +424,19 @@ fn Search.first_contact(
     if @comparisons > max_comparisons { fail Refusal.too_close(a.name(), b.label()) }
 
     a_sweep = sweep_in(a.move, a_part, a_window)
-    b_sweep = sweep_in(b.move, b_part, b_window)
-    if a_sweep.is_clear_of(b_sweep, clearance) or stays_over_platform(a.move, a_window, b_part) {
-      proof clear_sweeps_part(a.move, a_part, a_window, b.move, b_part, b_window)
+    b_sweep = b.sweep_in(b_window)
+    if a_sweep.is_clear_of(b_sweep, clearance) or b.is_platform_under(a.move, a_window) {
+      proof clear_sweeps_part(a, a_part, a_window, b, b_window)
       continue
     }
 
     // Travel alone wouldn't do, since a hook can swing out and come back to where it started.
     (a_doubt, b_doubt) = (a_sweep.motion(), b_sweep.motion())
-    if a_doubt + b_doubt < resolution { return first_moment_exposed(a.move, a_window, b_part) }
+    if a_doubt + b_doubt < resolution {
+      rope = a.winch_of(a_part) else b.rope()
+      time = if @is_for_cue { first_moment_exposed(a.move, a_window, b) } else { 0s }
+      fail Refusal.clash(Clash { piece: a.name(), other: b.label(), rope, clearance, time })
+    }
 
     (a_early, a_late) = a_window.halves()
     (b_early, b_late) = b_window.halves()
@@ -444,6 +447,17 @@ fn Search.first_contact(
     })
   }
 
-  proof windows_suffice(a, a_part, a_whole, b, b_part, b_whole, pace)
-  none
+  proof windows_suffice(a, a_part, b)
+}
+
+// The window's first moment, leaving out any for which the piece stays over a platform. It may rest
+// there for long, and then go only a little way down.
+fn first_moment_exposed(move: Move, window: Window, other: Counterpart) -> Duration {
+  var early = window.start, late = window.end
+  while early < late {
+    so_far = Window { start: window.start, end: early + (late - early) / 2 }
+    if other.is_platform_under(move, so_far) { early = so_far.end + 1us } else { late = so_far.end }
+  }
+
+  early
 }

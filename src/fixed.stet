@@ -1,5 +1,6 @@
 import vectors { Vec3 }
 import ./limits { rounding }
+import ./shape { Cuboid, stage_axes }
 
 // An upright box that never moves, such as a lighting bridge or part of the set.
 pub data Fixed {
@@ -7,6 +8,10 @@ pub data Fixed {
   high: Vec3<F64>,
   clearance: F64,
   is_platform: Bool,  // Scenery may land on it.
+}
+
+pub fn Fixed.cuboid(self) -> Cuboid {
+  Cuboid { center: @low.mix(@high, 0.5), axes: stage_axes, half: (@high - @low) / 2.0 }
 }
 
 // A piece whose lowest corner is at this height needs no clearance from it, and has no gap.

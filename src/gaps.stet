@@ -1,10 +1,11 @@
 // The tight spots in a series of cues: each pair that comes close, and how close it comes.
 import ./approach { Approach, Pairing, tolerance }
-import ./clash { Pace, Track }
+import ./clash { Counterpart, Pace, Track }
 import ./fixed { Fixed }
+import ./fixture { Fixture }
 import ./label { Label }
 import ./limits { rounding }
-import ./sweep { Part, Sweep }
+import ./sweep { Sweep }
 import ./winch { Winch }
 
 // A pair has a gap to report if it comes within a metre.
@@ -24,25 +25,17 @@ fn Pair.new(piece: Str, other: Label) -> Pair {
   Pair { first: other.name, second: Label { name: piece } }
 }
 
-// Something that a piece may come close to. If it stays put, any track will do.
-data Neighbor {
-  label: Label,
-  track: read Track,
-  parts: List<(Part, Sweep)>,
-  pace: Pace = :independent,
-}
+// Something that a piece may come close to, and all that each of its parts will sweep.
+data Neighbor { label: Label, parts: List<(Counterpart, Sweep)> }
 
 fn Neighbor.of_piece(track: Track, pace: Pace) -> Neighbor {
-  Neighbor { label: track.label(), track, parts: track.parts, pace }
+  parts = track.parts.map(((part, sweep)) => (Counterpart.part(track, part, pace), sweep))
+  Neighbor { label: track.label(), parts }
 }
 
-fn Neighbor.of_winch(winch: Winch, track: Track) -> Neighbor {
-  parts: List<(Part, Sweep)> = [(:point(winch.at), Sweep.of_point(winch.at))]
-  Neighbor { label: Label { name: winch.name, kind: :winch }, track, parts }
-}
-
-fn Neighbor.of_fixed(name: Str, thing: Fixed, track: Track) -> Neighbor {
-  Neighbor { label: Label { name }, track, parts: [(:fixed(thing), Sweep.of_fixed(thing))] }
+fn Neighbor.of_fixture(name: Str, fixture: Fixture) -> Neighbor {
+  parts: List<(Counterpart, Sweep)> = [(:fixture(name, fixture), Sweep.of_fixture(fixture))]
+  Neighbor { label: Label { name, kind: fixture.kind() }, parts }
 }
 
 pub type Survey { gaps: Map<Pair, Gap> = Map() }
@@ -88,8 +81,6 @@ pub fn Survey.add_cue(
   idle: [Winch],
   fixed: Map<Text, Fixed>,
 ) {
-  require not cue.is_empty()
-
   claim @keeps(old self)
   claim every i, track in cue {
     @has_measured_all(cue[..i], Neighbor.of_piece(track, :in_step))
@@ -99,15 +90,21 @@ pub fn Survey.add_cue(
     @has_measured_all(cue, Neighbor.of_piece(other, :independent))
   }
 
-  claim every winch in idle { @has_measured_all(cue, Neighbor.of_winch(winch, cue[0])) }
+  claim every winch in idle {
+    @has_measured_all(cue, Neighbor.of_fixture(winch.name, :idle_winch(winch.at)))
+  }
+
   claim every key, thing in fixed {
-    @has_measured_all(cue, Neighbor.of_fixed(key, thing, cue[0]))
+    @has_measured_all(cue, Neighbor.of_fixture(key, :fixed(thing)))
   }
 
   for i, track in cue { @measure(name, cue[..i], Neighbor.of_piece(track, :in_step)) }
   for other in others { @measure(name, cue, Neighbor.of_piece(other, :independent)) }
-  for winch in idle { @measure(name, cue, Neighbor.of_winch(winch, cue[0])) }
-  for key, thing in fixed { @measure(name, cue, Neighbor.of_fixed(key, thing, cue[0])) }
+  for winch in idle {
+    @measure(name, cue, Neighbor.of_fixture(winch.name, :idle_winch(winch.at)))
+  }
+
+  for key, thing in fixed { @measure(name, cue, Neighbor.of_fixture(key, :fixed(thing))) }
 }
 
 fn Survey.measure(edit self, cue: Str, tracks: [Track], neighbor: Neighbor) {
@@ -132,24 +129,19 @@ fn Survey.measure(edit self, cue: Str, tracks: [Track], neighbor: Neighbor) {
   }
 }
 
-// The track's parts that have to keep clear of it. Ropes aren't checked against idle winches.
-fn Neighbor.facing(self, track: Track) -> [(Part, Sweep)] {
-  if @label.kind is :winch { track.parts[..1] } else { track.parts[..] }
-}
-
 // A quick test, which settles most pairs.
 fn Neighbor.is_far_from(self, track: Track) -> Bool {
-  @facing(track).all(own => @parts.all(other => out_of_reach.settles(own.1.box_distance(other.1))))
+  track.facing(@label.kind)
+    .all(own => @parts.all(other => out_of_reach.settles(own.1.box_distance(other.1))))
 }
 
 // Two parts' boxes are too far apart to matter, or every moment of theirs has been searched.
 spec fn Neighbor.is_part_covered(self, track: Track, i: Int, j: Int, found: Approach) -> Bool {
   opaque
 
-  (some((a_part, a_sweep)), some((b_part, b_sweep))) =
-    (@facing(track).get(i), @parts.get(j)) else return false
-  found.settles(a_sweep.box_distance(b_sweep))
-    or found.covers(Pairing { a: track, a_part, b: @track, b_part, pace: @pace })
+  (some((a_part, a_sweep)), some((b, b_sweep))) =
+    (track.facing(@label.kind).get(i), @parts.get(j)) else return false
+  found.settles(a_sweep.box_distance(b_sweep)) or found.covers(Pairing { a: track, a_part, b })
 }
 
 spec fn Neighbor.has_covered(self, track: Track, i: Int, j: Int, found: Approach) -> Bool {
@@ -161,7 +153,9 @@ spec fn Neighbor.has_covered(self, track: Track, i: Int, j: Int, found: Approach
 spec fn Neighbor.is_covered(self, track: Track, found: Approach) -> Bool {
   opaque
 
-  every i in 0..@facing(track).size, j in 0..@parts.size { @has_covered(track, i, j, found) }
+  every i in 0..track.facing(@label.kind).size, j in 0..@parts.size {
+    @has_covered(track, i, j, found)
+  }
 }
 
 // Returns `known`, unless some part of the track's piece comes closer.
@@ -169,13 +163,13 @@ fn Neighbor.closest_to(self, track: Track, known: Approach) -> Approach {
   claim result.is_as_close_as(known) and @is_covered(track, result)
 
   var closest = known
-  for i, (a_part, a_sweep) in @facing(track) {
-    for j, (b_part, b_sweep) in @parts {
+  for i, (a_part, a_sweep) in track.facing(@label.kind) {
+    for j, (b, b_sweep) in @parts {
       invariant every k in 0..i, m in 0..@parts.size { @has_covered(track, k, m, closest) }
       invariant every m in 0..j { @has_covered(track, i, m, closest) }
 
       if not closest.settles(a_sweep.box_distance(b_sweep)) {
-        closest.narrow(Pairing { a: track, a_part, b: @track, b_part, pace: @pace })
+        closest.narrow(Pairing { a: track, a_part, b })
       }
 
       prove @is_part_covered(track, i, j, closest)

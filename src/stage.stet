@@ -169,7 +169,7 @@ pub fn Stage.add_winch(edit self, take winch: Winch) {
 
   if @winches.has(winch.name) { fail Refusal.exists("winch", winch.name) }
   if @winches.size >= max_winches { fail Refusal.full("winches", max_winches) }
-  clash.check_new_winch(tracks(@pieces, @runs, @now), winch)
+  clash.check_new_fixture(tracks(@pieces, @runs, @now), winch.name, :idle_winch(winch.at))
   proof tracks_cover(self)
   @winches[winch.name] = winch
 }
@@ -271,7 +271,7 @@ pub fn Stage.add_fixed(edit self, name: Str, thing: Fixed) {
 
   @check_name_is_free(name)
   if @fixed.size >= max_fixed { fail Refusal.full("fixed", max_fixed) }
-  clash.check_new_fixed(tracks(@pieces, @runs, @now), name, thing)
+  clash.check_new_fixture(tracks(@pieces, @runs, @now), name, :fixed(thing))
   proof tracks_cover(self)
   @fixed[name] = thing
 }

@@ -1,16 +1,13 @@
 // The space that part of a piece passes through between two poses.
 import vectors { Vec3, vec3 }
 import ./fixed { Fixed }
+import ./fixture { Fixture }
 import ./limits { rounding }
 import ./piece { Piece, corners_of }
 import ./pose { Pose }
 import ./shape { Cuboid, Line, Shape, stage_axes }
 
-pub type Part =
-  | body
-  | rope(index: Int)
-  | point(Vec3<F64>)  // A point of the stage, which stays put however the piece moves.
-  | fixed(Fixed)      // This stays put too.
+pub type Part = body | rope(index: Int)
 
 // Everything that's swept is within `bulge` of the convex hull of `points`.
 pub type Sweep {
@@ -22,19 +19,6 @@ pub type Sweep {
   low: Vec3<F64>,     // With `high`, an upright box around it all.
   high: Vec3<F64>,
   pub readonly travel: F64,  // The furthest that any point of the part goes.
-}
-
-pub fn Part.clearance(self, piece: Piece) -> F64 {
-  // A piece's ropes have its clearance, and an idle winch has none.
-  claim if self is :body | :rope(_) { identical(result, piece.clearance) }
-  claim if self is :fixed(thing) { identical(result, thing.clearance) }
-  claim if self is :point(_) { result == 0.0 }
-
-  match self {
-    :body | :rope(_) => piece.clearance
-    :point(_) => 0.0
-    :fixed(thing) => thing.clearance
-  }
 }
 
 // Where a part is, in one pose of its piece.
@@ -49,14 +33,7 @@ pub fn Part.shape(self, piece: Piece, pose: Pose) -> Shape {
       rope = piece.ropes[index]
       :line(Line { from: piece.locate(Vec3.of(rope.offset, 0.0), pose), to: rope.winch.at })
     }
-    :point(at) => :line(Line { from: at, to: at })
-    :fixed(thing) => :cuboid(cuboid_of(thing))
   }
-}
-
-fn cuboid_of(thing: Fixed) -> Cuboid {
-  Fixed { low, high, .. } = thing
-  Cuboid { center: low.mix(high, 0.5), axes: stage_axes, half: (high - low) / 2.0 }
 }
 
 pub fn Sweep.new(piece: Piece, part: Part, from: Pose, to: Pose) -> Sweep {
@@ -69,18 +46,24 @@ pub fn Sweep.new(piece: Piece, part: Part, from: Pose, to: Pose) -> Sweep {
       direction = (rope.winch.at - piece.locate(hook, from)).normalize_or_zero()
       sweep_of(piece, part, [hook], from, to, rope.winch.at, [direction])
     }
-    :point(at) => Sweep.of_point(at)
+  }
+}
+
+// A fixture sweeps only the space that it's in.
+pub fn Sweep.of_fixture(fixture: Fixture) -> Sweep {
+  match fixture {
+    :idle_winch(at) => Sweep.of_point(at)
     :fixed(thing) => Sweep.of_fixed(thing)
   }
 }
 
-pub fn Sweep.of_point(at: Vec3<F64>) -> Sweep {
+fn Sweep.of_point(at: Vec3<F64>) -> Sweep {
   start: Shape = :line(Line { from: at, to: at })
   Sweep { points: [at], bulge: 0.0, edges: [], start, winch: none, low: at, high: at, travel: 0.0 }
 }
 
-pub fn Sweep.of_fixed(thing: Fixed) -> Sweep {
-  box = cuboid_of(thing)
+fn Sweep.of_fixed(thing: Fixed) -> Sweep {
+  box = thing.cuboid()
   Sweep {
     points: corners_of(box.center, box.half),
     bulge: 0.0,

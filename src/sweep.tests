@@ -77,12 +77,10 @@ test "two pieces' shapes are as far apart as the model says" (
 
 test "the shortest line runs from the other shape, and is nothing from one that's around it" {
   piece = hung(stage_with("0,0", "size=2,2,2 weight=9 height=0"), "p").piece
-  [body, rope, outside, inside] = [
-    Part.body,
-    :rope(0),
-    :point(vec3(4.0, -5.0, 1.0)),
-    :point(vec3(0.0, 0.0, 1.0)),
-  ].map(part => part.shape(piece, Pose { height: 0.0 })) else panic("there are four")
+  pose = Pose { height: 0.0 }
+  (body, rope) = (Part.body.shape(piece, pose), Part.rope(0).shape(piece, pose))
+  outside = Fixture.idle_winch(vec3(4.0, -5.0, 1.0)).shape()
+  inside = Fixture.idle_winch(vec3(0.0, 0.0, 1.0)).shape()
   expect outside.offset_from(body) == vec3(3.0, -4.0, 0.0)
   expect body.offset_from(outside) == vec3(-3.0, 4.0, 0.0)
   expect rope.offset_from(outside) == vec3(-4.0, 5.0, 1.0)

@@ -1,7 +1,27 @@
 // Why the search for a clash leaves out no part, and no moment.
 part of clash
 
-spec fn stay_parted(a: Track, a_part: Part, b: Track, b_part: Part, pace: Pace) -> Bool {
+spec fn are_parted_at(
+  a: Track,
+  a_part: Part,
+  a_time: Duration,
+  b: Counterpart,
+  b_time: Duration,
+) -> Bool {
+  match b {
+    :part(track, part, _) => is_parted(a.move.at(a_time), a_part, track.move.at(b_time), part)
+    :fixture(_, fixture) => is_parted_from(a.move.at(a_time), a_part, fixture)
+  }
+}
+
+spec fn stay_parted(a: Track, a_part: Part, b: Counterpart) -> Bool {
+  match b {
+    :part(track, part, pace) => parts_stay_parted(a, a_part, track, part, pace)
+    :fixture(_, fixture) => stays_parted_from(a, a_part, fixture)
+  }
+}
+
+spec fn parts_stay_parted(a: Track, a_part: Part, b: Track, b_part: Part, pace: Pace) -> Bool {
   every a_time: Duration, b_time: Duration {
     if a_time >= a.window.start and b_time >= b.window.start and pace.allows(a_time, b_time) {
       is_parted(a.move.at(a_time), a_part, b.move.at(b_time), b_part)
@@ -9,30 +29,37 @@ spec fn stay_parted(a: Track, a_part: Part, b: Track, b_part: Part, pace: Pace) 
   }
 }
 
+spec fn stays_parted_from(track: Track, part: Part, fixture: Fixture) -> Bool {
+  every elapsed: Duration {
+    if elapsed >= track.window.start { is_parted_from(track.move.at(elapsed), part, fixture) }
+  }
+}
+
 proof fn clear_sweeps_part(
-  a: Move,
+  a: Track,
   a_part: Part,
   a_window: Window,
-  b: Move,
-  b_part: Part,
+  b: Counterpart,
   b_window: Window,
 ) {
-  require sweep_in(a, a_part, a_window).is_clear_of(
-    sweep_in(b, b_part, b_window),
-    max(a_part.clearance(a.path.piece), b_part.clearance(b.path.piece)),
-  ) or stays_over_platform(a, a_window, b_part)
+  require sweep_in(a.move, a_part, a_window)
+      .is_clear_of(b.sweep_in(b_window), max(a.clearance(), b.clearance()))
+    or b.is_platform_under(a.move, a_window)
 
   claim every a_time: Duration, b_time: Duration {
-    if a_window.has(a_time) and b_window.has(b_time) {
-      is_parted(a.at(a_time), a_part, b.at(b_time), b_part)
-    }
+    if a_window.has(a_time) and b_window.has(b_time) { are_parted_at(a, a_part, a_time, b, b_time) }
   } by {
-    passages_part(
-      Passage { move: a, window: a_window, elapsed: a_time },
-      a_part,
-      Passage { move: b, window: b_window, elapsed: b_time },
-      b_part,
-    )
+    passage = Passage { move: a.move, window: a_window, elapsed: a_time }
+    if b is :part(track, part, _) {
+      passages_part(
+        passage,
+        a_part,
+        Passage { move: track.move, window: b_window, elapsed: b_time },
+        part,
+      )
+    }
+
+    if b is :fixture(_, fixture) { passage_parts_from(passage, a_part, fixture) }
   }
 }
 
@@ -40,119 +67,123 @@ proof fn passages_part(a: Passage, a_part: Part, b: Passage, b_part: Part) {
   require a.window.has(a.elapsed) and b.window.has(b.elapsed)
   require sweep_in(a.move, a_part, a.window).is_clear_of(
     sweep_in(b.move, b_part, b.window),
-    max(a_part.clearance(a.move.path.piece), b_part.clearance(b.move.path.piece)),
-  ) or stays_over_platform(a.move, a.window, b_part)
+    max(a.move.path.piece.clearance, b.move.path.piece.clearance),
+  )
 
   claim is_parted(a.move.at(a.elapsed), a_part, b.move.at(b.elapsed), b_part)
 }
 
+proof fn passage_parts_from(passage: Passage, part: Part, fixture: Fixture) {
+  require passage.window.has(passage.elapsed)
+  require sweep_in(passage.move, part, passage.window).is_clear_of(
+    Sweep.of_fixture(fixture),
+    max(passage.move.path.piece.clearance, fixture.clearance()),
+  ) or fixture.is_platform_under(lowest_in(passage.move, passage.window))
+
+  claim is_parted_from(passage.move.at(passage.elapsed), part, fixture)
+}
+
 // A piece stays where its move ends, so later times add nothing.
-proof fn windows_suffice(
-  a: Track,
-  a_part: Part,
-  a_window: Window,
-  b: Track,
-  b_part: Part,
-  b_window: Window,
-  pace: Pace,
-) {
-  require a_window.start == a.window.start
-    and a_window.end >= a.window.end
-    and b_window.end >= b.window.end
-  require if pace is :in_step { a_window == b_window } else { b_window.start == b.window.start }
+proof fn windows_suffice(a: Track, a_part: Part, b: Counterpart) {
+  (a_window, b_window) = (b.windows(a).0, b.windows(a).1)
+
   require every a_time: Duration, b_time: Duration {
-    if a_window.has(a_time) and b_window.has(b_time) and pace.allows(a_time, b_time) {
-      is_parted(a.move.at(a_time), a_part, b.move.at(b_time), b_part)
+    if a_window.has(a_time) and b_window.has(b_time) and b.pace().allows(a_time, b_time) {
+      are_parted_at(a, a_part, a_time, b, b_time)
     }
   }
 
-  claim stay_parted(a, a_part, b, b_part, pace)
+  claim stay_parted(a, a_part, b)
 
-  prove every a_time: Duration, b_time: Duration {
-    if a_time >= a.window.start and b_time >= b.window.start and pace.allows(a_time, b_time) {
-      is_parted(a.move.at(a_time), a_part, b.move.at(b_time), b_part)
+  if b is :part(track, part, pace) {
+    prove every a_time: Duration, b_time: Duration {
+      if a_time >= a.window.start and b_time >= track.window.start and pace.allows(a_time, b_time) {
+        is_parted(a.move.at(a_time), a_part, track.move.at(b_time), part)
+      }
+    } by {
+      prove are_parted_at(a, a_part, min(a_time, a_window.end), b, min(b_time, b_window.end))
     }
-  } by {
-    prove is_parted(
-      a.move.at(min(a_time, a_window.end)),
-      a_part,
-      b.move.at(min(b_time, b_window.end)),
-      b_part,
-    )
+  }
+
+  if b is :fixture(_, fixture) {
+    prove every elapsed: Duration {
+      if elapsed >= a.window.start { is_parted_from(a.move.at(elapsed), a_part, fixture) }
+    } by {
+      prove are_parted_at(a, a_part, min(elapsed, a_window.end), b, 0s)
+    }
   }
 }
 
 proof fn parts_suffice(a: Track, b: Track, pace: Pace) {
   require every (a_part, _) in a.parts, (b_part, _) in b.parts {
-    stay_parted(a, a_part, b, b_part, pace)
+    parts_stay_parted(a, a_part, b, b_part, pace)
   }
 
   claim stay_apart(a, b, pace)
 
-  prove stay_parted(a, a.parts[0].0, b, b.parts[0].0, pace)
+  prove parts_stay_parted(a, a.parts[0].0, b, b.parts[0].0, pace)
   prove every index in 0..a.move.path.piece.ropes.size {
-    stay_parted(a, :rope(index), b, :body, pace)
+    parts_stay_parted(a, :rope(index), b, :body, pace)
   } by {
     prove a.parts[index + 1].0 == :rope(index)
   }
 
   prove every index in 0..b.move.path.piece.ropes.size {
-    stay_parted(a, :body, b, :rope(index), pace)
+    parts_stay_parted(a, :body, b, :rope(index), pace)
   } by {
     prove b.parts[index + 1].0 == :rope(index)
   }
 
   prove every i in 0..a.move.path.piece.ropes.size, j in 0..b.move.path.piece.ropes.size {
-    stay_parted(a, :rope(i), b, :rope(j), pace)
+    parts_stay_parted(a, :rope(i), b, :rope(j), pace)
   } by {
     prove a.parts[i + 1].0 == :rope(i) and b.parts[j + 1].0 == :rope(j)
   }
 }
 
-proof fn far_winch_is_missed(track: Track, winch: Winch) {
-  require track.is_far_from(winch)
+proof fn whole_track_suffices(track: Track, part: Part, fixture: Fixture) {
+  require sweep_in(track.move, part, track.window)
+      .is_clear_of(Sweep.of_fixture(fixture), max(track.clearance(), fixture.clearance()))
+    or fixture.is_platform_under(track.lowest)
 
-  claim track.misses(winch)
+  claim stays_parted_from(track, part, fixture)
 
-  clear_sweeps_part(track.move, :body, track.window, track.move, :point(winch.at), track.window)
-}
-
-proof fn whole_track_suffices(track: Track, part: Part, thing: Fixed) {
-  require sweep_in(track.move, part, track.window).is_clear_of(
-    sweep_in(track.move, :fixed(thing), track.window),
-    clearance_of(track, part, track, :fixed(thing)),
-  ) or thing.is_platform_under(track.lowest)
-
-  claim stay_parted(track, part, track, :fixed(thing), :in_step)
-
-  clear_sweeps_part(track.move, part, track.window, track.move, :fixed(thing), track.window)
-}
-
-proof fn parts_avoid(track: Track, thing: Fixed) {
-  require every (part, _) in track.parts {
-    stay_parted(track, part, track, :fixed(thing), :in_step)
-  }
-
-  claim track.avoids(thing)
-
-  prove stay_parted(track, track.parts[0].0, track, :fixed(thing), :in_step)
-  prove every index in 0..track.move.path.piece.ropes.size {
-    stay_parted(track, :rope(index), track, :fixed(thing), :in_step)
+  prove every elapsed: Duration {
+    if elapsed >= track.window.start { is_parted_from(track.move.at(elapsed), part, fixture) }
   } by {
-    prove track.parts[index + 1].0 == :rope(index)
+    Track { move, window, .. } = track
+    passage_parts_from(Passage { move, window, elapsed: min(elapsed, window.end) }, part, fixture)
   }
 }
 
-proof fn platform_is_avoided(track: Track, thing: Fixed) {
-  require thing.is_platform_under(track.lowest)
-
-  claim track.avoids(thing)
-
-  prove every (part, _) in track.parts {
-    stay_parted(track, part, track, :fixed(thing), :in_step)
-  } by {
-    whole_track_suffices(track, part, thing)
+proof fn facing_parts_suffice(track: Track, fixture: Fixture) {
+  require every (part, _) in track.facing(fixture.kind()) {
+    stays_parted_from(track, part, fixture)
   }
 
-  parts_avoid(track, thing)
+  claim track.stays_clear_of(fixture)
+
+  prove stays_parted_from(track, track.facing(fixture.kind())[0].0, fixture)
+
+  if fixture is :fixed(_) {
+    prove every index in 0..track.move.path.piece.ropes.size {
+      stays_parted_from(track, :rope(index), fixture)
+    } by {
+      prove track.facing(fixture.kind())[index + 1].0 == :rope(index)
+    }
+  }
+}
+
+proof fn platform_is_avoided(track: Track, fixture: Fixture) {
+  require fixture.is_platform_under(track.lowest)
+
+  claim track.stays_clear_of(fixture)
+
+  prove every (part, _) in track.facing(fixture.kind()) {
+    stays_parted_from(track, part, fixture)
+  } by {
+    whole_track_suffices(track, part, fixture)
+  }
+
+  facing_parts_suffice(track, fixture)
 }
