@@ -8,13 +8,13 @@ import ./clash { Counterpart, Pace, Track, Window, sweep_in }
 import ./sweep { Part, Sweep }
 
 // The most by which a distance is overstated, in metres, before it's rounded for printing.
-pub const tolerance = 0.0002
+pub const max_overstatement = 0.0002
 
 // The closest that two things have been seen, and when that is in the first one's cue.
 pub data Approach { distance: F64, time: Duration }
 
 // Whatever stays at least `least` apart isn't worth measuring.
-pub fn Approach.settles(self, least: F64) -> Bool { @distance <= least + tolerance }
+pub fn Approach.settles(self, least: F64) -> Bool { @distance <= least + max_overstatement }
 
 // A part of a piece on its track, and what it's measured against.
 pub data Pairing { a: read Track, a_part: Part, b: Counterpart }
@@ -33,8 +33,8 @@ pub spec fn Approach.is_as_close_as(self, other: Approach) -> Bool {
   identical(self, other) or @distance < other.distance
 }
 
-// By the geometry, which is only tested, the parts come no closer in this stretch by more than the
-// tolerance. Or else the second is a platform, and the first stays over it.
+// By the geometry, which is only tested, the parts come no closer in this stretch by more than
+// `max_overstatement`. Or else the second is a platform, and the first stays over it.
 spec fn Approach.bounds(self, pairing: Pairing, stretch: Stretch) -> Bool {
   opaque
 

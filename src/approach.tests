@@ -53,7 +53,7 @@ test "two parts are never closer within a stretch than its ends allow" {
   }
 }
 
-test "the search finds a distance that no moment beats by more than its tolerance" {
+test "no moment brings two parts over 0.2 mm closer than the distance that's found for GAPS" {
   set_time_limit(120s)
   var rng = random.new(2)
   for _ in 0..300 {

@@ -5,7 +5,7 @@ import ./limits
 import ./piece { Piece }
 import ./pose { Pose }
 import ./refusal { Refusal }
-import ./spread { Spread, tolerance }
+import ./spread { Spread, rigging_tolerance }
 
 pub data RopeHeight { winch: Text, height: F64 }
 pub type Target = level(F64) | by_ropes(List<RopeHeight>)
@@ -49,7 +49,7 @@ fn fit_pose(piece: Piece, heights: [RopeHeight]) -> Pose {
   pose = Pose { height: mean - slope.dot(named.middle), slope }
 
   for i, given in heights {
-    if (pose.height_at(offsets[i]) - given.height).abs() > tolerance {
+    if (pose.height_at(offsets[i]) - given.height).abs() > rigging_tolerance {
       fail Refusal.twist(piece.name)
     }
   }

@@ -1,5 +1,6 @@
 // What can go wrong with a winch once a cue has been accepted.
 import vectors { Vec2 }
+import ./fields { Quantity }
 import ./limits { rounding }
 import ./piece { Hung }
 import ./plan { Plan }
@@ -71,12 +72,15 @@ pub spec fn is_caught(
 }
 
 // A rope that's running into an obstacle has met it once it's this many metres away.
-const reach = 0.0005 + rounding
+const meeting_distance = 0.0005 + rounding
 
-// The rope's end is on top of it. A cue stops a microsecond short, which may leave that end up to
-// 5 micrometres out of reach.
+// The furthest that a rope goes in a microsecond, at the highest speed that a winch may have.
+const max_travel_per_microsecond = Quantity.speed.most / 1e6
+
+// The rope's end is on top of it. A cue stops a microsecond short, which may leave that end just
+// outside the distance at which it met the obstacle.
 pub fn Obstacle.bears(self, pose: Pose) -> Bool {
-  -rounding <= pose.height_at(@offset) - @height <= reach + 5e-6
+  -rounding <= pose.height_at(@offset) - @height <= meeting_distance + max_travel_per_microsecond
 }
 
 fn Obstacle.blocks(self, pose: Pose) -> Bool {
@@ -94,7 +98,8 @@ fn Obstacle.catches(self, plan: Plan, elapsed: Duration) -> Bool {
   move = plan.move_of(@piece) else return false
   pose = move.pose_at(elapsed)
   is_running_into = elapsed > move.timing.wait and @blocks(move.path.to)
-  @blocks(pose) or (is_running_into and (pose.height_at(@offset) - @height).abs() <= reach)
+  @blocks(pose)
+    or (is_running_into and (pose.height_at(@offset) - @height).abs() <= meeting_distance)
 }
 
 fn is_blocked(plan: Plan, obstacles: Map<Text, Obstacle>, elapsed: Duration) -> Bool {

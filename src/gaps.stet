@@ -1,5 +1,5 @@
 // The tight spots in a series of cues: each pair that comes close, and how close it comes.
-import ./approach { Approach, Pairing, tolerance }
+import ./approach { Approach, Pairing, max_overstatement }
 import ./clash { Counterpart, Pace, Track }
 import ./fixed { Fixed }
 import ./fixture { Fixture }
@@ -9,10 +9,10 @@ import ./sweep { Sweep }
 import ./winch { Winch }
 
 // A pair has a gap to report if it comes within a metre.
-const reach = 1.0 + rounding
+const widest_gap = 1.0 + rounding
 
-// A search that starts from this looks at everything within reach.
-const out_of_reach = Approach { distance: reach + tolerance, time: 0s }
+// A search that starts from this looks at every pair that could be listed.
+const too_wide_to_list = Approach { distance: widest_gap + max_overstatement, time: 0s }
 
 // `piece` comes first in the cue.
 pub data Gap { piece: Text, other: Label, cue: Text, closest: Approach }
@@ -49,10 +49,10 @@ pub fn Survey.list(self) -> List<Gap> {
     }
   }
 
-  @gaps.values().filter(gap => gap.closest.distance <= reach)
+  @gaps.values().filter(gap => gap.closest.distance <= widest_gap)
 }
 
-fn Survey.closest(self, pair: Pair) -> Approach { @gaps.get(pair)?.closest else out_of_reach }
+fn Survey.closest(self, pair: Pair) -> Approach { @gaps.get(pair)?.closest else too_wide_to_list }
 
 // No pair's distance has grown, and none has been dropped.
 spec fn Survey.keeps(self, earlier: Survey) -> Bool {
@@ -132,7 +132,7 @@ fn Survey.measure(edit self, cue: Str, tracks: [Track], neighbor: Neighbor) {
 // A quick test, which settles most pairs.
 fn Neighbor.is_far_from(self, track: Track) -> Bool {
   track.facing(@label.kind)
-    .all(own => @parts.all(other => out_of_reach.settles(own.1.box_distance(other.1))))
+    .all(own => @parts.all(other => too_wide_to_list.settles(own.1.box_distance(other.1))))
 }
 
 // Two parts' boxes are too far apart to matter, or every moment of theirs has been searched.

@@ -2,7 +2,7 @@
 import vectors { Vec2, Vec3, vec2, vec3 }
 import ./pose { Pose }
 import ./refusal { Refusal }
-import ./spread { Spread, tolerance }
+import ./spread { Spread, rigging_tolerance }
 import ./winch { Winch }
 
 // A piece as its designer describes it.
@@ -58,7 +58,7 @@ pub fn Piece.new(design: Design, winches: [Winch]) -> Piece {
   half = design.size / 2.0
   for rope in ropes {
     overhang = (rope.offset - shift).abs() - from_above(half)
-    if max(overhang.x, overhang.y) > tolerance {
+    if max(overhang.x, overhang.y) > rigging_tolerance {
       fail Refusal.out_of_reach(design.name, rope.winch.name)
     }
   }
@@ -67,7 +67,7 @@ pub fn Piece.new(design: Design, winches: [Winch]) -> Piece {
   center = vec3(shift.x, shift.y, -half.z)
   center_of_gravity = center + design.balance
   off_center = from_above(center_of_gravity)
-  if (off_center - spread.along(off_center)).length() > tolerance {
+  if (off_center - spread.along(off_center)).length() > rigging_tolerance {
     fail Refusal.unbalanced(design.name)
   }
 

@@ -8,7 +8,8 @@ import ./piece { Hung }
 import ./timing { Timing }
 import ./winch { Winch }
 
-// Only `Plan.new` gives one its moves, so a plan has passed all of its checks.
+// A plan's moves have passed all of the checks in `Plan.new`. `Plan.without` only leaves one out,
+// so its caller has to check that the rest keep clear of that piece.
 pub type Plan { pub readonly cue: Text, pub readonly moves: List<Move> }
   // **Loads.** No rope is overloaded or slack, on the way or where the cue leaves it.
   claim every move in @moves { move.suits_every_winch() and move.keeps_ropes_taut() }

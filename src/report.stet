@@ -12,23 +12,23 @@ import ./stage { Stage }
 import ./winch { Winch }
 
 // Adding zero turns -0 into 0.
-fn fixed(number: F64, places: Int) -> Text {
+fn with_decimals(number: F64, places: Int) -> Text {
   require 0 <= places <= 3
 
   (number.round_to(places) + 0.0).to_fixed(places)
 }
 
-fn metres(length: F64) -> Text { fixed(length, 3) }
+fn metres(length: F64) -> Text { with_decimals(length, 3) }
 
-fn seconds(time: Duration) -> Text { fixed(time.float_seconds(), 3) }
+fn seconds(time: Duration) -> Text { with_decimals(time.float_seconds(), 3) }
 
-fn moment(time: Duration) -> Text { fixed(time.float_seconds(), 1) }
+fn moment(time: Duration) -> Text { with_decimals(time.float_seconds(), 1) }
 
-fn kilograms(weight: F64) -> Text { fixed(weight, 1) }
+fn kilograms(weight: F64) -> Text { with_decimals(weight, 1) }
 
 // The angles by which the piece rises toward +x and toward +y.
 fn tilt(pose: Pose) -> Text {
-  [pose.slope.x, pose.slope.y].map(sine => fixed(sine.asin().to_degrees(), 1)).join(",")
+  [pose.slope.x, pose.slope.y].map(sine => with_decimals(sine.asin().to_degrees(), 1)).join(",")
 }
 
 // A reply of several lines begins by saying how many follow.

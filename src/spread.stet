@@ -4,7 +4,7 @@ import vectors { Vec2, vec2 }
 import ./limits { rounding }
 
 // Measurements that agree to within this many metres are taken to be the same.
-pub const tolerance = 0.005 + rounding
+pub const rigging_tolerance = 0.005 + rounding
 
 // A principal direction of the ropes, and the sum of their squared distances along it.
 data Lever { direction: Vec2<F64>, moment: F64 }
@@ -25,7 +25,7 @@ pub fn Spread.new(points: [Vec2<F64>]) -> Spread {
   var levers = List<Lever>()
   for direction in [vec2(angle.cos(), angle.sin()), vec2(-angle.sin(), angle.cos())] {
     distances = offsets.map(offset => offset.dot(direction))
-    if distances.any(distance => distance.abs() > tolerance) {
+    if distances.any(distance => distance.abs() > rigging_tolerance) {
       levers.push(Lever { direction, moment: distances.sum(distance => distance * distance) })
     }
   }
