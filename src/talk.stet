@@ -4,6 +4,7 @@ import net
 import shared_state
 import tasks
 import server/listener
+import ./cue { Cue }
 import ./news
 import ./outbox { Outbox }
 import ./protocol { Request, Verb, max_line_size }
@@ -135,8 +136,10 @@ fn Desk.answer(edit self, request: Request) -> Text {
     :remove_winch(name) => change(state => state.stage.remove_winch(name))
     :remove_piece(name) => change(state => state.stage.remove_piece(name))
     :remove_fixed(name) => change(state => state.stage.remove_fixed(name))
-    :rehearse(names) => return rehearse(names)
-    :find_gaps(names) => return find_gaps(names)
+    :rehearse(names) =>
+      return try_cues(names, (stage, cues) => report.rehearsal(stage.rehearse(cues)))
+    :find_gaps(names) =>
+      return try_cues(names, (stage, cues) => report.tight_spots(stage.find_gaps(cues)))
     :go(name) => change(state => state.go(operator, name))
     :stop => change(state => state.stage.stop_all())
     :halt(name) => change(state => state.stage.halt(name))
@@ -162,17 +165,10 @@ fn hold(operator: Operator, quoted: Int?) -> Text {
   })
 }
 
-// This can take seconds, so it works on a copy and on another thread.
-fn rehearse(names: [Text]) -> Text {
+// Trying cues can take seconds, so `reply_for` works on a copy of the stage, and on another thread.
+fn try_cues(names: [Text], reply_for: pure fn(Stage, [Cue]) -> Text fails Refusal) -> Text {
   (stage, cues) = change(state => (state.stage, state.find_cues(names)))
-  cores.compute(() => report.rehearsal(stage.rehearse(cues))) else fail listener.EndReason.aborted
-}
-
-// So can this.
-fn find_gaps(names: [Text]) -> Text {
-  (stage, cues) = change(state => (state.stage, state.find_cues(names)))
-  cores.compute(() => report.tight_spots(stage.find_gaps(cues)))
-    else fail listener.EndReason.aborted
+  cores.compute(() => reply_for(stage, cues)) else fail listener.EndReason.aborted
 }
 
 pub fn send_goodbye(socket: net.Conn, reason: listener.EndReason) {
