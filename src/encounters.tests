@@ -4,11 +4,10 @@ import random { Rng }
 import vectors { Vec3, vec3 }
 import ./cue { Cue, Order, RopeHeight }
 import ./fixed { Fixed }
-import ./helpers
+import ./helpers { hold_to_the_end, press_and_go }
 import ./model { Solid }
 import ./pose { Pose }
 import ./rigs { Scenery, between, random_scenery, toward }
-import ./run { Operator }
 import ./stage { Stage }
 import ./winch { Winch }
 
@@ -55,14 +54,8 @@ fn Flight.order(self, pose: Pose) -> Order {
   }
 }
 
-fn press(edit stage: Stage) {
-  stage.signal(Operator(1), none, 1)
-  stage.signal(Operator(1), 1, 2)
-}
-
 fn go(edit stage: Stage, take orders: List<Order>) {
-  press(edit stage)
-  stage.go(Operator(1), Cue { name: "c", orders })
+  press_and_go(edit stage, Cue { name: "c", orders })
 }
 
 // What the other thing is. A `late_fixed` is placed once the piece's cue is running.
@@ -144,10 +137,7 @@ fn Flight.hang_on(self, edit stage: Stage, clearance: F64) {
   if @from.slope.length() == 0.0 { return }
 
   go(edit stage, [@order(@from)])
-  while not stage.runs.is_empty() {
-    press(edit stage)
-    stage.advance(stage.now + 400ms)
-  }
+  hold_to_the_end(edit stage)
 }
 
 fn Encounter.fixed(self, clearance: F64) -> Fixed {

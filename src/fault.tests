@@ -1,24 +1,8 @@
 // Runs cues into obstacles, and judges which ropes get faults.
 import random { Rng }
-import ./helpers { cue, hang, hung, stage_with }
+import ./helpers { cue, hang, hold_to_the_end, hung, press_and_go, stage_with }
 import ./report
-import ./run { Operator }
 import ./stage { Stage }
-
-// Starts the cues, and holds until they've all ended.
-fn play(edit stage: Stage, cues: [Text]) {
-  press(edit stage)
-  for text in cues { stage.go(Operator(1), cue(text)) }
-  while not stage.runs.is_empty() {
-    press(edit stage)
-    stage.advance(stage.now + 400ms)
-  }
-}
-
-fn press(edit stage: Stage) {
-  stage.signal(Operator(1), none, 1)
-  stage.signal(Operator(1), 1, 2)
-}
 
 // One rope's part in a cue, from a height of 8 m. Its times are in seconds.
 data Trip { winch: Text, target: F64, wait: F64, time: F64, obstacle: F64 = 0.0 }
@@ -77,7 +61,9 @@ test "when a cue stops at an obstacle, just the ropes that were running into one
       cues[i / 2].append(trips)
     }
 
-    play(edit stage, ["one {orders[0]}; {orders[1]}", "two {orders[2]}"])
+    press_and_go(edit stage, cue("one {orders[0]}; {orders[1]}"))
+    press_and_go(edit stage, cue("two {orders[2]}"))
+    hold_to_the_end(edit stage)
 
     var expected = Map<Text, Fault>()
     for trips in cues {
@@ -107,7 +93,8 @@ test "a rope that's exactly half a millimetre from its obstacle lands on it, at 
   var stage = stage_with("-4,0 4,0", "size=8,0.2,1 weight=100 height=12")
   stage.obstruct("p1", 11.001)
   stage.obstruct("p2", 11.5)
-  play(edit stage, ["c p to=p1:9,p2:10.5 time={F64(each(40..70)) / 10.0}"])
+  press_and_go(edit stage, cue("c p to=p1:9,p2:10.5 time={F64(each(40..70)) / 10.0}"))
+  hold_to_the_end(edit stage)
   expect report.status(stage).count("load=0.0 fault=slack") == 2
 
   // It takes the weight again if its obstacle is moved at all.

@@ -1,6 +1,5 @@
-import ./helpers { cue, hang, rig, stage_with, wall_and }
+import ./helpers { cue, hang, press_and_go, rig, stage_with, wall_and }
 import ./report
-import ./run { Operator }
 import ./stage { Stage }
 
 // The reply to a GAPS of these cues.
@@ -106,9 +105,7 @@ test "everywhere that a running cue has yet to go counts for the first cue, and 
   var stage = stage_with("-4,0 4,0", "size=10,1,2 weight=100 height=0")
   hang(edit stage, "cloud", "-1,0 1,0", "size=4,1,1 weight=20 height=5")
   rig(edit stage, "FIXED lamp at=0,1.2 size=1,1,1 height=14.6")  // Only the cloud comes near this.
-  stage.signal(Operator(1), none, 1)
-  stage.signal(Operator(1), 1, 2)
-  stage.go(Operator(1), cue("out cloud to=14"))
+  press_and_go(edit stage, cue("out cloud to=14"))
   stage.advance(400ms)
   expect reply(stage, ["up p to=2.5"]) == "OK 1\ngap p with=cloud distance=0.580 cue=up time=3.5"
   expect reply(stage, ["first p to=1", "up p to=11.5"])

@@ -1,9 +1,11 @@
-// Sets up stages for tests, from requests written as a client would write them.
+// Sets up stages for tests, from requests written as a client would write them, and runs their
+// cues.
 import ./cue { Cue }
 import ./piece { Hung }
 import ./protocol { Request, Verb }
 import ./refusal { Refusal }
 import ./report
+import ./run { Operator }
 import ./stage { Stage }
 
 pub fn request(line: Str) -> Request {
@@ -73,4 +75,38 @@ pub fn outcome(action: fn() fails Refusal) -> Text {
 // Returns the reply to a CHECK of these cues.
 pub fn check(stage: Stage, cues: [Str]) -> Text {
   report.rehearsal(stage.rehearse(cues.map(cue))) catch refusal { report.refused(refusal) }
+}
+
+// ## Holding
+
+// The operator, unless a test names another.
+pub const ann = Operator(1)
+
+// Takes a stamp and quotes it, so the operator is holding for the next half second.
+pub fn press(edit stage: Stage, operator: Operator = ann) {
+  stage.signal(operator, none, 1)
+  stage.signal(operator, 1, 2)
+}
+
+pub fn press_and_go(edit stage: Stage, wanted: Cue, operator: Operator = ann) {
+  press(edit stage, operator)
+  stage.go(operator, wanted)
+}
+
+// Lets time pass, while these operators press once in each step.
+pub fn hold_for(
+  edit stage: Stage,
+  time: Duration,
+  operators: [Operator] = [ann],
+  step: Duration = 100ms,
+) {
+  for _ in 0..time / step {
+    for operator in operators { press(edit stage, operator) }
+    stage.advance(stage.now + step)
+  }
+}
+
+// Holds until no cue is running, in steps that are nearly as long as a hold.
+pub fn hold_to_the_end(edit stage: Stage) {
+  while not stage.runs.is_empty() { hold_for(edit stage, 400ms, step: 400ms) }
 }

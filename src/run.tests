@@ -3,12 +3,11 @@
 import random { Rng }
 import vectors { Vec2, vec2, vec3 }
 import ./cue { Cue }
-import ./helpers
+import ./helpers { ann, hold_for, hold_to_the_end, press_and_go }
 import ./model { Solid, have_ropes_crossed }
 import ./piece { Design }
 import ./pose { Pose }
 import ./rigs { Rig, Scenery, between, random_rig, random_scenery }
-import ./stage { Stage }
 import ./winch { Winch }
 
 // Where a piece has yet to go.
@@ -47,23 +46,13 @@ fn way_of(all: [Way], name: Str) -> Way {
   all.first_where(way => way.scenery.design.name == name) else panic("no such piece: {name}")
 }
 
-fn press(edit stage: Stage) {
-  stage.signal(Operator(1), none, 1)
-  stage.signal(Operator(1), 1, 2)
-}
-
 // A rig with a cue that has run for part of its time, and what's left of each piece's way.
 fn rig_in_motion(edit rng: Rng) -> (Rig, List<Way>) {
   loop {
     var rig = random_rig(edit rng)
     cue = rig.random_cue(edit rng)
-    press(edit rig.stage)
-    rig.stage.go(Operator(1), cue) catch _ { continue }
-    for _ in 0..rng.below(rig.stage.runs[0].plan.length() / 100ms) {
-      press(edit rig.stage)
-      rig.stage.advance(rig.stage.now + 100ms)
-    }
-
+    press_and_go(edit rig.stage, cue) catch _ { continue }
+    hold_for(edit rig.stage, 100ms * rng.below(rig.stage.runs[0].plan.length() / 100ms))
     return (rig, ways(rig, cue))
   }
 }
@@ -75,7 +64,7 @@ test "a second cue is refused if the two could stop in contact, and otherwise on
     (rig, running) = rig_in_motion(edit rng)
     cue = rig.random_cue(edit rng)
     var stage = copy rig.stage
-    stage.go(Operator(1), cue) catch refusal {
+    stage.go(ann, cue) catch refusal {
       // sessions.tests covers a clash within one cue.
       if refusal is :clash(found) and cue.orders.all(order => order.piece != found.other.name) {
         other_way = way_of(running, found.other.name)
@@ -131,13 +120,6 @@ fn convoy(rig: Rig, edit rng: Rng) -> Cue {
   helpers.cue("c {orders.join("; ")}")
 }
 
-fn hold_for(edit stage: Stage, time: Duration) {
-  for _ in 0..time / 100ms {
-    press(edit stage)
-    stage.advance(stage.now + 100ms)
-  }
-}
-
 type AfterHalt = goes_on | in_the_way | all_arrived
 
 // Halts a cue's pieces one by one, beside a copy of the stage on which it runs untouched.
@@ -173,8 +155,7 @@ test "after a halt, the rest of a cue moves just as it would have, unless it wou
   for _ in 0..1000 {
     var rig = random_rig(edit rng)
     cue = convoy(rig, edit rng)
-    press(edit rig.stage)
-    rig.stage.go(Operator(1), cue) catch _ { continue }
+    press_and_go(edit rig.stage, cue) catch _ { continue }
     verdicts.append(halt_until_it_ends(rig, cue, edit rng))
   }
 
@@ -236,8 +217,7 @@ test "no piece is hung on an idle winch or flown through one, and only a near mi
       if reply != "OK" { continue }
       cue = rig.random_cue(edit rng)
       way = ways(rig, cue)[0] catch _ { continue }
-      press(edit rig.stage)
-      reply = helpers.outcome(() => rig.stage.go(Operator(1), cue))
+      reply = helpers.outcome(() => press_and_go(edit rig.stage, cue))
     }
 
     expect not reply.starts_with("ERR too-close")
@@ -289,13 +269,8 @@ fn rig_with_close_ropes(edit rng: Rng) -> Rig {
 
   rig.scenery[0].hang_on(edit rig.stage, 8.0)
   rig.scenery[1].hang_on(edit rig.stage, 2.0)
-  press(edit rig.stage)
-  rig.stage.go(Operator(1), helpers.cue("preset {rake(edit rng, "a", 8.0, 1.0)}"))
-  while not rig.stage.runs.is_empty() {
-    press(edit rig.stage)
-    rig.stage.advance(rig.stage.now + 100ms)
-  }
-
+  press_and_go(edit rig.stage, helpers.cue("preset {rake(edit rng, "a", 8.0, 1.0)}"))
+  hold_to_the_end(edit rig.stage)
   rig
 }
 
@@ -318,7 +293,7 @@ test "in one cue or two, ropes never cross, and are refused only for a near miss
 
     var stage = copy rig.stage
     reply = helpers.outcome(() => {
-      for cue in cues { stage.go(Operator(1), cue) }
+      for cue in cues { stage.go(ann, cue) }
     })
 
     if reply != "OK" {

@@ -2,7 +2,7 @@
 // pieces are from one moment to the next, and which winches have faults.
 import random { Rng }
 import ./cue { Cue, Target }
-import ./helpers { hang, request }
+import ./helpers { hang, press, request }
 import ./model { Solid }
 import ./move { Move, Path }
 import ./pose { Pose }
@@ -78,8 +78,7 @@ fn Session.act(edit self, edit rng: Rng) {
       }
     }
     60..=169 => {
-      @rig.stage.signal(Operator(who), none, 1)
-      @rig.stage.signal(Operator(who), 1, 2)
+      press(edit @rig.stage, Operator(who))
       @pressed[who] = @rig.stage.now
     }
     170 => @halt(@rig.scenery[rng.below(@rig.scenery.size)].design.name)

@@ -1,7 +1,6 @@
-import ./helpers { check, cue, hang, outcome, stage_with }
+import ./helpers { ann, check, cue, hang, hold_for, outcome, press, press_and_go, stage_with }
 import ./report
 
-const ann = Operator(1)
 const bob = Operator(2)
 
 // A wide piece, p, whose ropes pass on either side of a cloud, and a moon that's clear of both.
@@ -12,22 +11,8 @@ fn scene() -> Stage {
   stage
 }
 
-fn Stage.press(edit self, operator: Operator) {
-  @signal(operator, none, 1)
-  @signal(operator, 1, 2)
-}
-
 fn Stage.start(edit self, operator: Operator, text: Str) -> Text {
-  @press(operator)
-  outcome(() => @go(operator, cue(text)))
-}
-
-// Lets time pass, while these operators keep signaling.
-fn Stage.pass(edit self, time: Duration, holding: [Operator]) {
-  for _ in 0..time / 100ms {
-    for operator in holding { @press(operator) }
-    @advance(@now + 100ms)
-  }
+  outcome(() => press_and_go(edit self, cue(text), operator))
 }
 
 fn Stage.height(self, name: Str) -> Text { @find_piece(name).pose.height.to_fixed(3) }
@@ -35,16 +20,16 @@ fn Stage.height(self, name: Str) -> Text { @find_piece(name).pose.height.to_fixe
 test "a held cue runs to its end" {
   var stage = scene()
   expect stage.start(ann, "up moon to=9") == "OK"
-  stage.pass(5s, [ann])
+  hold_for(edit stage, 5s)
   expect stage.height("moon") == "4.500"
-  stage.pass(5s, [ann])
+  hold_for(edit stage, 5s)
   expect stage.height("moon") == "9.000" and stage.runs.is_empty()
 }
 
 test "GO needs the operator's own fresh hold" {
   var stage = scene()
   up = cue("up moon to=9")
-  stage.press(bob)
+  press(edit stage, bob)
   expect stage.go(ann, up) fails :no_hold
   stage.signal(ann, none, 7)
   expect stage.go(ann, up) fails :no_hold
@@ -63,27 +48,27 @@ test "GO needs the operator's own fresh hold" {
 test "a cue stops where its hold ran out, however late the server notices, and stays there" {
   var stage = scene()
   expect stage.start(ann, "up moon to=9") == "OK"
-  stage.pass(2s, [ann])
-  stage.press(ann)
+  hold_for(edit stage, 2s)
+  press(edit stage, ann)
   stage.advance(1h)
   expect stage.height("moon") == "2.000"
-  stage.pass(3s, [ann])
+  hold_for(edit stage, 3s)
   expect stage.height("moon") == "2.000"
 
   expect stage.start(ann, "up moon to=9") == "OK"
-  stage.pass(8s, [ann])
+  hold_for(edit stage, 8s)
   expect stage.height("moon") == "9.000"
 }
 
 test "each operator's hold covers only their own cues, and anyone can stop them all" {
   var stage = scene()
   expect stage.start(ann, "up moon to=9") == "OK" and stage.start(bob, "out cloud to=14") == "OK"
-  stage.pass(2s, [ann, bob])
+  hold_for(edit stage, 2s, [ann, bob])
   stage.release(ann)
-  stage.pass(1s, [ann, bob])
+  hold_for(edit stage, 1s, [ann, bob])
   expect (stage.height("moon"), stage.height("cloud")) == ("1.500", "7.500")
   stage.stop_all()
-  stage.pass(1s, [ann, bob])
+  hold_for(edit stage, 1s, [ann, bob])
   expect stage.height("cloud") == "7.500"
 }
 
@@ -125,13 +110,13 @@ test "a piece in a running cue can't be given another, or taken down" {
 test "a cue can't count on another to get out of its way, since that one may stop" {
   var stage = scene()
   expect stage.start(ann, "out cloud to=14") == "OK"
-  stage.pass(2s, [ann])
+  hold_for(edit stage, 2s)
   expect stage.start(bob, "up p to=6 wait=30").starts_with("ERR clash piece=p with=cloud")
   expect check(stage, ["up p to=6"]).starts_with("ERR clash piece=p with=cloud")
   expect check(stage, ["first moon to=1", "up p to=6"]).starts_with("OK")
 
   // What the cloud has already left is free, and no more.
-  stage.pass(2s, [ann])
+  hold_for(edit stage, 2s)
   expect stage.start(bob, "up p to=6.5").starts_with("ERR clash piece=p with=cloud")
   expect stage.start(bob, "up p to=6.499") == "OK"
 }
@@ -149,11 +134,11 @@ test "a halted piece stays put, and the rest of its cue and every other cue go o
   var stage = scene()
   expect stage.start(ann, "out moon to=9; cloud to=14") == "OK"
   expect stage.start(bob, "up p to=2 time=6") == "OK"
-  stage.pass(2s, [ann, bob])
+  hold_for(edit stage, 2s, [ann, bob])
   stage.halt("moon")
-  stage.pass(2s, [ann, bob])
+  hold_for(edit stage, 2s, [ann, bob])
   expect ["p", "cloud", "moon"].map(name => stage.height(name)) == ["1.400", "8.500", "1.500"]
-  stage.pass(6s, [ann, bob])
+  hold_for(edit stage, 6s, [ann, bob])
   expect ["p", "cloud", "moon"].map(name => stage.height(name)) == ["2.000", "14.000", "1.500"]
   expect stage.runs.is_empty() and stage.faults.is_empty()
 }
@@ -161,7 +146,7 @@ test "a halted piece stays put, and the rest of its cue and every other cue go o
 // Halts the piece that far into the cue, and returns whether the cue goes on.
 fn goes_on(take stage: Stage, text: Str, piece_name: Str, time: Duration) -> Bool {
   expect stage.start(ann, text) == "OK"
-  stage.pass(time, [ann])
+  hold_for(edit stage, time)
   stage.halt(piece_name)
   not stage.runs.is_empty()
 }
@@ -198,7 +183,7 @@ test "a halted piece can be taken down, and one that takes its name is in no cue
   stage.remove_piece("moon")
   helpers.rig(edit stage, "PIECE moon on=moon1 size=1,1,1 weight=9 height=2")
   stage.obstruct("moon1", 3.0)
-  stage.pass(10s, [ann])
+  hold_for(edit stage, 10s)
   expect (stage.height("moon"), stage.height("cloud")) == ("2.000", "14.000")
 }
 
@@ -206,9 +191,9 @@ test "a fault stops its whole cue, and no other" {
   var stage = scene()
   expect stage.start(ann, "out p to=9; cloud to=14") == "OK"
   expect stage.start(ann, "up moon to=9") == "OK"
-  stage.pass(2s, [ann])
+  hold_for(edit stage, 2s)
   stage.trip(each("p1", "p2", "cloud1"))
-  stage.pass(2s, [ann])
+  hold_for(edit stage, 2s)
   expect ["p", "cloud", "moon"].map(name => stage.height(name)) == ["1.500", "6.500", "3.500"]
   expect stage.find_piece("p").pose.slope.length() == 0.0
 }
@@ -216,12 +201,12 @@ test "a fault stops its whole cue, and no other" {
 test "a fault blocks its piece until it's reset, and a reset moves nothing" {
   var stage = scene()
   expect stage.start(ann, "up p to=2") == "OK"
-  stage.pass(1s, [ann])
+  hold_for(edit stage, 1s)
   stage.trip("p2")
   expect stage.start(ann, "up p to=p1:2") == "ERR faulted winch=p2"
   expect check(stage, ["up p to=2"]) == "ERR faulted winch=p2 cue=up"
   stage.reset("p2")
-  stage.pass(2s, [ann])
+  hold_for(edit stage, 2s)
   expect stage.height("p") == "0.500"
   expect stage.start(ann, "up p to=2") == "OK"
 }
@@ -243,31 +228,31 @@ test "a rising piece snags on the first obstacle, and can only back away until i
   stage.obstruct(each("p1", "p2"), 3.01)
   stage.obstruct("cloud2", 8.0)
   expect stage.start(ann, "out p to=9; cloud to=14") == "OK"
-  stage.pass(9s, [ann])
+  hold_for(edit stage, 9s)
   expect (stage.height("p"), stage.height("cloud")) == ("3.000", "8.000")
   expect stage.faults == Map.of_pairs([("cloud2", Fault.snag)])
 
   stage.reset("cloud2")
   expect stage.start(ann, "out cloud to=14") == "OK"
-  stage.pass(1s, [ann])
+  hold_for(edit stage, 1s)
   expect stage.height("cloud") == "8.000" and stage.faults.has("cloud2")
 
   stage.reset("cloud2")
   expect stage.start(ann, "back cloud to=7") == "OK"
-  stage.pass(3s, [ann])
+  hold_for(edit stage, 3s)
   expect stage.height("cloud") == "7.000"
   stage.clear_obstacle("cloud2")
   expect stage.start(ann, "out cloud to=14") == "OK"
-  stage.pass(8s, [ann])
+  hold_for(edit stage, 8s)
   expect stage.height("cloud") == "14.000" and stage.faults.is_empty()
 }
 
 test "an obstacle that's behind a moving rope, or exactly at its target, doesn't stop it" {
   var stage = scene()
   expect stage.start(ann, "up moon to=9") == "OK"
-  stage.pass(4s, [ann])
+  hold_for(edit stage, 4s)
   stage.obstruct("moon1", each(2.0, 9.0))
-  stage.pass(6s, [ann])
+  hold_for(edit stage, 6s)
   expect stage.height("moon") == "9.000" and stage.faults.is_empty()
 }
 
@@ -277,7 +262,7 @@ test "every rope that meets its obstacle in the same instant has a fault" {
   stage.obstruct("cloud1", height)
   stage.obstruct("cloud2", height)
   expect stage.start(ann, "fly cloud to={target}") == "OK"
-  stage.pass(5s, [ann])
+  hold_for(edit stage, 5s)
   expect stage.height("cloud") == height.to_fixed(3)
   expect stage.faults == Map.of_pairs([("cloud1", fault), ("cloud2", fault)])
 }
@@ -288,7 +273,7 @@ test "saying again where an obstacle is doesn't let a piece that has landed on i
     stage.obstruct("cloud1", 4.0)
     stage.reset("cloud1")
     expect stage.start(ann, "in cloud to=3") == "OK"
-    stage.pass(3s, [ann])
+    hold_for(edit stage, 3s)
     expect stage.height("cloud") == "4.000" and stage.faults.get("cloud1") == Fault.slack
   }
 }
@@ -306,7 +291,7 @@ test "STATUS puts a piece's weight on its rope, unless an obstacle has taken it"
     match step {
       :fly(to) => {
         _ = stage.start(ann, "c p to={to}")
-        stage.pass(5s, [ann])
+        hold_for(edit stage, 5s)
       }
       :obstruct(at) => {
         stage.obstruct("p1", F64(at))
