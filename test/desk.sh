@@ -1,15 +1,6 @@
 #!/usr/bin/env bash
 # The desk takes a request however the server would.
-set -e
-desk=$(dirname "$0")/../examples/desk.sh
-
-exec 4< <(exec "$PROGRAM" --port "$PORT")
-server=$!
-trap 'kill $server' EXIT
-read -r _ <&4
-
-# With TMOUT, a desk that waits for a reply that will never come gives up.
-play() { TMOUT=20 "$desk" "$PORT" | grep -v '^EVENT piece'; }
+source "$(dirname "$0")/helpers.sh"
 
 cat >requests <<'END'
 WINCH w at=0,0,9 capacity=9 speed=1
@@ -53,9 +44,16 @@ with_crlf() { sed $'s/$/\r/'; }
 with_comments() { sed $'s/^/\t/; s/$/#note/'; }
 without_last_newline() { printf %s "$(cat)"; }
 
-status=0
 for rewrite in cat in_lower_case with_comments without_last_newline with_crlf; do
-  $rewrite <requests | play | diff expected - || { echo "the desk is wrong $rewrite"; status=1; }
+  start_desk desk < <($rewrite <requests)
+  wait $player
+  grep -v '^EVENT piece' desk.out | diff expected - || { echo "the desk is wrong $rewrite"; exit 1; }
 done
 
-exit $status
+# A page break is a blank, with or without a comment after it.
+set_up_wall_and_moon
+for page_break in $'\f# Act 2' $'\f'; do
+  play "CLEAR s" "$page_break" "GO in"
+  wait $player
+  grep -q '^EVENT done in$' desk.out
+done

@@ -1,14 +1,10 @@
 #!/usr/bin/env bash
 # Plays README.md's example through its desk.
-set -e
-examples=$(dirname "$0")/../examples
+source "$(dirname "$0")/helpers.sh"
 
-exec 4< <(exec "$PROGRAM" --port "$PORT")
-server=$!
-trap 'kill $server' EXIT
-read -r _ <&4
-
-"$examples/desk.sh" "$PORT" <"$examples/forest.txt" | grep -v -e '^EVENT piece' -e '^OK$' >output
+start_desk desk <"$project/examples/forest.txt"
+wait $player
+grep -v -e '^EVENT piece' -e '^OK$' desk.out >output
 diff - output <<'END'
 ERR clash piece=forest with=moon time=2.5 cue=reveal
 OK 6
