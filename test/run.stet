@@ -28,9 +28,14 @@ fn ask_for_listing(edit client: Connection, request: Str) -> List<Text> {
   List.filled_by(count, _ => read_line(edit client))
 }
 
+// Quotes the stamp in the last reply to a HOLD, and returns the next.
+fn signal(edit client: Connection, last_reply: Str) -> Text {
+  ask(edit client, "HOLD {last_reply.words().list()[1]}")
+}
+
 fn press(edit client: Connection) {
-  reply = ask(edit client, "HOLD")
-  _ = ask(edit client, "HOLD {reply.words().list()[1]}")
+  stamped = ask(edit client, "HOLD")
+  _ = signal(edit client, stamped)
 }
 
 fn expect_cue_events(edit watcher: Connection, first: Str, last: Str) {
@@ -42,19 +47,41 @@ fn expect_cue_events(edit watcher: Connection, first: Str, last: Str) {
   if event != last { panic("the watcher got {event}") }
 }
 
+// A hold that's given just before the GO has to outlast it.
+fn go_within_a_hold(edit client: Connection, cue: Str, expected: Str) {
+  press(edit client)
+  expect_reply(edit client, "GO {cue}", expected)
+  if not ask(edit client, "HOLD").contains("held=yes") { panic("GO {cue} made the hold late") }
+}
+
 // The longest name that's allowed.
 fn name(number: Int) -> Text { "{number}".pad_start(32, 'n') }
 
 fn for_each_winch(f: fn(Int) -> Text) -> List<Text> { List.filled_by(256, f) }
+
+fn rig_winches(edit client: Connection, place: fn(Int) -> Text) {
+  for i in 0..256 {
+    expect_reply(edit client, "WINCH {name(i)} at={place(i)} capacity=500 speed=5", "OK")
+  }
+}
+
+fn clear_the_stage(edit client: Connection, things: [Str]) {
+  for what in things { expect_reply(edit client, "REMOVE {what}", "OK") }
+  for i in 0..256 { expect_reply(edit client, "REMOVE winch {name(i)}", "OK") }
+  expect_reply(edit client, "STATUS", "OK 0")
+}
 
 fn fill_the_grid(edit client: Connection) {
   rig_winches(edit client, i => "{i % 16},{i / 16},200")
   expect_reply(edit client, "WINCH extra at=0,1,20 capacity=500 speed=2", "ERR full winches=256")
 }
 
+// ## The steps of `main`
+
 // The replies may be more than the connection holds, and the client stops sending before it reads
 // any.
-fn read_replies_late(port: net.Port) {
+fn read_replies_late(edit rigger: Connection, port: net.Port) {
+  fill_the_grid(edit rigger)
   socket = net.connect("127.0.0.1", port)
   var client = listener.wrap_outgoing(socket.id(), 30s)
   client.send("STATUS\n".repeat(60))
@@ -64,9 +91,13 @@ fn read_replies_late(port: net.Port) {
     lines = List.filled_by(257, _ => read_line(edit client))
     if lines[0] != "OK 256" { panic("a late reader got {lines[0]}") }
   }
+
+  clear_the_stage(edit rigger, [])
 }
 
-fn tilt_one_piece_on_every_rope(edit client: Connection) {
+// Leaves a roof that hangs from every winch, and a cue that rakes it.
+fn hang_the_roof(edit client: Connection) {
+  fill_the_grid(edit client)
   winches = for_each_winch(name).join(",")
   expect_reply(edit client, "PIECE roof on={winches} size=16,16,1 weight=50000 height=9", "OK")
   heights = for_each_winch(i => "{name(i)}:{9.0 + F64(i % 16) / 4.0}").join(",")
@@ -77,6 +108,7 @@ fn tilt_one_piece_on_every_rope(edit client: Connection) {
 
 // The roof's events are the longest that there are, at 10 KB each.
 fn leave_a_watcher_far_behind(edit client: Connection, port: net.Port) {
+  hang_the_roof(edit client)
   socket = net.connect("127.0.0.1", port)
   var watcher = listener.wrap_outgoing(socket.id(), 30s)
   expect_reply(edit watcher, "WATCH", "OK")
@@ -92,26 +124,7 @@ fn leave_a_watcher_far_behind(edit client: Connection, port: net.Port) {
     expect_cue_events(edit watcher, "EVENT started rake", "EVENT stopped rake reason=stop")
   }
 
-  expect_reply(edit client, "REMOVE piece roof", "OK")
-  expect_reply(edit client, "REMOVE cue rake", "OK")
-}
-
-// A hold that's given just before the GO has to outlast it.
-fn go_within_a_hold(edit client: Connection, cue: Str, expected: Str) {
-  press(edit client)
-  expect_reply(edit client, "GO {cue}", expected)
-  if not ask(edit client, "HOLD").contains("held=yes") { panic("GO {cue} made the hold late") }
-}
-
-fn rig_winches(edit client: Connection, place: fn(Int) -> Text) {
-  for i in 0..256 {
-    expect_reply(edit client, "WINCH {name(i)} at={place(i)} capacity=500 speed=5", "OK")
-  }
-}
-
-fn clear_the_stage(edit client: Connection, things: [Str]) {
-  for what in things { expect_reply(edit client, "REMOVE {what}", "OK") }
-  for i in 0..256 { expect_reply(edit client, "REMOVE winch {name(i)}", "OK") }
+  clear_the_stage(edit client, ["piece roof", "cue rake"])
 }
 
 // Two trusses each have 64 ropes bunched at either end, and the bunches lean together, 1 cm apart.
@@ -171,18 +184,6 @@ fn halt_the_closest_pieces(edit client: Connection) {
   clear_the_stage(edit client, ["piece lid", "cue tip"])
 }
 
-// Two pieces keep 1 mm outside their clearance for 190 m.
-fn refuse_the_hardest_clearance(edit client: Connection) {
-  box = "weight=9 clear=0.1"
-  expect_reply(edit client, "PIECE low on={name(0)},{name(2)} size=2,1,1 {box} height=0", "OK")
-  expect_reply(edit client, "PIECE high on={name(1)} size=1,1,1 {box} height=1.101", "OK")
-  expect_reply(edit client, "CUE up low to=190; high to=191.101", "OK")
-  go_within_a_hold(edit client, "up", "ERR too-close piece=low with=high")
-  for what in ["piece low", "piece high", "cue up"] {
-    expect_reply(edit client, "REMOVE {what}", "OK")
-  }
-}
-
 // Every piece passes within a metre of every other, and of every fixed thing.
 fn crowd_the_stage(edit client: Connection) {
   rig_winches(edit client, i => "0.{(i % 16 * 2).zero_pad(2)},0.{(i / 16 * 2).zero_pad(2)},200")
@@ -205,7 +206,7 @@ fn keep_holding(port: net.Port) {
   var client = listener.wrap_outgoing(socket.id(), 30s)
   var reply = ask(edit client, "HOLD")
   while tasks.sleep(50ms) is :woke {
-    reply = ask(edit client, "HOLD {reply.words().list()[1]}")
+    reply = signal(edit client, reply)
     if not reply.contains("held=yes") { panic("GAPS made a hold late") }
   }
 }
@@ -229,21 +230,28 @@ fn list_the_most_gaps(edit client: Connection, port: net.Port) {
   clear_the_stage(edit client, things.map(what => what[..]))
 }
 
-// Two pieces that keep 1 mm apart for 190 m are as hard a cue to check as there is.
-fn refuse_the_hardest_cue(edit client: Connection) {
-  expect_reply(edit client, "PIECE low on={name(0)},{name(2)} size=2,1,1 weight=9 height=0", "OK")
-  expect_reply(edit client, "PIECE high on={name(1)} size=1,1,1 weight=9 height=1.001", "OK")
-  expect_reply(edit client, "CUE up low to=190; high to=191.001", "OK")
+// Two pieces that keep 1 mm outside their clearance for 190 m are as hard a cue to check as there
+// is.
+fn refuse_the_hardest_cue(edit client: Connection, clearance: F64) {
+  fill_the_grid(edit client)
+  (box, above) = ("weight=9 clear={clearance}", 1.001 + clearance)
+  expect_reply(edit client, "PIECE low on={name(0)},{name(2)} size=2,1,1 {box} height=0", "OK")
+  expect_reply(
+    edit client,
+    "PIECE high on={name(1)} size=1,1,1 {box} height={above.to_fixed(3)}",
+    "OK",
+  )
+  expect_reply(edit client, "CUE up low to=190; high to={(190.0 + above).to_fixed(3)}", "OK")
   started = Clock.monotonic()
   expect_reply(edit client, "CHECK up", "ERR too-close piece=low with=high cue=up")
-  Log.line("the hardest cue took {Clock.monotonic() - started}")
+  Log.line("with clear={clearance}, the hardest cue took {Clock.monotonic() - started}")
   go_within_a_hold(edit client, "up", "ERR too-close piece=low with=high")
-  for what in ["piece low", "piece high", "cue up"] {
-    expect_reply(edit client, "REMOVE {what}", "OK")
-  }
+  clear_the_stage(edit client, ["piece low", "piece high", "cue up"])
 }
 
+// Leaves a piece on every winch, and 1,000 numbered cues that each move them all.
 fn load_the_largest_show(edit client: Connection) {
+  fill_the_grid(edit client)
   for i in 0..256 {
     expect_reply(
       edit client,
@@ -262,13 +270,16 @@ fn load_the_largest_show(edit client: Connection) {
   if ask_for_listing(edit client, "CHECK {cues}").size != 100 * 513 { panic("a short CHECK") }
 }
 
-fn fly_every_piece(edit client: Connection, edit watcher: Connection) {
+fn fly_every_piece(edit client: Connection, port: net.Port) {
+  load_the_largest_show(edit client)
+  socket = net.connect("127.0.0.1", port)
+  var watcher = listener.wrap_outgoing(socket.id(), 30s)
   expect_reply(edit watcher, "WATCH", "OK")
   var reply = ask(edit client, "HOLD")
-  reply = ask(edit client, "HOLD {reply.words().list()[1]}")
+  reply = signal(edit client, reply)
   expect_reply(edit client, "GO 0", "OK")
   while tasks.sleep(50ms) is :woke {
-    reply = ask(edit client, "HOLD {reply.words().list()[1]}")
+    reply = signal(edit client, reply)
     if reply.ends_with("running=0") { break }
   }
 
@@ -276,6 +287,9 @@ fn fly_every_piece(edit client: Connection, edit watcher: Connection) {
 
   arrived = ask_for_listing(edit client, "STATUS").count(line => line.contains(" height=1.000 "))
   if arrived != 512 { panic("only {arrived} pieces and winches arrived") }
+
+  things = for_each_winch(i => "piece {name(i)}") + List.filled_by(1000, number => "cue {number}")
+  clear_the_stage(edit client, things.map(what => what[..]))
 }
 
 fn main() {
@@ -288,20 +302,16 @@ fn main() {
 
   socket = net.connect("127.0.0.1", port)
   var client = listener.wrap_outgoing(socket.id(), 30s)
-  watcher_socket = net.connect("127.0.0.1", port)
-  var watcher = listener.wrap_outgoing(watcher_socket.id(), 30s)
+
+  // Each step begins with an empty stage and leaves it empty, so they can go in any order.
   refuse_the_closest_ropes(edit client)
   refuse_the_closest_winches(edit client)
   halt_the_closest_pieces(edit client)
   list_the_most_gaps(edit client, port)
-  fill_the_grid(edit client)
-  read_replies_late(port)
-  tilt_one_piece_on_every_rope(edit client)
+  read_replies_late(edit client, port)
   leave_a_watcher_far_behind(edit client, port)
-  refuse_the_hardest_cue(edit client)
-  refuse_the_hardest_clearance(edit client)
-  load_the_largest_show(edit client)
-  fly_every_piece(edit client, edit watcher)
+  for clearance in [0.0, 0.1] { refuse_the_hardest_cue(edit client, clearance) }
+  fly_every_piece(edit client, port)
 
   // On Windows, :term is a kill.
   stopped = exec.stop(server, :term, 10s)
