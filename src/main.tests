@@ -2,24 +2,18 @@
 // race can be repeated.
 import tasks
 import server/scenarios { checkpoint, close, send_sigterm, wait, write_bytes }
-
-fn with_server(scenario: fn()) { scenarios.run(main, settings: ["--port", "8090"], scenario) }
-
-// Sends a line on the named connection, which stays open, and returns the reply. It takes 100 ms.
-fn ask(connection: Str, line: Str) -> Text {
-  write_bytes(connection, "{line}\n", 1s).bytes().utf8_lossy().trim_end()
+import ./scenes/client {
+  ask, bad_name, expect_end_at, heights, hold_for, hold_until, is_wall_moving, news, stamp_in,
+  wall_status, watch_cue_for, with_server,
 }
-
-// A wall on the floor, on two winches.
-fn hang_wall() {
-  expect ask("rigger", "WINCH left at=-4,2,18 capacity=250 speed=1") == "OK"
-  expect ask("rigger", "WINCH right at=4,2,18 capacity=250 speed=2") == "OK"
-  expect ask("rigger", "PIECE wall on=left,right size=10,0.2,5 weight=300 height=0") == "OK"
+import ./scenes/stages {
+  hang_lid_on_a_and_b, hang_wall_on_l_and_r, hang_wall_on_l_r_and_moon_on_s,
+  hang_wall_on_left_and_right, start_wall_on_left_and_right,
 }
 
 test "a piece is hung, reported and taken down" with scenarios {
   with_server(() => {
-    hang_wall()
+    hang_wall_on_left_and_right()
     expect ask("a", "STATUS") == """
       OK 3
       piece wall height=0.000 lowest=0.000 tilt=0.0,0.0
@@ -44,7 +38,7 @@ test "a piece is hung, reported and taken down" with scenarios {
 
 test "a cue is loaded only if its pieces can hang where it puts them" with scenarios {
   with_server(() => {
-    hang_wall()
+    hang_wall_on_left_and_right()
     expect ask("a", "CUE out wall to=9 time=12 wait=0.5") == "OK"
     expect ask("a", "CUE high wall to=14") == "ERR grid piece=wall"
     expect ask("a", "CUE lost wall to=9; moon to=3") == "ERR unknown piece=moon"
@@ -72,7 +66,7 @@ test "a cue isn't loaded if a rope would lean too far where it ends" with scenar
 
 test "CHECK reports a cue's speeds and loads, and moves nothing" with scenarios {
   with_server(() => {
-    hang_wall()
+    hang_wall_on_left_and_right()
     before = ask("a", "STATUS")
     expect ask("a", "CUE out wall to=9") == "OK"
     expect ask("a", "CHECK out") == """
@@ -91,34 +85,9 @@ test "CHECK reports a cue's speeds and loads, and moves nothing" with scenarios 
   })
 }
 
-fn stamp_in(reply: Str) -> Text { reply.words().get(1) else panic("no stamp in {reply}") }
-
-// Signals ten times a second, and returns the last reply without its stamp.
-fn hold_for(connection: Str, time: Duration) -> Text {
-  var reply = ask(connection, "HOLD")
-  for _ in 0..time / 100ms { reply = ask(connection, "HOLD {stamp_in(reply)}") }
-  reply.words().list()[2..].join(" ")
-}
-
-fn wall_status() -> Text {
-  ask("reader", "STATUS").lines().first_where(line => line.starts_with("piece wall"))
-    else panic("the wall is hung")
-}
-
-fn is_wall_moving() -> Bool { wall_status() != wall_status() }
-
-// Leaves the wall on its way up, with "op" holding.
-fn start_wall() {
-  hang_wall()
-  expect ask("op", "CUE out wall to=9") == "OK"
-  expect hold_for("op", 100ms) == "held=yes running=0"
-  expect ask("op", "GO out") == "OK"
-  expect hold_for("op", 2s) == "held=yes running=1"
-}
-
 test "an operator holds a cue to its end" with scenarios {
   with_server(() => {
-    start_wall()
+    start_wall_on_left_and_right()
     expect ask("op", "STATUS").starts_with("OK 4\nrunning out elapsed=2.")
     expect hold_for("op", 8s) == "held=yes running=0"
     expect wall_status() == "piece wall height=9.000 lowest=9.000 tilt=0.0,0.0"
@@ -141,17 +110,9 @@ test "a piece and an idle winch are kept apart, whichever comes to the other" wi
   })
 }
 
-// A wall that's flown out, and a cue that brings it in.
-fn fly_wall() {
-  rating = "capacity=500 speed=1"
-  expect ask("op", "WINCH l at=-4,5,18 {rating}\nWINCH r at=4,5,18 {rating}") == "OK\nOK"
-  expect ask("op", "PIECE wall on=l,r size=10,0.2,5 weight=300 height=12 clear=0.1") == "OK"
-  expect ask("op", "CUE in wall to=0") == "OK"
-}
-
 test "fixed things are placed, listed in order and taken away" with scenarios {
   with_server(() => {
-    fly_wall()
+    hang_wall_on_l_and_r()
     box = "at=20,20 size=1,1,2 height=9"
     expect ask("a", "FIXED c {box}\nFIXED l {box}\nFIXED b {box}") == "OK\nOK\nOK"
     expect ask("a", "WINCH b at=20,20,10 capacity=9 speed=1") == "OK"
@@ -180,7 +141,7 @@ test "fixed things are placed, listed in order and taken away" with scenarios {
 
 test "a fixed thing can't be placed where a running cue has yet to go" with scenarios {
   with_server(() => {
-    fly_wall()
+    hang_wall_on_l_and_r()
     request = "FIXED table at=0,5 size=2,1,0.8 height=0"
     _ = hold_for("op", 100ms)
     expect ask("op", "GO in") == "OK"
@@ -194,7 +155,7 @@ test "a fixed thing can't be placed where a running cue has yet to go" with scen
 
 test "GAPS reports a cue's tight spots, and moves nothing" with scenarios {
   with_server(() => {
-    fly_wall()
+    hang_wall_on_l_and_r()
     expect ask("a", "FIXED bridge at=0,5.65 size=16,1,2 height=9") == "OK"
     before = ask("a", "STATUS")
     expect before.ends_with("\nfixed bridge height=9.000 top=11.000")
@@ -211,7 +172,7 @@ test "GAPS reports a cue's tight spots, and moves nothing" with scenarios {
 
 test "of a GO and a FIXED in its way that come at once, only one succeeds" with scenarios {
   with_server(() => {
-    fly_wall()
+    hang_wall_on_l_and_r()
     _ = hold_for("op", 100ms)
     requests = [("op", "GO in"), ("rigger", "FIXED table at=0,5 size=2,1,0.8 height=0")]
     replies = simulate(only: [], () => tasks.map(requests, ((who, line)) => {
@@ -222,23 +183,9 @@ test "of a GO and a FIXED in its way that come at once, only one succeeds" with 
   })
 }
 
-// A wall and a moon that are well apart, and two cues that bring both in.
-fn fly_wall_and_moon() {
-  requests = """
-    WINCH l at=-4,5,18 capacity=500 speed=1
-    WINCH r at=4,5,18 capacity=500 speed=1
-    WINCH s at=0,8,18 capacity=500 speed=1
-    PIECE wall on=l,r size=10,0.2,5 weight=300 height=12
-    PIECE moon on=s size=2,0.2,2 weight=25 height=12
-    CUE in wall to=9 time=4; moon to=6 time=8
-    CUE both wall to=11; moon to=6
-    """
-  expect ask("op", requests).count("OK") == 7
-}
-
 test "a piece that tips about one rope doesn't clash with what that rope misses" with scenarios {
   with_server(() => {
-    fly_wall_and_moon()
+    hang_wall_on_l_r_and_moon_on_s()
     requests = """
       WINCH a at=-4,12,18 capacity=500 speed=1
       WINCH b at=4,12,18 capacity=500 speed=1
@@ -256,7 +203,7 @@ test "a piece that tips about one rope doesn't clash with what that rope misses"
 
 test "a piece that waits on a platform clashes with it only once it starts down" with scenarios {
   with_server(() => {
-    fly_wall_and_moon()
+    hang_wall_on_l_r_and_moon_on_s()
     expect ask("op", "FIXED deck at=0,8 size=4,4,1 height=11 platform=yes") == "OK"
     expect ask("op", "CUE d moon to=11.8 wait=30 time=31") == "OK"
     clash = "ERR clash piece=moon with=deck time=30.0"
@@ -268,21 +215,10 @@ test "a piece that waits on a platform clashes with it only once it starts down"
   })
 }
 
-// A huge lid that waits for a minute, and then tips about the x axis.
-fn rig_lid() {
-  requests = """
-    WINCH a at=0,-1,200 capacity=500 speed=5
-    WINCH b at=0,1,200 capacity=500 speed=5
-    PIECE lid on=a,b size=200,200,1 weight=90 height=100
-    CUE tip lid to=a:99.6,b:100.4 wait=60
-    """
-  expect ask("op", requests).count("OK") == 4
-}
-
 test "a winch that's too close to a running cue to judge isn't rigged, and the cue goes on"
     with scenarios {
   with_server(() => {
-    rig_lid()
+    hang_lid_on_a_and_b()
     _ = hold_for("op", 100ms)
     expect ask("op", "GO tip") == "OK"
     expect ask("rigger", "WINCH w at=0,0,101.001 capacity=500 speed=1")
@@ -295,7 +231,7 @@ test "a winch that's too close to a running cue to judge isn't rigged, and the c
 
 test "every fixed thing that a cue stays close to counts toward too-close" with scenarios {
   with_server(() => {
-    rig_lid()
+    hang_lid_on_a_and_b()
     rod = "size=0.001,0.001,1 height=101.002"
     expect ask("op", "FIXED p at=0,0 {rod}") == "OK"
       and ask("op", "CHECK tip").starts_with("OK 4\n")
@@ -309,7 +245,7 @@ test "every fixed thing that a cue stays close to counts toward too-close" with 
 test "FIXED is refused for a taken name, then for a full stage, and then for a clash"
     with scenarios {
   with_server(() => {
-    fly_wall_and_moon()
+    hang_wall_on_l_r_and_moon_on_s()
     requests = List.filled_by(256, i => "FIXED f{i} at=20,20 size=1,1,1 height=0")
     expect ask("a", requests.join("\n")).count("OK") == 256
 
@@ -326,7 +262,7 @@ type Interruption = silence | release | stop | hang_up | nonsense | fault | halt
 
 test "whatever stops a cue, it takes a new GO to move again" with scenarios {
   with_server(() => {
-    start_wall()
+    start_wall_on_left_and_right()
     match each(Interruption.all) {
       :silence => wait(400ms)
       :release => expect ask("op", "RELEASE") == "OK"
@@ -351,7 +287,7 @@ test "whatever stops a cue, it takes a new GO to move again" with scenarios {
 
 test "a STOP ends everyone's hold, and no earlier stamp counts" with scenarios {
   with_server(() => {
-    hang_wall()
+    hang_wall_on_left_and_right()
     expect ask("op", "CUE out wall to=9") == "OK"
     held = ask("op", "HOLD {stamp_in(ask("op", "HOLD"))}")
     expect held.contains("held=yes") and ask("other", "STOP") == "OK"
@@ -366,7 +302,7 @@ test "a STOP ends everyone's hold, and no earlier stamp counts" with scenarios {
 
 test "a piece that lands on something leaves that rope slack" with scenarios {
   with_server(() => {
-    start_wall()
+    start_wall_on_left_and_right()
     _ = hold_for("op", 8s)
     expect ask("op", "OBSTRUCT right 7.5\nCUE in wall to=0\nGO in") == "OK\nOK\nOK"
     expect hold_for("op", 3s) == "held=yes running=0"
@@ -384,11 +320,6 @@ test "a piece that lands on something leaves that rope slack" with scenarios {
     expect ask("op", "RESET right\nGO in") == "OK\nOK"
     expect is_wall_moving()
   })
-}
-
-// Returns the lines that a watcher has been sent since it last looked.
-fn news() -> List<Text> {
-  write_bytes("watcher", "", 1s).bytes().utf8_lossy().lines().map(line => copy line)
 }
 
 // Runs a cue for the wall until it ends. Returns the winches' lines of STATUS, from their heights
@@ -409,7 +340,7 @@ test "a wall that rests on two obstacles has a fault at each end that starts dow
     ("11.000", "l:10,r:11.5", false),
   )
   with_server(() => {
-    fly_wall_and_moon()
+    hang_wall_on_l_r_and_moon_on_s()
     expect ask("watcher", "WATCH") == "OK"
     expect ask("op", "OBSTRUCT l {height}\nOBSTRUCT r {height}") == "OK\nOK"
     _ = send_wall_to("9")
@@ -433,7 +364,7 @@ test "ropes that meet their obstacles together at different speeds each have a f
     ("12.400", "12.200", "l:12.8,r:12.4", "l kind=snag; r kind=snag"),
   )
   with_server(() => {
-    fly_wall_and_moon()
+    hang_wall_on_l_r_and_moon_on_s()
     expect ask("watcher", "WATCH") == "OK"
     expect ask("op", "OBSTRUCT l {left}\nOBSTRUCT r {right}") == "OK\nOK"
     (winches, faults) = send_wall_to(target)
@@ -444,7 +375,7 @@ test "ropes that meet their obstacles together at different speeds each have a f
 
 test "a second FAULT or RESET of a winch changes nothing, and makes no event" with scenarios {
   with_server(() => {
-    fly_wall_and_moon()
+    hang_wall_on_l_r_and_moon_on_s()
     expect ask("watcher", "WATCH") == "OK"
     expect ask("op", "FAULT l\nFAULT l\nRESET l\nRESET l") == "OK\nOK\nOK\nOK"
     expect news() == ["EVENT fault l kind=tripped", "EVENT reset l"]
@@ -460,7 +391,7 @@ test "a second FAULT or RESET of a winch changes nothing, and makes no event" wi
 
 test "an obstacle goes when its piece is taken down" with scenarios {
   with_server(() => {
-    fly_wall_and_moon()
+    hang_wall_on_l_r_and_moon_on_s()
     expect ask("op", "OBSTRUCT s 11\nREMOVE piece moon") == "OK\nOK"
     expect ask("op", "PIECE moon on=s size=2,0.2,2 weight=25 height=12") == "OK"
     expect_end_at(watch_cue_for("both", 1s), 7s)
@@ -472,7 +403,7 @@ test "an obstacle goes when its piece is taken down" with scenarios {
 test "a watcher follows a cue from its start to its end" with scenarios {
   with_server(() => {
     expect ask("watcher", "WATCH") == "OK"
-    start_wall()
+    start_wall_on_left_and_right()
     _ = hold_for("op", 9s)
     lines = news()
     expect lines[0] == "EVENT started out" and 95 <= lines.size <= 102
@@ -500,44 +431,16 @@ test "a watcher is told why a cue stopped" with scenarios {
   )
   with_server(() => {
     expect ask("watcher", "WATCH") == "OK"
-    start_wall()
+    start_wall_on_left_and_right()
     _ = ask("op", request)
     wait(1s)
     expect news()[1..].filter(line => not line.starts_with("EVENT piece")).join("; ") == expected
   })
 }
 
-// Holds until `time` after the start, give or take a millisecond.
-fn hold_until(started: MonotonicTime, time: Duration) {
-  var reply = ask("op", "HOLD")
-  while Clock.monotonic() - started < time - 120ms { reply = ask("op", "HOLD {stamp_in(reply)}") }
-  wait(time - (Clock.monotonic() - started))
-}
-
-// Starts the cue and holds it for that long. Returns when it started.
-fn watch_cue_for(cue: Str, time: Duration) -> MonotonicTime {
-  expect ask("watcher", "WATCH") == "OK"
-  _ = hold_for("op", 100ms)
-  started = Clock.monotonic()
-  expect ask("op", "GO {cue}") == "OK"
-  hold_until(started, time)
-  started
-}
-
-fn expect_end_at(started: MonotonicTime, time: Duration) {
-  hold_until(started, time - 50ms)
-  expect hold_for("op", 0s) == "held=yes running=1"
-  expect hold_for("op", 0s) == "held=yes running=0"
-}
-
-fn heights() -> List<F64> {
-  lines = ask("reader", "STATUS").lines().filter(line => line.starts_with("piece "))
-  lines.join(" ").words().filter_map(word => word.strip_prefix("height=")?.to_float())
-}
-
 test "a halted piece stays where it is, and its cue is done when the rest is" with scenarios {
   with_server(() => {
-    fly_wall_and_moon()
+    hang_wall_on_l_r_and_moon_on_s()
     started = watch_cue_for("in", 2s)
     expect ask("other", "HALT moon") == "OK"
     hold_until(started, 3s)
@@ -561,7 +464,7 @@ test "a halted piece stays where it is, and its cue is done when the rest is" wi
 
 test "a halted piece is free for another cue, and the rest keep their time" with scenarios {
   with_server(() => {
-    fly_wall_and_moon()
+    hang_wall_on_l_r_and_moon_on_s()
     started = watch_cue_for("both", 1s)
     expect ask("other", "HALT moon") == "OK"
     expect ask("op", "GO both\nCUE up moon to=13\nGO up")
@@ -573,7 +476,7 @@ test "a halted piece is free for another cue, and the rest keep their time" with
 
 test "a piece that's halted while it waits never leaves" with scenarios {
   with_server(() => {
-    fly_wall_and_moon()
+    hang_wall_on_l_r_and_moon_on_s()
     expect ask("op", "CUE late wall to=9; moon to=10 wait=3") == "OK"
     started = watch_cue_for("late", 1s)
     expect ask("other", "HALT moon now") == "OK"
@@ -586,7 +489,7 @@ test "a piece that's halted while it waits never leaves" with scenarios {
 
 test "the rest of a cue ignores a halted piece's fault, and still needs its hold" with scenarios {
   with_server(() => {
-    fly_wall_and_moon()
+    hang_wall_on_l_r_and_moon_on_s()
     started = watch_cue_for("both", 1s)
     expect ask("other", "HALT moon\nFAULT s") == "OK\nOK"
     hold_until(started, 2s)
@@ -598,7 +501,7 @@ test "the rest of a cue ignores a halted piece's fault, and still needs its hold
 
 test "halting the last piece that's on its way ends the cue, and not the hold" with scenarios {
   with_server(() => {
-    fly_wall_and_moon()
+    hang_wall_on_l_r_and_moon_on_s()
     _ = watch_cue_for("in", 5s)
     expect ask("other", "HALT moon") == "OK"
     expect hold_for("op", 0s) == "held=yes running=0"
@@ -612,7 +515,7 @@ test "halting the last piece that's on its way ends the cue, and not the hold" w
 
 test "HALT takes any hung piece, and changes nothing if that's still" with scenarios {
   with_server(() => {
-    fly_wall_and_moon()
+    hang_wall_on_l_r_and_moon_on_s()
     expect ask("watcher", "FIXED deck at=0,0 size=1,1,1 height=0\nWATCH") == "OK\nOK"
     before = ask("a", "STATUS")
     expect ask("a", "HALT moon") == "OK"
@@ -627,7 +530,7 @@ test "HALT takes any hung piece, and changes nothing if that's still" with scena
 
 test "HALT takes just the word after it, which has to be a name" with scenarios {
   with_server(() => {
-    fly_wall_and_moon()
+    hang_wall_on_l_r_and_moon_on_s()
     started = watch_cue_for("in", 1s)
     expect ask("other", "HALT moon, now") == bad_name
     hold_until(started, 2s)
@@ -641,7 +544,7 @@ test "HALT takes just the word after it, which has to be a name" with scenarios 
 
 test "RELEASE is obeyed whatever words follow it" with scenarios {
   with_server(() => {
-    fly_wall_and_moon()
+    hang_wall_on_l_r_and_moon_on_s()
     _ = watch_cue_for("in", 1s)
     expect ask("op", "RELEASE now please") == "OK"
     expect news().last() == "EVENT stopped in reason=released"
@@ -650,7 +553,7 @@ test "RELEASE is obeyed whatever words follow it" with scenarios {
 
 test "two HALTs and a GO that come at once leave moving only what was halted first" with scenarios {
   with_server(() => {
-    fly_wall_and_moon()
+    hang_wall_on_l_r_and_moon_on_s()
     expect ask("watcher", "WATCH") == "OK"
     _ = hold_for("op", 100ms)
     requests = [("op", "GO in"), ("a", "HALT wall"), ("b", "HALT moon")]
@@ -687,7 +590,7 @@ fn send_and_leave(connection: Str, line: Str) -> Text {
 test "a watcher who isn't reading can still STOP" with scenarios {
   with_server(() => {
     leave_watcher_behind(150)
-    start_wall()
+    start_wall_on_left_and_right()
     _ = send_and_leave("watcher", "STOP")
     expect hold_for("op", 100ms) == "held=yes running=0"
   })
@@ -707,7 +610,7 @@ test "however far behind a watcher is, its requests act at once, and it's sent e
     leave_watcher_behind(starts)
     close("rigger")  // An hour of silence would close it anyway.
     wait(absence)
-    start_wall()
+    start_wall_on_left_and_right()
     listing = ask("rigger", "CHECK lift")
     var received = send_and_leave("watcher", "CHECK lift\n{request}\n{last}")
     expect hold_for("op", 100ms) == "held=yes running=0"
@@ -723,7 +626,7 @@ test "however far behind a watcher is, its requests act at once, and it's sent e
 
 test "signals that were held up on the way, or sent blind, don't count" with scenarios {
   with_server(() => {
-    start_wall()
+    start_wall_on_left_and_right()
     stamp = stamp_in(ask("op", "HOLD"))
     wait(1s)
     expect ask("op", "HOLD {stamp}\nGO out").ends_with("held=no running=0\nERR no-hold")
@@ -738,7 +641,7 @@ test "signals that were held up on the way, or sent blind, don't count" with sce
 test "another connection can't let go of a cue, or hold it with its operator's stamp"
     with scenarios {
   with_server(() => {
-    start_wall()
+    start_wall_on_left_and_right()
     expect ask("other", "RELEASE") == "OK"
     close("other")
     expect hold_for("op", 100ms) == "held=yes running=1"
@@ -752,7 +655,7 @@ test "another connection can't let go of a cue, or hold it with its operator's s
 
 test "a fault and a GO that come at once leave the piece still" with scenarios {
   with_server(() => {
-    hang_wall()
+    hang_wall_on_left_and_right()
     expect ask("op", "CUE out wall to=9") == "OK"
     _ = hold_for("op", 100ms)
     requests = [("op", "GO out"), ("rigger", "FAULT left")]
@@ -765,7 +668,7 @@ test "a fault and a GO that come at once leave the piece still" with scenarios {
 
 test "a STOP, a HOLD and a GO that come at once leave the piece still" with scenarios {
   with_server(() => {
-    hang_wall()
+    hang_wall_on_left_and_right()
     expect ask("op", "CUE out wall to=9") == "OK"
     stamp = stamp_in(ask("op", "HOLD {stamp_in(ask("op", "HOLD"))}"))
     requests = [("op", "HOLD {stamp}\nGO out"), ("rigger", "STOP")]
@@ -777,7 +680,7 @@ test "a STOP, a HOLD and a GO that come at once leave the piece still" with scen
 
 test "of two operators whose cues would meet, only one gets to go" with scenarios {
   with_server(() => {
-    hang_wall()
+    hang_wall_on_left_and_right()
     expect ask("a", "WINCH top at=0,2,18 capacity=99 speed=1") == "OK"
     expect ask("a", "PIECE moon on=top size=1,1,1 weight=9 height=12") == "OK"
     expect ask("a", "CUE c0 wall to=4\nCUE c1 moon to=8") == "OK\nOK"
@@ -816,11 +719,9 @@ test "a malformed request is explained" with scenarios {
   })
 }
 
-const bad_name = "ERR syntax a name is 1 to 32 letters, digits, '-', '_' or '.'"
-
 test "a name has at most 32 letters, and case matters in every word but the first" with scenarios {
   with_server(() => {
-    fly_wall_and_moon()
+    hang_wall_on_l_r_and_moon_on_s()
     expect ask("a", "WINCH {"w".repeat(33)} at=9,9,18 capacity=500 speed=1") == bad_name
     expect ask("a", "HALT Moon") == "ERR unknown piece=Moon"
     expect ask("a", "REMOVE PIECE moon") == "ERR syntax write REMOVE winch|piece|fixed|cue name"
@@ -848,7 +749,7 @@ test "a shutdown doesn't wait for an idle client, a watcher or a cue" with scena
   with_server(() => {
     expect ask("a", "STATUS") == "OK 0" and ask("watcher", "WATCH") == "OK"
     if each(false, true) { leave_watcher_behind(150) }
-    start_wall()
+    start_wall_on_left_and_right()
     since = checkpoint()
     send_sigterm()
     expect since.exit_codes() == [0]
