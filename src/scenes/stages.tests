@@ -1,4 +1,4 @@
-// The stages that scenes begin with. Each is named for its pieces and their winches.
+// The stages that scenes begin with. Their names say which winches the scenes can use.
 import ./client { ask, hold_for }
 
 // The wall is on the floor. Its winches carry 250 kg, and left is the slower.
@@ -48,4 +48,15 @@ pub fn hang_lid_on_a_and_b() {
     CUE tip lid to=a:99.6,b:100.4 wait=60
     """
   expect ask("op", requests).count("OK") == 4
+}
+
+// Each start makes 4 KB of news, which "watcher" doesn't read. Its connection holds 64 KB.
+pub fn leave_watcher_behind(starts: Int) {
+  winches = List.filled_by(100, i => "{i}".pad_start(32, 'w'))
+  _ = ask("rigger", winches.map(name => "WINCH {name} at=0,9,18 capacity=9 speed=1").join("\n"))
+  expect ask("rigger", "PIECE lid on={winches.join(",")} size=1,1,1 weight=9 height=0") == "OK"
+  expect ask("rigger", "CUE lift lid to=9") == "OK" and ask("watcher", "WATCH") == "OK"
+  _ = hold_for("rigger", 100ms)
+  start_and_stop = "GO lift\nFAULT {winches[0]}\nRESET {winches[0]}\n"
+  expect ask("rigger", start_and_stop.repeat(starts)).count("OK") == 3 * starts
 }
