@@ -86,7 +86,7 @@ fn Session.act(edit self, edit rng: Rng) {
   }
 }
 
-// run.tests judges whether the rest of the cue should go on.
+// halts.tests judges whether the rest of the cue should go on.
 fn Session.halt(edit self, name: Str) {
   @rig.stage.halt(name)
   started = @movers.swap_remove(name)?.started else return
