@@ -24,6 +24,8 @@ fn beside_wall(places: Str, fields: Str) -> Text {
   "OK"
 }
 
+// ## Pieces and their ropes
+
 test "a piece can't be hung in contact with another, or with a rope" {
   expect beside_wall("0,0.2", "size=1,0.2,1 height=3") == "ERR clash piece=q with=p time=0.0"
   expect beside_wall("0,0.201", "size=1,0.2,1 height=3") == "OK"
@@ -86,6 +88,14 @@ test "ropes may lean side by side in one plane" {
   expect verdict(stage, [rake, "up a to=a1:9.7,a2:6.5"]) == "OK"
 }
 
+test "a piece may tip both ways about a rope that's close beside another piece" {
+  var stage = stage_with("-4,0 4,0", "size=10,0.2,1 weight=100 height=6")
+  hang(edit stage, "q", each("-4.253,0", "-4,0.253"), "size=0.5,0.5,0.5 weight=5 height=12")
+  expect verdict(stage, ["a p to=p1:6,p2:4", "b p to=p1:6,p2:8"]) == "OK"
+}
+
+// ## Idle winches and fixed things
+
 test "a rope may pass through an idle winch, but its piece can't touch one" {
   var stage = Stage()
   helpers.rig(edit stage, "WINCH low at=4,0,9 capacity=1 speed=1")
@@ -115,11 +125,7 @@ test "a piece may tip both ways about a rope that's close beside a fixed thing" 
   expect verdict(stage, ["a p to=p1:6,p2:4", "b p to=p1:6,p2:8"]) == "OK"
 }
 
-test "a piece may tip both ways about a rope that's close beside another piece" {
-  var stage = stage_with("-4,0 4,0", "size=10,0.2,1 weight=100 height=6")
-  hang(edit stage, "q", each("-4.253,0", "-4,0.253"), "size=0.5,0.5,0.5 weight=5 height=12")
-  expect verdict(stage, ["a p to=p1:6,p2:4", "b p to=p1:6,p2:8"]) == "OK"
-}
+// ## Clearances
 
 const wall_in = "in wall to=0"
 
@@ -158,6 +164,8 @@ test "a pair keeps the larger of its clearances, by ropes and from idle winches 
 test "a piece needs no clearance from the floor or its own winches" {
   expect verdict(wall_and([]), [wall_in, "out wall to=13"]) == "OK"
 }
+
+// ## Platforms
 
 const deck = "FIXED deck at=0,5 size=12,4,0.6 height=0"
 const land = "land wall to=0.6"

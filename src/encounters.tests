@@ -181,7 +181,7 @@ fn Encounter.verdict(self, edit rng: Rng, clearance: F64) -> Text {
   })
 }
 
-test "any less than a clearance is refused, and over 2 mm more isn't" {
+test "a pair that comes inside its clearance is refused, and one with over 2 mm to spare isn't" {
   set_time_limit(120s)
   kind = each(Kind.all)
   var rng = random.new(Int(kind)), apart = 0, touching = 0

@@ -203,13 +203,13 @@ test "a truss that tips about both axes can need far more than is listed, unless
   expect tip_truss("{target} time=10")[2] == "101.0 for 86.4 to 99.9"
 }
 
-test "it can need more than is listed even for a tilt of under 5 degrees" {
+test "a truss on close ropes can need more than is listed, even for a tilt of under 5 degrees" {
   winches = ["a at=-2,0,18 capacity=250", "b at=2,0,18 capacity=250", "c at=0,0.05,18 capacity=250"]
   tip = "tip p to=a:7.88,b:8.12,c:7.997"  // 3.4 degrees each way, and 4.9 in all.
   expect listed_and_real(winches, "size=24,0.1,0.02", [tip])[2] == "101.3 for 93.6 to 102.8"
 }
 
-test "so can the middle rope of a row, when a tall piece tips from one side to the other" {
+test "a row's middle rope can need more than is listed, when a tall piece tips from side to side" {
   winches = [
     "a at=-0.5,0,18 capacity=250",
     "b at=0,0,18 capacity=250",

@@ -71,7 +71,7 @@ test "a turn that would leave a rope with exactly nothing is too quick" {
   expect time_and_loads(stage, "c p to=p1:7.8,p2:8.2") == "time=2.700 291.2 291.2"
 }
 
-test "a move that's far too fast is called that, and not slack" {
+test "a move that's far too fast is refused as too-fast, and not as slack" {
   expect check(stage_with("-4,0 4,0", wall), ["c p to=12 time=2"]).starts_with("ERR too-fast")
 }
 
@@ -82,7 +82,7 @@ test "ropes share the efforts along x and y together" {
     == "time=2.000 109.8 105.7 107.3 112.4"
 }
 
-test "each cue starts where the last one ended" {
+test "in a CHECK, each cue starts where the last one ended" {
   stage = stage_with("-4,0 4,0", wall)
   expect check(stage, ["out p to=9", "in p to=8 time=2"]).starts_with("OK 8")
   expect check(stage, ["in p to=8 time=2"]).starts_with("ERR too-fast")

@@ -177,13 +177,13 @@ fn play(take rig: Rig, edit rng: Rng) {
   expect moving_ticks > 1000 and session.arrivals > 0
 }
 
-test "whatever operators do, nothing collides, is overloaded or moves unbidden" {
+test "whatever operators do on a crowded stage, nothing collides, is overloaded or moves unbidden" {
   set_time_limit(120s)
   var rng = random.new(each(0..12))
   play(crowded_rig(), edit rng)
 }
 
-test "the same holds on random rigs, whose winches all differ" {
+test "whatever operators do on a random rig, nothing collides, is overloaded or moves unbidden" {
   set_time_limit(120s)
   var rng = random.new(each(0..24))
   rig = random_rig(edit rng)

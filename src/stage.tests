@@ -1,3 +1,4 @@
+// The stage's rules, by example, with a section for each.
 import ./helpers { ann, check, cue, hang, hold_for, outcome, press, press_and_go, stage_with }
 import ./report
 
@@ -16,6 +17,8 @@ fn Stage.start(edit self, operator: Operator, text: Str) -> Text {
 }
 
 fn Stage.height(self, name: Str) -> Text { @find_piece(name).pose.height.to_fixed(3) }
+
+// ## Holding
 
 test "a held cue runs to its end" {
   var stage = scene()
@@ -100,6 +103,8 @@ test "GO works exactly if its operator has quoted a stamp that was given since t
   }
 }
 
+// ## Cues that run together
+
 test "a piece in a running cue can't be given another, or taken down" {
   var stage = scene()
   expect stage.start(ann, "up moon to=9 wait=5") == "OK"
@@ -130,6 +135,16 @@ test "nothing can be moved or hung where a running cue has yet to go" {
     .starts_with("ERR clash piece=star with=moon")
 }
 
+// ## Halting
+
+// Halts the piece that far into the cue, and returns whether the cue goes on.
+fn goes_on(take stage: Stage, text: Str, piece_name: Str, time: Duration) -> Bool {
+  expect stage.start(ann, text) == "OK"
+  hold_for(edit stage, time)
+  stage.halt(piece_name)
+  not stage.runs.is_empty()
+}
+
 test "a halted piece stays put, and the rest of its cue and every other cue go on" {
   var stage = scene()
   expect stage.start(ann, "out moon to=9; cloud to=14") == "OK"
@@ -141,14 +156,6 @@ test "a halted piece stays put, and the rest of its cue and every other cue go o
   hold_for(edit stage, 6s, [ann, bob])
   expect ["p", "cloud", "moon"].map(name => stage.height(name)) == ["2.000", "14.000", "1.500"]
   expect stage.runs.is_empty() and stage.faults.is_empty()
-}
-
-// Halts the piece that far into the cue, and returns whether the cue goes on.
-fn goes_on(take stage: Stage, text: Str, piece_name: Str, time: Duration) -> Bool {
-  expect stage.start(ann, text) == "OK"
-  hold_for(edit stage, time)
-  stage.halt(piece_name)
-  not stage.runs.is_empty()
 }
 
 test "a cue ends if the halted piece is left in another's way, and only then" {
@@ -187,6 +194,8 @@ test "a halted piece can be taken down, and one that takes its name is in no cue
   expect (stage.height("moon"), stage.height("cloud")) == ("2.000", "14.000")
 }
 
+// ## Faults
+
 test "a fault stops its whole cue, and no other" {
   var stage = scene()
   expect stage.start(ann, "out p to=9; cloud to=14") == "OK"
@@ -222,6 +231,8 @@ test "taking the piece down doesn't get round a fault" {
   expect stage.obstruct("moon1", 3.0) fails :no_piece(_)
   expect stage.trip("moon2") fails :unknown(_, _)
 }
+
+// ## Obstacles
 
 test "a rising piece snags on the first obstacle, and can only back away until it's cleared" {
   var stage = scene()
