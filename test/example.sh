@@ -1,5 +1,5 @@
 #!/usr/bin/env bash
-# Plays README.md's example through its desk.
+# Plays examples/forest.txt through the desk.
 source "$(dirname "$0")/helpers.sh"
 
 start_desk desk <"$project/examples/forest.txt"
