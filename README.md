@@ -90,7 +90,7 @@ Numbers are metres, kilograms and seconds, with up to three decimals. x runs acr
 
 **Clearance.** PIECE and FIXED may have `clear=m`, from 0 to 5. It's 0 by default, and for an idle winch. Every pair that mustn't touch must also keep the larger of their two clearances, by the shortest straight line between them. A piece's ropes have its clearance, and it needs none from the floor or its own winches. Level things side by side may be exactly their clearance apart, unless they touch. Otherwise up to 2 mm more may be refused too.
 
-**Platforms.** Scenery may land on a fixed thing that has `platform=yes`, and the default is `no`. While a piece's lowest corner is at or above that top, the two need no clearance and have no gap to report, so the piece can rest on it exactly, as on the floor. At other times it's like any fixed thing.
+**Platforms.** Scenery may land on a fixed thing that has `platform=yes` in place of the default, `platform=no`. While a piece's lowest corner is at or above that top, the two need no clearance and have no gap to report, so the piece can rest on it exactly, as on the floor. At other times it's like any fixed thing.
 
 **Tight spots.** GAPS has a line for each pair that comes within 1 m during a cue that names either of them:
 
@@ -112,7 +112,7 @@ and likewise along y, where a slope is the sine of a tilt. The ropes share the t
 
 **Halting.** HALT stops a piece at once and takes it out of its running cue, even if it's waiting or has arrived. Anyone may send it, without a hold, and words after the name are ignored. It's no fault, ends no hold, and changes nothing if the piece is in no running cue. Watchers get the piece's last `EVENT piece`, and then `EVENT halted moon cue=in`. It's now like any other still piece, and the loaded cue still names it.
 
-The rest of the cue keeps its paths and times, under the same hold. It's done when its last remaining move ends, which is now its `time` in STATUS. But it ends at once, with `EVENT stopped in reason=halt`, if:
+The rest of the cue keeps its paths and times, under the same hold. It's done when its last remaining move ends, which is now its `time` in STATUS. But the whole cue ends at once, even for pieces that are nowhere near, with `EVENT stopped in reason=halt`, if:
 - No other piece has any further to go.
 - The halted piece is in the way, as when another was following it. That's judged as a `clash` or `too-close` is, over all that the cue has yet to do.
 

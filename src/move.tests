@@ -17,7 +17,7 @@ fn turning_shares(scenery: Scenery, from: Pose, to: Pose, time: Duration) -> Lis
   scenery.solid(Pose { height: 0.0 }).loads_for(0.0, efforts).map(share => share.abs())
 }
 
-// Each rope's top speed and range of loads, worked out as README.md and NOTES.md describe them.
+// Each rope's top speed and range of loads, worked out as README.md describes them.
 fn peaks(scenery: Scenery, from: Pose, to: Pose, time: Duration) -> List<Peak> {
   (start, end) = (scenery.rope_heights(from), scenery.rope_heights(to))
   speeds = List.filled_by(start.size, i => (end[i] - start[i]).abs() / (time.float_seconds() - 1.0))
