@@ -326,7 +326,11 @@ pub fn check(cue: [Track], others: [Track], idle: [Winch], fixed: Map<Text, Fixe
     for other in others { search.check_pair(track, other, :independent) }
   }
 
-  for winch in idle { search.check_fixture(cue, winch.name, :idle_winch(winch.at)) }
+  for winch in idle {
+    search.check_fixture(cue, winch.name, :idle_winch(winch.at))
+    proof winch_is_missed(cue, winch)  // Without this, the proof takes a much longer search.
+  }
+
   for name, thing in fixed { search.check_fixture(cue, name, :fixed(thing)) }
 }
 

@@ -104,14 +104,6 @@ proof fn windows_suffice(a: Track, a_part: Part, b: Counterpart) {
       prove are_parted_at(a, a_part, min(a_time, a_window.end), b, min(b_time, b_window.end))
     }
   }
-
-  if b is :fixture(_, fixture) {
-    prove every elapsed: Duration {
-      if elapsed >= a.window.start { is_parted_from(a.move.at(elapsed), a_part, fixture) }
-    } by {
-      prove are_parted_at(a, a_part, min(elapsed, a_window.end), b, 0s)
-    }
-  }
 }
 
 proof fn parts_suffice(a: Track, b: Track, pace: Pace) {
@@ -186,4 +178,10 @@ proof fn platform_is_avoided(track: Track, fixture: Fixture) {
   }
 
   facing_parts_suffice(track, fixture)
+}
+
+proof fn winch_is_missed(tracks: [Track], winch: Winch) {
+  require every track in tracks { track.stays_clear_of(:idle_winch(winch.at)) }
+
+  claim every track in tracks { track.misses(winch) }
 }
